@@ -1,0 +1,14 @@
+# Notes
+
+## Open questions about the spec
+- **Which bytes are "extra"?** Here they're all the chunk bytes of the part's group, since that's what the adopter would newly keep alive. The cost of the copy isn't subtracted, so this copies at least as often as a reading that subtracts it.
+- **Does the limit cover the other direction?** Fusing also lets the source's holders keep the adopter's chunks alive. Here that doesn't count, because a large adopter could then never fuse with a small source.
+- **What if fusing is within the limit, but copying would retain less?** The spec only says when to copy. Here adoption fuses whenever the limit allows, so the caller can tell in advance what will happen.
+
+## Rules that must always hold
+1. My bytes stay as I wrote them for as long as anyone holds their arena, or one that's fused with it.
+2. A group's chunks return exactly once, when its last holder releases it.
+3. Fusing arenas that are already joined changes nothing.
+4. Adoption copies whenever fusing would retain more extra bytes than my limit, and the bytes that it reports are the bytes that I then retain.
+5. What I adopt is whole, and outlives the arena that it came from.
+6. I never see another message's bytes, whether through a part whose chunk has returned or in a new part.
