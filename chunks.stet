@@ -1,0 +1,117 @@
+// The memory that arenas bump through. A chunk is taken, filled from the front and given back, and
+// the standard sizes are then kept for reuse.
+
+const smallest_bits = 8
+const largest_bits = 16
+
+// The standard capacities are the powers of two from `smallest` to `largest`.
+pub const smallest = 1 << smallest_bits
+pub const largest = 1 << largest_bits
+
+pub type ChunkId = u32
+
+// Tells one use of a chunk from every other, so that a stale reference can be recognized.
+pub type Stamp = Int
+
+const not_in_use: Stamp = 0
+
+// `bytes` has room for `capacity` bytes, so it never moves, and its size is the bump pointer.
+pub type Chunk { pub bytes: List<u8>, pub readonly capacity: Size, pub readonly stamp: Stamp }
+
+pub fn Chunk.room(self) -> Int { @capacity - @bytes.size }
+
+// The pool's totals. Chunks are counted at their full capacity, however much of it is filled.
+pub data Usage {
+  // The bytes of the chunks that some holder keeps alive.
+  live_bytes: Int = 0,
+  // The bytes of the chunks that have returned, and are being kept for reuse.
+  spare_bytes: Int = 0,
+  chunks_taken: Int = 0,
+  chunks_returned: Int = 0,
+}
+
+pub type Chunks {
+  slots: List<Chunk> = [],
+  // The slots that aren't in use but still have their memory, for each standard capacity.
+  spare: List<List<ChunkId>>,
+  // The slots that aren't in use and have no memory.
+  vacant: List<ChunkId> = [],
+  spare_limit: Size,
+  pub readonly usage: Usage = Usage {},
+}
+  claim @usage.spare_bytes <= @spare_limit
+
+pub fn Chunks.new(spare_limit: Size) -> Chunks {
+  Chunks { spare: List.filled(largest_bits - smallest_bits + 1, List<ChunkId>()), spare_limit }
+}
+
+pub fn Chunks.at(self, id: ChunkId) -> edit Chunk { @slots[id] }
+
+// Whether the chunk is still in the use that was given this stamp.
+pub fn Chunks.has_stamp(self, id: ChunkId, stamp: Stamp) -> Bool {
+  id < @slots.size and @slots[id].stamp == stamp
+}
+
+// Returns an empty chunk. If its id hasn't been used before, it's the lowest such id.
+pub fn Chunks.take_chunk(edit self, capacity: Size) -> ChunkId {
+  claim @slots[result].stamp == @usage.chunks_taken
+  claim @usage.chunks_taken == old @usage.chunks_taken + 1
+
+  id = @pop_spare(capacity) else @reserve(capacity)
+  @usage.chunks_taken += 1
+  @usage.live_bytes += capacity
+  @slots[id].stamp = @usage.chunks_taken
+  id
+}
+
+fn Chunks.pop_spare(edit self, capacity: Size) -> ChunkId? {
+  id = try @spare[try size_class(capacity)].pop()
+  @usage.spare_bytes -= capacity
+  id
+}
+
+fn Chunks.reserve(edit self, capacity: Size) -> ChunkId {
+  var chunk = Chunk { bytes: [], capacity, stamp: not_in_use }
+  chunk.bytes.reserve_exact(capacity)
+  if @vacant.pop() is some(id) {
+    @slots[id] = chunk
+    return id
+  }
+
+  @slots.push(chunk)
+  u32(@slots.size - 1)
+}
+
+// Ends a chunk's use. Its memory is kept if it's a standard size and the spare limit allows, and
+// otherwise it's freed.
+pub fn Chunks.give_back(edit self, id: ChunkId) {
+  require @is_in_use(id)  // So no chunk can return twice.
+
+  claim not @is_in_use(id)
+  claim @slots.size == old @slots.size
+  claim every other in 0..@slots.size { other == id or identical(@slots[other], old @slots[other]) }
+
+  edit chunk = @slots[id]
+  chunk.stamp = not_in_use
+  @usage.chunks_returned += 1
+  @usage.live_bytes -= chunk.capacity
+  if size_class(chunk.capacity) is some(class)
+      and chunk.capacity <= @spare_limit - @usage.spare_bytes {
+    chunk.bytes.clear()
+    @usage.spare_bytes += chunk.capacity
+    @spare[class].push(id)
+  } else {
+    chunk.bytes = []
+    @vacant.push(id)
+  }
+}
+
+pub fn Chunks.is_in_use(self, id: ChunkId) -> Bool {
+  id < @slots.size and @slots[id].stamp != not_in_use
+}
+
+// The position of a capacity among the standard ones, if it is one.
+fn size_class(capacity: Size) -> Int? {
+  if not (smallest <= capacity <= largest and capacity.is_power_of_two()) { return none }
+  capacity.bit_width() - 1 - smallest_bits
+}

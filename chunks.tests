@@ -1,0 +1,34 @@
+test size_class {
+  128     => none
+  256     => 0
+  300     => none
+  512     => 1
+  65_536  => 8
+  131_072 => none
+}
+
+test "a chunk that has returned is reused empty, under a new stamp" {
+  var chunks = Chunks.new(1024)
+  id = chunks.take_chunk(512)
+  chunks.at(id).bytes.extend("secret")
+  stamp = chunks.at(id).stamp
+  expect chunks.has_stamp(id, stamp) and chunks.at(id).room() == 506
+
+  chunks.give_back(id)
+  expect not chunks.has_stamp(id, stamp)
+  expect chunks.usage == Usage { spare_bytes: 512, chunks_taken: 1, chunks_returned: 1 }
+
+  expect chunks.take_chunk(512) == id
+  expect not chunks.has_stamp(id, stamp) and chunks.at(id).room() == 512
+  expect chunks.usage == Usage { live_bytes: 512, chunks_taken: 2, chunks_returned: 1 }
+}
+
+test "a chunk is freed if it's an odd size or over the spare limit, and its slot is reused" {
+  var chunks = Chunks.new(512)
+  ids = [300, 256, 256, 256].map(capacity => chunks.take_chunk(capacity))
+  for id in ids { chunks.give_back(id) }
+  expect chunks.usage.spare_bytes == 512 and chunks.vacant == [ids[0], ids[3]]
+
+  id = chunks.take_chunk(1000)
+  expect chunks.at(id).room() == 1000 and chunks.slots.size == 4
+}
