@@ -1,0 +1,76 @@
+fn singletons(count: Size) -> Groups {
+  var groups = Groups.new()
+  for id in 0..count { groups.start(u32(id), bytes: id + 1, holders: 1) }
+  groups
+}
+
+fn Groups.depth(self, member: ChunkId) -> Int {
+  var at = member, links = 0
+  while @nodes[at].parent != at {
+    at = @nodes[at].parent
+    links += 1
+  }
+
+  links
+}
+
+type Member = u32 where it < 12
+
+test "groups agree with a list of labels, and end with their last holder" (
+  pairs: List<(Member, Member)>,
+) {
+  var groups = singletons(12), labels = List.filled_by(12, id => id)
+  for (a, b) in pairs {
+    groups.join(a, b)
+    (kept, absorbed) = (labels[a], labels[b])
+    for edit label in labels {
+      if label == absorbed { label = kept }
+    }
+  }
+
+  ids = List.filled_by(12, id => u32(id))
+  for id in ids {
+    members = ids.filter(other => labels[other] == labels[id])
+    expect ids.filter(other => groups.are_joined(id, other)) == members
+    expect groups.bytes(id) == members.sum(member => Int(member) + 1)
+    expect groups.holders(id) == members.count(member => member >= id)
+
+    var freed = List<ChunkId>()
+    groups.release(id, chunk => freed.push(chunk))
+    expect freed.sorted() == if members.last() == id { members } else { [] }
+  }
+}
+
+test "an extra holder keeps a group alive" {
+  var groups = singletons(1), freed = List<ChunkId>()
+  groups.hold(0)
+  groups.release(0, chunk => freed.push(chunk))
+  expect freed.is_empty()
+  groups.release(0, chunk => freed.push(chunk))
+  expect freed == [0]
+}
+
+test "joining in a chain makes no long path" {
+  is_new_first = each(true, false)
+  var groups = singletons(1000)
+  for id in u32(1)..1000 {
+    if is_new_first { groups.join(id, id - 1) } else { groups.join(id - 1, id) }
+  }
+
+  for id in u32(0)..1000 { expect groups.depth(id) <= 1 }
+}
+
+test "the worst order of joins makes a logarithmic path, which a search halves" {
+  var groups = singletons(1024)
+  for round in 0..10 {
+    step = 1 << round
+    for pair in 0..512 / step {
+      groups.join(u32(2 * pair * step), u32((2 * pair + 1) * step))
+    }
+  }
+
+  for id in u32(0)..1024 { expect groups.depth(id) <= 10 }
+  expect groups.depth(1023) == 10
+  groups.join(1023, 0)
+  expect groups.depth(1023) == 5
+}
