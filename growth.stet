@@ -1,0 +1,26 @@
+// How an arena grows when something doesn't fit in the chunk that it's filling.
+import ./chunks
+
+pub const first_capacity = chunks.smallest
+
+// Anything larger gets a chunk to itself. So at most a quarter of a full-size chunk is abandoned.
+const largest_shared = chunks.largest / 4
+
+pub data Growth {
+  capacity: Size,
+  // If true, the arena fills the new chunk from now on. Otherwise it carries on with the old one.
+  is_shared: Bool,
+}
+
+// Chooses the chunk for `size` more bytes. Shared chunks at least double, up to the largest size.
+pub fn plan(current_capacity: Size, size: Size) -> Growth {
+  require current_capacity >= chunks.smallest
+
+  claim result.capacity >= size
+  claim if result.is_shared { result.capacity <= chunks.largest } else { result.capacity == size }
+
+  if size > largest_shared { return Growth { capacity: size, is_shared: false } }
+  var capacity = min(2 * current_capacity, chunks.largest)
+  while capacity < size { capacity *= 2 }
+  Growth { capacity, is_shared: true }
+}
