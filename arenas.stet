@@ -56,6 +56,16 @@ pub fn Arenas.release(edit self, take holder: Holder) {
   @groups.release(arena, chunk => @chunks.give_back(chunk))
 }
 
+// Joins two arenas' groups for good, so that all of their chunks last until every holder of either
+// has let go. It copies nothing, and changes nothing if they're already joined.
+pub fn Arenas.fuse(edit self, a: Holder, b: Holder) {
+  claim identical(@chunks, old @chunks) and @filling == old @filling
+
+  @groups.join(a.arena, b.arena)
+}
+
+pub fn Arenas.are_fused(self, a: Holder, b: Holder) -> Bool { @groups.are_joined(a.arena, b.arena) }
+
 // Returns a part whose bytes are all zero.
 pub fn Arenas.allocate(edit self, holder: Holder, size: Size) -> Part {
   id = @chunk_with_room(holder, size)
