@@ -9,10 +9,12 @@ pub module
 import ./chunks { ChunkId, Chunks, Stamp }
 import ./groups { Groups }
 import ./growth
+import ./links { Extent, link_size }
 
 pub const default_spare_limit = 4 << 20
 
 pub type Usage = chunks.Usage
+pub type PartSize = links.PartSize
 
 pub unique type Arenas {
   chunks: Chunks,
@@ -25,10 +27,15 @@ pub unique type Arenas {
 // each one is released exactly once.
 pub unique type Holder { arena: ChunkId } must finish
 
-// Refers to bytes in an arena. It can be copied freely, and doesn't keep the arena alive.
-pub type Part { chunk: ChunkId, stamp: Stamp, start: Size, pub readonly size: Size }
+// Refers to a piece of a message, which has some bytes and some links to other parts. It can be
+// copied freely, and doesn't keep its arena alive.
+pub type Part { extent: Extent, stamp: Stamp }
 
 pub Part is Equal
+
+pub fn Part.size(self) -> Size { @extent.size }
+
+pub fn Part.link_count(self) -> Size { @extent.link_count }
 
 // Up to `spare_limit` bytes of returned chunks are kept for reuse, and the rest are freed.
 pub fn Arenas.new(spare_limit: Size = default_spare_limit) -> Arenas {
@@ -66,22 +73,24 @@ pub fn Arenas.fuse(edit self, a: Holder, b: Holder) {
 
 pub fn Arenas.are_fused(self, a: Holder, b: Holder) -> Bool { @groups.are_joined(a.arena, b.arena) }
 
-// Returns a part whose bytes are all zero.
-pub fn Arenas.allocate(edit self, holder: Holder, size: Size) -> Part {
-  id = @chunk_with_room(holder, size)
+// Returns a part whose bytes are all zero, and whose links are all empty.
+pub fn Arenas.allocate(edit self, holder: Holder, size: PartSize, link_count: u32 = 0) -> Part {
+  footprint = links.footprint(size, link_count)
+  id = @chunk_with_room(holder, footprint)
   edit chunk = @chunks.at(id)
   start = chunk.bytes.size
-  chunk.bytes.grow_by(size, 0)
-  Part { chunk: id, stamp: chunk.stamp, start, size }
+  chunk.bytes.grow_by(footprint, 0)
+  Part { extent: Extent { chunk: id, link_count, start, size }, stamp: chunk.stamp }
 }
 
-// Returns a part with a copy of `bytes`.
-pub fn Arenas.store(edit self, holder: Holder, bytes: [u8]) -> Part {
-  id = @chunk_with_room(holder, bytes.size)
+// Returns a part that has a copy of `bytes`, and whose links are all empty.
+pub fn Arenas.store(edit self, holder: Holder, bytes: [u8], link_count: u32 = 0) -> Part {
+  id = @chunk_with_room(holder, links.footprint(bytes.size, link_count))
   edit chunk = @chunks.at(id)
   start = chunk.bytes.size
+  chunk.bytes.grow_by(Int(link_count) * link_size, 0)
   chunk.bytes.extend(bytes)
-  Part { chunk: id, stamp: chunk.stamp, start, size: bytes.size }
+  Part { extent: Extent { chunk: id, link_count, start, size: bytes.size }, stamp: chunk.stamp }
 }
 
 inline fn Arenas.chunk_with_room(edit self, holder: Holder, size: Size) -> ChunkId {
@@ -99,13 +108,50 @@ fn Arenas.add_chunk(edit self, holder: Holder, size: Size) -> ChunkId {
 }
 
 // Whether a part's group still has a holder. Once this is false, it stays false.
-pub fn Arenas.is_live(self, part: Part) -> Bool { @chunks.has_stamp(part.chunk, part.stamp) }
+pub fn Arenas.is_live(self, part: Part) -> Bool { @chunks.has_stamp(part.extent.chunk, part.stamp) }
 
 // Returns a part's own bytes and not a copy, so they can be changed in place.
 pub fn Arenas.bytes(self, part: Part) -> edit [u8] {
   require @is_live(part)
 
-  @chunks.at(part.chunk).bytes[part.start..part.start + part.size]
+  start = part.extent.start + part.link_count() * link_size
+  @chunks.at(part.extent.chunk).bytes[start..start + part.size()]
+}
+
+// Whether both parts are live and in one group, so that neither can outlast the other.
+pub fn Arenas.can_link(self, a: Part, b: Part) -> Bool {
+  @is_live(a) and @is_live(b) and @groups.are_joined(a.extent.chunk, b.extent.chunk)
+}
+
+// Points one of a part's links at `child`. It panics if they're in different groups.
+pub fn Arenas.link(edit self, parent: Part, index: Int, child: Part) {
+  require @is_live(parent), @is_live(child), 0 <= index < parent.link_count()
+
+  if not @can_link(parent, child) {
+    panic("a link between two groups could dangle, so adopt the child first")
+  }
+
+  links.store(edit @link_slot(parent.extent, index), child.extent)
+}
+
+// Empties one of a part's links.
+pub fn Arenas.unlink(edit self, parent: Part, index: Int) {
+  require @is_live(parent), 0 <= index < parent.link_count()
+
+  links.store(edit @link_slot(parent.extent, index), none)
+}
+
+// Follows one of a part's links, or returns none if it's empty.
+pub fn Arenas.child(self, parent: Part, index: Int) -> Part? {
+  require @is_live(parent), 0 <= index < parent.link_count()
+
+  extent = try links.load(@link_slot(parent.extent, index))
+  Part { extent, stamp: @chunks.at(extent.chunk).stamp }
+}
+
+fn Arenas.link_slot(self, parent: Extent, index: Int) -> edit [u8] {
+  start = parent.start + index * link_size
+  @chunks.at(parent.chunk).bytes[start..start + link_size]
 }
 
 // The bytes that a holder keeps alive, which is the capacity of all of its group's chunks.

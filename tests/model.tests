@@ -6,7 +6,7 @@ import random
 // The spec doesn't say how large chunks are, so a group is charged for what the pool takes while
 // that group is allocating.
 data ModelGroup { chunks: Int = 0, bytes: Int = 0 }
-data ModelPart { group: Int, bytes: List<u8> }
+data ModelPart { group: Int, bytes: List<u8>, children: List<Int?> }
 
 // `holder_groups` is in the same order as the real holders, and `parts` as the real parts.
 type Model {
@@ -49,15 +49,18 @@ fn Model.fuse(edit self, kept: Int, absorbed: Int) {
 // A pick chooses among the current holders or the live parts, counting round.
 type Pick = u8
 type Length = Int where 0 <= it <= 20_000
+type LinkCount = u32 where it <= 3
 
 type Step =
   | open
   | hold(Pick)
   | release(Pick)
   | fuse(Pick, Pick)
-  | allocate(Pick, Length)
-  | store(Pick, Length)
+  | allocate(Pick, Length, LinkCount)
+  | store(Pick, Length, LinkCount)
   | overwrite(Pick)
+  | link(Pick, Pick)
+  | unlink(Pick)
 
 type World {
   pool: Arenas,
@@ -85,11 +88,27 @@ fn World.release(edit self, holder: Int) {
   @model.holder_groups.remove(holder)
 }
 
-fn World.record(edit self, holder: Int, part: Part, bytes: [u8]) {
+fn World.record(edit self, holder: Int, part: Part, bytes: [u8], link_count: Size) {
   group = @model.holder_groups[holder]
   @parts.push(part)
-  @model.parts.push(ModelPart { group, bytes })
+  @model.parts.push(ModelPart { group, bytes, children: List<Int?>.filled(link_count, none) })
   @model.charge(group, @pool.usage())
+}
+
+// Points each link of one part at a part of its own group.
+fn World.link(edit self, first: Pick, second: Pick) {
+  parent = @pick_part(first) else return
+  group = @model.parts[parent].group
+  for n, part in @parts {
+    expect @pool.can_link(@parts[parent], part) == (@model.parts[n].group == group)
+  }
+
+  kin = List.filled_by(@parts.size, n => n).filter(n => @model.parts[n].group == group)
+  for index in 0..@model.parts[parent].children.size {
+    child = kin[(Int(second) >> index) % kin.size]
+    @pool.link(@parts[parent], index, @parts[child])
+    @model.parts[parent].children[index] = child
+  }
 }
 
 fn World.apply(edit self, step: Step) {
@@ -108,20 +127,25 @@ fn World.apply(edit self, step: Step) {
       @pool.fuse(@holders[a], @holders[b])
       @model.fuse(@model.holder_groups[a], @model.holder_groups[b])
     }
-    :allocate(pick, size) => {
+    :allocate(pick, size, link_count) => {
       holder = @pick_holder(pick)
-      part = @pool.allocate(@holders[holder], size)
-      @record(holder, part, List.filled(size, u8(0)))
+      part = @pool.allocate(@holders[holder], size, link_count)
+      @record(holder, part, List.filled(size, u8(0)), link_count)
     }
-    :store(pick, size) => {
+    :store(pick, size, link_count) => {
       holder = @pick_holder(pick)
       bytes = List.filled_by(size, n => u8.wrap(n + @parts.size))
-      part = @pool.store(@holders[holder], bytes)
-      @record(holder, part, bytes)
+      part = @pool.store(@holders[holder], bytes, link_count)
+      @record(holder, part, bytes, link_count)
     }
     :overwrite(pick) => if @pick_part(pick) is some(part) {
       @pool.bytes(@parts[part]).fill(pick)
       @model.parts[part].bytes.fill(pick)
+    }
+    :link(first, second) => @link(first, second)
+    :unlink(pick) => if @pick_part(pick) is some(part) and @parts[part].link_count() > 0 {
+      @pool.unlink(@parts[part], 0)
+      @model.parts[part].children[0] = none
     }
   }
 }
@@ -144,6 +168,10 @@ fn World.expect_agreement(self) {
     expect @pool.is_live(@parts[n]) == @model.is_held(expected.group)
     if not @model.is_held(expected.group) { continue }
     expect @pool.bytes(@parts[n]) == expected.bytes
+    expect @parts[n].link_count() == expected.children.size
+    for index, child in expected.children {
+      expect @pool.child(@parts[n], index) == child.map(number => @parts[number])
+    }
   }
 }
 
@@ -172,14 +200,17 @@ test "short runs agree with the model" (steps: List<Step>, spare_limit: u16) {
 fn random_step(edit rng: random.Rng) -> Step {
   (a, b) = (u8(rng.below(256)), u8(rng.below(256)))
   size = rng.below(if rng.below(30) == 0 { 20_000 } else { 200 })
-  match rng.below(12) {
+  link_count = u32(rng.below(4))
+  match rng.below(16) {
     0 | 1 => :open
     2 => :hold(a)
     3 | 4 | 5 => :release(a)
     6 => :fuse(a, b)
-    7 => :allocate(a, size)
-    8 | 9 => :store(a, size)
-    else => :overwrite(a)
+    7 => :allocate(a, size, link_count)
+    8 | 9 => :store(a, size, link_count)
+    10 => :overwrite(a)
+    11 => :unlink(a)
+    else => :link(a, b)
   }
 }
 
