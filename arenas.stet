@@ -6,6 +6,8 @@
 
 pub module
 
+part adoption
+
 import ./chunks { ChunkId, Chunks, Stamp }
 import ./groups { Groups }
 import ./growth

@@ -1,0 +1,81 @@
+// Adoption brings a part, with all that it links to, into a holder's group, by copying or by
+// fusing.
+
+part of arenas
+
+// How much the adopter's `retained_bytes` grows under each choice.
+pub data Costs {
+  // The new chunks that a copy needs. This is 0 if it fits in the chunk that the arena is filling.
+  if_copied: Int,
+  // All the chunks of the part's group. This is 0 if the adopter is already in that group.
+  if_fused: Int,
+}
+
+// Reports what adopting a part would retain, and changes nothing.
+pub fn Arenas.weigh(self, holder: Holder, part: Part) -> Costs {
+  require @is_live(part)
+
+  @costs(holder, part, @outline(part.extent))
+}
+
+fn Arenas.costs(self, holder: Holder, part: Part, outline: Outline) -> Costs {
+  source = part.extent.chunk
+
+  Costs {
+    if_copied: @bytes_to_place(holder, outline.extents),
+    if_fused: if @groups.are_joined(holder.arena, source) { 0 } else { @groups.bytes(source) },
+  }
+}
+
+// The bytes of the chunks that the arena would add, if it allocated these parts in this order.
+fn Arenas.bytes_to_place(self, holder: Holder, extents: [Extent]) -> Int {
+  filling = @chunks.at(@filling[holder.arena])
+  var capacity = filling.capacity, room = filling.room(), added = 0
+  for extent in extents {
+    footprint = links.footprint(extent.size, extent.link_count)
+    if footprint <= room {
+      room -= footprint
+      continue
+    }
+
+    plan = growth.plan(capacity, footprint)
+    added += plan.capacity
+    if plan.is_shared {
+      (capacity, room) = (plan.capacity, plan.capacity - footprint)
+    }
+  }
+
+  added
+}
+
+// A part and all that it reaches. Each is listed once, however many links lead to it.
+type Outline {
+  // The part itself is first.
+  extents: List<Extent>,
+  // For each link of each extent in turn, its target's position in `extents`.
+  targets: List<Int?> = [],
+}
+
+// The search is breadth first, so that a long chain can't overflow the stack.
+fn Arenas.outline(self, root: Extent) -> Outline {
+  var outline = Outline { extents: [root] }
+  if root.link_count == 0 { return outline }
+
+  var positions = Map.of_pairs([(root, 0)]), visited = 0
+  while visited < outline.extents.size {
+    parent = outline.extents[visited]
+    visited += 1
+    for index in 0..Int(parent.link_count) {
+      child = links.load(@link_slot(parent, index)) else {
+        outline.targets.push(none)
+        continue
+      }
+
+      position = positions.get_or_insert(child, outline.extents.size)
+      if position == outline.extents.size { outline.extents.push(child) }
+      outline.targets.push(position)
+    }
+  }
+
+  outline
+}
