@@ -11,6 +11,30 @@ pub data Costs {
   if_fused: Int,
 }
 
+pub type Choice = copied | fused
+
+// `part` is in the adopter's group. It's the original after fusing, and otherwise the copy.
+pub data Adoption { part: Part, choice: Choice, costs: Costs }
+
+// Makes a part, and all that it links to, last as long as the holder's group. It fuses the two
+// groups if that retains at most `limit` extra bytes, and otherwise copies.
+pub fn Arenas.adopt(edit self, holder: Holder, part: Part, limit: Size) -> Adoption {
+  require @is_live(part)
+
+  claim result.costs == (old self).weigh(holder, part)
+  claim (result.choice == :copied) == (result.costs.if_fused > limit)
+  claim if result.choice == :fused { result.part == part and identical(@chunks, old @chunks) }
+
+  outline = @outline(part.extent)
+  costs = @costs(holder, part, outline)
+  if costs.if_fused > limit {
+    return Adoption { part: @copy_outline(holder, outline), choice: :copied, costs }
+  }
+
+  @groups.join(holder.arena, part.extent.chunk)
+  Adoption { part, choice: :fused, costs }
+}
+
 // Reports what adopting a part would retain, and changes nothing.
 pub fn Arenas.weigh(self, holder: Holder, part: Part) -> Costs {
   require @is_live(part)
@@ -78,4 +102,30 @@ fn Arenas.outline(self, root: Extent) -> Outline {
   }
 
   outline
+}
+
+// Copies parts from another group into the holder's arena, and returns the copy of the first.
+fn Arenas.copy_outline(edit self, holder: Holder, take outline: Outline) -> Part {
+  var copies = take outline.extents
+  for edit extent in copies { extent = @copy_bytes(holder, extent) }
+
+  var next_target = 0
+  for parent in copies {
+    for index in 0..Int(parent.link_count) {
+      target = outline.targets[next_target].map(position => copies[position])
+      links.store(edit @link_slot(parent, index), target)
+      next_target += 1
+    }
+  }
+
+  @part_at(copies[0])
+}
+
+// The copy's links still lead to the original's children, so the caller has to replace them.
+fn Arenas.copy_bytes(edit self, holder: Holder, original: Extent) -> Extent {
+  footprint = links.footprint(original.size, original.link_count)
+  chunk = @chunk_with_room(holder, footprint)
+  start = @chunks.at(chunk).bytes.size
+  @chunks.append_from(chunk, original.chunk, original.start, footprint)
+  Extent { ..original, chunk, start }
 }

@@ -147,7 +147,10 @@ pub fn Arenas.unlink(edit self, parent: Part, index: Int) {
 pub fn Arenas.child(self, parent: Part, index: Int) -> Part? {
   require @is_live(parent), 0 <= index < parent.link_count()
 
-  extent = try links.load(@link_slot(parent.extent, index))
+  @part_at(try links.load(@link_slot(parent.extent, index)))
+}
+
+fn Arenas.part_at(self, extent: Extent) -> Part {
   Part { extent, stamp: @chunks.at(extent.chunk).stamp }
 }
 

@@ -52,6 +52,13 @@ pub fn Chunks.has_stamp(self, id: ChunkId, stamp: Stamp) -> Bool {
   id < @slots.size and @slots[id].stamp == stamp
 }
 
+// Copies `size` bytes of one chunk onto the end of a different one.
+pub fn Chunks.append_from(edit self, to: ChunkId, source: ChunkId, start: Size, size: Size) {
+  @slots.edit_two(to, source, (edit target, edit original) => {
+    target.bytes.extend(original.bytes[start..start + size])
+  })
+}
+
 // Returns an empty chunk. If its id hasn't been used before, it's the lowest such id.
 pub fn Chunks.take_chunk(edit self, capacity: Size) -> ChunkId {
   claim @slots[result].stamp == @usage.chunks_taken

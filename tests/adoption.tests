@@ -34,3 +34,85 @@ test "a copy's cost counts each part that's reached once, even around a cycle" {
   pool.release(adopter)
   pool.release(source)
 }
+
+test "adoption fuses at the limit, and the source's chunks then outlive its holder" {
+  var pool = Arenas()
+  adopter = pool.open()
+  source = pool.open()
+  _ = pool.allocate(source, 100_000)
+  name = pool.store(source, "name")
+
+  adoption = pool.adopt(adopter, name, limit: 100_256)
+  expect adoption.choice == :fused and adoption.part == name
+  pool.release(source)
+  expect pool.bytes(name) == "name".bytes and pool.usage().live_bytes == 256 + 100_256
+  pool.release(adopter)
+}
+
+test "adoption copies one byte past the limit, and the source's chunks return with its holder" {
+  var pool = Arenas()
+  adopter = pool.open()
+  source = pool.open()
+  _ = pool.allocate(source, 100_000)
+  name = pool.store(source, "name")
+
+  adoption = pool.adopt(adopter, name, limit: 100_255)
+  expect adoption.choice == :copied and not pool.are_fused(adopter, source)
+  expect adoption.costs == Costs { if_copied: 0, if_fused: 100_256 }
+  pool.release(source)
+  expect pool.bytes(adoption.part) == "name".bytes and pool.usage().live_bytes == 256
+  pool.release(adopter)
+}
+
+test "a part of the adopter's own group is never copied" {
+  var pool = Arenas()
+  arena = pool.open()
+  name = pool.store(arena, "name")
+  adoption = pool.adopt(arena, name, limit: 0)
+  expect adoption.choice == :fused and adoption.part == name and pool.holder_count(arena) == 1
+  pool.release(arena)
+}
+
+test "a copy keeps shared children and cycles, and is separate from the original" {
+  var pool = Arenas()
+  adopter = pool.open()
+  source = pool.open()
+  root = pool.store(source, "root", link_count: 5)
+  empty = pool.store(source, "")  // This starts at the same place as the leaf.
+  leaf = pool.store(source, "leaf")
+  for index, child in [leaf, leaf, root, empty] { pool.link(root, index, child) }
+
+  copied = pool.adopt(adopter, root, limit: 0).part
+  pool.bytes(leaf).fill(0)
+  pool.release(source)
+  expect pool.child(copied, 0) is some(child) and pool.bytes(child) == "leaf".bytes
+  expect pool.child(copied, 1) == pool.child(copied, 0) and pool.child(copied, 2) == copied
+  expect pool.child(copied, 3)?.size() == 0 and pool.child(copied, 4) is none
+  pool.release(adopter)
+}
+
+test "a chain that spans many chunks is copied whole, for the bytes that were reported" {
+  var pool = Arenas()
+  adopter = pool.open()
+  source = pool.open()
+  var head = pool.store(source, "0", link_count: 1)
+  for n in 1..20_000 {
+    next = pool.store(source, "{n}", link_count: 1)
+    pool.link(next, 0, head)
+    head = next
+  }
+
+  adoption = pool.adopt(adopter, head, limit: 0)
+  pool.release(source)
+  expect pool.retained_bytes(adopter) == 256 + adoption.costs.if_copied
+
+  var at = some(adoption.part), left = 20_000
+  while at is some(part) {
+    left -= 1
+    expect pool.bytes(part) == "{left}".bytes
+    at = pool.child(part, 0)
+  }
+
+  expect left == 0
+  pool.release(adopter)
+}

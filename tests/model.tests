@@ -51,6 +51,9 @@ type Pick = u8
 type Length = Int where 0 <= it <= 20_000
 type LinkCount = u32 where it <= 3
 
+// A limit is set against what fusing would cost, so that many adoptions are at the boundary.
+type Limit = zero | just_under | exact | huge
+
 type Step =
   | open
   | hold(Pick)
@@ -61,6 +64,7 @@ type Step =
   | overwrite(Pick)
   | link(Pick, Pick)
   | unlink(Pick)
+  | adopt(Pick, Pick, Limit)
 
 type World {
   pool: Arenas,
@@ -111,6 +115,56 @@ fn World.link(edit self, first: Pick, second: Pick) {
   }
 }
 
+fn World.adopt(edit self, holder: Int, original: Int, limit: Limit) {
+  (group, source) = (@model.holder_groups[holder], @model.parts[original].group)
+  extra = if group == source { 0 } else { @model.groups[source].bytes }
+  limit_bytes = match limit {
+    :zero => 0
+    :just_under => max(extra - 1, 0)
+    :exact => extra
+    :huge => 1 << 56
+  }
+
+  before = @pool.retained_bytes(@holders[holder])
+  costs = @pool.weigh(@holders[holder], @parts[original])
+  adoption = @pool.adopt(@holders[holder], @parts[original], limit_bytes)
+  growth = @pool.retained_bytes(@holders[holder]) - before
+  expect adoption.costs == costs and costs.if_fused == extra
+
+  if extra > limit_bytes {
+    expect adoption.choice == :copied and growth == costs.if_copied
+    var copies = Map<Int, Int>()
+    _ = @record_copy(holder, original, adoption.part, edit copies)
+  } else {
+    expect adoption.choice == :fused and growth == extra and adoption.part == @parts[original]
+    @model.fuse(group, source)
+  }
+}
+
+// Adds the parts that a copy should have to the model, and returns the first one's number. The real
+// links are only followed to learn each new part's handle, and `expect_agreement` judges them.
+fn World.record_copy(
+  edit self,
+  holder: Int,
+  original: Int,
+  part: Part,
+  edit copies: Map<Int, Int>,
+) -> Int {
+  if copies.get(original) is some(number) { return number }
+  number = @parts.size
+  copies[original] = number
+  expected = copy @model.parts[original]
+  @record(holder, part, expected.bytes, expected.children.size)
+  for index, child in expected.children {
+    original_child = child else continue
+    copied_child = @pool.child(part, index) else panic("the copy lost a link")
+    recorded = @record_copy(holder, original_child, copied_child, edit copies)
+    @model.parts[number].children[index] = recorded
+  }
+
+  number
+}
+
 fn World.apply(edit self, step: Step) {
   if @holders.is_empty() { @open() }
 
@@ -141,6 +195,9 @@ fn World.apply(edit self, step: Step) {
     :overwrite(pick) => if @pick_part(pick) is some(part) {
       @pool.bytes(@parts[part]).fill(pick)
       @model.parts[part].bytes.fill(pick)
+    }
+    :adopt(holder, pick, limit) => if @pick_part(pick) is some(part) {
+      @adopt(@pick_holder(holder), part, limit)
     }
     :link(first, second) => @link(first, second)
     :unlink(pick) => if @pick_part(pick) is some(part) and @parts[part].link_count() > 0 {
@@ -201,7 +258,7 @@ fn random_step(edit rng: random.Rng) -> Step {
   (a, b) = (u8(rng.below(256)), u8(rng.below(256)))
   size = rng.below(if rng.below(30) == 0 { 20_000 } else { 200 })
   link_count = u32(rng.below(4))
-  match rng.below(16) {
+  match rng.below(18) {
     0 | 1 => :open
     2 => :hold(a)
     3 | 4 | 5 => :release(a)
@@ -210,6 +267,7 @@ fn random_step(edit rng: random.Rng) -> Step {
     8 | 9 => :store(a, size, link_count)
     10 => :overwrite(a)
     11 => :unlink(a)
+    12 | 13 => :adopt(a, b, Limit.all[rng.below(Limit.all.size)])
     else => :link(a, b)
   }
 }
