@@ -1,0 +1,119 @@
+// Times each operation on many items, and checks the answers. Its argument is how many.
+import arenas { Arenas, Holder, Part }
+import random
+
+const field_text = "a field of 24 bytes, ok."
+const fields_per_message = 50
+
+fn timed(name: Str, count: Size, work: fn()) {
+  start = Clock.monotonic()
+  work()
+  nanoseconds = F64((Clock.monotonic() - start).micros()) * 1000.0 / F64(count)
+  Console.print("{name.pad_end(44)}{nanoseconds.to_fixed(1).pad_start(8)} ns")
+}
+
+fn check(is_right: Bool) {
+  if not is_right { panic("wrong answer") }
+}
+
+// Builds and drops short messages, in arenas and then with a List for each field.
+fn time_messages(edit pool: Arenas, count: Size) {
+  messages = count.ceil_div(fields_per_message)
+  var parts = List<Part>(), lists = List<List<u8>>(), arena_total = 0, list_total = 0
+  timed("store and read a field", messages * fields_per_message, () => {
+    for _ in 0..messages {
+      arena = pool.open()
+      for n in 0..fields_per_message { parts.push(pool.store(arena, field_text[n % 8..])) }
+      for part in parts { arena_total += pool.bytes(part)[0] }
+      parts.clear()
+      pool.release(arena)
+    }
+  })
+
+  timed("the same, with a List for each field", messages * fields_per_message, () => {
+    for _ in 0..messages {
+      for n in 0..fields_per_message { lists.push(copy field_text.bytes[n % 8..]) }
+      for list in lists { list_total += list[0] }
+      lists.clear()
+    }
+  })
+
+  check(arena_total == list_total)
+  timed("open and release an arena", count, () => {
+    for _ in 0..count { pool.release(pool.open()) }
+  })
+}
+
+fn time_fusing(edit pool: Arenas, count: Size) {
+  var holders = List<Holder>(), rng = random.new(1)
+  for _ in 0..count { holders.push(pool.open()) }
+
+  timed("fuse two arenas at random", count, () => {
+    for _ in 0..count {
+      pool.fuse(holders[rng.below(count)], holders[rng.below(count)])
+    }
+  })
+
+  timed("fuse each arena with the next", count, () => {
+    for n in 1..count { pool.fuse(holders[n], holders[n - 1]) }
+  })
+
+  check(pool.holder_count(holders[0]) == count)
+  timed("release them, for each arena", count, () => {
+    while holders.pop() is some(holder) { pool.release(holder) }
+  })
+
+  holders.drop_empty()
+}
+
+// Builds a binary tree of `size` parts.
+fn tree(edit pool: Arenas, arena: Holder, size: Size) -> Part {
+  if size == 1 { return pool.store(arena, field_text) }
+  root = pool.store(arena, field_text, link_count: 2)
+  for index, child_size in [size / 2, (size - 1) / 2] {
+    if child_size == 0 { continue }
+    child = tree(edit pool, arena, child_size)
+    pool.link(root, index, child)
+  }
+
+  root
+}
+
+// Builds messages of `size` parts, and adopts each one by copying and then by fusing.
+fn time_adoption(edit pool: Arenas, count: Size, size: Size) {
+  adopter = pool.open()
+  var roots = List<Part>(), sources = List<Holder>()
+  for n in 0..count.ceil_div(size) {
+    sources.push(pool.open())
+    roots.push(tree(edit pool, sources[n], size))
+  }
+
+  for choice in arenas.Choice.all {
+    limit = if choice == :copied { 0 } else { 1 << 50 }
+    timed("adopt a tree of {size}, {choice.name}, per part", roots.size * size, () => {
+      for root in roots { check(pool.adopt(adopter, root, limit).choice == choice) }
+    })
+  }
+
+  for source in take sources { pool.release(source) }
+  check(roots.all(root => pool.bytes(root) == field_text.bytes))
+  pool.release(adopter)
+}
+
+fn main() -> u8 {
+  count = Size.of(Env.args().first()?.to_int() else 0) else 0
+  if count == 0 {
+    Log.line("usage: bench COUNT")
+    return 2
+  }
+
+  var pool = Arenas()
+  time_messages(edit pool, count)
+  time_fusing(edit pool, count)
+  for size in [1, 15, count] { time_adoption(edit pool, count, size) }
+
+  usage = pool.usage()
+  check(usage.live_bytes == 0 and usage.chunks_returned == usage.chunks_taken)
+  Console.print("all {usage.chunks_taken} chunks returned")
+  0
+}

@@ -1,0 +1,43 @@
+#!/bin/sh
+# Each of these mistakes has to be stopped, either by the compiler or by a panic at the call.
+set -e
+mkdir -p tmp/misuse
+
+# Takes a name, the message that's expected, and the lines that make the mistake.
+expect_stopped() {
+  cat > "tmp/misuse/$1.stet" <<END
+import arenas { Arenas }
+
+fn main() {
+  var pool = Arenas()
+  a = pool.open()
+  b = pool.open()
+  parent = pool.store(a, "parent", link_count: 1)
+  child = pool.store(b, "child")
+  Console.print("{parent.size()} {child.size()}")
+  $3
+  pool.release(a)
+}
+END
+  if (stet build "tmp/misuse/$1.stet" --dev -o "tmp/misuse/$1" && "tmp/misuse/$1") \
+    > "tmp/misuse/$1.log" 2>&1; then
+    echo "$1 wasn't stopped"
+    exit 1
+  fi
+
+  if ! grep -q "$2" "tmp/misuse/$1.log"; then
+    echo "$1 was stopped for another reason:"
+    cat "tmp/misuse/$1.log"
+    exit 1
+  fi
+}
+
+# A `require` fails at the line that has the mistake.
+unmet='Requires at .*\.stet:10'
+
+expect_stopped never_released 'not-finished' ''
+expect_stopped released_twice 'use-after-move' 'pool.release(b); pool.release(b)'
+expect_stopped read_after_release "$unmet" 'pool.release(b); Console.print("{pool.bytes(child)[0]}")'
+expect_stopped adopt_after_release "$unmet" 'pool.release(b); _ = pool.adopt(a, child, 0)'
+expect_stopped link_across_groups 'adopt the child first' 'pool.link(parent, 0, child); pool.release(b)'
+expect_stopped link_out_of_range "$unmet" 'pool.link(parent, 1, parent); pool.release(b)'
