@@ -80,12 +80,12 @@ type Outline {
   targets: List<Int?> = [],
 }
 
+// Up to this many extents, searching the list is faster than building a hash table.
+const short_outline = 32
+
 // The search is breadth first, so that a long chain can't overflow the stack.
 fn Arenas.outline(self, root: Extent) -> Outline {
-  var outline = Outline { extents: [root] }
-  if root.link_count == 0 { return outline }
-
-  var positions = Map.of_pairs([(root, 0)]), visited = 0
+  var outline = Outline { extents: [root] }, keys = Map<u64, ()>(), visited = 0
   while visited < outline.extents.size {
     parent = outline.extents[visited]
     visited += 1
@@ -95,13 +95,21 @@ fn Arenas.outline(self, root: Extent) -> Outline {
         continue
       }
 
-      position = positions.get_or_insert(child, outline.extents.size)
+      position = position_of(child, outline.extents, edit keys)
       if position == outline.extents.size { outline.extents.push(child) }
       outline.targets.push(position)
     }
   }
 
   outline
+}
+
+// Returns where `extent` is in `extents`, or their size if it's new and so is about to be pushed.
+// Once the list is long, `keys` has an entry for each extent, in the same order.
+fn position_of(extent: Extent, extents: [Extent], edit keys: Map<u64, ()>) -> Int {
+  if extents.size <= short_outline { return extents.find(extent) else extents.size }
+  for listed in extents[keys.size..] { keys[listed.key()] = () }
+  keys.position_or_insert(extent.key(), ())
 }
 
 // Copies parts from another group into the holder's arena, and returns the copy of the first.

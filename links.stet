@@ -18,6 +18,12 @@ pub data Extent { chunk: ChunkId, link_count: u32, start: Start, size: PartSize 
 // The bytes of a chunk that a part takes up.
 pub fn footprint(size: PartSize, link_count: u32) -> Size { Int(link_count) * link_size + size }
 
+// Tells live parts apart. Two of them only start at the same place if one takes up no bytes.
+pub fn Extent.key(self) -> u64 {
+  is_empty = @size == 0 and @link_count == 0
+  (u64(@chunk) << 32) + (u64(@start) << 1) + u64(is_empty)
+}
+
 // The start is stored plus one, so that a link whose bytes are all zero is empty.
 pub fn store(edit slot: [u8], target: Extent?) {
   require slot.size == link_size

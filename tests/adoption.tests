@@ -1,4 +1,5 @@
-import arenas { Arenas, Costs }
+import arenas { Arenas, Costs, Part }
+import random
 
 test "fusing costs the whole source group, and copying only the chunks that it adds" {
   var pool = Arenas()
@@ -115,4 +116,38 @@ test "a chain that spans many chunks is copied whole, for the bytes that were re
 
   expect left == 0
   pool.release(adopter)
+}
+
+type PartCount = Int where 1 <= it <= 150
+
+// The root links to every part, and their own links go anywhere. Many of them are empty, and so
+// start where another does. The sizes are on both sides of where the search starts to hash.
+test "a copy of a tangled message has the original's shape" (count: PartCount, seed: Int) {
+  var pool = Arenas(), rng = random.new(seed), parts = List<Part>()
+  adopter = pool.open()
+  source = pool.open()
+  root = pool.allocate(source, 0, link_count: u32(count))
+  for n in 0..count {
+    parts.push(pool.store(source, "{n}".repeat(rng.below(2)), link_count: u32(rng.below(3))))
+    pool.link(root, n, parts[n])
+  }
+
+  for part in parts {
+    for index in 0..part.link_count() { pool.link(part, index, parts[rng.below(count)]) }
+  }
+
+  adoption = pool.adopt(adopter, root, limit: 0)
+  expect pool.retained_bytes(adopter) == 256 + adoption.costs.if_copied
+  copies = List.filled_by(count, n => pool.child(adoption.part, n) else panic("a link was lost"))
+  for n, part in parts {
+    expect pool.can_link(adoption.part, copies[n])
+    expect pool.bytes(copies[n]) == pool.bytes(part) and copies[n].link_count() == part.link_count()
+    for index in 0..part.link_count() {
+      target = parts.find_where(other => pool.child(part, index) == other)
+      expect pool.child(copies[n], index) == target.map(position => copies[position])
+    }
+  }
+
+  pool.release(adopter)
+  pool.release(source)
 }
