@@ -72,6 +72,8 @@ fn tree(edit pool: Arenas, arena: Holder, size: Size) -> Part {
   root = pool.store(arena, field_text, link_count: 2)
   for index, child_size in [size / 2, (size - 1) / 2] {
     if child_size == 0 { continue }
+
+    // allow(may-not-terminate): the size halves at each level.
     child = tree(edit pool, arena, child_size)
     pool.link(root, index, child)
   }
@@ -101,12 +103,16 @@ fn time_adoption(edit pool: Arenas, count: Size, size: Size) {
 }
 
 fn main() -> u8 {
-  count = Size.of(Env.args().first()?.to_int() else 0) else 0
-  if count == 0 {
-    Log.line("usage: bench COUNT")
-    return 2
+  if Env.args() is [arg] and arg.to_int() is some(count) and 1 <= count < 1 << 32 {
+    run(count)
+    return 0
   }
 
+  Log.line("usage: bench COUNT")
+  2
+}
+
+fn run(count: Size) {
   var pool = Arenas()
   time_messages(edit pool, count)
   time_fusing(edit pool, count)
@@ -115,5 +121,4 @@ fn main() -> u8 {
   usage = pool.usage()
   check(usage.live_bytes == 0 and usage.chunks_returned == usage.chunks_taken)
   Console.print("all {usage.chunks_taken} chunks returned")
-  0
 }
