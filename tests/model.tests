@@ -1,24 +1,25 @@
 // Runs the same steps on the package and on a plain model, in which a group is a label and fusing
-// relabels everything. It sees only what a user does.
+// relabels everything. It sees only what a user does, and predicts every answer.
 import arenas { Arenas, Holder, Part }
 import random
+import ./ledger { Filling, Group, Ledger }
 
-// The spec doesn't say how large chunks are, so a group is charged for what the pool takes while
-// that group is allocating.
-data ModelGroup { chunks: Int = 0, bytes: Int = 0 }
 data ModelPart { group: Int, bytes: List<u8>, children: List<Int?> }
 
-// `holder_groups` is in the same order as the real holders, and `parts` as the real parts.
+// The two lists for holders are in the same order as the real holders, and `parts` as the real
+// parts. A group's label is the number of one of its arenas.
 type Model {
-  groups: List<ModelGroup> = [],
+  ledger: Ledger,
+  arenas: List<Filling> = [],
+  groups: List<Group> = [],
+  holder_arenas: List<Int> = [],
   holder_groups: List<Int> = [],
   parts: List<ModelPart> = [],
-  chunks_taken: Int = 0,
 }
 
 fn Model.is_held(self, group: Int) -> Bool { @holder_groups.has(group) }
 
-fn Model.held_total(self, amount: fn(ModelGroup) -> Int) -> Int {
+fn Model.held_total(self, amount: fn(Group) -> Int) -> Int {
   var total = 0
   for label, group in @groups {
     if @is_held(label) { total += amount(group) }
@@ -27,16 +28,38 @@ fn Model.held_total(self, amount: fn(ModelGroup) -> Int) -> Int {
   total
 }
 
-fn Model.charge(edit self, group: Int, usage: arenas.Usage) {
-  @groups[group].chunks += usage.chunks_taken - @chunks_taken
-  @groups[group].bytes += usage.live_bytes - @held_total(held => held.bytes)
-  @chunks_taken = usage.chunks_taken
+fn Model.place(edit self, holder: Int, size: Int, link_count: Int) {
+  capacity = @arenas[@holder_arenas[holder]].place(size, link_count) else return
+  group = @holder_groups[holder]
+  @groups[group] = ledger.joined(@groups[group], @ledger.take_chunk(capacity))
+}
+
+// The parts that a copy needs, in the order that it places them, which is breadth first.
+fn Model.reached(self, root: Int) -> List<Int> {
+  var found = [root].list(), visited = 0
+  while visited < found.size {
+    for child in @parts[found[visited]].children {
+      if child is some(number) { found.push_unique(number) }
+    }
+
+    visited += 1
+  }
+
+  found
+}
+
+fn Model.copy_cost(self, holder: Int, root: Int) -> Int {
+  var filling = @arenas[@holder_arenas[holder]], added = 0
+  for number in @reached(root) {
+    added += filling.place(@parts[number].bytes.size, @parts[number].children.size) else 0
+  }
+
+  added
 }
 
 fn Model.fuse(edit self, kept: Int, absorbed: Int) {
   if kept == absorbed { return }
-  @groups[kept].chunks += @groups[absorbed].chunks
-  @groups[kept].bytes += @groups[absorbed].bytes
+  @groups[kept] = ledger.joined(@groups[kept], @groups[absorbed])
   for edit group in @holder_groups {
     if group == absorbed { group = kept }
   }
@@ -49,7 +72,7 @@ fn Model.fuse(edit self, kept: Int, absorbed: Int) {
 // A pick chooses among the current holders or the live parts, counting round.
 type Pick = u8
 type Length = Int where 0 <= it <= 20_000
-type LinkCount = u32 where it <= 3
+type LinkCount = u32 where it <= 10
 
 // A limit is set against what fusing would cost, so that many adoptions are at the boundary.
 type Limit = zero | just_under | exact | huge
@@ -61,17 +84,13 @@ type Step =
   | fuse(Pick, Pick)
   | allocate(Pick, Length, LinkCount)
   | store(Pick, Length, LinkCount)
+  | decode(Pick, Int)
   | overwrite(Pick)
   | link(Pick, Pick)
   | unlink(Pick)
   | adopt(Pick, Pick, Limit)
 
-type World {
-  pool: Arenas,
-  holders: List<Holder> = [],
-  parts: List<Part> = [],
-  model: Model = Model {},
-}
+type World { pool: Arenas, holders: List<Holder> = [], parts: List<Part> = [], model: Model }
 
 fn World.pick_holder(self, pick: Pick) -> Int { Int(pick) % @holders.size }
 
@@ -83,20 +102,46 @@ fn World.pick_part(self, pick: Pick) -> Int? {
 fn World.open(edit self) {
   @holders.push(@pool.open())
   @model.holder_groups.push(@model.groups.size)
-  @model.groups.push(ModelGroup {})
-  @model.charge(@model.groups.size - 1, @pool.usage())
+  @model.holder_arenas.push(@model.arenas.size)
+  @model.arenas.push(Filling {})
+  @model.groups.push(@model.ledger.take_chunk(256))
 }
 
 fn World.release(edit self, holder: Int) {
   @pool.release(@holders.remove(holder))
-  @model.holder_groups.remove(holder)
+  @model.holder_arenas.remove(holder)
+  group = @model.holder_groups.remove(holder)
+  if not @model.is_held(group) { @model.ledger.give_back(@model.groups[group]) }
 }
 
 fn World.record(edit self, holder: Int, part: Part, bytes: [u8], link_count: Size) {
   group = @model.holder_groups[holder]
   @parts.push(part)
   @model.parts.push(ModelPart { group, bytes, children: List<Int?>.filled(link_count, none) })
-  @model.charge(group, @pool.usage())
+}
+
+fn World.store(edit self, holder: Int, size: Size, link_count: u32) {
+  bytes = List.filled_by(size, n => u8.wrap(n + @parts.size))
+  part = @pool.store(@holders[holder], bytes, link_count)
+  @model.place(holder, size, link_count)
+  @record(holder, part, bytes, link_count)
+}
+
+// Builds a message like the gateway's: a tree of 10 to 200 parts, each of 4 to 64 bytes.
+fn World.decode(edit self, holder: Int, seed: Int) {
+  var rng = random.new(seed), empty_links = List<(Int, Int)>()
+  for n in 0..rng.between(10, 200) {
+    child = @parts.size
+    link_count = if empty_links.size <= 1 { 6 } else { rng.below(3) }
+    @store(holder, rng.between(4, 64), u32(link_count))
+    if n > 0 {
+      (parent, index) = empty_links.swap_remove(rng.below(empty_links.size))
+      @pool.link(@parts[parent], index, @parts[child])
+      @model.parts[parent].children[index] = child
+    }
+
+    for index in 0..link_count { empty_links.push((child, index)) }
+  }
 }
 
 // Points each link of one part at a part of its own group.
@@ -117,7 +162,7 @@ fn World.link(edit self, first: Pick, second: Pick) {
 
 fn World.adopt(edit self, holder: Int, original: Int, limit: Limit) {
   (group, source) = (@model.holder_groups[holder], @model.parts[original].group)
-  extra = if group == source { 0 } else { @model.groups[source].bytes }
+  extra = if group == source { 0 } else { @model.groups[source].bytes() }
   limit_bytes = match limit {
     :zero => 0
     :just_under => max(extra - 1, 0)
@@ -130,9 +175,14 @@ fn World.adopt(edit self, holder: Int, original: Int, limit: Limit) {
   adoption = @pool.adopt(@holders[holder], @parts[original], limit_bytes)
   growth = @pool.retained_bytes(@holders[holder]) - before
   expect adoption.costs == costs and costs.if_fused == extra
+  expect costs.if_copied == @model.copy_cost(holder, original)
 
   if extra > limit_bytes {
     expect adoption.choice == :copied and growth == costs.if_copied
+    for number in @model.reached(original) {
+      @model.place(holder, @model.parts[number].bytes.size, @model.parts[number].children.size)
+    }
+
     var copies = Map<Int, Int>()
     _ = @record_copy(holder, original, adoption.part, edit copies)
   } else {
@@ -173,6 +223,7 @@ fn World.apply(edit self, step: Step) {
     :hold(pick) => {
       holder = @pick_holder(pick)
       @holders.push(@pool.hold(@holders[holder]))
+      @model.holder_arenas.push(@model.holder_arenas[holder])
       @model.holder_groups.push(@model.holder_groups[holder])
     }
     :release(pick) => @release(@pick_holder(pick))
@@ -184,14 +235,11 @@ fn World.apply(edit self, step: Step) {
     :allocate(pick, size, link_count) => {
       holder = @pick_holder(pick)
       part = @pool.allocate(@holders[holder], size, link_count)
+      @model.place(holder, size, link_count)
       @record(holder, part, List.filled(size, u8(0)), link_count)
     }
-    :store(pick, size, link_count) => {
-      holder = @pick_holder(pick)
-      bytes = List.filled_by(size, n => u8.wrap(n + @parts.size))
-      part = @pool.store(@holders[holder], bytes, link_count)
-      @record(holder, part, bytes, link_count)
-    }
+    :store(pick, size, link_count) => @store(@pick_holder(pick), size, link_count)
+    :decode(pick, seed) => @decode(@pick_holder(pick), seed)
     :overwrite(pick) => if @pick_part(pick) is some(part) {
       @pool.bytes(@parts[part]).fill(pick)
       @model.parts[part].bytes.fill(pick)
@@ -209,12 +257,13 @@ fn World.apply(edit self, step: Step) {
 
 fn World.expect_agreement(self) {
   usage = @pool.usage()
-  expect usage.chunks_taken == @model.chunks_taken
-  expect usage.chunks_returned == usage.chunks_taken - @model.held_total(group => group.chunks)
-  expect usage.live_bytes == @model.held_total(group => group.bytes)
+  expect usage == @model.ledger.usage
+  chunks_held = @model.held_total(group => group.capacities.size)
+  expect usage.chunks_returned == usage.chunks_taken - chunks_held
+  expect usage.live_bytes == @model.held_total(group => group.bytes())
 
   for n, group in @model.holder_groups {
-    expect @pool.retained_bytes(@holders[n]) == @model.groups[group].bytes
+    expect @pool.retained_bytes(@holders[n]) == @model.groups[group].bytes()
     expect @pool.holder_count(@holders[n]) == @model.holder_groups.count(other => other == group)
     for m in 0..n {
       expect @pool.are_fused(@holders[n], @holders[m]) == (@model.holder_groups[m] == group)
@@ -233,13 +282,18 @@ fn World.expect_agreement(self) {
 }
 
 fn run(steps: [Step], spare_limit: Size) {
-  var world = World { pool: Arenas(spare_limit) }
+  var world = World { pool: Arenas(spare_limit), model: Model { ledger: Ledger { spare_limit } } }
   for step in steps {
     world.apply(step)
     world.expect_agreement()
     expect world.pool.usage().spare_bytes <= spare_limit
   }
 
+  world.finish()
+}
+
+fn World.finish(take self) {
+  var world = take self
   while not world.holders.is_empty() {
     world.release(0)
     world.expect_agreement()
@@ -257,7 +311,7 @@ test "short runs agree with the model" (steps: List<Step>, spare_limit: u16) {
 fn random_step(edit rng: random.Rng) -> Step {
   (a, b) = (u8(rng.below(256)), u8(rng.below(256)))
   size = rng.below(if rng.below(30) == 0 { 20_000 } else { 200 })
-  link_count = u32(rng.below(4))
+  link_count = u32(rng.below(if rng.below(10) == 0 { 11 } else { 4 }))
   match rng.below(18) {
     0 | 1 => :open
     2 => :hold(a)
@@ -275,4 +329,25 @@ fn random_step(edit rng: random.Rng) -> Step {
 test "long runs agree with the model" (seed: Int) {
   var rng = random.new(seed)
   run(List.filled_by(200, _ => random_step(edit rng)), spare_limit: 4096)
+}
+
+// A batch takes from messages as the gateway's do. The first part of each message is its root.
+test "a batch of messages agrees with the model" (seed: Int) {
+  var rng = random.new(seed)
+  model = Model { ledger: Ledger { spare_limit: 10_000 } }
+  var world = World { pool: Arenas(10_000), model }
+  world.open()
+  for _ in 0..6 {
+    root = world.parts.size
+    world.open()
+    world.decode(1, rng.below(1 << 32))
+    for subtree in [root + rng.below(10), root, root + 1] {
+      world.adopt(0, subtree, Limit.all[rng.below(Limit.all.size)])
+    }
+
+    world.release(1)
+    world.expect_agreement()
+  }
+
+  world.finish()
 }
