@@ -31,7 +31,7 @@ pub fn Arenas.adopt(edit self, holder: Holder, part: Part, limit: Size) -> Adopt
     return Adoption { part: @copy_outline(holder, outline), choice: :copied, costs }
   }
 
-  @groups.join(holder.arena, part.extent.chunk)
+  @groups.join(holder.arena, part.extent.chunk())
   Adoption { part, choice: :fused, costs }
 }
 
@@ -43,7 +43,7 @@ pub fn Arenas.weigh(self, holder: Holder, part: Part) -> Costs {
 }
 
 fn Arenas.costs(self, holder: Holder, part: Part, outline: Outline) -> Costs {
-  source = part.extent.chunk
+  source = part.extent.chunk()
 
   Costs {
     if_copied: @bytes_to_place(holder, outline.extents),
@@ -56,7 +56,7 @@ fn Arenas.bytes_to_place(self, holder: Holder, extents: [Extent]) -> Int {
   filling = @chunks.at(@filling[holder.arena])
   var capacity = filling.capacity, room = filling.room(), added = 0
   for extent in extents {
-    footprint = links.footprint(extent.size, extent.link_count)
+    footprint = links.footprint(extent.size(), extent.link_count())
     if footprint <= room {
       room -= footprint
       continue
@@ -89,8 +89,9 @@ fn Arenas.outline(self, root: Extent) -> Outline {
   while visited < outline.extents.size {
     parent = outline.extents[visited]
     visited += 1
-    for index in 0..Int(parent.link_count) {
-      child = links.load(@link_slot(parent, index)) else {
+    for index in 0..Int(parent.link_count()) {
+      child = links.load(@link_slot(parent, index))
+      if child.is_missing() {
         outline.targets.push(none)
         continue
       }
@@ -119,8 +120,8 @@ fn Arenas.copy_outline(edit self, holder: Holder, take outline: Outline) -> Part
 
   var next_target = 0
   for parent in copies {
-    for index in 0..Int(parent.link_count) {
-      target = outline.targets[next_target].map(position => copies[position])
+    for index in 0..Int(parent.link_count()) {
+      target = outline.targets[next_target].map(position => copies[position]) else links.missing
       links.store(edit @link_slot(parent, index), target)
       next_target += 1
     }
@@ -131,9 +132,9 @@ fn Arenas.copy_outline(edit self, holder: Holder, take outline: Outline) -> Part
 
 // The copy's links still lead to the original's children, so the caller has to replace them.
 fn Arenas.copy_bytes(edit self, holder: Holder, original: Extent) -> Extent {
-  footprint = links.footprint(original.size, original.link_count)
+  footprint = links.footprint(original.size(), original.link_count())
   chunk = @chunk_with_room(holder, footprint)
   start = @chunks.at(chunk).bytes.size
-  @chunks.append_from(chunk, original.chunk, original.start, footprint)
-  Extent { ..original, chunk, start }
+  @chunks.append_from(chunk, original.chunk(), original.start(), footprint)
+  Extent(chunk, start, original.size(), original.link_count())
 }

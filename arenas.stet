@@ -35,9 +35,12 @@ pub type Part { extent: Extent, stamp: Stamp }
 
 pub Part is Equal
 
-pub fn Part.size(self) -> Size { @extent.size }
+pub fn Part.size(self) -> Size { @extent.size() }
 
-pub fn Part.link_count(self) -> Size { @extent.link_count }
+pub fn Part.link_count(self) -> Size { @extent.link_count() }
+
+// Whether two parts are of one arena, so that they're in one group and live for just as long.
+fn Part.is_beside(self, other: Part) -> Bool { @stamp == other.stamp }
 
 // Up to `spare_limit` bytes of returned chunks are kept for reuse, and the rest are freed.
 pub fn Arenas.new(spare_limit: Size = default_spare_limit) -> Arenas {
@@ -46,7 +49,7 @@ pub fn Arenas.new(spare_limit: Size = default_spare_limit) -> Arenas {
 
 // Starts an empty arena, in a group of its own, and returns its first holder.
 pub fn Arenas.open(edit self) -> Holder {
-  arena = @chunks.take_chunk(growth.first_capacity)
+  arena = @chunks.take_chunk(growth.first_capacity, @chunks.fresh_stamp())
   @groups.start(arena, growth.first_capacity, holders: 1)
   @filling.grow_to(Int(arena) + 1, arena)
   @filling[arena] = arena
@@ -82,7 +85,7 @@ pub fn Arenas.allocate(edit self, holder: Holder, size: PartSize, link_count: u3
   edit chunk = @chunks.at(id)
   start = chunk.bytes.size
   chunk.bytes.grow_by(footprint, 0)
-  Part { extent: Extent { chunk: id, link_count, start, size }, stamp: chunk.stamp }
+  Part { extent: Extent(id, start, size, link_count), stamp: chunk.stamp }
 }
 
 // Returns a part that has a copy of `bytes`, and whose links are all empty.
@@ -92,7 +95,7 @@ pub fn Arenas.store(edit self, holder: Holder, bytes: [u8], link_count: u32 = 0)
   start = chunk.bytes.size
   chunk.bytes.grow_by(Int(link_count) * link_size, 0)
   chunk.bytes.extend(bytes)
-  Part { extent: Extent { chunk: id, link_count, start, size: bytes.size }, stamp: chunk.stamp }
+  Part { extent: Extent(id, start, bytes.size, link_count), stamp: chunk.stamp }
 }
 
 inline fn Arenas.chunk_with_room(edit self, holder: Holder, size: Size) -> ChunkId {
@@ -102,7 +105,7 @@ inline fn Arenas.chunk_with_room(edit self, holder: Holder, size: Size) -> Chunk
 
 fn Arenas.add_chunk(edit self, holder: Holder, size: Size) -> ChunkId {
   plan = growth.plan(@chunks.at(@filling[holder.arena]).capacity, size)
-  id = @chunks.take_chunk(plan.capacity)
+  id = @chunks.take_chunk(plan.capacity, @chunks.at(holder.arena).stamp)
   @groups.start(id, plan.capacity, holders: 0)
   @groups.join(holder.arena, id)
   if plan.is_shared { @filling[holder.arena] = id }
@@ -110,26 +113,29 @@ fn Arenas.add_chunk(edit self, holder: Holder, size: Size) -> ChunkId {
 }
 
 // Whether a part's group still has a holder. Once this is false, it stays false.
-pub fn Arenas.is_live(self, part: Part) -> Bool { @chunks.has_stamp(part.extent.chunk, part.stamp) }
+pub fn Arenas.is_live(self, part: Part) -> Bool {
+  @chunks.has_stamp(part.extent.chunk(), part.stamp)
+}
 
 // Returns a part's own bytes and not a copy, so they can be changed in place.
 pub fn Arenas.bytes(self, part: Part) -> edit [u8] {
   require @is_live(part)
 
-  start = part.extent.start + part.link_count() * link_size
-  @chunks.at(part.extent.chunk).bytes[start..start + part.size()]
+  start = part.extent.start() + part.link_count() * link_size
+  @chunks.at(part.extent.chunk()).bytes[start..start + part.size()]
 }
 
 // Whether both parts are live and in one group, so that neither can outlast the other.
 pub fn Arenas.can_link(self, a: Part, b: Part) -> Bool {
-  @is_live(a) and @is_live(b) and @groups.are_joined(a.extent.chunk, b.extent.chunk)
+  @is_live(a) and @is_live(b) and @groups.are_joined(a.extent.chunk(), b.extent.chunk())
 }
 
 // Points one of a part's links at `child`. It panics if they're in different groups.
 pub fn Arenas.link(edit self, parent: Part, index: Int, child: Part) {
-  require @is_live(parent), @is_live(child), 0 <= index < parent.link_count()
+  require @is_live(parent), child.is_beside(parent) or @is_live(child)
+  require 0 <= index < parent.link_count()
 
-  if not @can_link(parent, child) {
+  if not (child.is_beside(parent) or @can_link(parent, child)) {
     panic("a link between two groups could dangle, so adopt the child first")
   }
 
@@ -140,23 +146,24 @@ pub fn Arenas.link(edit self, parent: Part, index: Int, child: Part) {
 pub fn Arenas.unlink(edit self, parent: Part, index: Int) {
   require @is_live(parent), 0 <= index < parent.link_count()
 
-  links.store(edit @link_slot(parent.extent, index), none)
+  links.store(edit @link_slot(parent.extent, index), links.missing)
 }
 
 // Follows one of a part's links, or returns none if it's empty.
 pub fn Arenas.child(self, parent: Part, index: Int) -> Part? {
   require @is_live(parent), 0 <= index < parent.link_count()
 
-  @part_at(try links.load(@link_slot(parent.extent, index)))
+  target = links.load(@link_slot(parent.extent, index))
+  if target.is_missing() { none } else { @part_at(target) }
 }
 
 fn Arenas.part_at(self, extent: Extent) -> Part {
-  Part { extent, stamp: @chunks.at(extent.chunk).stamp }
+  Part { extent, stamp: @chunks.at(extent.chunk()).stamp }
 }
 
 fn Arenas.link_slot(self, parent: Extent, index: Int) -> edit [u8] {
-  start = parent.start + index * link_size
-  @chunks.at(parent.chunk).bytes[start..start + link_size]
+  start = parent.start() + index * link_size
+  @chunks.at(parent.chunk()).bytes[start..start + link_size]
 }
 
 // The bytes that a holder keeps alive, which is the capacity of all of its group's chunks.

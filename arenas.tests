@@ -112,7 +112,7 @@ test "a link can lead to an empty part at the very end of a full-size chunk" {
   parent = pool.allocate(arena, 0, link_count: 1)
   for _ in 0..1 + 2 + 4 { _ = pool.allocate(arena, 16_384) }
   empty = pool.allocate(arena, 0)
-  expect empty.extent.start == 65_536
+  expect empty.extent.start() == 65_536
   pool.link(parent, 0, empty)
   expect pool.child(parent, 0) == empty
   pool.release(arena)

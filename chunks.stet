@@ -10,7 +10,8 @@ pub const largest = 1 << largest_bits
 
 pub type ChunkId = u32
 
-// Tells one use of a chunk from every other, so that a stale reference can be recognized.
+// Tells one use of a chunk from every other, so that a stale reference can be recognized. The
+// chunks of one arena share a stamp, since they return together.
 pub type Stamp = Int
 
 const not_in_use: Stamp = 0
@@ -59,15 +60,18 @@ pub fn Chunks.append_from(edit self, to: ChunkId, source: ChunkId, start: Size, 
   })
 }
 
+// Returns a stamp that no chunk has had, for the next chunk that's taken.
+pub fn Chunks.fresh_stamp(self) -> Stamp { @usage.chunks_taken + 1 }
+
 // Returns an empty chunk. If its id hasn't been used before, it's the lowest such id.
-pub fn Chunks.take_chunk(edit self, capacity: Size) -> ChunkId {
-  claim @slots[result].stamp == @usage.chunks_taken
+pub fn Chunks.take_chunk(edit self, capacity: Size, stamp: Stamp) -> ChunkId {
+  claim @slots[result].stamp == stamp
   claim @usage.chunks_taken == old @usage.chunks_taken + 1
 
   id = @pop_spare(capacity) else @reserve(capacity)
   @usage.chunks_taken += 1
   @usage.live_bytes += capacity
-  @slots[id].stamp = @usage.chunks_taken
+  @slots[id].stamp = stamp
   id
 }
 

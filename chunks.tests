@@ -9,7 +9,7 @@ test size_class {
 
 test "a chunk that has returned is reused empty, under a new stamp" {
   var chunks = Chunks.new(1024)
-  id = chunks.take_chunk(512)
+  id = chunks.take_chunk(512, chunks.fresh_stamp())
   chunks.at(id).bytes.extend("secret")
   stamp = chunks.at(id).stamp
   expect chunks.has_stamp(id, stamp) and chunks.at(id).room() == 506
@@ -18,17 +18,17 @@ test "a chunk that has returned is reused empty, under a new stamp" {
   expect not chunks.has_stamp(id, stamp)
   expect chunks.usage == Usage { spare_bytes: 512, chunks_taken: 1, chunks_returned: 1 }
 
-  expect chunks.take_chunk(512) == id
+  expect chunks.take_chunk(512, chunks.fresh_stamp()) == id
   expect not chunks.has_stamp(id, stamp) and chunks.at(id).room() == 512
   expect chunks.usage == Usage { live_bytes: 512, chunks_taken: 2, chunks_returned: 1 }
 }
 
 test "a chunk is freed if it's an odd size or over the spare limit, and its slot is reused" {
   var chunks = Chunks.new(512)
-  ids = [300, 256, 256, 256].map(capacity => chunks.take_chunk(capacity))
+  ids = [300, 256, 256, 256].map(capacity => chunks.take_chunk(capacity, chunks.fresh_stamp()))
   for id in ids { chunks.give_back(id) }
   expect chunks.usage.spare_bytes == 512 and chunks.vacant == [ids[0], ids[3]]
 
-  id = chunks.take_chunk(1000)
+  id = chunks.take_chunk(1000, chunks.fresh_stamp())
   expect chunks.at(id).room() == 1000 and chunks.slots.size == 4
 }

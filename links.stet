@@ -12,43 +12,63 @@ pub type Start = Int where 0 <= it < (1 << start_bits) - 1
 // Below 128 TiB, which is a process's whole address space on x86-64.
 pub type PartSize = Int where 0 <= it < 1 << (64 - start_bits)
 
-// Where a part lies. Its links begin at `start`, and its `size` bytes follow them.
-pub data Extent { chunk: ChunkId, link_count: u32, start: Start, size: PartSize }
+// Where a part lies. Its links begin at its start, and its bytes follow them. These are the two
+// words of a link, so that setting or following one has nothing to convert.
+pub type Extent {
+  count_and_chunk: u64,
+  // The start is stored plus one, so that a link whose bytes are all zero is empty.
+  size_and_start: u64,
+}
+
+pub Extent is Equal
+
+pub inline fn Extent.new(chunk: ChunkId, start: Start, size: PartSize, link_count: u32) -> Extent {
+  claim result.chunk() == chunk and result.start() == start
+  claim result.size() == size and result.link_count() == link_count
+  claim not result.is_missing()
+
+  Extent {
+    count_and_chunk: (u64(link_count) << 32) + u64(chunk),
+    size_and_start: (u64(size) << start_bits) + u64(start + 1),
+  }
+}
+
+pub fn Extent.chunk(self) -> ChunkId { u32(@count_and_chunk % (1 << 32)) }
+
+pub fn Extent.link_count(self) -> u32 { u32(@count_and_chunk >> 32) }
+
+pub fn Extent.start(self) -> Int { Int(@size_and_start % (1 << start_bits)) - 1 }
+
+pub fn Extent.size(self) -> PartSize { Int(@size_and_start >> start_bits) }
+
+pub fn Extent.footprint(self) -> Size { footprint(@size(), @link_count()) }
+
+// What an empty link holds.
+pub const missing = Extent { count_and_chunk: 0, size_and_start: 0 }
+
+pub fn Extent.is_missing(self) -> Bool { @size_and_start == 0 }
 
 // The bytes of a chunk that a part takes up.
 pub fn footprint(size: PartSize, link_count: u32) -> Size { Int(link_count) * link_size + size }
 
 // Tells live parts apart. Two of them only start at the same place if one takes up no bytes.
 pub fn Extent.key(self) -> u64 {
-  is_empty = @size == 0 and @link_count == 0
-  (u64(@chunk) << 32) + (u64(@start) << 1) + u64(is_empty)
+  (u64(@chunk()) << 32) + (u64(@start()) << 1) + u64(@footprint() == 0)
 }
 
-// The start is stored plus one, so that a link whose bytes are all zero is empty.
-pub fn store(edit slot: [u8], target: Extent?) {
+pub inline fn store(edit slot: [u8], target: Extent) {
   require slot.size == link_size
 
   claim load(slot) == target
 
-  extent = target else return slot.fill(0)
-  slot.store_le32(0, extent.chunk)
-  slot.store_le32(4, extent.link_count)
-  slot.store_le64(8, (u64(extent.size) << start_bits) + u64(extent.start + 1))
+  slot.store_le64(0, target.count_and_chunk)
+  slot.store_le64(8, target.size_and_start)
 }
 
-pub fn load(slot: [u8]) -> Extent? {
+pub inline fn load(slot: [u8]) -> Extent {
   require slot.size == link_size
 
   claim never panics
 
-  word = slot.load_le64(8)
-  start_plus_one = Int(word % (1 << start_bits))
-  if start_plus_one == 0 { return none }
-
-  Extent {
-    chunk: slot.load_le32(0),
-    link_count: slot.load_le32(4),
-    start: start_plus_one - 1,
-    size: Int(word >> start_bits),
-  }
+  Extent { count_and_chunk: slot.load_le64(0), size_and_start: slot.load_le64(8) }
 }
