@@ -54,7 +54,7 @@ fn Arenas.costs(self, holder: Holder, part: Part, outline: Outline) -> Costs {
 // The bytes of the chunks that the arena would add, if it allocated these parts in this order.
 fn Arenas.bytes_to_place(self, holder: Holder, extents: [Extent]) -> Int {
   filling = @chunks.at(@filling[holder.arena])
-  var capacity = filling.capacity, room = filling.room(), added = 0
+  var capacity = filling.capacity(), room = filling.room(), added = 0
   for extent in extents {
     footprint = links.footprint(extent.size(), extent.link_count())
     if footprint <= room {
@@ -134,7 +134,7 @@ fn Arenas.copy_outline(edit self, holder: Holder, take outline: Outline) -> Part
 fn Arenas.copy_bytes(edit self, holder: Holder, original: Extent) -> Extent {
   footprint = links.footprint(original.size(), original.link_count())
   chunk = @chunk_with_room(holder, footprint)
-  start = @chunks.at(chunk).bytes.size
+  start = @chunks.at(chunk).used
   @chunks.append_from(chunk, original.chunk(), original.start(), footprint)
   Extent(chunk, start, original.size(), original.link_count())
 }

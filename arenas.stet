@@ -8,10 +8,12 @@ pub module
 
 part adoption
 
+import hint
 import ./chunks { ChunkId, Chunks, Stamp }
 import ./groups { Groups }
 import ./growth
 import ./links { Extent, link_size }
+import ./short
 
 pub const default_spare_limit = 4 << 20
 
@@ -80,22 +82,57 @@ pub fn Arenas.are_fused(self, a: Holder, b: Holder) -> Bool { @groups.are_joined
 
 // Returns a part whose bytes are all zero, and whose links are all empty.
 pub fn Arenas.allocate(edit self, holder: Holder, size: PartSize, link_count: u32 = 0) -> Part {
+  part = @place(holder, size, link_count)
+  @contents(part.extent).fill(0)
+  part
+}
+
+// This much is cleared for a short part's links, however few it has.
+const few_links_size = 4 * link_size
+
+// Returns a part that has a copy of `bytes`, and whose links are all empty.
+pub inline fn Arenas.store(edit self, holder: Holder, bytes: [u8], link_count: u32 = 0) -> Part {
+  id = @filling[holder.arena]
+  edit chunk = @chunks.at(id)
+  start = chunk.used
+  links_size = Int(link_count) * link_size
+  end = start + links_size + bytes.size
+  if not (short.shortest <= bytes.size <= short.longest
+      and links_size <= few_links_size
+      and end <= chunk.capacity()
+      and start + few_links_size <= chunk.capacity()) {
+    return @store_any(holder, bytes, link_count)
+  }
+
+  chunk.used = end
+  chunk.bytes[start..start + few_links_size].fill(0)
+  short.copy_bytes(edit chunk.bytes[start + links_size..end], bytes)
+  Part { extent: Extent(id, start, bytes.size, link_count), stamp: chunk.stamp }
+}
+
+fn Arenas.store_any(edit self, holder: Holder, bytes: [u8], link_count: u32) -> Part {
+  hint.no_inline()
+  part = @place(holder, bytes.size, link_count)
+  edit contents = @contents(part.extent)
+  links_size = Int(link_count) * link_size
+  contents[..links_size].fill(0)
+  contents[links_size..].copy_from(bytes)
+  part
+}
+
+// Makes room for a part. The caller has to overwrite all of its contents.
+inline fn Arenas.place(edit self, holder: Holder, size: PartSize, link_count: u32) -> Part {
   footprint = links.footprint(size, link_count)
   id = @chunk_with_room(holder, footprint)
   edit chunk = @chunks.at(id)
-  start = chunk.bytes.size
-  chunk.bytes.grow_by(footprint, 0)
+  start = chunk.used
+  chunk.used += footprint
   Part { extent: Extent(id, start, size, link_count), stamp: chunk.stamp }
 }
 
-// Returns a part that has a copy of `bytes`, and whose links are all empty.
-pub fn Arenas.store(edit self, holder: Holder, bytes: [u8], link_count: u32 = 0) -> Part {
-  id = @chunk_with_room(holder, links.footprint(bytes.size, link_count))
-  edit chunk = @chunks.at(id)
-  start = chunk.bytes.size
-  chunk.bytes.grow_by(Int(link_count) * link_size, 0)
-  chunk.bytes.extend(bytes)
-  Part { extent: Extent(id, start, bytes.size, link_count), stamp: chunk.stamp }
+// A part's links, and then its bytes.
+fn Arenas.contents(self, extent: Extent) -> edit [u8] {
+  @chunks.at(extent.chunk()).bytes[extent.start()..extent.start() + extent.footprint()]
 }
 
 inline fn Arenas.chunk_with_room(edit self, holder: Holder, size: Size) -> ChunkId {
@@ -104,7 +141,7 @@ inline fn Arenas.chunk_with_room(edit self, holder: Holder, size: Size) -> Chunk
 }
 
 fn Arenas.add_chunk(edit self, holder: Holder, size: Size) -> ChunkId {
-  plan = growth.plan(@chunks.at(@filling[holder.arena]).capacity, size)
+  plan = growth.plan(@chunks.at(@filling[holder.arena]).capacity(), size)
   id = @chunks.take_chunk(plan.capacity, @chunks.at(holder.arena).stamp)
   @groups.start(id, plan.capacity, holders: 0)
   @groups.join(holder.arena, id)

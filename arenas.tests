@@ -55,6 +55,34 @@ test "reused memory shows nothing of its last use, and doesn't revive its old pa
   pool.release(after)
 }
 
+// Fills the pool's spare chunks of up to 2 KiB with bytes that no new part should show.
+fn soil(edit pool: Arenas) {
+  arena = pool.open()
+  for size in [256, 512, 1024, 2048] { pool.bytes(pool.allocate(arena, size)).fill(0xee) }
+  pool.release(arena)
+}
+
+test "a stored part of any small shape is clean, and spares its neighbors, up to a chunk's end" {
+  var pool = Arenas()
+  room = each(0, 4, 20, 63, 64, 65, 127, 128, 200)
+  link_count = u32(each(0..7))
+  for size in 0..70 {
+    soil(edit pool)
+    arena = pool.open()
+    bytes = List.filled_by(size, n => u8(n + 1))
+    before = pool.store(arena, List.filled(256 - room, u8(0xaa)))
+    part = pool.store(arena, bytes, link_count)
+    after = pool.allocate(arena, size, link_count)
+    expect pool.bytes(part) == bytes and pool.bytes(before).all(byte => byte == 0xaa)
+    expect pool.bytes(after) == List.filled(size, u8(0))
+    for index in 0..Int(link_count) {
+      expect pool.child(part, index) is none and pool.child(after, index) is none
+    }
+
+    pool.release(arena)
+  }
+}
+
 test "fused arenas last until the last holder of any of them lets go" {
   var pool = Arenas()
   var holders: List<Holder> = [pool.open(), pool.open(), pool.open()]

@@ -16,10 +16,13 @@ pub type Stamp = Int
 
 const not_in_use: Stamp = 0
 
-// `bytes` has room for `capacity` bytes, so it never moves, and its size is the bump pointer.
-pub type Chunk { pub bytes: List<u8>, pub readonly capacity: Size, pub readonly stamp: Stamp }
+// `used` is the bump pointer. The bytes past it are left over from earlier uses, so whatever takes
+// them has to overwrite them.
+pub type Chunk { pub bytes: List<u8>, pub used: Size, pub readonly stamp: Stamp }
 
-pub fn Chunk.room(self) -> Int { @capacity - @bytes.size }
+pub fn Chunk.capacity(self) -> Size { @bytes.size }
+
+pub fn Chunk.room(self) -> Int { @bytes.size - @used }
 
 // The pool's totals. Chunks are counted at their full capacity, however much of it is filled.
 pub data Usage {
@@ -56,7 +59,8 @@ pub fn Chunks.has_stamp(self, id: ChunkId, stamp: Stamp) -> Bool {
 // Copies `size` bytes of one chunk onto the end of a different one.
 pub fn Chunks.append_from(edit self, to: ChunkId, source: ChunkId, start: Size, size: Size) {
   @slots.edit_two(to, source, (edit target, edit original) => {
-    target.bytes.extend(original.bytes[start..start + size])
+    target.bytes[target.used..target.used + size].copy_from(original.bytes[start..start + size])
+    target.used += size
   })
 }
 
@@ -82,8 +86,7 @@ fn Chunks.pop_spare(edit self, capacity: Size) -> ChunkId? {
 }
 
 fn Chunks.reserve(edit self, capacity: Size) -> ChunkId {
-  var chunk = Chunk { bytes: [], capacity, stamp: not_in_use }
-  chunk.bytes.reserve_exact(capacity)
+  chunk = Chunk { bytes: List.filled(capacity, u8(0)), used: 0, stamp: not_in_use }
   if @vacant.pop() is some(id) {
     @slots[id] = chunk
     return id
@@ -105,11 +108,11 @@ pub fn Chunks.give_back(edit self, id: ChunkId) {
   edit chunk = @slots[id]
   chunk.stamp = not_in_use
   @usage.chunks_returned += 1
-  @usage.live_bytes -= chunk.capacity
-  if size_class(chunk.capacity) is some(class)
-      and chunk.capacity <= @spare_limit - @usage.spare_bytes {
-    chunk.bytes.clear()
-    @usage.spare_bytes += chunk.capacity
+  @usage.live_bytes -= chunk.capacity()
+  if size_class(chunk.capacity()) is some(class)
+      and chunk.capacity() <= @spare_limit - @usage.spare_bytes {
+    chunk.used = 0
+    @usage.spare_bytes += chunk.capacity()
     @spare[class].push(id)
   } else {
     chunk.bytes = []

@@ -10,7 +10,7 @@ test size_class {
 test "a chunk that has returned is reused empty, under a new stamp" {
   var chunks = Chunks.new(1024)
   id = chunks.take_chunk(512, chunks.fresh_stamp())
-  chunks.at(id).bytes.extend("secret")
+  chunks.at(id).used = 6
   stamp = chunks.at(id).stamp
   expect chunks.has_stamp(id, stamp) and chunks.at(id).room() == 506
 

@@ -1,0 +1,29 @@
+// Copies short runs of bytes. A general routine branches on the size, and in a message that's as
+// good as random, so this does a fixed amount of work instead.
+
+pub const shortest = 4
+pub const longest = 64
+
+// Copies all of `from`, and touches nothing beyond either slice.
+pub inline fn copy_bytes(edit to: [u8], from: [u8]) {
+  require to.size == from.size, shortest <= from.size <= longest
+
+  if from.size >= 16 {
+    copy_overlapping<16>(edit to, from)
+  } else {
+    copy_overlapping<4>(edit to, from)
+  }
+}
+
+// Covers a run with four moves of `width` bytes, which overlap unless it's as long as all four.
+inline fn copy_overlapping<width>(edit to: [u8], from: [u8]) {
+  require to.size == from.size, width <= from.size <= 4 * width
+
+  last = from.size - width
+  second = min(width, last)
+  third = last - second
+  to[..width].copy_from(from[..width])
+  to[second..second + width].copy_from(from[second..second + width])
+  to[third..third + width].copy_from(from[third..third + width])
+  to[last..last + width].copy_from(from[last..last + width])
+}
