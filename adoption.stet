@@ -21,120 +21,142 @@ pub data Adoption { part: Part, choice: Choice, costs: Costs }
 pub fn Arenas.adopt(edit self, holder: Holder, part: Part, limit: Size) -> Adoption {
   require @is_live(part)
 
-  claim result.costs == (old self).weigh(holder, part)
+  tested claim result.costs == (old self).weigh(holder, part)
   claim (result.choice == :copied) == (result.costs.if_fused > limit)
   claim if result.choice == :fused { result.part == part and identical(@chunks, old @chunks) }
 
-  outline = @outline(part.extent)
-  costs = @costs(holder, part, outline)
-  if costs.if_fused > limit {
-    return Adoption { part: @copy_outline(holder, outline), choice: :copied, costs }
+  if_fused = @fusing_cost(holder, part)
+  if if_fused > limit {
+    before = @usage().live_bytes
+    copied = @part_at(@copy_all(holder, part.extent))
+    costs = Costs { if_copied: @usage().live_bytes - before, if_fused }
+    return Adoption { part: copied, choice: :copied, costs }
+  }
+
+  var if_copied = 0
+  if not @surely_fits(holder, part) {
+    if_copied = copying_cost(@chunks, @filling[holder.arena], part.extent, edit @walk)
   }
 
   @groups.join(holder.arena, part.extent.chunk())
-  Adoption { part, choice: :fused, costs }
+  Adoption { part, choice: :fused, costs: Costs { if_copied, if_fused } }
 }
 
 // Reports what adopting a part would retain, and changes nothing.
 pub fn Arenas.weigh(self, holder: Holder, part: Part) -> Costs {
   require @is_live(part)
 
-  @costs(holder, part, @outline(part.extent))
-}
-
-fn Arenas.costs(self, holder: Holder, part: Part, outline: Outline) -> Costs {
-  source = part.extent.chunk()
-
+  if_fused = @fusing_cost(holder, part)
+  if @surely_fits(holder, part) { return Costs { if_copied: 0, if_fused } }
+  var walk = Walk()
   Costs {
-    if_copied: @bytes_to_place(holder, outline.extents),
-    if_fused: if @groups.are_joined(holder.arena, source) { 0 } else { @groups.bytes(source) },
+    if_copied: copying_cost(@chunks, @filling[holder.arena], part.extent, edit walk),
+    if_fused,
   }
 }
 
-// The bytes of the chunks that the arena would add, if it allocated these parts in this order.
-fn Arenas.bytes_to_place(self, holder: Holder, extents: [Extent]) -> Int {
-  filling = @chunks.at(@filling[holder.arena])
-  var capacity = filling.capacity(), room = filling.room(), added = 0
-  for extent in extents {
-    footprint = links.footprint(extent.size(), extent.link_count())
-    if footprint <= room {
-      room -= footprint
-      continue
-    }
+fn Arenas.fusing_cost(self, holder: Holder, part: Part) -> Int {
+  source = part.extent.chunk()
+  if @groups.are_joined(holder.arena, source) { 0 } else { @groups.bytes(source) }
+}
 
-    plan = growth.plan(capacity, footprint)
-    added += plan.capacity
-    if plan.is_shared {
-      (capacity, room) = (plan.capacity, plan.capacity - footprint)
-    }
+// A part only reaches others in its group. So if the whole group would fit in the chunk that the
+// holder is filling, a copy costs nothing, and there's no need to look at the part.
+fn Arenas.surely_fits(self, holder: Holder, part: Part) -> Bool {
+  @groups.bytes(part.extent.chunk()) <= @chunks.at(@filling[holder.arena]).room()
+}
+
+// Follows an arena's growth, without taking any chunks.
+type Forecast { capacity: Size, room: Int, added: Int = 0 }
+
+inline fn Forecast.place(edit self, footprint: Size) {
+  if footprint <= @room {
+    @room -= footprint
+    return
   }
 
-  added
+  plan = growth.plan(@capacity, footprint)
+  @added += plan.capacity
+  if plan.is_shared {
+    (@capacity, @room) = (plan.capacity, plan.capacity - footprint)
+  }
 }
 
-// A part and all that it reaches. Each is listed once, however many links lead to it.
-type Outline {
-  // The part itself is first.
-  extents: List<Extent>,
-  // For each link of each extent in turn, its target's position in `extents`.
-  targets: List<Int?> = [],
-}
-
-// Up to this many extents, searching the list is faster than building a hash table.
-const short_outline = 32
-
-// The search is breadth first, so that a long chain can't overflow the stack.
-fn Arenas.outline(self, root: Extent) -> Outline {
-  var outline = Outline { extents: [root] }, keys = Map<u64, ()>(), visited = 0
-  while visited < outline.extents.size {
-    parent = outline.extents[visited]
-    visited += 1
-    for index in 0..Int(parent.link_count()) {
-      child = links.load(@link_slot(parent, index))
-      if child.is_missing() {
-        outline.targets.push(none)
-        continue
-      }
-
-      position = position_of(child, outline.extents, edit keys)
-      if position == outline.extents.size { outline.extents.push(child) }
-      outline.targets.push(position)
-    }
+// The bytes of the chunks that `copy_all` would add to the arena that's filling this chunk.
+fn copying_cost(memory: Chunks, filling: ChunkId, root: Extent, edit walk: Walk) -> Int {
+  var forecast = Forecast {
+    capacity: memory.at(filling).capacity(),
+    room: memory.at(filling).room(),
   }
 
-  outline
-}
+  forecast.place(root.footprint())
+  if root.link_count() == 0 { return forecast.added }
 
-// Returns where `extent` is in `extents`, or their size if it's new and so is about to be pushed.
-// Once the list is long, `keys` has an entry for each extent, in the same order.
-fn position_of(extent: Extent, extents: [Extent], edit keys: Map<u64, ()>) -> Int {
-  if extents.size <= short_outline { return extents.find(extent) else extents.size }
-  for listed in extents[keys.size..] { keys[listed.key()] = () }
-  keys.position_or_insert(extent.key(), ())
-}
-
-// Copies parts from another group into the holder's arena, and returns the copy of the first.
-fn Arenas.copy_outline(edit self, holder: Holder, take outline: Outline) -> Part {
-  var copies = take outline.extents
-  for edit extent in copies { extent = @copy_bytes(holder, extent) }
-
-  var next_target = 0
-  for parent in copies {
-    for index in 0..Int(parent.link_count()) {
-      target = outline.targets[next_target].map(position => copies[position]) else links.missing
-      links.store(edit @link_slot(parent, index), target)
-      next_target += 1
-    }
+  var progress = walk.begin(root, root)
+  while walk.next_link(edit progress) is some((parent, index)) {
+    child = links.load(link_slot(memory, parent, index))
+    if child.is_missing() or walk.find(child) is not none { continue }
+    forecast.place(child.footprint())
+    walk.add(edit progress, child, child)
   }
 
-  @part_at(copies[0])
+  walk.end()
+  forecast.added
 }
 
-// The copy's links still lead to the original's children, so the caller has to replace them.
-fn Arenas.copy_bytes(edit self, holder: Holder, original: Extent) -> Extent {
-  footprint = links.footprint(original.size(), original.link_count())
-  chunk = @chunk_with_room(holder, footprint)
-  start = @chunks.at(chunk).used
-  @chunks.append_from(chunk, original.chunk(), original.start(), footprint)
-  Extent(chunk, start, original.size(), original.link_count())
+// Copies a part of another group, with all that it links to, into the holder's arena. Each copy's
+// links start out leading to the originals, and are replaced as the walk comes to them.
+fn Arenas.copy_all(edit self, holder: Holder, root: Extent) -> Extent {
+  root_copy = @copy_part(holder, root)
+  if root.link_count() == 0 { return root_copy }
+
+  var progress = @walk.begin(root, root_copy)
+  while @walk.next_link(edit progress) is some((parent, index)) {
+    child = links.load(link_slot(@chunks, parent, index))
+    if child.is_missing() { continue }
+    child_copy = @walk.find(child) else {
+      placed = @copy_part(holder, child)
+      @walk.add(edit progress, child, placed)
+      placed
+    }
+
+    links.store(edit link_slot(edit @chunks, parent, index), child_copy)
+  }
+
+  @walk.end()
+  root_copy
+}
+
+// Most parts are no larger than this. Moving this much for each, and letting the next overwrite
+// the excess, is faster than branching on their sizes.
+const block_size = 128
+
+inline fn Arenas.copy_part(edit self, holder: Holder, original: Extent) -> Extent {
+  id = @filling[holder.arena]
+  footprint = original.footprint()
+  from = original.start()
+  start = @chunks.at(id).used
+  if not (footprint <= block_size
+      and start + block_size <= @chunks.at(id).capacity()
+      and from + block_size <= @chunks.at(original.chunk()).capacity()) {
+    return @copy_any_part(holder, original)
+  }
+
+  @chunks.edit_two(id, original.chunk(), (edit target, edit source) => {
+    target.bytes[start..start + block_size].copy_from(source.bytes[from..from + block_size])
+    target.used = start + footprint
+  })
+
+  Extent(id, start, original.size(), original.link_count())
+}
+
+fn Arenas.copy_any_part(edit self, holder: Holder, original: Extent) -> Extent {
+  hint.no_inline()
+  placed = @place(holder, original.size(), original.link_count()).extent
+  (start, from, footprint) = (placed.start(), original.start(), original.footprint())
+  @chunks.edit_two(placed.chunk(), original.chunk(), (edit target, edit source) => {
+    target.bytes[start..start + footprint].copy_from(source.bytes[from..from + footprint])
+  })
+
+  placed
 }

@@ -14,6 +14,7 @@ import ./groups { Groups }
 import ./growth
 import ./links { Extent, link_size }
 import ./short
+import ./walk { Walk }
 
 pub const default_spare_limit = 4 << 20
 
@@ -25,6 +26,8 @@ pub unique type Arenas {
   groups: Groups,
   // An arena is known by its first chunk. At that chunk's id, this has the one that it's filling.
   filling: List<ChunkId> = [],
+  // Kept so that an adoption needn't allocate.
+  walk: Walk = Walk(),
 }
 
 // Keeps an arena alive, along with all that are fused with it. It can't be copied or dropped, so
@@ -176,21 +179,21 @@ pub fn Arenas.link(edit self, parent: Part, index: Int, child: Part) {
     panic("a link between two groups could dangle, so adopt the child first")
   }
 
-  links.store(edit @link_slot(parent.extent, index), child.extent)
+  links.store(edit link_slot(edit @chunks, parent.extent, index), child.extent)
 }
 
 // Empties one of a part's links.
 pub fn Arenas.unlink(edit self, parent: Part, index: Int) {
   require @is_live(parent), 0 <= index < parent.link_count()
 
-  links.store(edit @link_slot(parent.extent, index), links.missing)
+  links.store(edit link_slot(edit @chunks, parent.extent, index), links.missing)
 }
 
 // Follows one of a part's links, or returns none if it's empty.
 pub fn Arenas.child(self, parent: Part, index: Int) -> Part? {
   require @is_live(parent), 0 <= index < parent.link_count()
 
-  target = links.load(@link_slot(parent.extent, index))
+  target = links.load(link_slot(@chunks, parent.extent, index))
   if target.is_missing() { none } else { @part_at(target) }
 }
 
@@ -198,9 +201,9 @@ fn Arenas.part_at(self, extent: Extent) -> Part {
   Part { extent, stamp: @chunks.at(extent.chunk()).stamp }
 }
 
-fn Arenas.link_slot(self, parent: Extent, index: Int) -> edit [u8] {
+inline fn link_slot(memory: Chunks, parent: Extent, index: Int) -> edit [u8] {
   start = parent.start() + index * link_size
-  @chunks.at(parent.chunk()).bytes[start..start + link_size]
+  memory.at(parent.chunk()).bytes[start..start + link_size]
 }
 
 // The bytes that a holder keeps alive, which is the capacity of all of its group's chunks.

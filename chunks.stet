@@ -56,12 +56,14 @@ pub fn Chunks.has_stamp(self, id: ChunkId, stamp: Stamp) -> Bool {
   id < @slots.size and @slots[id].stamp == stamp
 }
 
-// Copies `size` bytes of one chunk onto the end of a different one.
-pub fn Chunks.append_from(edit self, to: ChunkId, source: ChunkId, start: Size, size: Size) {
-  @slots.edit_two(to, source, (edit target, edit original) => {
-    target.bytes[target.used..target.used + size].copy_from(original.bytes[start..start + size])
-    target.used += size
-  })
+// Lends two different chunks at once.
+pub inline fn Chunks.edit_two<R>(
+  edit self,
+  a: ChunkId,
+  b: ChunkId,
+  f: fn(edit Chunk, edit Chunk) -> R,
+) -> R {
+  @slots.edit_two(a, b, f)
 }
 
 // Returns a stamp that no chunk has had, for the next chunk that's taken.

@@ -51,9 +51,9 @@ pub fn Extent.is_missing(self) -> Bool { @size_and_start == 0 }
 // The bytes of a chunk that a part takes up.
 pub fn footprint(size: PartSize, link_count: u32) -> Size { Int(link_count) * link_size + size }
 
-// Tells live parts apart. Two of them only start at the same place if one takes up no bytes.
+// The part's chunk and start, as one number to hash.
 pub fn Extent.key(self) -> u64 {
-  (u64(@chunk()) << 32) + (u64(@start()) << 1) + u64(@footprint() == 0)
+  (u64(@chunk()) << start_bits) + @size_and_start % (1 << start_bits)
 }
 
 pub inline fn store(edit slot: [u8], target: Extent) {

@@ -118,10 +118,45 @@ test "a chain that spans many chunks is copied whole, for the bytes that were re
   pool.release(adopter)
 }
 
+test "parts of any small shape are copied whole, up to the end of either chunk" {
+  var pool = Arenas()
+  (source_room, adopter_room) = (each(100, 127, 128, 129, 256), each(0, 127, 128, 129, 256))
+  for size in 0..150 {
+    adopter = pool.open()
+    source = pool.open()
+    neighbor = pool.store(adopter, List.filled(256 - adopter_room, u8(0xaa)))
+    _ = pool.allocate(source, 256 - source_room)
+    bytes = List.filled_by(size, n => u8(n + 1))
+    part = pool.store(source, bytes, link_count: 1)
+    _ = pool.store(source, "a secret that follows the part")
+
+    copied = pool.adopt(adopter, part, limit: 0).part
+    fresh = pool.allocate(adopter, 30)
+    expect pool.bytes(copied) == bytes and pool.child(copied, 0) is none
+    expect pool.bytes(fresh) == [0; 30] and pool.bytes(neighbor).all(byte => byte == 0xaa)
+    pool.release(source)
+    pool.release(adopter)
+  }
+}
+
+test "a copy costs nothing if it just fits, whether or not its whole group would" {
+  var pool = Arenas()
+  adopter = pool.open()
+  source = pool.open()
+  part = pool.allocate(source, 256)
+  expect pool.weigh(adopter, part).if_copied == 0
+  _ = pool.allocate(source, 1)
+  expect pool.weigh(adopter, part).if_copied == 0
+  _ = pool.allocate(adopter, 1)
+  expect pool.adopt(adopter, part, limit: 768).costs == Costs { if_copied: 512, if_fused: 768 }
+  pool.release(adopter)
+  pool.release(source)
+}
+
 type PartCount = Int where 1 <= it <= 150
 
 // The root links to every part, and their own links go anywhere. Many of them are empty, and so
-// start where another does. The sizes are on both sides of where the search starts to hash.
+// start where another does. The sizes are on both sides of where the search's tables grow.
 test "a copy of a tangled message has the original's shape" (count: PartCount, seed: Int) {
   var pool = Arenas(), rng = random.new(seed), parts = List<Part>()
   adopter = pool.open()
