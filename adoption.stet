@@ -107,6 +107,7 @@ fn copying_cost(memory: Chunks, filling: ChunkId, root: Extent, edit walk: Walk)
 // Copies a part of another group, with all that it links to, into the holder's arena. Each copy's
 // links start out leading to the originals, and are replaced as the walk comes to them.
 fn Arenas.copy_all(edit self, holder: Holder, root: Extent) -> Extent {
+  hint.no_inline()
   root_copy = @copy_part(holder, root)
   if root.link_count() == 0 { return root_copy }
 
@@ -145,6 +146,8 @@ inline fn Arenas.copy_part(edit self, holder: Holder, original: Extent) -> Exten
   @chunks.edit_two(id, original.chunk(), (edit target, edit source) => {
     target.bytes[start..start + block_size].copy_from(source.bytes[from..from + block_size])
     target.used = start + footprint
+    target.prefetch_ahead()
+    source.prefetch_after(from + block_size)
   })
 
   Extent(id, start, original.size(), original.link_count())

@@ -108,6 +108,7 @@ pub inline fn Arenas.store(edit self, holder: Holder, bytes: [u8], link_count: u
   }
 
   chunk.used = end
+  chunk.prefetch_ahead()
   chunk.bytes[start..start + few_links_size].fill(0)
   short.copy_bytes(edit chunk.bytes[start + links_size..end], bytes)
   Part { extent: Extent(id, start, bytes.size, link_count), stamp: chunk.stamp }
@@ -194,7 +195,9 @@ pub fn Arenas.child(self, parent: Part, index: Int) -> Part? {
   require @is_live(parent), 0 <= index < parent.link_count()
 
   target = links.load(link_slot(@chunks, parent.extent, index))
-  if target.is_missing() { none } else { @part_at(target) }
+  if target.is_missing() { return none }
+  @chunks.at(target.chunk()).prefetch_after(target.start() + chunks.cache_line)
+  @part_at(target)
 }
 
 fn Arenas.part_at(self, extent: Extent) -> Part {

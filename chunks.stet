@@ -24,6 +24,21 @@ pub fn Chunk.capacity(self) -> Size { @bytes.size }
 
 pub fn Chunk.room(self) -> Int { @bytes.size - @used }
 
+pub const cache_line = 64
+
+// A chunk has usually left the cache by the time it's reused, and is too short for the processor to
+// see a pattern in. So its bytes are asked for this far ahead of the bump pointer.
+const write_ahead = 8 * cache_line
+
+pub inline fn Chunk.prefetch_ahead(self) { @bytes.prefetch(@used + write_ahead) }
+
+// A part's children and siblings are usually just after it, so a reader will soon want those bytes.
+pub inline fn Chunk.prefetch_after(self, start: Int) { @prefetch(start, 4 * cache_line) }
+
+inline fn Chunk.prefetch(self, start: Int, size: Size) {
+  for offset in 0..size by cache_line { @bytes.prefetch(start + offset) }
+}
+
 // The pool's totals. Chunks are counted at their full capacity, however much of it is filled.
 pub data Usage {
   // The bytes of the chunks that some holder keeps alive.
@@ -78,7 +93,18 @@ pub fn Chunks.take_chunk(edit self, capacity: Size, stamp: Stamp) -> ChunkId {
   @usage.chunks_taken += 1
   @usage.live_bytes += capacity
   @slots[id].stamp = stamp
+  @prefetch_next(id)
   id
+}
+
+// An arena's chunks double, so the spare that will follow this one can be on its way to the cache
+// while this one is filled. Nothing comes before one of the smallest, so that's asked for now.
+inline fn Chunks.prefetch_next(self, id: ChunkId) {
+  capacity = @slots[id].capacity()
+  if capacity == smallest { @slots[id].prefetch(0, smallest) }
+  if size_class(2 * capacity) is some(class) and @spare[class].last() is some(next) {
+    @slots[next].prefetch(0, write_ahead)
+  }
 }
 
 fn Chunks.pop_spare(edit self, capacity: Size) -> ChunkId? {
