@@ -84,10 +84,7 @@ inline fn Forecast.place(edit self, footprint: Size) {
 
 // The bytes of the chunks that `copy_all` would add to the arena that's filling this chunk.
 fn copying_cost(memory: Chunks, filling: ChunkId, root: Extent, edit walk: Walk) -> Int {
-  var forecast = Forecast {
-    capacity: memory.at(filling).capacity(),
-    room: memory.at(filling).room(),
-  }
+  var forecast = Forecast { capacity: memory.at(filling).capacity, room: memory.at(filling).room() }
 
   forecast.place(root.footprint())
   if root.link_count() == 0 { return forecast.added }
@@ -138,8 +135,8 @@ inline fn Arenas.copy_part(edit self, holder: Holder, original: Extent) -> Exten
   from = original.start()
   start = @chunks.at(id).used
   if not (footprint <= block_size
-      and start + block_size <= @chunks.at(id).capacity()
-      and from + block_size <= @chunks.at(original.chunk()).capacity()) {
+      and start + block_size <= @chunks.at(id).bytes.size
+      and from + block_size <= @chunks.at(original.chunk()).bytes.size) {
     return @copy_any_part(holder, original)
   }
 
@@ -155,11 +152,11 @@ inline fn Arenas.copy_part(edit self, holder: Holder, original: Extent) -> Exten
 
 fn Arenas.copy_any_part(edit self, holder: Holder, original: Extent) -> Extent {
   hint.no_inline()
-  placed = @place(holder, original.size(), original.link_count()).extent
-  (start, from, footprint) = (placed.start(), original.start(), original.footprint())
-  @chunks.edit_two(placed.chunk(), original.chunk(), (edit target, edit source) => {
-    target.bytes[start..start + footprint].copy_from(source.bytes[from..from + footprint])
+  (from, footprint) = (original.start(), original.footprint())
+  id = @chunk_with_room(holder, footprint)
+  start = @chunks.edit_two(id, original.chunk(), (edit target, edit source) => {
+    target.append(zeros: 0, source.bytes[from..from + footprint])
   })
 
-  placed
+  Extent(id, start, original.size(), original.link_count())
 }

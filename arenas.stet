@@ -85,13 +85,11 @@ pub fn Arenas.are_fused(self, a: Holder, b: Holder) -> Bool { @groups.are_joined
 
 // Returns a part whose bytes are all zero, and whose links are all empty.
 pub fn Arenas.allocate(edit self, holder: Holder, size: PartSize, link_count: u32 = 0) -> Part {
-  part = @place(holder, size, link_count)
-  @contents(part.extent).fill(0)
-  part
+  footprint = links.footprint(size, link_count)
+  id = @chunk_with_room(holder, footprint)
+  start = @chunks.at(id).append(zeros: footprint, bytes: [])
+  @part_at(Extent(id, start, size, link_count))
 }
-
-// This much is cleared for a short part's links, however few it has.
-const few_links_size = 4 * link_size
 
 // Returns a part that has a copy of `bytes`, and whose links are all empty.
 pub inline fn Arenas.store(edit self, holder: Holder, bytes: [u8], link_count: u32 = 0) -> Part {
@@ -100,43 +98,22 @@ pub inline fn Arenas.store(edit self, holder: Holder, bytes: [u8], link_count: u
   start = chunk.used
   links_size = Int(link_count) * link_size
   end = start + links_size + bytes.size
-  if not (short.shortest <= bytes.size <= short.longest
-      and links_size <= few_links_size
-      and end <= chunk.capacity()
-      and start + few_links_size <= chunk.capacity()) {
+  if not (short.shortest <= bytes.size <= short.longest and end <= chunk.bytes.size) {
     return @store_any(holder, bytes, link_count)
   }
 
   chunk.used = end
   chunk.prefetch_ahead()
-  chunk.bytes[start..start + few_links_size].fill(0)
+  links.clear(edit chunk.bytes[start..], link_count)
   short.copy_bytes(edit chunk.bytes[start + links_size..end], bytes)
   Part { extent: Extent(id, start, bytes.size, link_count), stamp: chunk.stamp }
 }
 
 fn Arenas.store_any(edit self, holder: Holder, bytes: [u8], link_count: u32) -> Part {
   hint.no_inline()
-  part = @place(holder, bytes.size, link_count)
-  edit contents = @contents(part.extent)
-  links_size = Int(link_count) * link_size
-  contents[..links_size].fill(0)
-  contents[links_size..].copy_from(bytes)
-  part
-}
-
-// Makes room for a part. The caller has to overwrite all of its contents.
-inline fn Arenas.place(edit self, holder: Holder, size: PartSize, link_count: u32) -> Part {
-  footprint = links.footprint(size, link_count)
-  id = @chunk_with_room(holder, footprint)
-  edit chunk = @chunks.at(id)
-  start = chunk.used
-  chunk.used += footprint
-  Part { extent: Extent(id, start, size, link_count), stamp: chunk.stamp }
-}
-
-// A part's links, and then its bytes.
-fn Arenas.contents(self, extent: Extent) -> edit [u8] {
-  @chunks.at(extent.chunk()).bytes[extent.start()..extent.start() + extent.footprint()]
+  id = @chunk_with_room(holder, links.footprint(bytes.size, link_count))
+  start = @chunks.at(id).append(zeros: Int(link_count) * link_size, bytes)
+  @part_at(Extent(id, start, bytes.size, link_count))
 }
 
 inline fn Arenas.chunk_with_room(edit self, holder: Holder, size: Size) -> ChunkId {
@@ -145,7 +122,7 @@ inline fn Arenas.chunk_with_room(edit self, holder: Holder, size: Size) -> Chunk
 }
 
 fn Arenas.add_chunk(edit self, holder: Holder, size: Size) -> ChunkId {
-  plan = growth.plan(@chunks.at(@filling[holder.arena]).capacity(), size)
+  plan = growth.plan(@chunks.at(@filling[holder.arena]).capacity, size)
   id = @chunks.take_chunk(plan.capacity, @chunks.at(holder.arena).stamp)
   @groups.start(id, plan.capacity, holders: 0)
   @groups.join(holder.arena, id)

@@ -16,13 +16,39 @@ pub type Stamp = Int
 
 const not_in_use: Stamp = 0
 
-// `used` is the bump pointer. The bytes past it are left over from earlier uses, so whatever takes
-// them has to overwrite them.
-pub type Chunk { pub bytes: List<u8>, pub used: Size, pub readonly stamp: Stamp }
+// `bytes` has room for `capacity` bytes, so it never moves, and its size is how much of that has
+// ever been written. `used` is the bump pointer. The bytes past it are left over from earlier uses,
+// so whatever takes them has to overwrite them.
+pub type Chunk {
+  pub bytes: List<u8>,
+  pub used: Size,
+  pub readonly stamp: Stamp,
+  pub readonly capacity: Size,
+}
 
-pub fn Chunk.capacity(self) -> Size { @bytes.size }
+pub fn Chunk.room(self) -> Int { @capacity - @used }
 
-pub fn Chunk.room(self) -> Int { @bytes.size - @used }
+// New memory is written this far past the bump pointer, so that the next parts can go straight in.
+const prepared_size = 4096
+
+// Adds some zeros and then `bytes` at the bump pointer, and returns where they start.
+pub fn Chunk.append(edit self, zeros: Size, bytes: [u8]) -> Size {
+  require zeros + bytes.size <= @room()
+
+  start = @used
+  @used += zeros + bytes.size
+  if @used <= @bytes.size {
+    @bytes[start..start + zeros].fill(0)
+    @bytes[start + zeros..@used].copy_from(bytes)
+  } else {
+    @bytes.truncate(start)
+    @bytes.grow_by(zeros, 0)
+    @bytes.extend(bytes)
+    @bytes.grow_to(min(@used + prepared_size, @capacity), 0)
+  }
+
+  start
+}
 
 pub const cache_line = 64
 
@@ -100,7 +126,7 @@ pub fn Chunks.take_chunk(edit self, capacity: Size, stamp: Stamp) -> ChunkId {
 // An arena's chunks double, so the spare that will follow this one can be on its way to the cache
 // while this one is filled. Nothing comes before one of the smallest, so that's asked for now.
 inline fn Chunks.prefetch_next(self, id: ChunkId) {
-  capacity = @slots[id].capacity()
+  capacity = @slots[id].capacity
   if capacity == smallest { @slots[id].prefetch(0, smallest) }
   if size_class(2 * capacity) is some(class) and @spare[class].last() is some(next) {
     @slots[next].prefetch(0, write_ahead)
@@ -114,7 +140,8 @@ fn Chunks.pop_spare(edit self, capacity: Size) -> ChunkId? {
 }
 
 fn Chunks.reserve(edit self, capacity: Size) -> ChunkId {
-  chunk = Chunk { bytes: List.filled(capacity, u8(0)), used: 0, stamp: not_in_use }
+  var chunk = Chunk { bytes: [], used: 0, stamp: not_in_use, capacity }
+  chunk.bytes.reserve_exact(capacity)
   if @vacant.pop() is some(id) {
     @slots[id] = chunk
     return id
@@ -136,11 +163,11 @@ pub fn Chunks.give_back(edit self, id: ChunkId) {
   edit chunk = @slots[id]
   chunk.stamp = not_in_use
   @usage.chunks_returned += 1
-  @usage.live_bytes -= chunk.capacity()
-  if size_class(chunk.capacity()) is some(class)
-      and chunk.capacity() <= @spare_limit - @usage.spare_bytes {
+  @usage.live_bytes -= chunk.capacity
+  if size_class(chunk.capacity) is some(class)
+      and chunk.capacity <= @spare_limit - @usage.spare_bytes {
     chunk.used = 0
-    @usage.spare_bytes += chunk.capacity()
+    @usage.spare_bytes += chunk.capacity
     @spare[class].push(id)
   } else {
     chunk.bytes = []

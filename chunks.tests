@@ -10,7 +10,7 @@ test size_class {
 test "a chunk that has returned is reused empty, under a new stamp" {
   var chunks = Chunks.new(1024)
   id = chunks.take_chunk(512, chunks.fresh_stamp())
-  chunks.at(id).used = 6
+  expect chunks.at(id).append(zeros: 0, "secret") == 0
   stamp = chunks.at(id).stamp
   expect chunks.has_stamp(id, stamp) and chunks.at(id).room() == 506
 
@@ -31,4 +31,20 @@ test "a chunk is freed if it's an odd size or over the spare limit, and its slot
 
   id = chunks.take_chunk(1000, chunks.fresh_stamp())
   expect chunks.at(id).room() == 1000 and chunks.slots.size == 4
+}
+
+test "appending overwrites what's left over, and writes new memory only a little way ahead" {
+  var chunks = Chunks.new(largest)
+  id = chunks.take_chunk(largest, chunks.fresh_stamp())
+  expect chunks.at(id).append(zeros: 0, List.filled(100, u8(0xee))) == 0
+  expect chunks.at(id).bytes.size == 100 + prepared_size
+  chunks.give_back(id)
+
+  // The second part either fits in what has been written, or runs past its end.
+  zeros = each(3, 100 + prepared_size - 4, 100 + prepared_size - 3, largest - 4)
+  expect chunks.take_chunk(largest, chunks.fresh_stamp()) == id
+  expect chunks.at(id).append(zeros: 1, [7]) == 0 and chunks.at(id).append(zeros, [8, 9]) == 2
+  chunk = chunks.at(id)
+  expect chunk.bytes[..chunk.used] == concat([[0, 7], List.filled(zeros, u8(0)), [8, 9]])
+  expect chunk.bytes.size <= largest
 }

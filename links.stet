@@ -72,3 +72,20 @@ pub inline fn load(slot: [u8]) -> Extent {
 
   Extent { count_and_chunk: slot.load_le64(0), size_and_start: slot.load_le64(8) }
 }
+
+// Emptying this many links at once is faster than branching on how many a part has.
+const few = 4
+
+// Empties the links at the front of some free space, and may zero more of it.
+pub inline fn clear(edit space: [u8], link_count: u32) {
+  require Int(link_count) * link_size <= space.size
+
+  if link_count == 0 { return }
+  if link_count <= few and few * link_size <= space.size {
+    space[..few * link_size].fill(0)
+  } else {
+    for index in 0..Int(link_count) {
+      store(edit space[index * link_size..(index + 1) * link_size], missing)
+    }
+  }
+}
