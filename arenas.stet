@@ -124,8 +124,7 @@ inline fn Arenas.chunk_with_room(edit self, holder: Holder, size: Size) -> Chunk
 fn Arenas.add_chunk(edit self, holder: Holder, size: Size) -> ChunkId {
   plan = growth.plan(@chunks.at(@filling[holder.arena]).capacity, size)
   id = @chunks.take_chunk(plan.capacity, @chunks.at(holder.arena).stamp)
-  @groups.start(id, plan.capacity, holders: 0)
-  @groups.join(holder.arena, id)
+  @groups.add(holder.arena, id, plan.capacity)
   if plan.is_shared { @filling[holder.arena] = id }
   id
 }

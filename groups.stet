@@ -3,26 +3,46 @@
 // make a search nearly constant in time, and at worst logarithmic.
 import ./chunks { ChunkId }
 
+// Every search and every release goes through these, so they're kept small enough to stay in the
+// cache.
 type Node {
   // A leader is its own parent.
   parent: ChunkId,
   // A group's members also form a ring, so that they can be listed, and two rings joined in a step.
   next: ChunkId,
-  // The rest are only kept up to date in a leader. No path to it has more than `rank` links.
-  rank: u8,
-  holders: Int,
-  bytes: Int,
 }
 
-pub type Groups { nodes: List<Node> = [] }
+// These are only kept up to date for a leader. No path to it has more than `rank` links.
+type Totals { rank: u8, holders: Int, bytes: Int }
+
+pub type Groups { nodes: List<Node> = [], totals: List<Totals> = [] }
 
 pub fn Groups.new() -> Groups { Groups {} }
 
-// Puts a chunk in a group of its own. Its id has to be the next new one, or from a group that
-// ended.
+// Puts a chunk in a group of its own. Here and in `add`, its id has to be the next new one, or from
+// a group that ended.
 pub fn Groups.start(edit self, id: ChunkId, bytes: Size, holders: Size) {
-  node = Node { parent: id, next: id, rank: 0, holders, bytes }
-  if id == @nodes.size { @nodes.push(node) } else { @nodes[id] = node }
+  @set_node(id, Node { parent: id, next: id })
+  @totals[id] = Totals { rank: 0, holders, bytes }
+}
+
+// Puts a chunk in a member's group, as if it were started with no holders and then joined.
+pub fn Groups.add(edit self, member: ChunkId, id: ChunkId, bytes: Size) {
+  leader = @find(member)
+  @set_node(id, Node { parent: leader, next: @nodes[leader].next })
+  @nodes[leader].next = id
+  edit totals = @totals[leader]
+  totals.rank = max(totals.rank, 1)
+  totals.bytes += bytes
+}
+
+inline fn Groups.set_node(edit self, id: ChunkId, node: Node) {
+  if id == @nodes.size {
+    @nodes.push(node)
+    @totals.push(Totals { rank: 0, holders: 0, bytes: 0 })
+  } else {
+    @nodes[id] = node
+  }
 }
 
 // Finds the leader without shortening the path, for callers that can only read.
@@ -46,37 +66,37 @@ fn Groups.find(edit self, member: ChunkId) -> ChunkId {
 
 pub fn Groups.are_joined(self, a: ChunkId, b: ChunkId) -> Bool { @leader(a) == @leader(b) }
 
-pub fn Groups.bytes(self, member: ChunkId) -> Int { @nodes[@leader(member)].bytes }
+pub fn Groups.bytes(self, member: ChunkId) -> Int { @totals[@leader(member)].bytes }
 
-pub fn Groups.holders(self, member: ChunkId) -> Int { @nodes[@leader(member)].holders }
+pub fn Groups.holders(self, member: ChunkId) -> Int { @totals[@leader(member)].holders }
 
 // Makes two groups into one. If they already are, it at most shortens paths.
 pub fn Groups.join(edit self, a: ChunkId, b: ChunkId) {
   var leader = @find(a), follower = @find(b)
   if leader == follower { return }
-  if @nodes[leader].rank < @nodes[follower].rank { swap(edit leader, edit follower) }
+  if @totals[leader].rank < @totals[follower].rank { swap(edit leader, edit follower) }
 
-  @nodes.edit_two(leader, follower, (edit kept, edit absorbed) => {
-    absorbed.parent = leader
-    if kept.rank == absorbed.rank { kept.rank += 1 }
-    kept.holders += absorbed.holders
-    kept.bytes += absorbed.bytes
-    swap(edit kept.next, edit absorbed.next)
-  })
+  @nodes[follower].parent = leader
+  (@nodes[leader].next, @nodes[follower].next) = (@nodes[follower].next, @nodes[leader].next)
+  absorbed = copy @totals[follower]
+  edit kept = @totals[leader]
+  if kept.rank == absorbed.rank { kept.rank += 1 }
+  kept.holders += absorbed.holders
+  kept.bytes += absorbed.bytes
 }
 
 pub fn Groups.hold(edit self, member: ChunkId) {
   leader = @find(member)
-  @nodes[leader].holders += 1
+  @totals[leader].holders += 1
 }
 
 // Takes one holder from a group. If that was the last, the group ends, and each of its chunks is
 // passed to `free` once.
 pub fn Groups.release(edit self, member: ChunkId, free: fn(ChunkId)) {
   leader = @find(member)
-  if @nodes[leader].holders == 0 { panic("a group was released more often than it was held") }
-  @nodes[leader].holders -= 1
-  if @nodes[leader].holders > 0 { return }
+  if @totals[leader].holders == 0 { panic("a group was released more often than it was held") }
+  @totals[leader].holders -= 1
+  if @totals[leader].holders > 0 { return }
 
   var at = leader
   loop {

@@ -50,6 +50,20 @@ test "an extra holder keeps a group alive" {
   expect freed == [0]
 }
 
+test "adding a chunk is the same as starting and joining it" (
+  pairs: List<(Member, Member)>,
+  member: Member,
+) {
+  var added = singletons(12)
+  for (a, b) in pairs { added.join(a, b) }
+  var joined = copy added
+  added.add(member, 12, bytes: 100)
+  joined.start(12, bytes: 100, holders: 0)
+  joined.join(member, 12)
+  leader = joined.leader(12)
+  expect added.nodes == joined.nodes and added.totals[leader] == joined.totals[leader]
+}
+
 test "joining in a chain makes no long path" {
   is_new_first = each(true, false)
   var groups = singletons(1000)
