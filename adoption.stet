@@ -28,7 +28,7 @@ pub fn Arenas.adopt(edit self, holder: Holder, part: Part, limit: Size) -> Adopt
   if_fused = @fusing_cost(holder, part)
   if if_fused > limit {
     before = @usage().live_bytes
-    copied = @part_at(@copy_all(holder, part.extent))
+    copied = @part_at(@try_copy_tree(holder, part.extent) else @copy_all(holder, part.extent))
     costs = Costs { if_copied: @usage().live_bytes - before, if_fused }
     return Adoption { part: copied, choice: :copied, costs }
   }
@@ -101,6 +101,19 @@ fn copying_cost(memory: Chunks, filling: ChunkId, root: Extent, edit walk: Walk)
   forecast.added
 }
 
+// Does just what `copy_all` would, or else changes nothing and returns none.
+inline fn Arenas.try_copy_tree(edit self, holder: Holder, root: Extent) -> Extent? {
+  id = @filling[holder.arena]
+  start = @chunks.at(id).used
+
+  // The bytes are taken out meanwhile, so that they can be written while the other chunks are read.
+  var target = @chunks.at(id).bytes.take()
+  end = @tree_copier.try_copy(@chunks, root, edit target, id, start)
+  @chunks.at(id).bytes = target
+  @chunks.at(id).used = try end
+  Extent(id, start, root.size(), root.link_count())
+}
+
 // Copies a part of another group, with all that it links to, into the holder's arena. Each copy's
 // links start out leading to the originals, and are replaced as the walk comes to them.
 fn Arenas.copy_all(edit self, holder: Holder, root: Extent) -> Extent {
@@ -125,33 +138,7 @@ fn Arenas.copy_all(edit self, holder: Holder, root: Extent) -> Extent {
   root_copy
 }
 
-// Most parts are no larger than this. Moving this much for each, and letting the next overwrite
-// the excess, is faster than branching on their sizes.
-const block_size = 128
-
 inline fn Arenas.copy_part(edit self, holder: Holder, original: Extent) -> Extent {
-  id = @filling[holder.arena]
-  footprint = original.footprint()
-  from = original.start()
-  start = @chunks.at(id).used
-  if not (footprint <= block_size
-      and start + block_size <= @chunks.at(id).bytes.size
-      and from + block_size <= @chunks.at(original.chunk()).bytes.size) {
-    return @copy_any_part(holder, original)
-  }
-
-  @chunks.edit_two(id, original.chunk(), (edit target, edit source) => {
-    target.bytes[start..start + block_size].copy_from(source.bytes[from..from + block_size])
-    target.used = start + footprint
-    target.prefetch_ahead()
-    source.prefetch_after(from + block_size)
-  })
-
-  Extent(id, start, original.size(), original.link_count())
-}
-
-fn Arenas.copy_any_part(edit self, holder: Holder, original: Extent) -> Extent {
-  hint.no_inline()
   (from, footprint) = (original.start(), original.footprint())
   id = @chunk_with_room(holder, footprint)
   start = @chunks.edit_two(id, original.chunk(), (edit target, edit source) => {

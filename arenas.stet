@@ -14,6 +14,7 @@ import ./groups { Groups }
 import ./growth
 import ./links { Extent, link_size }
 import ./short
+import ./tree_copier { TreeCopier }
 import ./walk { Walk }
 
 pub const default_spare_limit = 4 << 20
@@ -26,7 +27,8 @@ pub unique type Arenas {
   groups: Groups,
   // An arena is known by its first chunk. At that chunk's id, this has the one that it's filling.
   filling: List<ChunkId> = [],
-  // Kept so that an adoption needn't allocate.
+  // These are kept so that an adoption needn't allocate.
+  tree_copier: TreeCopier = TreeCopier(),
   walk: Walk = Walk(),
 }
 

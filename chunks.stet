@@ -54,7 +54,7 @@ pub const cache_line = 64
 
 // A chunk has usually left the cache by the time it's reused, and is too short for the processor to
 // see a pattern in. So its bytes are asked for this far ahead of the bump pointer.
-const write_ahead = 8 * cache_line
+pub const write_ahead = 8 * cache_line
 
 pub inline fn Chunk.prefetch_ahead(self) { @bytes.prefetch(@used + write_ahead) }
 

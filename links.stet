@@ -51,10 +51,19 @@ pub fn Extent.is_missing(self) -> Bool { @size_and_start == 0 }
 // The bytes of a chunk that a part takes up.
 pub fn footprint(size: PartSize, link_count: u32) -> Size { Int(link_count) * link_size + size }
 
-// The part's chunk and start, as one number to hash.
+pub const key_bits = 32 + start_bits
+
+// Multiplying by this is Fibonacci hashing, whose high bits spread any run of keys evenly. So a
+// chunk's parts can't all crowd into one place in a table.
+const golden_ratio: u64 = 0x9e37_79b9_7f4a_7c15
+
+// The part's chunk and start, as one number. Two live parts only share it if one is empty.
 pub fn Extent.key(self) -> u64 {
   (u64(@chunk()) << start_bits) + @size_and_start % (1 << start_bits)
 }
+
+// Tables are indexed by the high bits of this.
+pub fn Extent.hash(self) -> u64 { @key() *% golden_ratio }
 
 pub inline fn store(edit slot: [u8], target: Extent) {
   require slot.size == link_size

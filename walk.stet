@@ -91,10 +91,7 @@ pub inline fn Walk.end(edit self) {
   if @visits.size > largest_kept_table { self = Walk {} }
 }
 
-// Fibonacci hashing spreads any run of keys evenly, so a chunk's parts can't crowd into one bucket.
-inline fn Walk.bucket(self, extent: Extent) -> Int {
-  Int((extent.key() *% 0x9e37_79b9_7f4a_7c15) >> @shift)
-}
+inline fn Walk.bucket(self, extent: Extent) -> Int { Int(extent.hash() >> @shift) }
 
 fn Walk.grow(edit self) {
   hint.no_inline()

@@ -139,6 +139,33 @@ test "parts of any small shape are copied whole, up to the end of either chunk" 
   }
 }
 
+test "a tree is copied whole wherever it falls near the end of a full-size chunk" {
+  var pool = Arenas()
+  source = pool.open()
+  root = pool.store(source, "root", link_count: 7)
+  for index in 0..7 {
+    child = pool.store(source, "child {index}", link_count: 1)
+    pool.link(root, index, child)
+    pool.link(child, 0, pool.store(source, "leaf {index}"))
+  }
+
+  // The tree takes 319 bytes.
+  room = each(0, 116, 127, 128, 129, 318, 319, 320, 440, 441, 442)
+  adopter = pool.open()
+  for _ in 0..1 + 2 + 3 { _ = pool.allocate(adopter, 16_384) }
+  _ = pool.allocate(adopter, 16_384 - room)
+  adoption = pool.adopt(adopter, root, limit: 0)
+  pool.release(source)
+  expect adoption.costs.if_copied == if room < 319 { 65_536 } else { 0 }
+  for index in 0..7 {
+    child = pool.child(adoption.part, index) else panic("a link was lost")
+    expect pool.bytes(child) == "child {index}".bytes
+    expect pool.child(child, 0) is some(leaf) and pool.bytes(leaf) == "leaf {index}".bytes
+  }
+
+  pool.release(adopter)
+}
+
 test "a copy costs nothing if it just fits, whether or not its whole group would" {
   var pool = Arenas()
   adopter = pool.open()
