@@ -46,7 +46,7 @@ pub fn Part.size(self) -> Size { @extent.size() }
 
 pub fn Part.link_count(self) -> Size { @extent.link_count() }
 
-// Whether two parts are of one arena, so that they're in one group and live for just as long.
+// Whether two live parts are of one arena, which shows that they're in one group without a search.
 fn Part.is_beside(self, other: Part) -> Bool { @stamp == other.stamp }
 
 // Up to `spare_limit` bytes of returned chunks are kept for reuse, and the rest are freed.
@@ -100,9 +100,7 @@ pub inline fn Arenas.store(edit self, holder: Holder, bytes: [u8], link_count: u
   start = chunk.used
   links_size = Int(link_count) * link_size
   end = start + links_size + bytes.size
-  if not (short.shortest <= bytes.size <= short.longest and end <= chunk.bytes.size) {
-    return @store_any(holder, bytes, link_count)
-  }
+  if end > chunk.bytes.size { return @store_in_new_memory(holder, bytes, link_count) }
 
   chunk.used = end
   chunk.prefetch_ahead()
@@ -111,7 +109,7 @@ pub inline fn Arenas.store(edit self, holder: Holder, bytes: [u8], link_count: u
   Part { extent: Extent(id, start, bytes.size, link_count), stamp: chunk.stamp }
 }
 
-fn Arenas.store_any(edit self, holder: Holder, bytes: [u8], link_count: u32) -> Part {
+fn Arenas.store_in_new_memory(edit self, holder: Holder, bytes: [u8], link_count: u32) -> Part {
   hint.no_inline()
   id = @chunk_with_room(holder, links.footprint(bytes.size, link_count))
   start = @chunks.at(id).append(zeros: Int(link_count) * link_size, bytes)
@@ -151,8 +149,7 @@ pub fn Arenas.can_link(self, a: Part, b: Part) -> Bool {
 
 // Points one of a part's links at `child`. It panics if they're in different groups.
 pub fn Arenas.link(edit self, parent: Part, index: Int, child: Part) {
-  require @is_live(parent), child.is_beside(parent) or @is_live(child)
-  require 0 <= index < parent.link_count()
+  require @is_live(parent), @is_live(child), 0 <= index < parent.link_count()
 
   if not (child.is_beside(parent) or @can_link(parent, child)) {
     panic("a link between two groups could dangle, so adopt the child first")

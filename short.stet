@@ -1,17 +1,16 @@
 // Copies short runs of bytes. A general routine branches on the size, and in a message that's as
 // good as random, so this does a fixed amount of work instead.
 
-pub const shortest = 4
-pub const longest = 64
-
-// Copies all of `from`, and touches nothing beyond either slice.
+// Copies any number of bytes, and touches nothing beyond either slice. It's quickest for 4 to 64.
 pub inline fn copy_bytes(edit to: [u8], from: [u8]) {
-  require to.size == from.size, shortest <= from.size <= longest
+  require to.size == from.size
 
-  if from.size >= 16 {
+  if 16 <= from.size <= 64 {
     copy_overlapping<16>(edit to, from)
-  } else {
+  } else if 4 <= from.size < 16 {
     copy_overlapping<4>(edit to, from)
+  } else {
+    to.copy_from(from)
   }
 }
 

@@ -14,7 +14,7 @@ type Visit {
 
 const no_visit = Visit { original: links.missing, placed: links.missing, earlier: -1 }
 
-const smallest_table = 32
+const smallest_table = 8
 
 // A larger table is freed when its walk ends.
 const largest_kept_table = 1024
