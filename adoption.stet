@@ -22,8 +22,12 @@ pub fn Arenas.adopt(edit self, holder: Holder, part: Part, limit: Size) -> Adopt
   require @is_live(part)
 
   tested claim result.costs == (old self).weigh(holder, part)
+  claim if (old self).weigh(holder, part) returns costs { result.costs.if_fused == costs.if_fused }
   claim (result.choice == :copied) == (result.costs.if_fused > limit)
   claim if result.choice == :fused { result.part == part and identical(@chunks, old @chunks) }
+  claim if result.choice == :copied {
+    result.costs.if_copied == @usage().live_bytes - (old self).usage().live_bytes
+  }
 
   if_fused = @fusing_cost(holder, part)
   if if_fused > limit {
@@ -85,7 +89,6 @@ inline fn Forecast.place(edit self, footprint: Size) {
 // The bytes of the chunks that `copy_all` would add to the arena that's filling this chunk.
 fn copying_cost(memory: Chunks, filling: ChunkId, root: Extent, edit walk: Walk) -> Int {
   var forecast = Forecast { capacity: memory.at(filling).capacity, room: memory.at(filling).room() }
-
   forecast.place(root.footprint())
   if root.link_count() == 0 { return forecast.added }
 

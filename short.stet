@@ -5,6 +5,8 @@
 pub inline fn copy_bytes(edit to: [u8], from: [u8]) {
   require to.size == from.size
 
+  claim to == from
+
   if 16 <= from.size <= 64 {
     copy_overlapping<16>(edit to, from)
   } else if 4 <= from.size < 16 {
