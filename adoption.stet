@@ -120,7 +120,6 @@ inline fn Arenas.try_copy_tree(edit self, holder: Holder, root: Extent) -> Exten
 // Copies a part of another group, with all that it links to, into the holder's arena. Each copy's
 // links start out leading to the originals, and are replaced as the walk comes to them.
 fn Arenas.copy_all(edit self, holder: Holder, root: Extent) -> Extent {
-  hint.no_inline()
   root_copy = @copy_part(holder, root)
   if root.link_count() == 0 { return root_copy }
 

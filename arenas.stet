@@ -8,7 +8,6 @@ pub module
 
 part adoption
 
-import hint
 import ./chunks { ChunkId, Chunks, Stamp }
 import ./groups { Groups }
 import ./growth
@@ -110,7 +109,6 @@ pub inline fn Arenas.store(edit self, holder: Holder, bytes: [u8], link_count: u
 }
 
 fn Arenas.store_in_new_memory(edit self, holder: Holder, bytes: [u8], link_count: u32) -> Part {
-  hint.no_inline()
   id = @chunk_with_room(holder, links.footprint(bytes.size, link_count))
   start = @chunks.at(id).append(zeros: Int(link_count) * link_size, bytes)
   @part_at(Extent(id, start, bytes.size, link_count))

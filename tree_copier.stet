@@ -1,7 +1,6 @@
 // The quick way to copy a message, for the usual case: a tree of modest size that fits in the chunk
 // that's being filled. It gives up on anything else. That does no harm, since it has only written
 // in free space.
-import hint
 import ./chunks { ChunkId, Chunks }
 import ./links { Extent, link_size }
 
@@ -55,7 +54,6 @@ pub fn TreeCopier.try_copy(
 ) -> Size? {
   require target.size <= chunks.largest
 
-  hint.no_inline()
   tag = @next_tag()
   edit table = @table[..table_size]
   edit queue = @queue[..queue_size]

@@ -1,7 +1,6 @@
 // Goes through a part and all that it links to, breadth first, so that a long chain can't overflow
 // the stack. It meets each part once, however many links lead to it. A Walk keeps its tables from
 // one use to the next, and never has to clear them.
-import hint
 import ./links { Extent }
 
 // A part that has been met, and where it was put.
@@ -94,7 +93,6 @@ pub inline fn Walk.end(edit self) {
 inline fn Walk.bucket(self, extent: Extent) -> Int { Int(extent.hash() >> @shift) }
 
 fn Walk.grow(edit self) {
-  hint.no_inline()
   visited = @visits.size
   size = max(2 * visited, smallest_table)
   @visits.grow_to(size, no_visit)
