@@ -17,7 +17,7 @@
 - An arena starts with a chunk of 256 bytes, so a limit below that always copies from another group. Its later chunks at least double, up to 64 KiB.
 - A part of over 16 KiB that doesn't fit in the current chunk gets one of exactly its size. Each link takes 16 bytes, and parts aren't padded.
 - Only a chunk whose size is a power of two from 256 bytes to 64 KiB is kept for reuse. Any other is freed when it returns.
-- Byte counts are of chunks' capacities. They leave out the pool's own tables, which take about 80 bytes a chunk and stay as large as their peak.
+- Byte counts are of chunks' capacities. They leave out the pool's own tables, which take about 80 bytes a chunk and stay as large as their peak, and up to about 110 KB that adoption keeps for its searches.
 - Adopting a part of the adopter's own group changes nothing, and is reported as fused at a cost of 0.
 - Past the limit, adoption copies even if the copy retains more than fusing would.
 - Running out of memory is a panic, so check a size from outside input before allocating it.

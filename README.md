@@ -63,7 +63,8 @@ A cost is how much the adopter's `retained_bytes` grows. For fusing, that's ever
 **The compiler** refuses a program that drops a holder, or releases one twice.
 
 **Proved:**
-- Adoption chooses to copy exactly when the cost that it reports for fusing is over the limit, and it reports the same costs as `weigh`. Working out those costs, and carrying out the choice, are only tested.
+- Adoption chooses to copy exactly when the cost that it reports for fusing is over the limit, and that cost is the one that `weigh` reports. Working it out, and carrying out the choice, are only tested.
+- When adoption copies, the cost that it reports for the copy is the growth in the pool's live bytes.
 - Fusing, directly or by adoption, takes no chunk, returns none and changes no part's bytes.
 - Returning a chunk ends its use, and leaves every other chunk as it was. Which chunks return, and when, is only tested.
 - The pool's count of spare bytes never exceeds its limit.
@@ -71,19 +72,21 @@ A cost is how much the adopter's `retained_bytes` grows. For fusing, that's ever
 
 **Checked on every call,** with a panic: a part isn't used after its chunk has returned, a link doesn't join two groups, and no chunk returns twice.
 
-**Only tested,** mostly against a plain model in tests/model.tests: the union-find, that a group's chunks all return with its last holder and no sooner, that fusing a joined pair changes nothing, that parts keep their bytes and new ones are zero, and that a copy is whole, with its shared children and cycles.
+**Only tested,** mostly against a plain model in tests/ that predicts every cost and chunk: that `adopt` and `weigh` report the same cost for a copy, the union-find, that a group's chunks all return with its last holder and no sooner, that fusing a joined pair changes nothing, that parts keep their bytes and new ones are zero, and that a copy is whole, with its shared children and cycles.
 
 ## Speed
 
-Fusing takes nearly constant time, amortized, and allocating is a bump. The last release visits each of the group's chunks. `adopt` and `weigh` visit each part that's reached, even to fuse, since they report the cost of a copy. If you don't need that, call `fuse`.
+Fusing takes nearly constant time, amortized, and allocating is a bump. The last release visits each of the group's chunks. `adopt` and `weigh` report the cost of a copy, so they visit each part that's reached, even to fuse, unless the part's whole group would fit in the adopter's current chunk. If you don't need that cost, call `fuse`.
+
+bench/gateway.stet is a message gateway's traffic. It decodes 2 million messages of 10 to 200 parts, and batches adopt, read and release them. That takes about 9 s on one core, and 37 MB, of which 34 MB are chunks. Run it with `stet build bench/gateway.stet -o tmp/gateway && tmp/gateway 2000000 late`.
 
 These are rough times on one core, from `stet build bench/main.stet -o tmp/bench && tmp/bench 1000000`.
 
 | Operation | Time |
 |-|-:|
-| Store and read a 20-byte field, in messages of 50 | 12 ns |
-| The same with a List for each field, and no arena | 9 ns |
-| Open and release an arena | 16 ns |
-| Fuse two of a million arenas, in order / at random | 33 / 175 ns |
-| Adopt a message of 15 parts by fusing / copying, for each part | 55 / 90 ns |
-| Adopt a message of a million parts by fusing / copying, for each part | 160 / 220 ns |
+| Store and read a 20-byte field, in messages of 50 | 6 ns |
+| The same with a List for each field, and no arena | 5 ns |
+| Open and release an arena | 15 ns |
+| Fuse two of a million arenas, in order / at random | 10 / 75 ns |
+| Adopt a message of 15 parts by fusing / copying, for each part | 4 / 28 ns |
+| Adopt a message of a million parts by fusing / copying, for each part | 80 / 105 ns |
