@@ -71,7 +71,13 @@ pub fn Arenas.hold(edit self, holder: Holder) -> Holder {
 // Lets go of an arena. If this was its group's last holder, all of the group's chunks return.
 pub fn Arenas.release(edit self, take holder: Holder) {
   Holder { arena } = take holder
-  @groups.release(arena, chunk => @chunks.give_back(chunk))
+  leader = @groups.release(arena) else return
+  var at = leader
+  loop {
+    @chunks.give_back(at)
+    at = @groups.next(at)
+    if at == leader { return }
+  }
 }
 
 // Joins two arenas' groups for good, so that all of their chunks last until every holder of either

@@ -110,7 +110,7 @@ test "fusing a joined pair, or an arena with itself, changes nothing" {
   pool.fuse(a, b)
   pool.fuse(b, a)
   pool.fuse(a, a)
-  expect pool.groups == before
+  expect groups.have_same_tables(pool.groups, before)
   expect pool.holder_count(a) == 2 and pool.retained_bytes(a) == 512
   pool.release(a)
   pool.release(b)

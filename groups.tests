@@ -14,6 +14,14 @@ fn Groups.depth(self, member: ChunkId) -> Int {
   links
 }
 
+// Takes a holder from a group, and lists its chunks if it ended.
+fn Groups.release_and_list(edit self, member: ChunkId) -> List<ChunkId> {
+  leader = @release(member) else return []
+  var ring = [leader].list()
+  while @next(ring[ring.size - 1]) != leader { ring.push(@next(ring[ring.size - 1])) }
+  ring
+}
+
 type Member = u32 where it < 12
 
 test "groups agree with a list of labels, and end with their last holder" (
@@ -35,19 +43,16 @@ test "groups agree with a list of labels, and end with their last holder" (
     expect groups.bytes(id) == members.sum(member => Int(member) + 1)
     expect groups.holders(id) == members.count(member => member >= id)
 
-    var freed = List<ChunkId>()
-    groups.release(id, chunk => freed.push(chunk))
+    freed = groups.release_and_list(id)
     expect freed.sorted() == if members.last() == id { members } else { [] }
   }
 }
 
 test "an extra holder keeps a group alive" {
-  var groups = singletons(1), freed = List<ChunkId>()
+  var groups = singletons(1)
   groups.hold(0)
-  groups.release(0, chunk => freed.push(chunk))
-  expect freed.is_empty()
-  groups.release(0, chunk => freed.push(chunk))
-  expect freed == [0]
+  expect groups.release_and_list(0).is_empty()
+  expect groups.release_and_list(0) == [0]
 }
 
 test "adding a chunk is the same as starting and joining it" (

@@ -1,0 +1,181 @@
+// Why the union-find is right: each chunk's links agree with a plain label, which a join rewrites
+// for the whole group.
+
+part of groups
+
+spec data Membership {
+  group: Int,
+  bytes: Int,
+  // This falls along each link to a parent, so the links have no cycle.
+  depth: Int = 0,
+  // How far round the ring it is from the leader, and how many the ring has.
+  position: Int = 0,
+  ring_size: Int = 1,
+}
+
+spec fn member_at(members: [Membership], id: Int) -> Membership {
+  if 0 <= id < members.size { members[id] } else { Membership { group: no_group, bytes: 0 } }
+}
+
+pub spec fn Groups.is_valid(self) -> Bool {
+  opaque
+
+  @nodes.size == @members.size
+    and @totals.size == @members.size
+    and has_leaders(@members)
+    and has_paths(@nodes, @members)
+    and has_rings(@nodes, @members)
+    and has_positions(@members)
+    and has_totals(@totals, @members)
+}
+
+spec fn has_leaders(members: [Membership]) -> Bool {
+  every member in members {
+    if member.group != no_group {
+      leader = member_at(members, member.group)
+      leader.group == member.group
+        and leader.depth == 0
+        and leader.position == 0
+        and leader.ring_size == member.ring_size
+        and 0 <= member.depth
+        and 0 <= member.position < member.ring_size
+    }
+  }
+}
+
+spec fn has_paths(nodes: [Node], members: [Membership]) -> Bool {
+  every id, node in nodes {
+    (member, parent) = (member_at(members, id), member_at(members, node.parent))
+    if member.group == id {
+      node.parent == id
+    } else {
+      member.group == no_group or (parent.group == member.group and parent.depth < member.depth)
+    }
+  }
+}
+
+spec fn has_rings(nodes: [Node], members: [Membership]) -> Bool {
+  every id, node in nodes {
+    (member, next) = (member_at(members, id), member_at(members, node.next))
+    member.group == no_group
+      or if member.position + 1 == member.ring_size {
+        node.next == member.group
+      } else {
+        next.group == member.group and next.position == member.position + 1
+      }
+  }
+}
+
+spec fn has_positions(members: [Membership]) -> Bool {
+  every i, a in members {
+    every j, b in members {
+      if a.group != no_group and a.group == b.group and a.position == b.position { i == j }
+    }
+  }
+}
+
+spec fn has_totals(totals: [Totals], members: [Membership]) -> Bool {
+  every id, total in totals {
+    if member_at(members, id).group == id {
+      total.holders > 0 and total.bytes == bytes_in(members, id)
+    }
+  }
+}
+
+spec fn bytes_in(members: [Membership], group: Int) -> Int {
+  members.sum(member => if member.group == group { member.bytes } else { 0 })
+}
+
+spec fn with_member(members: [Membership], id: Int, member: Membership) -> List<Membership> {
+  if 0 <= id < members.size { members.with_item_at(id, member) } else { members + [member] }
+}
+
+spec fn after_start(members: [Membership], id: Int, bytes: Int) -> List<Membership> {
+  with_member(members, id, Membership { group: id, bytes })
+}
+
+// The new chunk goes just after the leader in the ring.
+spec fn after_add(members: [Membership], leader: Int, id: Int, bytes: Int) -> List<Membership> {
+  ring_size = member_at(members, leader).ring_size + 1
+  moved = members.map(member => if member.group == leader {
+    Membership {
+      ..member,
+      position: if member.position == 0 { 0 } else { member.position + 1 },
+      ring_size,
+    }
+  } else {
+    member
+  })
+
+  with_member(moved, id, Membership { group: leader, bytes, depth: 1, position: 1, ring_size })
+}
+
+// The ring goes from the leader to the follower's others, the follower, and the leader's others.
+spec fn after_join(members: [Membership], leader: Int, follower: Int) -> List<Membership> {
+  added = member_at(members, follower).ring_size
+  ring_size = member_at(members, leader).ring_size + added
+  members.map(member => if member.group == leader {
+    Membership {
+      ..member,
+      position: if member.position == 0 { 0 } else { member.position + added },
+      ring_size,
+    }
+  } else if member.group == follower {
+    position = if member.position == 0 { added } else { member.position }
+    Membership { ..member, group: leader, depth: member.depth + 1, position, ring_size }
+  } else {
+    member
+  })
+}
+
+proof fn join_is_valid(before: Groups, after: Groups, leader: ChunkId, follower: ChunkId) {
+  require before.is_valid(), leader != follower
+  require before.group_of(leader) == leader, before.group_of(follower) == follower
+  require after.members == after_join(before.members, leader, follower)
+  require after.nodes.size == before.nodes.size, after.totals.size == before.totals.size
+  require every id, node in before.nodes {
+    after.nodes[id].parent == if id == follower { leader } else { node.parent }
+      and after.nodes[id].next
+        == before.nodes[
+          if id == leader { follower } else if id == follower { leader } else { id }
+        ].next
+  }
+
+  require every id, totals in before.totals { id == leader or after.totals[id] == totals }
+  require after.holders_of(leader) == before.holders_of(leader) + before.holders_of(follower)
+  require after.bytes_of(leader) == before.bytes_of(leader) + before.bytes_of(follower)
+
+  claim after.is_valid()
+
+  unfold before.is_valid()
+  prove has_leaders(after.members)
+  prove has_paths(after.nodes, after.members)
+  prove has_rings(after.nodes, after.members)
+  prove has_positions(after.members)
+  prove has_totals(after.totals, after.members) by {
+    join_adds_bytes(before.members, leader, follower)
+  }
+}
+
+proof fn join_adds_bytes(members: [Membership], leader: Int, follower: Int) {
+  require leader != follower
+
+  claim every group: Int {
+    bytes_in(after_join(members, leader, follower), group)
+      == if group == leader {
+        bytes_in(members, leader) + bytes_in(members, follower)
+      } else if group == follower {
+        0
+      } else {
+        bytes_in(members, group)
+      }
+  }
+}
+
+spec fn after_end(members: [Membership], group: Int) -> List<Membership> {
+  members.map(member => if member.group == group {
+    Membership { ..member, group: no_group }
+  } else {
+    member
+  })
+}
