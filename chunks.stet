@@ -1,6 +1,8 @@
 // The memory that arenas bump through. A chunk is taken, filled from the front and given back, and
 // the standard sizes are then kept for reuse.
 
+part proofs/chunks
+
 const smallest_bits = 8
 const largest_bits = 16
 
@@ -34,6 +36,13 @@ const prepared_size = 4096
 // Adds some zeros and then `bytes` at the bump pointer, and returns where they start.
 pub fn Chunk.append(edit self, zeros: Size, bytes: [u8]) -> Size {
   require zeros + bytes.size <= @room()
+
+  claim result == old @used and @used == result + zeros + bytes.size
+  claim if (old self).is_valid() {
+    @has_grown(old self)
+      and (every at in result..result + zeros { @bytes[at] == 0 })
+      and @bytes[result + zeros..@used] == bytes
+  }
 
   start = @used
   @used += zeros + bytes.size
@@ -87,6 +96,8 @@ pub type Chunks {
   claim @usage.spare_bytes <= @spare_limit
 
 pub fn Chunks.new(spare_limit: Size) -> Chunks {
+  claim result.is_valid() and result.id_count() == 0 and result.usage == Usage {}
+
   Chunks { spare: List.filled(largest_bits - smallest_bits + 1, List<ChunkId>()), spare_limit }
 }
 
@@ -114,6 +125,9 @@ pub fn Chunks.fresh_stamp(self) -> Stamp { @usage.chunks_taken + 1 }
 pub fn Chunks.take_chunk(edit self, capacity: Size, stamp: Stamp) -> ChunkId {
   claim @slots[result].stamp == stamp
   claim @usage.chunks_taken == old @usage.chunks_taken + 1
+  claim if (old self).is_valid() and 0 < stamp <= (old self).fresh_stamp() {
+    @is_valid() and @has_taken(old self, result, capacity)
+  }
 
   id = @pop_spare(capacity) else @reserve(capacity)
   @usage.chunks_taken += 1
@@ -159,14 +173,18 @@ pub fn Chunks.give_back(edit self, id: ChunkId) {
   claim not @is_in_use(id)
   claim @slots.size == old @slots.size
   claim every other in 0..@slots.size { other == id or identical(@slots[other], old @slots[other]) }
+  claim @usage.chunks_taken == old @usage.chunks_taken
+  claim @usage.chunks_returned == old @usage.chunks_returned + 1
+  claim @usage.live_bytes == old @usage.live_bytes - (old self).chunk(id).capacity
+  claim if (old self).is_valid() { @is_valid() }
 
   edit chunk = @slots[id]
   chunk.stamp = not_in_use
+  chunk.used = 0
   @usage.chunks_returned += 1
   @usage.live_bytes -= chunk.capacity
   if size_class(chunk.capacity) is some(class)
       and chunk.capacity <= @spare_limit - @usage.spare_bytes {
-    chunk.used = 0
     @usage.spare_bytes += chunk.capacity
     @spare[class].push(id)
   } else {
@@ -183,4 +201,45 @@ pub fn Chunks.is_in_use(self, id: ChunkId) -> Bool {
 fn size_class(capacity: Size) -> Int? {
   if not (smallest <= capacity <= largest and capacity.is_power_of_two()) { return none }
   capacity.bit_width() - 1 - smallest_bits
+}
+
+// The claims above are written in these terms.
+
+pub spec fn Chunks.id_count(self) -> Int { @slots.size }
+
+pub spec fn Chunks.chunk(self, id: Int) -> Chunk {
+  if 0 <= id < @slots.size {
+    @slots[id]
+  } else {
+    Chunk { bytes: [], used: 0, stamp: not_in_use, capacity: 0 }
+  }
+}
+
+pub spec fn Chunks.has(self, id: Int) -> Bool { @chunk(id).stamp != not_in_use }
+
+pub spec fn Chunk.is_valid(self) -> Bool { @used <= @bytes.size <= @capacity }
+
+// Only what was past the bump pointer has changed.
+pub spec fn Chunk.has_grown(self, before: Chunk) -> Bool {
+  @stamp == before.stamp
+    and @capacity == before.capacity
+    and before.is_valid()
+    and @is_valid()
+    and before.used <= @used
+    and @bytes[..before.used] == before.bytes[..before.used]
+}
+
+pub spec fn Chunks.has_others_of(self, before: Chunks, id: Int) -> Bool {
+  every other: Int { other == id or identical(@chunk(other), before.chunk(other)) }
+}
+
+pub spec fn Chunks.has_taken(self, before: Chunks, id: Int, capacity: Int) -> Bool {
+  not before.has(id)
+    and @has(id)
+    and @chunk(id).capacity == capacity
+    and @chunk(id).used == 0
+    and @has_others_of(before, id)
+    and @id_count() == max(before.id_count(), id + 1)
+    and @usage.live_bytes == before.usage.live_bytes + capacity
+    and @usage.chunks_returned == before.usage.chunks_returned
 }
