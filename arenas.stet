@@ -6,7 +6,7 @@
 
 pub module
 
-part adoption
+part adoption, proofs/books
 
 import ./chunks { ChunkId, Chunks, Stamp }
 import ./groups { Groups }
@@ -50,11 +50,25 @@ fn Part.is_beside(self, other: Part) -> Bool { @stamp == other.stamp }
 
 // Up to `spare_limit` bytes of returned chunks are kept for reuse, and the rest are freed.
 pub fn Arenas.new(spare_limit: Size = default_spare_limit) -> Arenas {
+  claim result.is_valid() and result.usage() == Usage {}
+  claim every id: Int { not result.groups.has(id) }
+
   Arenas { chunks: Chunks.new(spare_limit), groups: Groups.new() }
 }
 
 // Starts an empty arena, in a group of its own, and returns its first holder.
 pub fn Arenas.open(edit self) -> Holder {
+  claim if (old self).is_valid() {
+    @is_valid()
+      and @has_holder(result)
+      and @books().has_kept((old self).books())
+      and @groups.has_gained(old @groups, result.arena, growth.first_capacity, group: result.arena)
+      and not (old @groups).has(result.arena)
+      and @groups.holders_of(result.arena) == 1
+      and @groups.has_totals_of(old @groups, but: result.arena)
+  }
+
+  proof if @is_valid() { valid_books(@books()) }
   arena = @chunks.take_chunk(growth.first_capacity, @chunks.fresh_stamp())
   @groups.start(arena, growth.first_capacity, holders: 1)
   @filling.grow_to(Int(arena) + 1, arena)
@@ -64,16 +78,51 @@ pub fn Arenas.open(edit self) -> Holder {
 
 // Returns another holder of the same arena.
 pub fn Arenas.hold(edit self, holder: Holder) -> Holder {
+  claim result.arena == holder.arena and identical(@chunks, old @chunks)
+  claim if (old self).accepts(holder) {
+    @is_valid()
+      and @books().has_kept((old self).books())
+      and @groups.has_holders_changed(old @groups, holder.arena, change: 1)
+  }
+
   @groups.hold(holder.arena)
   Holder { arena: holder.arena }
 }
 
 // Lets go of an arena. If this was its group's last holder, all of the group's chunks return.
 pub fn Arenas.release(edit self, take holder: Holder) {
+  spec is_fair = (old self).accepts(old holder)
+  spec group = (old @groups).group_of((old holder).arena)
+
+  claim if is_fair { @is_valid() }
+  claim if is_fair and (old @groups).holders_of(group) > 1 {
+    identical(@chunks, old @chunks)
+      and @books().has_kept((old self).books())
+      and @groups.has_holders_changed(old @groups, holder.arena, change: -1)
+  }
+
+  claim if is_fair and (old @groups).holders_of(group) <= 1 {
+    @books().has_returned((old self).books(), group)
+      and @usage().live_bytes == (old self).usage().live_bytes - (old @groups).bytes_of(group)
+  }
+
+  // No chunk returns twice, and none of another group returns at all.
+  claim before Chunks.give_back(memory, id) {
+    if is_fair { memory.has(id) and (old @groups).group_of(id) == group }
+  }
+
   Holder { arena } = take holder
+  proof if is_fair {
+    valid_books(@books())
+    groups.ring_starts(@groups, arena)
+  }
+
   leader = @groups.release(arena) else return
   var at = leader
   loop {
+    invariant if is_fair { is_returning(old @chunks, old @groups, @chunks, group, at) }
+
+    proof if is_fair { groups.ring_goes_on(old @groups, at) }
     @chunks.give_back(at)
     at = @groups.next(at)
     if at == leader { return }
@@ -84,11 +133,20 @@ pub fn Arenas.release(edit self, take holder: Holder) {
 // has let go. It copies nothing, and changes nothing if they're already joined.
 pub fn Arenas.fuse(edit self, a: Holder, b: Holder) {
   claim identical(@chunks, old @chunks) and @filling == old @filling
+  claim if (old self).accepts(a) and (old self).accepts(b) {
+    @is_valid()
+      and @books().has_kept((old self).books())
+      and @groups.has_joined(old @groups, a.arena, b.arena)
+  }
 
   @groups.join(a.arena, b.arena)
 }
 
-pub fn Arenas.are_fused(self, a: Holder, b: Holder) -> Bool { @groups.are_joined(a.arena, b.arena) }
+pub fn Arenas.are_fused(self, a: Holder, b: Holder) -> Bool {
+  claim if @accepts(a) and @accepts(b) { result == (@group_of(a) == @group_of(b)) }
+
+  @groups.are_joined(a.arena, b.arena)
+}
 
 // Returns a part whose bytes are all zero, and whose links are all empty.
 pub fn Arenas.allocate(edit self, holder: Holder, size: PartSize, link_count: u32 = 0) -> Part {
@@ -121,11 +179,22 @@ fn Arenas.store_in_new_memory(edit self, holder: Holder, bytes: [u8], link_count
 }
 
 inline fn Arenas.chunk_with_room(edit self, holder: Holder, size: Size) -> ChunkId {
+  claim if (old self).books().accepts(holder.arena) {
+    @books().has_made_room((old self).books(), holder.arena, size, result)
+  }
+
   id = @filling[holder.arena]
   if size <= @chunks.at(id).room() { id } else { @add_chunk(holder, size) }
 }
 
 fn Arenas.add_chunk(edit self, holder: Holder, size: Size) -> ChunkId {
+  spec before = (old self).books()
+
+  claim if before.accepts(holder.arena) and size > before.filled(holder.arena).room() {
+    @books().has_made_room(before, holder.arena, size, result)
+  }
+
+  proof if before.is_valid() { valid_books(before) }
   plan = growth.plan(@chunks.at(@filling[holder.arena]).capacity, size)
   id = @chunks.take_chunk(plan.capacity, @chunks.at(holder.arena).stamp)
   @groups.add(holder.arena, id, plan.capacity)
@@ -189,9 +258,36 @@ inline fn link_slot(memory: Chunks, parent: Extent, index: Int) -> edit [u8] {
 }
 
 // The bytes that a holder keeps alive, which is the capacity of all of its group's chunks.
-pub fn Arenas.retained_bytes(self, holder: Holder) -> Int { @groups.bytes(holder.arena) }
+pub fn Arenas.retained_bytes(self, holder: Holder) -> Int {
+  claim if @accepts(holder) {
+    result == @groups.bytes_of(@group_of(holder)) and result == @capacity_of(@group_of(holder))
+  }
+
+  proof if @accepts(holder) { bytes_are_capacities(@books(), holder.arena) }
+  @groups.bytes(holder.arena)
+}
 
 // How many holders its group has, counting this one.
-pub fn Arenas.holder_count(self, holder: Holder) -> Int { @groups.holders(holder.arena) }
+pub fn Arenas.holder_count(self, holder: Holder) -> Int {
+  claim if @accepts(holder) { result == @groups.holders_of(@group_of(holder)) }
+
+  @groups.holders(holder.arena)
+}
 
 pub fn Arenas.usage(self) -> Usage { @chunks.usage }
+
+// The claims above are written in these terms.
+
+pub spec fn Arenas.is_valid(self) -> Bool { @books().is_valid() }
+
+// Whether a holder is one of this pool's. One from another pool may not be.
+pub spec fn Arenas.has_holder(self, holder: Holder) -> Bool { @books().has_arena(holder.arena) }
+
+pub spec fn Arenas.accepts(self, holder: Holder) -> Bool { @is_valid() and @has_holder(holder) }
+
+spec fn Arenas.group_of(self, holder: Holder) -> Int { @groups.group_of(holder.arena) }
+
+// The size of a group, worked out from its chunks and not from its running total.
+spec fn Arenas.capacity_of(self, group: Int) -> Int {
+  @books().capacity_below(group, @groups.id_count())
+}

@@ -18,9 +18,30 @@ pub fn plan(current_capacity: Size, size: Size) -> Growth {
 
   claim result.capacity >= size
   claim if result.is_shared { result.capacity <= chunks.largest } else { result.capacity == size }
+  claim result.capacity == planned_capacity(current_capacity, size)
+  claim result.is_shared == is_shared(size)
 
   if size > largest_shared { return Growth { capacity: size, is_shared: false } }
   var capacity = min(2 * current_capacity, chunks.largest)
-  while capacity < size { capacity *= 2 }
+  while capacity < size {
+    invariant doubled_to(capacity, size) == planned_capacity(current_capacity, size)
+
+    capacity *= 2
+  }
+
   Growth { capacity, is_shared: true }
+}
+
+// The same plan, for proofs that follow an arena through many parts.
+
+pub spec fn is_shared(size: Int) -> Bool { size <= largest_shared }
+
+pub spec fn planned_capacity(current_capacity: Int, size: Int) -> Int {
+  if is_shared(size) { doubled_to(min(2 * current_capacity, chunks.largest), size) } else { size }
+}
+
+spec fn doubled_to(capacity: Int, size: Int) -> Int {
+  decreases size - capacity
+
+  if 0 < capacity < size { doubled_to(2 * capacity, size) } else { capacity }
 }

@@ -179,3 +179,84 @@ spec fn after_end(members: [Membership], group: Int) -> List<Membership> {
     member
   })
 }
+
+pub proof fn valid_groups(groups: Groups) {
+  require groups.is_valid()
+
+  claim every id: Int {
+    if groups.has(id) {
+      group = groups.group_of(id)
+      groups.group_of(group) == group and groups.holders_of(group) > 0
+    }
+  }
+}
+
+pub proof fn bytes_are_sizes(groups: Groups, id: Int) {
+  require groups.is_valid(), groups.has(id)
+
+  spec group = groups.group_of(id)
+
+  claim groups.bytes_of(group) == range_list(0, groups.id_count()).sum(other => {
+    if groups.group_of(other) == group { groups.size_of(other) } else { 0 }
+  })
+}
+
+pub spec fn Groups.position_of(self, id: Int) -> Int { member_at(@members, id).position }
+
+// The bytes of the chunks that a group's ring has before this position.
+pub spec fn Groups.bytes_before(self, group: Int, position: Int) -> Int {
+  opaque
+
+  @members.sum(member => if member.group == group and member.position < position {
+    member.bytes
+  } else {
+    0
+  })
+}
+
+pub proof fn ring_starts(groups: Groups, id: Int) {
+  require groups.is_valid(), groups.has(id)
+
+  spec group = groups.group_of(id)
+
+  claim groups.position_of(group) == 0 and groups.bytes_before(group, 0) == 0
+  claim every other: Int {
+    if groups.group_of(other) == group { groups.position_of(other) >= 0 }
+  }
+}
+
+// Going round a ring meets each of the group's chunks once, and then comes back to the leader.
+pub proof fn ring_goes_on(groups: Groups, id: ChunkId) {
+  require groups.is_valid(), groups.has(id)
+
+  spec group = groups.group_of(id)
+  spec position = groups.position_of(id)
+
+  claim id < groups.nodes.size
+  claim groups.bytes_before(group, position + 1)
+    == groups.bytes_before(group, position) + groups.size_of(id)
+  claim every other: Int {
+    if groups.group_of(other) == group and groups.position_of(other) == position { other == id }
+  }
+
+  claim if groups.next(id) == group {
+    groups.bytes_before(group, position + 1) == groups.bytes_of(group) and every other: Int {
+      if groups.group_of(other) == group { groups.position_of(other) <= position }
+    }
+  } else {
+    groups.group_of(groups.next(id)) == group
+      and groups.position_of(groups.next(id)) == position + 1
+  }
+
+  unfold groups.is_valid()
+  sum_differs_at(
+    groups.members,
+    id,
+    member => if member.group == group and member.position < position + 1 {
+      member.bytes
+    } else {
+      0
+    },
+    member => if member.group == group and member.position < position { member.bytes } else { 0 },
+  )
+}
