@@ -6,12 +6,13 @@
 
 pub module
 
-part adoption, proofs/books
+part adoption, proofs/books, proofs/parts
 
 import ./chunks { ChunkId, Chunks, Stamp }
 import ./groups { Groups }
 import ./growth
 import ./links { Extent, link_size }
+import ./proofs/layout { Contents }
 import ./short
 import ./tree_copier { TreeCopier }
 import ./walk { Walk }
@@ -29,6 +30,8 @@ pub unique type Arenas {
   // These are kept so that an adoption needn't allocate.
   tree_copier: TreeCopier = TreeCopier(),
   walk: Walk = Walk(),
+  // Every live part. The code keeps no such list.
+  parts: ProofOnly<List<Extent>> = proof_only([]),
 }
 
 // Keeps an arena alive, along with all that are fused with it. It can't be copied or dropped, so
@@ -61,7 +64,7 @@ pub fn Arenas.open(edit self) -> Holder {
   claim if (old self).is_valid() {
     @is_valid()
       and @has_holder(result)
-      and @books().has_kept((old self).books())
+      and @has_kept(old self)
       and @groups.has_gained(old @groups, result.arena, growth.first_capacity, group: result.arena)
       and not (old @groups).has(result.arena)
       and @groups.holders_of(result.arena) == 1
@@ -73,6 +76,7 @@ pub fn Arenas.open(edit self) -> Holder {
   @groups.start(arena, growth.first_capacity, holders: 1)
   @filling.grow_to(Int(arena) + 1, arena)
   @filling[arena] = arena
+  proof if (old self).is_valid() { parts_stay(old self, self) }
   Holder { arena }
 }
 
@@ -81,11 +85,16 @@ pub fn Arenas.hold(edit self, holder: Holder) -> Holder {
   claim result.arena == holder.arena and identical(@chunks, old @chunks)
   claim if (old self).accepts(holder) {
     @is_valid()
-      and @books().has_kept((old self).books())
+      and @has_kept(old self)
       and @groups.has_holders_changed(old @groups, holder.arena, change: 1)
   }
 
   @groups.hold(holder.arena)
+  proof if (old self).accepts(holder) {
+    nothing_is_appended((old self).books())
+    parts_stay(old self, self)
+  }
+
   Holder { arena: holder.arena }
 }
 
@@ -97,12 +106,13 @@ pub fn Arenas.release(edit self, take holder: Holder) {
   claim if is_fair { @is_valid() }
   claim if is_fair and (old @groups).holders_of(group) > 1 {
     identical(@chunks, old @chunks)
-      and @books().has_kept((old self).books())
+      and @has_kept(old self)
       and @groups.has_holders_changed(old @groups, holder.arena, change: -1)
   }
 
   claim if is_fair and (old @groups).holders_of(group) <= 1 {
     @books().has_returned((old self).books(), group)
+      and @has_parts_outside(old self, group)
       and @usage().live_bytes == (old self).usage().live_bytes - (old @groups).bytes_of(group)
   }
 
@@ -117,7 +127,15 @@ pub fn Arenas.release(edit self, take holder: Holder) {
     groups.ring_starts(@groups, arena)
   }
 
-  leader = @groups.release(arena) else return
+  leader = @groups.release(arena) else {
+    proof if is_fair {
+      nothing_is_appended((old self).books())
+      parts_stay(old self, self)
+    }
+
+    return
+  }
+
   var at = leader
   loop {
     invariant if is_fair { is_returning(old @chunks, old @groups, @chunks, group, at) }
@@ -125,8 +143,11 @@ pub fn Arenas.release(edit self, take holder: Holder) {
     proof if is_fair { groups.ring_goes_on(old @groups, at) }
     @chunks.give_back(at)
     at = @groups.next(at)
-    if at == leader { return }
+    if at == leader { break }
   }
+
+  @parts = proof_only(outside(@parts, old @groups, group))
+  proof if is_fair { others_stay(old self, self, group) }
 }
 
 // Joins two arenas' groups for good, so that all of their chunks last until every holder of either
@@ -134,12 +155,14 @@ pub fn Arenas.release(edit self, take holder: Holder) {
 pub fn Arenas.fuse(edit self, a: Holder, b: Holder) {
   claim identical(@chunks, old @chunks) and @filling == old @filling
   claim if (old self).accepts(a) and (old self).accepts(b) {
-    @is_valid()
-      and @books().has_kept((old self).books())
-      and @groups.has_joined(old @groups, a.arena, b.arena)
+    @is_valid() and @has_kept(old self) and @groups.has_joined(old @groups, a.arena, b.arena)
   }
 
   @groups.join(a.arena, b.arena)
+  proof if (old self).accepts(a) and (old self).accepts(b) {
+    nothing_is_appended((old self).books())
+    parts_stay(old self, self)
+  }
 }
 
 pub fn Arenas.are_fused(self, a: Holder, b: Holder) -> Bool {
@@ -150,14 +173,28 @@ pub fn Arenas.are_fused(self, a: Holder, b: Holder) -> Bool {
 
 // Returns a part whose bytes are all zero, and whose links are all empty.
 pub fn Arenas.allocate(edit self, holder: Holder, size: PartSize, link_count: u32 = 0) -> Part {
+  claim if (old self).accepts(holder) {
+    @has_added(old self, holder, result, repeated_byte(0, size), link_count)
+  }
+
   footprint = links.footprint(size, link_count)
   id = @chunk_with_room(holder, footprint)
+  spec ready = @books()
   start = @chunks.at(id).append(zeros: footprint, bytes: [])
-  @part_at(Extent(id, start, size, link_count))
+  part = @part_at(Extent(id, start, size, link_count))
+  @parts = proof_only(@parts + [part.extent])
+  proof if (old self).accepts(holder) {
+    valid_books(ready)
+    appending_adds(old self, ready, self, holder, part, repeated_byte(0, size))
+  }
+
+  part
 }
 
 // Returns a part that has a copy of `bytes`, and whose links are all empty.
 pub inline fn Arenas.store(edit self, holder: Holder, bytes: [u8], link_count: u32 = 0) -> Part {
+  claim if (old self).accepts(holder) { @has_added(old self, holder, result, bytes, link_count) }
+
   id = @filling[holder.arena]
   edit chunk = @chunks.at(id)
   start = chunk.used
@@ -169,13 +206,30 @@ pub inline fn Arenas.store(edit self, holder: Holder, bytes: [u8], link_count: u
   chunk.prefetch_ahead()
   links.clear(edit chunk.bytes[start..], link_count)
   short.copy_bytes(edit chunk.bytes[start + links_size..end], bytes)
-  Part { extent: Extent(id, start, bytes.size, link_count), stamp: chunk.stamp }
+  part = Part { extent: Extent(id, start, bytes.size, link_count), stamp: chunk.stamp }
+  @parts = proof_only(@parts + [part.extent])
+  proof if (old self).accepts(holder) {
+    valid_books((old self).books())
+    appending_adds(old self, (old self).books(), self, holder, part, bytes)
+  }
+
+  part
 }
 
 fn Arenas.store_in_new_memory(edit self, holder: Holder, bytes: [u8], link_count: u32) -> Part {
+  claim if (old self).accepts(holder) { @has_added(old self, holder, result, bytes, link_count) }
+
   id = @chunk_with_room(holder, links.footprint(bytes.size, link_count))
+  spec ready = @books()
   start = @chunks.at(id).append(zeros: Int(link_count) * link_size, bytes)
-  @part_at(Extent(id, start, bytes.size, link_count))
+  part = @part_at(Extent(id, start, bytes.size, link_count))
+  @parts = proof_only(@parts + [part.extent])
+  proof if (old self).accepts(holder) {
+    valid_books(ready)
+    appending_adds(old self, ready, self, holder, part, bytes)
+  }
+
+  part
 }
 
 inline fn Arenas.chunk_with_room(edit self, holder: Holder, size: Size) -> ChunkId {
@@ -215,8 +269,23 @@ pub fn Arenas.bytes(self, part: Part) -> edit [u8] {
   @chunks.at(part.extent.chunk()).bytes[start..start + part.size()]
 }
 
+// A function that lends a place can't have a claim, so this is the one for `bytes`.
+pub proof fn bytes_are_contents(pool: Arenas, part: Part) {
+  require pool.is_valid(), pool.has_part(part), pool.is_live(part)
+
+  claim pool.bytes(part) == pool.contents(part).bytes
+
+  valid_parts(pool)
+  layout.bytes_are_read(pool.chunks.chunk(part.extent.chunk()).bytes, part.extent)
+}
+
 // Whether both parts are live and in one group, so that neither can outlast the other.
 pub fn Arenas.can_link(self, a: Part, b: Part) -> Bool {
+  claim if @is_valid() and @has_part(a) and @has_part(b) {
+    result == (@group_of_part(a) == @group_of_part(b))
+  }
+
+  proof if @is_valid() { valid_parts(self) }
   @is_live(a) and @is_live(b) and @groups.are_joined(a.extent.chunk(), b.extent.chunk())
 }
 
@@ -224,23 +293,60 @@ pub fn Arenas.can_link(self, a: Part, b: Part) -> Bool {
 pub fn Arenas.link(edit self, parent: Part, index: Int, child: Part) {
   require @is_live(parent), @is_live(child), 0 <= index < parent.link_count()
 
+  spec is_fair =
+    (old self).is_valid() and (old self).has_part(parent) and (old self).has_part(child)
+
+  claim if is_fair {
+    @has_changed(old self, parent.extent)
+      and @contents(parent) == (old self).contents(parent).with_link(index, child.extent)
+  }
+
+  proof if is_fair { valid_parts(self) }
   if not (child.is_beside(parent) or @can_link(parent, child)) {
     panic("a link between two groups could dangle, so adopt the child first")
   }
 
   links.store(edit link_slot(edit @chunks, parent.extent, index), child.extent)
+  proof if is_fair {
+    link_is_set(old self, self, parent.extent, index, child.extent)
+  }
 }
 
 // Empties one of a part's links.
 pub fn Arenas.unlink(edit self, parent: Part, index: Int) {
   require @is_live(parent), 0 <= index < parent.link_count()
 
+  spec is_fair = (old self).is_valid() and (old self).has_part(parent)
+
+  claim if is_fair {
+    @has_changed(old self, parent.extent)
+      and @contents(parent) == (old self).contents(parent).with_link(index, links.missing)
+  }
+
+  proof if is_fair { valid_parts(self) }
   links.store(edit link_slot(edit @chunks, parent.extent, index), links.missing)
+  proof if is_fair {
+    link_is_set(old self, self, parent.extent, index, links.missing)
+  }
 }
 
 // Follows one of a part's links, or returns none if it's empty.
 pub fn Arenas.child(self, parent: Part, index: Int) -> Part? {
   require @is_live(parent), 0 <= index < parent.link_count()
+
+  spec is_fair = @is_valid() and @has_part(parent)
+  spec written = @contents(parent).link(index)
+
+  claim if is_fair { (result is none) == written.is_missing() }
+  claim if is_fair and result is some(found) {
+    found.extent == written and @has_part(found) and @group_of_part(found) == @group_of_part(parent)
+  }
+
+  proof if is_fair {
+    valid_parts(self)
+    layout.link_is_read(@chunks.chunk(parent.extent.chunk()).bytes, parent.extent, index)
+    prove is_linked(@chunks, @groups, @parts, parent.extent)
+  }
 
   target = links.load(link_slot(@chunks, parent.extent, index))
   if target.is_missing() { return none }
@@ -278,7 +384,9 @@ pub fn Arenas.usage(self) -> Usage { @chunks.usage }
 
 // The claims above are written in these terms.
 
-pub spec fn Arenas.is_valid(self) -> Bool { @books().is_valid() }
+pub spec fn Arenas.is_valid(self) -> Bool {
+  @books().is_valid() and are_sound(@chunks, @groups, @parts)
+}
 
 // Whether a holder is one of this pool's. One from another pool may not be.
 pub spec fn Arenas.has_holder(self, holder: Holder) -> Bool { @books().has_arena(holder.arena) }
@@ -290,4 +398,61 @@ spec fn Arenas.group_of(self, holder: Holder) -> Int { @groups.group_of(holder.a
 // The size of a group, worked out from its chunks and not from its running total.
 spec fn Arenas.capacity_of(self, group: Int) -> Int {
   @books().capacity_below(group, @groups.id_count())
+}
+
+// Whether a part is live, and is one of this pool's.
+pub spec fn Arenas.has_part(self, part: Part) -> Bool {
+  @parts.has(part.extent) and @chunks.chunk(part.extent.chunk()).stamp == part.stamp
+}
+
+spec fn Arenas.group_of_part(self, part: Part) -> Int { @groups.group_of(part.extent.chunk()) }
+
+// A part's bytes, and where its links lead.
+spec fn Arenas.contents(self, part: Part) -> Contents { layout.contents(@chunks, part.extent) }
+
+// Every holder is still good, and every part is live and as it was.
+spec fn Arenas.has_kept(self, before: Arenas) -> Bool {
+  @books().has_kept(before.books()) and @has_parts_of(before)
+}
+
+spec fn Arenas.has_parts_of(self, before: Arenas) -> Bool {
+  every part in before.parts { @has_same_part(before, part) }
+}
+
+spec fn Arenas.has_parts_outside(self, before: Arenas, group: Int) -> Bool {
+  every part in before.parts {
+    before.groups.group_of(part.chunk()) == group or @has_same_part(before, part)
+  }
+}
+
+spec fn Arenas.has_same_part(self, before: Arenas, part: Extent) -> Bool {
+  @parts.has(part) and layout.contents(@chunks, part) == layout.contents(before.chunks, part)
+}
+
+// The holder's group has a new part, with just these bytes and with empty links.
+spec fn Arenas.has_added(
+  self,
+  before: Arenas,
+  holder: Holder,
+  part: Part,
+  bytes: [u8],
+  link_count: Int,
+) -> Bool {
+  @is_valid()
+    and @has_kept(before)
+    and @books().has_placed(before.books(), holder.arena, part.extent)
+    and @has_part(part)
+    and @contents(part) == layout.unlinked(bytes, link_count)
+    and part.size() == bytes.size
+    and part.link_count() == link_count
+}
+
+// Nothing has changed but what's in one part.
+spec fn Arenas.has_changed(self, before: Arenas, part: Extent) -> Bool {
+  @is_valid()
+    and @books().has_kept(before.books())
+    and identical(@groups, before.groups)
+    and @usage() == before.usage()
+    and @parts == before.parts
+    and every other in before.parts { other == part or @has_same_part(before, other) }
 }

@@ -69,6 +69,7 @@ pub inline fn store(edit slot: [u8], target: Extent) {
   require slot.size == link_size
 
   claim load(slot) == target
+  claim decode(slot) == target
 
   slot.store_le64(0, target.count_and_chunk)
   slot.store_le64(8, target.size_and_start)
@@ -78,6 +79,7 @@ pub inline fn load(slot: [u8]) -> Extent {
   require slot.size == link_size
 
   claim never panics
+  claim result == decode(slot)
 
   Extent { count_and_chunk: slot.load_le64(0), size_and_start: slot.load_le64(8) }
 }
@@ -89,12 +91,32 @@ const few = 4
 pub inline fn clear(edit space: [u8], link_count: u32) {
   require Int(link_count) * link_size <= space.size
 
+  claim every at in 0..link_count * link_size { space[at] == 0 }
+
   if link_count == 0 { return }
   if link_count <= few and few * link_size <= space.size {
     space[..few * link_size].fill(0)
   } else {
     for index in 0..Int(link_count) {
+      invariant every at in 0..index * link_size { space[at] == 0 }
+
       store(edit space[index * link_size..(index + 1) * link_size], missing)
     }
   }
+}
+
+pub spec fn Extent.end(self) -> Int { @start() + @link_count() * link_size + @size() }
+
+// What `load` returns, for proofs.
+pub spec fn decode(slot: [u8]) -> Extent {
+  opaque
+
+  if slot.size != link_size { return missing }
+  Extent { count_and_chunk: slot.load_le64(0), size_and_start: slot.load_le64(8) }
+}
+
+pub proof fn zeros_are_missing(slot: [u8]) {
+  require every byte in slot { byte == 0 }
+
+  claim decode(slot) == missing
 }

@@ -1,0 +1,164 @@
+// What a part's bytes stand for, and why writing in one place leaves the parts elsewhere alone.
+import ../chunks { Chunks }
+import ../links { Extent, link_size }
+
+pub spec data Contents { links: List<Extent>, bytes: List<u8> }
+
+pub spec fn Contents.with_link(self, index: Int, target: Extent) -> Contents {
+  if 0 <= index < @links.size {
+    Contents { ..self, links: @links.with_item_at(index, target) }
+  } else {
+    self
+  }
+}
+
+pub spec fn Contents.link(self, index: Int) -> Extent {
+  if 0 <= index < @links.size { @links[index] } else { links.missing }
+}
+
+// What a new part has.
+pub spec fn unlinked(bytes: [u8], link_count: Int) -> Contents {
+  Contents { links: range_list(0, link_count).map(_ => links.missing), bytes }
+}
+
+pub spec fn contents(memory: Chunks, part: Extent) -> Contents {
+  read(memory.chunk(part.chunk()).bytes, part)
+}
+
+pub spec fn read(bytes: [u8], part: Extent) -> Contents {
+  opaque
+
+  Contents {
+    links: range_list(0, part.link_count()).map(index => link_at(bytes, slot_of(part, index))),
+    bytes: if fits(part, bytes.size) {
+      bytes[slot_of(part, part.link_count())..part.end()]
+    } else {
+      []
+    },
+  }
+}
+
+pub spec fn slot_of(part: Extent, index: Int) -> Int { part.start() + index * link_size }
+
+pub spec fn link_at(bytes: [u8], at: Int) -> Extent {
+  if 0 <= at <= bytes.size - link_size {
+    links.decode(bytes[at..at + link_size])
+  } else {
+    links.missing
+  }
+}
+
+pub spec fn fits(part: Extent, size: Int) -> Bool { 0 <= part.start() and part.end() <= size }
+
+pub spec fn are_apart(a: Extent, b: Extent) -> Bool {
+  a.chunk() != b.chunk() or a.end() <= b.start() or b.end() <= a.start()
+}
+
+pub spec fn have_one_shape(a: Extent, b: Extent) -> Bool {
+  a.size() == b.size() and a.link_count() == b.link_count()
+}
+
+pub proof fn has_its_links(bytes: [u8], part: Extent) {
+  claim read(bytes, part).links.size == part.link_count()
+}
+
+pub proof fn link_is_read(bytes: [u8], part: Extent, index: Int) {
+  require 0 <= index < part.link_count()
+
+  claim read(bytes, part).links.size == part.link_count()
+  claim read(bytes, part).link(index) == link_at(bytes, slot_of(part, index))
+}
+
+pub proof fn bytes_are_read(bytes: [u8], part: Extent) {
+  require fits(part, bytes.size)
+
+  claim read(bytes, part).bytes == bytes[slot_of(part, part.link_count())..part.end()]
+}
+
+pub proof fn zeros_are_unlinked(bytes: [u8], part: Extent) {
+  spec links_end = slot_of(part, part.link_count())
+
+  require fits(part, bytes.size), every at in part.start()..links_end { bytes[at] == 0 }
+
+  claim read(bytes, part) == unlinked(bytes[links_end..part.end()], part.link_count())
+
+  prove every index in 0..part.link_count() {
+    link_at(bytes, slot_of(part, index)) == links.missing
+  } by {
+    links.zeros_are_missing(bytes[slot_of(part, index)..slot_of(part, index) + link_size])
+  }
+}
+
+pub proof fn same_bytes_read_alike(from: [u8], original: Extent, to: [u8], twin: Extent) {
+  require have_one_shape(original, twin), fits(original, from.size), fits(twin, to.size)
+  require to[twin.start()..twin.end()] == from[original.start()..original.end()]
+
+  claim read(to, twin) == read(from, original)
+
+  prove every index in 0..original.link_count() {
+    link_at(to, slot_of(twin, index)) == link_at(from, slot_of(original, index))
+  } by {
+    (a, b) = (slot_of(twin, index), slot_of(original, index))
+    prove to[a..a + link_size] == from[b..b + link_size]
+  }
+}
+
+pub proof fn front_is_spared(before: [u8], after: [u8], size: Int) {
+  require 0 <= size <= min(before.size, after.size), after[..size] == before[..size]
+
+  claim every part: Extent {
+    if fits(part, size) { read(after, part) == read(before, part) }
+  } by {
+    same_bytes_read_alike(before, part, after, part)
+  }
+}
+
+// Whether the bytes only differ in `from..to`.
+pub spec fn only_differ_in(before: [u8], after: [u8], from: Int, to: Int) -> Bool {
+  after.size == before.size
+    and every at in 0..before.size { from <= at < to or after[at] == before[at] }
+}
+
+pub proof fn rest_is_spared(before: [u8], after: [u8], from: Int, to: Int) {
+  require only_differ_in(before, after, from, to)
+
+  claim every part: Extent {
+    if fits(part, before.size) and (part.end() <= from or to <= part.start()) {
+      read(after, part) == read(before, part)
+    }
+  } by {
+    same_bytes_read_alike(before, part, after, part)
+  }
+}
+
+pub proof fn link_is_written(before: [u8], after: [u8], part: Extent, index: Int) {
+  spec slot = slot_of(part, index)
+
+  require fits(part, before.size), 0 <= index < part.link_count()
+  require only_differ_in(before, after, slot, slot + link_size)
+
+  claim read(after, part) == read(before, part).with_link(index, link_at(after, slot))
+
+  prove every other in 0..part.link_count() {
+    if other != index {
+      link_at(after, slot_of(part, other)) == link_at(before, slot_of(part, other))
+    }
+  } by {
+    at = slot_of(part, other)
+    prove after[at..at + link_size] == before[at..at + link_size]
+  }
+}
+
+pub proof fn bytes_are_written(before: [u8], after: [u8], part: Extent) {
+  require fits(part, before.size)
+  require only_differ_in(before, after, slot_of(part, part.link_count()), part.end())
+
+  claim read(after, part).links == read(before, part).links
+
+  prove every index in 0..part.link_count() {
+    link_at(after, slot_of(part, index)) == link_at(before, slot_of(part, index))
+  } by {
+    at = slot_of(part, index)
+    prove after[at..at + link_size] == before[at..at + link_size]
+  }
+}
