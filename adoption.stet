@@ -50,6 +50,11 @@ pub fn Arenas.adopt(edit self, holder: Holder, part: Part, limit: Size) -> Adopt
 pub fn Arenas.weigh(self, holder: Holder, part: Part) -> Costs {
   require @is_live(part)
 
+  claim if @can_adopt(holder, part) {
+    result.if_fused == @cost_to_fuse(holder, part)
+      and result.if_copied == @cost_to_copy(holder, part)
+  }
+
   if_fused = @fusing_cost(holder, part)
   if @surely_fits(holder, part) { return Costs { if_copied: 0, if_fused } }
   var walk = Walk()
@@ -60,13 +65,29 @@ pub fn Arenas.weigh(self, holder: Holder, part: Part) -> Costs {
 }
 
 fn Arenas.fusing_cost(self, holder: Holder, part: Part) -> Int {
+  claim if @can_adopt(holder, part) { result == @cost_to_fuse(holder, part) }
+
   source = part.extent.chunk()
+  proof if @can_adopt(holder, part) {
+    valid_parts(self)
+    bytes_are_capacities(@books(), source)
+  }
+
   if @groups.are_joined(holder.arena, source) { 0 } else { @groups.bytes(source) }
 }
 
 // A part only reaches others in its group. So if the whole group would fit in the chunk that the
 // holder is filling, a copy costs nothing, and there's no need to look at the part.
 fn Arenas.surely_fits(self, holder: Holder, part: Part) -> Bool {
+  claim if @can_adopt(holder, part) and result { @cost_to_copy(holder, part) == 0 }
+
+  spec (outlook, reached) = (@books().outlook(holder.arena), search.reached(@chunks, part.extent))
+  proof if @can_adopt(holder, part) {
+    valid_parts(self)
+    copy_is_no_larger_than_group(self, part.extent)
+    if total_footprint(reached) <= outlook.room { all_fit(outlook, reached) }
+  }
+
   @groups.bytes(part.extent.chunk()) <= @chunks.at(@filling[holder.arena]).room()
 }
 
@@ -88,16 +109,46 @@ inline fn Forecast.place(edit self, footprint: Size) {
 
 // The bytes of the chunks that `copy_all` would add to the arena that's filling this chunk.
 fn copying_cost(memory: Chunks, filling: ChunkId, root: Extent, edit walk: Walk) -> Int {
+  claim result == cost_of_copy(memory, filling, root)
+
+  spec start = outlook_of(memory, filling)
+  spec var plain = search.begin(root)
+  proof {
+    search.search_begins(memory, root)
+    search.pending_begins(root, root)
+    first_is_placed(start, root)
+    if root.link_count() == 0 { search.search_ends(plain, memory, root) }
+  }
+
   var forecast = Forecast { capacity: memory.at(filling).capacity, room: memory.at(filling).room() }
   forecast.place(root.footprint())
   if root.link_count() == 0 { return forecast.added }
 
   var progress = walk.begin(root, root)
   while walk.next_link(edit progress) is some((parent, index)) {
+    invariant plain.is_from(memory, root) and keeps_up(walk, progress, plain)
+    invariant walk.placements == plain.parts
+      and forecast.outlook(memory) == start.after_all(plain.parts)
+
     child = links.load(link_slot(memory, parent, index))
+    proof {
+      search.pending_ends(plain, memory, root, plain.parts)
+      search.search_steps(plain, memory, root)
+      layout.link_is_read(memory.chunk(parent.chunk()).bytes, parent, index)
+      prove child == plain.next_child(memory)
+      search.pending_steps(plain, memory, root, plain.parts, child)
+      one_more_is_placed(start, plain.parts, child)
+    }
+
+    spec plain = plain.step(memory)
     if child.is_missing() or walk.find(child) is not none { continue }
     forecast.place(child.footprint())
     walk.add(edit progress, child, child)
+  }
+
+  proof {
+    search.pending_ends(plain, memory, root, plain.parts)
+    search.search_ends(plain, memory, root)
   }
 
   walk.end()
@@ -148,4 +199,19 @@ inline fn Arenas.copy_part(edit self, holder: Holder, original: Extent) -> Exten
   })
 
   Extent(id, start, original.size(), original.link_count())
+}
+
+// The claims above are written in these terms.
+
+spec fn Arenas.can_adopt(self, holder: Holder, part: Part) -> Bool {
+  @accepts(holder) and @has_part(part)
+}
+
+// The capacity of all the chunks in the part's group, unless the holder keeps those alive already.
+spec fn Arenas.cost_to_fuse(self, holder: Holder, part: Part) -> Int {
+  if @group_of_part(part) == @group_of(holder) { 0 } else { @capacity_of(@group_of_part(part)) }
+}
+
+spec fn Arenas.cost_to_copy(self, holder: Holder, part: Part) -> Int {
+  cost_of_copy(@chunks, @books().filling_of(holder.arena), part.extent)
 }

@@ -151,12 +151,14 @@ spec fn Books.has_grown(self, before: Books, arena: Int) -> Bool {
 // What an arena's next chunks depend on, and how many bytes the pool has in use.
 spec data Outlook { capacity: Int, room: Int, live_bytes: Int }
 
-spec fn Books.outlook(self, arena: Int) -> Outlook {
-  chunk = @filled(arena)
+spec fn Books.outlook(self, arena: Int) -> Outlook { outlook_of(@chunks, @filling_of(arena)) }
+
+spec fn outlook_of(memory: Chunks, filling: Int) -> Outlook {
+  chunk = memory.chunk(filling)
   Outlook {
     capacity: chunk.capacity,
     room: chunk.capacity - chunk.used,
-    live_bytes: @chunks.usage.live_bytes,
+    live_bytes: memory.usage.live_bytes,
   }
 }
 
