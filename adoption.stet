@@ -171,34 +171,115 @@ inline fn Arenas.try_copy_tree(edit self, holder: Holder, root: Extent) -> Exten
 // Copies a part of another group, with all that it links to, into the holder's arena. Each copy's
 // links start out leading to the originals, and are replaced as the walk comes to them.
 fn Arenas.copy_all(edit self, holder: Holder, root: Extent) -> Extent {
-  root_copy = @copy_part(holder, root)
-  if root.link_count() == 0 { return root_copy }
+  spec is_fair = (old self).accepts(holder) and (old @parts).has(root)
 
-  var progress = @walk.begin(root, root_copy)
-  while @walk.next_link(edit progress) is some((parent, index)) {
-    child = links.load(link_slot(@chunks, parent, index))
-    if child.is_missing() { continue }
-    child_copy = @walk.find(child) else {
-      placed = @copy_part(holder, child)
-      @walk.add(edit progress, child, placed)
-      placed
-    }
+  claim if is_fair { @has_copied(old self, holder, root, result) }
 
-    links.store(edit link_slot(edit @chunks, parent, index), child_copy)
+  spec (before, memory) = (@books(), @chunks)
+  proof if is_fair {
+    valid_parts(self)
+    nothing_is_drafted(before, holder.arena)
   }
 
-  @walk.end()
+  root_copy = @copy_part(holder, root)
+  spec var plain = search.begin(root),
+    draft = Draft {}.place(root, root_copy, layout.contents(memory, root))
+  proof if is_fair {
+    search.draft_begins(memory, root, root_copy)
+    copy_is_placed(before, before, @books(), holder.arena, Draft {}, root, root_copy)
+  }
+
+  if root.link_count() > 0 {
+    var progress = @walk.begin(root, root_copy)
+    while @walk.next_link(edit progress) is some((parent, index)) {
+      invariant if is_fair {
+        draft.follows(plain, memory, root)
+          and @books().has_drafted(before, holder.arena, draft)
+          and keeps_up_with(@walk, progress, draft)
+          and draft.copies.first() == root_copy
+          and every part in draft.originals { (old @parts).has(part) }
+      }
+
+      child = links.load(link_slot(@chunks, parent, index))
+      spec (was, step, link) = (draft, plain, plain.next_link())
+      proof if is_fair {
+        child_is_read(old self, @books(), holder.arena, was, step, root)
+        prove child == step.next_child(memory)
+        if not step.is_new(child) { search.draft_passes(was, step, memory, root) }
+      }
+
+      spec plain = plain.step(memory)
+      spec draft = draft.skip()
+      if child.is_missing() { continue }
+      child_copy = @walk.find(child) else {
+        spec ready = @books()
+        placed = @copy_part(holder, child)
+        @walk.add(edit progress, child, placed)
+        proof if is_fair {
+          search.draft_grows(was, step, memory, root, placed)
+          copy_is_placed(before, ready, @books(), holder.arena, draft, child, placed)
+        }
+
+        spec draft = draft.place(child, placed, layout.contents(memory, child))
+        placed
+      }
+
+      prove if is_fair {
+        draft.redirect(link, child_copy).follows(plain, memory, root)
+      }
+
+      spec unlinked = @books()
+      proof if is_fair { chunks.valid_chunks(@chunks) }
+      links.store(edit link_slot(edit @chunks, parent, index), child_copy)
+      proof if is_fair {
+        copy_is_linked(before, unlinked, @books(), holder.arena, draft, link, child_copy)
+      }
+
+      spec draft = draft.redirect(link, child_copy)
+    }
+
+    @walk.end()
+  }
+
+  @parts = proof_only(@parts + draft.copies)
+  proof if is_fair {
+    search.draft_ends(draft, plain, memory, root)
+    copies_are_sound(old self, self, holder, root, draft)
+  }
+
   root_copy
 }
 
 inline fn Arenas.copy_part(edit self, holder: Holder, original: Extent) -> Extent {
+  spec before = (old self).books()
+  spec is_fair = before.accepts(holder.arena) and is_allocated(before.chunks, original)
+
+  claim layout.have_one_shape(original, result)
+  claim if is_fair {
+    @books().has_placed(before, holder.arena, result)
+      and layout.contents(@chunks, result) == layout.contents(before.chunks, original)
+  }
+
   (from, footprint) = (original.start(), original.footprint())
   id = @chunk_with_room(holder, footprint)
+  spec ready = @books()
+  proof if is_fair { chunks.valid_chunks(@chunks) }
   start = @chunks.edit_two(id, original.chunk(), (edit target, edit source) => {
     target.append(zeros: 0, source.bytes[from..from + footprint])
   })
 
-  Extent(id, start, original.size(), original.link_count())
+  placed = Extent(id, start, original.size(), original.link_count())
+  proof if is_fair {
+    appending_places(before, ready, @books(), holder.arena, placed)
+    layout.same_bytes_read_alike(
+      before.chunks.chunk(original.chunk()).bytes,
+      original,
+      @chunks.chunk(id).bytes,
+      placed,
+    )
+  }
+
+  placed
 }
 
 // The claims above are written in these terms.
@@ -214,4 +295,40 @@ spec fn Arenas.cost_to_fuse(self, holder: Holder, part: Part) -> Int {
 
 spec fn Arenas.cost_to_copy(self, holder: Holder, part: Part) -> Int {
   cost_of_copy(@chunks, @books().filling_of(holder.arena), part.extent)
+}
+
+// The holder's group has gained a copy of `root` and all that it links to, for just the forecast
+// cost. No other group has changed.
+spec fn Arenas.has_copied(
+  self,
+  before: Arenas,
+  holder: Holder,
+  root: Extent,
+  root_copy: Extent,
+) -> Bool {
+  added = @usage().live_bytes - before.usage().live_bytes
+  @is_valid()
+    and @has_kept(before)
+    and @books().has_grown(before.books(), holder.arena)
+    and added == cost_of_copy(before.chunks, before.books().filling_of(holder.arena), root)
+    and @parts.has(root_copy)
+    and @groups.group_of(root_copy.chunk()) == before.group_of(holder)
+    and @has_whole_copy(before, root, root_copy)
+}
+
+// Each part that was reached has a new one of its own, with the same bytes. Where the original
+// links to a part, the new one links to that part's copy.
+spec fn Arenas.has_whole_copy(self, before: Arenas, root: Extent, root_copy: Extent) -> Bool {
+  originals = search.reached(before.chunks, root)
+  copies = @parts[min(before.parts.size, @parts.size)..]
+  originals.first() == root
+    and copies.first() == root_copy
+    and copies.size == originals.size
+    and search.is_closed(before.chunks, originals)
+    and layout.are_all_apart(copies)
+    and every number, original in originals {
+      layout.have_one_shape(original, copies[number])
+        and layout.contents(@chunks, copies[number])
+          == search.relinked(layout.contents(before.chunks, original), originals, copies)
+    }
 }

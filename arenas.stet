@@ -6,17 +6,17 @@
 
 pub module
 
-part adoption, proofs/books, proofs/costs, proofs/parts
+part adoption, proofs/books, proofs/copies, proofs/costs, proofs/parts
 
 import ./chunks { ChunkId, Chunks, Stamp }
 import ./groups { Groups }
 import ./growth
 import ./links { Extent, link_size }
 import ./proofs/layout { Contents }
-import ./proofs/search { Search }
+import ./proofs/search { Draft, Link, Search }
 import ./short
 import ./tree_copier { TreeCopier }
-import ./walk { Progress, Walk }
+import ./walk { Progress, Slot, Walk }
 
 pub const default_spare_limit = 4 << 20
 

@@ -54,6 +54,12 @@ pub spec fn are_apart(a: Extent, b: Extent) -> Bool {
   a.chunk() != b.chunk() or a.end() <= b.start() or b.end() <= a.start()
 }
 
+pub spec fn are_all_apart(parts: [Extent]) -> Bool {
+  every j in 0..parts.size {
+    every i in 0..j { are_apart(parts[i], parts[j]) }
+  }
+}
+
 pub spec fn have_one_shape(a: Extent, b: Extent) -> Bool {
   a.size() == b.size() and a.link_count() == b.link_count()
 }

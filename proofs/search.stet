@@ -1,9 +1,12 @@
 // The plain version of a breadth-first search through a message, one link at a time. The forecast
 // and both ways of copying are each proved to follow it, and so to agree with one another.
+
+part draft
+
 import ../chunks { Chunks }
 import ../links { Extent }
 import ../walk { Slot }
-import ./layout
+import ./layout { Contents }
 
 // One link of the part that has this number in the search.
 pub spec data Link { number: Int, index: Int }
