@@ -85,7 +85,7 @@ fn Arenas.surely_fits(self, holder: Holder, part: Part) -> Bool {
   proof if @can_adopt(holder, part) {
     valid_parts(self)
     copy_is_no_larger_than_group(self, part.extent)
-    if total_footprint(reached) <= outlook.room { all_fit(outlook, reached) }
+    if layout.total_footprint(reached) <= outlook.room { all_fit(outlook, reached) }
   }
 
   @groups.bytes(part.extent.chunk()) <= @chunks.at(@filling[holder.arena]).room()
@@ -157,15 +157,45 @@ fn copying_cost(memory: Chunks, filling: ChunkId, root: Extent, edit walk: Walk)
 
 // Does just what `copy_all` would, or else changes nothing and returns none.
 inline fn Arenas.try_copy_tree(edit self, holder: Holder, root: Extent) -> Extent? {
+  spec is_fair = (old self).accepts(holder)
+    and (old @parts).has(root)
+    and (old @groups).group_of(root.chunk()) != (old self).group_of(holder)
+
+  claim if is_fair {
+    if result is some(root_copy) {
+      @has_copied(old self, holder, root, root_copy)
+    } else {
+      @has_scribbled(old self, holder)
+    }
+  }
+
   id = @filling[holder.arena]
   start = @chunks.at(id).used
+  proof if is_fair { chunks.valid_chunks(@chunks) }
 
   // The bytes are taken out meanwhile, so that they can be written while the other chunks are read.
   var target = @chunks.at(id).bytes.take()
-  end = @tree_copier.try_copy(@chunks, root, edit target, id, start)
+  spec memory = @chunks
+  outcome = @tree_copier.try_copy(@chunks, root, edit target, id, start)
   @chunks.at(id).bytes = target
-  @chunks.at(id).used = try end
-  Extent(id, start, root.size(), root.link_count())
+  end = outcome else {
+    proof if is_fair { scribbling_is_harmless(old self, self, holder) }
+    return none
+  }
+
+  @chunks.at(id).used = end
+  root_copy = Extent(id, start, root.size(), root.link_count())
+  spec made = @tree_copier.made
+  @parts = proof_only(@parts + made.copies)
+  proof if is_fair {
+    other_chunks_suffice(old self, memory, id, root, made)
+    row_is_drafted((old self).books(), @books(), holder.arena, made)
+    copies_are_sound(old self, self, holder, root, made)
+    unfold made.is_whole(memory, root)
+    links.extents_are_equal(root_copy, made.copies[0])
+  }
+
+  root_copy
 }
 
 // Copies a part of another group, with all that it links to, into the holder's arena. Each copy's
@@ -331,4 +361,14 @@ spec fn Arenas.has_whole_copy(self, before: Arenas, root: Extent, root_copy: Ext
         and layout.contents(@chunks, copies[number])
           == search.relinked(layout.contents(before.chunks, original), originals, copies)
     }
+}
+
+// Only free space has changed, so the same copy would still cost the same.
+spec fn Arenas.has_scribbled(self, before: Arenas, holder: Holder) -> Bool {
+  @is_valid()
+    and @has_kept(before)
+    and @parts == before.parts
+    and identical(@groups, before.groups)
+    and @usage() == before.usage()
+    and @books().outlook(holder.arena) == before.books().outlook(holder.arena)
 }

@@ -107,6 +107,25 @@ pub inline fn clear(edit space: [u8], link_count: u32) {
 
 pub spec fn Extent.end(self) -> Int { @start() + @link_count() * link_size + @size() }
 
+// A part of the same shape in another place.
+pub spec fn Extent.moved_to(self, id: ChunkId, start: Int) -> Extent {
+  opaque
+
+  claim result.size() == @size() and result.link_count() == @link_count() and result.chunk() == id
+  claim if 0 <= start <= chunks.largest { result.start() == start }
+
+  Extent(id, start.clamp(0, chunks.largest), @size(), @link_count())
+}
+
+pub proof fn extents_are_equal(a: Extent, b: Extent) {
+  require a.chunk() == b.chunk(),
+    a.start() == b.start(),
+    a.size() == b.size(),
+    a.link_count() == b.link_count()
+
+  claim a == b
+}
+
 // What `load` returns, for proofs.
 pub spec fn decode(slot: [u8]) -> Extent {
   opaque

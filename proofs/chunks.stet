@@ -43,12 +43,15 @@ pub proof fn valid_chunks(memory: Chunks) {
 }
 
 // Whether they only differ in the bytes and the bump pointer of one chunk that's in use.
-pub spec fn Chunks.has_written(self, before: Chunks, id: Int) -> Bool {
+pub spec fn Chunks.has_replaced(self, before: Chunks, id: Int) -> Bool {
   before.has(id)
-    and @chunk(id).is_valid()
     and @chunk(id).stamp == before.chunk(id).stamp
     and @chunk(id).capacity == before.chunk(id).capacity
     and identical(self, Chunks { ..before, slots: before.slots.with_item_at(id, @chunk(id)) })
+}
+
+pub spec fn Chunks.has_written(self, before: Chunks, id: Int) -> Bool {
+  @has_replaced(before, id) and @chunk(id).is_valid()
 }
 
 pub proof fn writing_is_valid(before: Chunks, after: Chunks, id: Int) {

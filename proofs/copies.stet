@@ -204,3 +204,79 @@ proof fn copies_are_sound(before: Arenas, now: Arenas, holder: Holder, root: Ext
   prove now.has_parts_of(before)
   prove now.parts[before.parts.size..] == draft.copies
 }
+
+// Whether the books only differ in one chunk's bump pointer, and in what was past it.
+spec fn Books.has_written_past(self, before: Books, id: Int) -> Bool {
+  (was, chunk) = (before.chunks.chunk(id), @chunks.chunk(id))
+  identical(@groups, before.groups)
+    and @filling == before.filling
+    and @chunks.has_replaced(before.chunks, id)
+    and layout.only_differ_in(was.bytes, chunk.bytes, was.used, chunk.bytes.size)
+}
+
+proof fn free_space_is_written(before: Books, now: Books, arena: Int) {
+  spec id = before.filling_of(arena)
+
+  require before.accepts(arena), now.has_written_past(before, id)
+  require before.filled(arena).used <= now.filled(arena).used <= now.filled(arena).bytes.size
+
+  claim now.has_grown(before, arena) and has_only_appended(now.chunks, before.chunks)
+  claim now.chunks.usage == before.chunks.usage
+
+  valid_books(before)
+  writing_keeps_books(before, now, id)
+  prove now.chunks.chunk(id).has_grown(before.chunks.chunk(id))
+}
+
+proof fn scribbling_is_harmless(before: Arenas, now: Arenas, holder: Holder) {
+  require before.accepts(holder), now.parts == before.parts
+  require now.books().has_written_past(before.books(), before.books().filling_of(holder.arena))
+  require now.books().filled(holder.arena).used == before.books().filled(holder.arena).used
+
+  claim now.has_scribbled(before, holder)
+
+  chunks.valid_chunks(before.chunks)
+  free_space_is_written(before.books(), now.books(), holder.arena)
+  parts_stay(before, now)
+}
+
+proof fn row_is_drafted(before: Books, now: Books, arena: Int, draft: Draft) {
+  spec id = before.filling_of(arena)
+  spec (was, chunk) = (before.filled(arena), now.filled(arena))
+
+  require before.accepts(arena), now.has_written_past(before, id)
+  require tree_copier.is_row(chunk.bytes, draft, id, was.used, chunk.used)
+
+  claim now.has_drafted(before, arena, draft)
+  claim if draft.originals.first() is some(root) {
+    draft.copies.first() is some(first)
+      and first.chunk() == id
+      and first.start() == was.used
+      and layout.have_one_shape(root, first)
+  }
+
+  chunks.valid_chunks(before.chunks)
+  unfold tree_copier.has_row(
+    chunk.bytes, draft.originals, draft.copies, draft.contents, id, was.used, chunk.used,
+  )
+  free_space_is_written(before, now, arena)
+  all_fit(before.outlook(arena), draft.originals)
+  prove now.has_copies(before, arena, draft.originals, draft.copies, draft.contents)
+}
+
+// A copy reads nothing outside its original's group.
+proof fn other_chunks_suffice(pool: Arenas, memory: Chunks, id: Int, root: Extent, draft: Draft) {
+  spec group = pool.groups.group_of(root.chunk())
+
+  require pool.is_valid(), pool.parts.has(root), pool.groups.group_of(id) != group
+  require memory.has_others_of(pool.chunks, id), draft.is_whole(memory, root)
+
+  claim draft.is_whole(pool.chunks, root)
+
+  group_is_closed(pool, group)
+  search.reached_is_within(pool.chunks, memory, pool.parts_in(group), root)
+  unfold draft.is_whole(memory, root)
+  prove every part in draft.originals {
+    layout.contents(memory, part) == layout.contents(pool.chunks, part)
+  }
+}

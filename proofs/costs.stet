@@ -35,14 +35,12 @@ spec fn keeps_up(walk: Walk, progress: Progress, plain: Search) -> Bool {
     and walk.pending(progress) == plain.pending(walk.placements)
 }
 
-spec fn total_footprint(parts: [Extent]) -> Int { parts.sum(part => part.footprint()) }
-
 proof fn all_fit(outlook: Outlook, parts: [Extent]) {
-  require total_footprint(parts) <= outlook.room
+  require layout.total_footprint(parts) <= outlook.room
   decreases parts.size
 
   claim outlook.after_all(parts)
-    == Outlook { ..outlook, room: outlook.room - total_footprint(parts) }
+    == Outlook { ..outlook, room: outlook.room - layout.total_footprint(parts) }
 
   if parts.size > 0 { all_fit(outlook, parts[..parts.size - 1]) }
 }
@@ -123,7 +121,7 @@ proof fn copy_is_no_larger_than_group(pool: Arenas, root: Extent) {
 
   require pool.is_valid(), pool.parts.has(root)
 
-  claim total_footprint(search.reached(pool.chunks, root)) <= pool.groups.bytes_of(group)
+  claim layout.total_footprint(search.reached(pool.chunks, root)) <= pool.groups.bytes_of(group)
 
   reached = search.reached(pool.chunks, root)
   valid_parts(pool)
@@ -136,5 +134,5 @@ proof fn copy_is_no_larger_than_group(pool: Arenas, root: Extent) {
 
   group_holds_parts(pool.books(), reached, group, pool.groups.id_count())
   bytes_are_capacities(pool.books(), root.chunk())
-  prove footprint_below(reached, pool.groups.id_count()) == total_footprint(reached)
+  prove footprint_below(reached, pool.groups.id_count()) == layout.total_footprint(reached)
 }

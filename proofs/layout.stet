@@ -60,6 +60,8 @@ pub spec fn are_all_apart(parts: [Extent]) -> Bool {
   }
 }
 
+pub spec fn total_footprint(parts: [Extent]) -> Int { parts.sum(part => part.footprint()) }
+
 pub spec fn have_one_shape(a: Extent, b: Extent) -> Bool {
   a.size() == b.size() and a.link_count() == b.link_count()
 }
