@@ -21,18 +21,51 @@ pub data Adoption { part: Part, choice: Choice, costs: Costs }
 pub fn Arenas.adopt(edit self, holder: Holder, part: Part, limit: Size) -> Adoption {
   require @is_live(part)
 
-  tested claim result.costs == (old self).weigh(holder, part)
+  spec is_fair = (old self).can_adopt(holder, part)
+  spec ours = (old self).group_of(holder)
+  spec theirs = (old self).group_of_part(part)
+
+  // It reports what `weigh` does, whichever way it then goes.
   claim if (old self).weigh(holder, part) returns costs { result.costs.if_fused == costs.if_fused }
+  claim if is_fair and (old self).weigh(holder, part) returns costs { result.costs == costs }
+  claim if is_fair {
+    result.costs.if_fused == (old self).cost_to_fuse(holder, part)
+      and result.costs.if_copied == (old self).cost_to_copy(holder, part)
+  }
+
   claim (result.choice == :copied) == (result.costs.if_fused > limit)
   claim if result.choice == :fused { result.part == part and identical(@chunks, old @chunks) }
   claim if result.choice == :copied {
     result.costs.if_copied == @usage().live_bytes - (old self).usage().live_bytes
   }
 
+  // The adopter's group grows by the cost of the choice that was made.
+  claim if is_fair {
+    @groups.bytes_of(@group_of(holder)) - (old @groups).bytes_of(ours)
+      == if result.choice == :copied { result.costs.if_copied } else { result.costs.if_fused }
+  }
+
+  // What's adopted is in the adopter's group, and no other part has changed.
+  claim if is_fair {
+    @is_valid()
+      and @has_kept(old self)
+      and @has_part(result.part)
+      and @group_of_part(result.part) == @group_of(holder)
+  }
+
+  claim if is_fair and result.choice == :fused {
+    @groups.has_joined(old @groups, holder.arena, part.extent.chunk())
+  }
+
+  claim if is_fair and result.choice == :copied {
+    ours != theirs and @has_copied(old self, holder, part.extent, result.part.extent)
+  }
+
+  proof if is_fair { valid_parts(self) }
   if_fused = @fusing_cost(holder, part)
   if if_fused > limit {
     before = @usage().live_bytes
-    copied = @part_at(@try_copy_tree(holder, part.extent) else @copy_all(holder, part.extent))
+    copied = @part_at(@copy_message(holder, part.extent))
     costs = Costs { if_copied: @usage().live_bytes - before, if_fused }
     return Adoption { part: copied, choice: :copied, costs }
   }
@@ -43,6 +76,12 @@ pub fn Arenas.adopt(edit self, holder: Holder, part: Part, limit: Size) -> Adopt
   }
 
   @groups.join(holder.arena, part.extent.chunk())
+  proof if is_fair {
+    bytes_are_capacities((old self).books(), part.extent.chunk())
+    nothing_is_appended((old self).books())
+    parts_stay(old self, self)
+  }
+
   Adoption { part, choice: :fused, costs: Costs { if_copied, if_fused } }
 }
 
@@ -155,11 +194,24 @@ fn copying_cost(memory: Chunks, filling: ChunkId, root: Extent, edit walk: Walk)
   forecast.added
 }
 
+inline fn Arenas.copy_message(edit self, holder: Holder, root: Extent) -> Extent {
+  spec is_fair = (old self).can_copy(holder, root)
+
+  claim if is_fair { @has_copied(old self, holder, root, result) }
+
+  if @try_copy_tree(holder, root) is some(root_copy) { return root_copy }
+  spec scribbled = self
+  root_copy = @copy_all(holder, root)
+  proof if is_fair {
+    scribbles_dont_show(old self, scribbled, self, holder, root, root_copy)
+  }
+
+  root_copy
+}
+
 // Does just what `copy_all` would, or else changes nothing and returns none.
 inline fn Arenas.try_copy_tree(edit self, holder: Holder, root: Extent) -> Extent? {
-  spec is_fair = (old self).accepts(holder)
-    and (old @parts).has(root)
-    and (old @groups).group_of(root.chunk()) != (old self).group_of(holder)
+  spec is_fair = (old self).can_copy(holder, root)
 
   claim if is_fair {
     if result is some(root_copy) {
@@ -316,6 +368,10 @@ inline fn Arenas.copy_part(edit self, holder: Holder, original: Extent) -> Exten
 
 spec fn Arenas.can_adopt(self, holder: Holder, part: Part) -> Bool {
   @accepts(holder) and @has_part(part)
+}
+
+spec fn Arenas.can_copy(self, holder: Holder, root: Extent) -> Bool {
+  @accepts(holder) and @parts.has(root) and @groups.group_of(root.chunk()) != @group_of(holder)
 }
 
 // The capacity of all the chunks in the part's group, unless the holder keeps those alive already.

@@ -280,3 +280,29 @@ proof fn other_chunks_suffice(pool: Arenas, memory: Chunks, id: Int, root: Exten
     layout.contents(memory, part) == layout.contents(pool.chunks, part)
   }
 }
+
+// A copy that follows a quick attempt is just as it would have been without that.
+proof fn scribbles_dont_show(
+  before: Arenas,
+  scribbled: Arenas,
+  now: Arenas,
+  holder: Holder,
+  root: Extent,
+  root_copy: Extent,
+) {
+  require before.can_copy(holder, root), scribbled.has_scribbled(before, holder)
+  require now.has_copied(scribbled, holder, root, root_copy)
+
+  claim now.has_copied(before, holder, root, root_copy)
+
+  group = before.groups.group_of(root.chunk())
+  group_is_closed(before, group)
+  search.reached_is_within(before.chunks, scribbled.chunks, before.parts_in(group), root)
+  prove every part in search.reached(before.chunks, root) {
+    layout.contents(scribbled.chunks, part) == layout.contents(before.chunks, part)
+  }
+
+  prove now.has_kept(before)
+  prove now.books().has_grown(before.books(), holder.arena)
+  prove now.has_whole_copy(before, root, root_copy)
+}
