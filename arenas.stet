@@ -6,7 +6,7 @@
 
 pub module
 
-part adoption, proofs/books, proofs/copies, proofs/costs, proofs/parts
+part adoption, proofs/books, proofs/copies, proofs/costs, proofs/parts, proofs/sessions
 
 import ./chunks { ChunkId, Chunks, Stamp }
 import ./groups { Groups }
@@ -272,9 +272,9 @@ pub fn Arenas.bytes(self, part: Part) -> edit [u8] {
 
 // A function that lends a place can't have a claim, so this is the one for `bytes`.
 pub proof fn bytes_are_contents(pool: Arenas, part: Part) {
-  require pool.is_valid(), pool.has_part(part), pool.is_live(part)
+  require pool.is_valid(), pool.has_part(part)
 
-  claim pool.bytes(part) == pool.contents(part).bytes
+  claim pool.is_live(part) and pool.bytes(part) == pool.contents(part).bytes
 
   valid_parts(pool)
   layout.bytes_are_read(pool.chunks.chunk(part.extent.chunk()).bytes, part.extent)
@@ -394,7 +394,7 @@ pub spec fn Arenas.has_holder(self, holder: Holder) -> Bool { @books().has_arena
 
 pub spec fn Arenas.accepts(self, holder: Holder) -> Bool { @is_valid() and @has_holder(holder) }
 
-spec fn Arenas.group_of(self, holder: Holder) -> Int { @groups.group_of(holder.arena) }
+internal spec fn Arenas.group_of(self, holder: Holder) -> Int { @groups.group_of(holder.arena) }
 
 // The size of a group, worked out from its chunks and not from its running total.
 spec fn Arenas.capacity_of(self, group: Int) -> Int {
@@ -406,10 +406,14 @@ pub spec fn Arenas.has_part(self, part: Part) -> Bool {
   @parts.has(part.extent) and @chunks.chunk(part.extent.chunk()).stamp == part.stamp
 }
 
-spec fn Arenas.group_of_part(self, part: Part) -> Int { @groups.group_of(part.extent.chunk()) }
+internal spec fn Arenas.group_of_part(self, part: Part) -> Int {
+  @groups.group_of(part.extent.chunk())
+}
 
 // A part's bytes, and where its links lead.
-spec fn Arenas.contents(self, part: Part) -> Contents { layout.contents(@chunks, part.extent) }
+internal spec fn Arenas.contents(self, part: Part) -> Contents {
+  layout.contents(@chunks, part.extent)
+}
 
 // Every holder is still good, and every part is live and as it was.
 spec fn Arenas.has_kept(self, before: Arenas) -> Bool {

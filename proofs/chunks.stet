@@ -42,6 +42,14 @@ pub proof fn valid_chunks(memory: Chunks) {
   }
 }
 
+pub proof fn none_in_use(memory: Chunks) {
+  require memory.is_valid(), every id: Int { not memory.has(id) }
+
+  claim memory.usage.live_bytes == 0 and memory.usage.chunks_returned == memory.usage.chunks_taken
+
+  prove every id, chunk in memory.slots { not memory.has(id) and chunk.stamp == not_in_use }
+}
+
 // Whether they only differ in the bytes and the bump pointer of one chunk that's in use.
 pub spec fn Chunks.has_replaced(self, before: Chunks, id: Int) -> Bool {
   before.has(id)

@@ -1,0 +1,154 @@
+// What proved.stet needs to know about a pool's private fields.
+
+part of arenas
+
+// Whether a part's chunk has returned. Its stamp is then never given out again.
+internal spec fn Arenas.has_expired(self, part: Part) -> Bool { @books().has_retired(part.stamp) }
+
+// If the part was live, it still is, with the same bytes and links.
+internal spec fn Arenas.has_spared(self, before: Arenas, part: Part) -> Bool {
+  if before.has_part(part) {
+    @has_part(part) and @contents(part) == before.contents(part)
+  } else {
+    true
+  }
+}
+
+internal spec fn Arenas.has_chunk(self, id: Int) -> Bool { @chunks.has(id) }
+
+internal spec fn Arenas.group_of_chunk(self, id: Int) -> Int { @groups.group_of(id) }
+
+internal spec fn Arenas.is_held(self, holders: [Holder], group: Int) -> Bool {
+  opaque
+
+  any holder in holders { @group_of(holder) == group }
+}
+
+internal spec fn Arenas.counts(self, holders: [Holder]) -> Bool {
+  every group: Int {
+    if @groups.has(group) and @groups.group_of(group) == group {
+      @groups.holders_of(group) == holders.count(holder => @group_of(holder) == group)
+    }
+  }
+}
+
+internal proof fn held_groups(pool: Arenas, holders: [Holder]) {
+  require pool.is_valid(), pool.counts(holders)
+
+  claim every id: Int {
+    if pool.has_chunk(id) {
+      any holder in holders { pool.group_of(holder) == pool.group_of_chunk(id) }
+    }
+  }
+
+  valid_books(pool.books())
+}
+
+internal proof fn others_still_hold(pool: Arenas, holders: [Holder], at: Int) {
+  require pool.is_valid(),
+    pool.counts(holders),
+    0 <= at < holders.size,
+    pool.has_holder(holders[at])
+
+  spec group = pool.group_of(holders[at])
+  spec rest = holders.without(at)
+
+  claim pool.is_held(rest, group) == (pool.groups.holders_of(group) > 1)
+  claim every part: Part {
+    if pool.has_part(part) and pool.group_of_part(part) != group {
+      pool.is_held(rest, pool.group_of_part(part))
+    }
+  }
+
+  valid_books(pool.books())
+  valid_parts(pool)
+  prove rest.count(holder => pool.group_of(holder) == group) == pool.groups.holders_of(group) - 1
+  prove every other: Int {
+    if other != group {
+      rest.count(holder => pool.group_of(holder) == other)
+        == holders.count(holder => pool.group_of(holder) == other)
+    }
+  }
+}
+
+internal proof fn last_holder_ends_parts(before: Arenas, now: Arenas, holder: Holder) {
+  spec group = before.group_of(holder)
+
+  require before.accepts(holder)
+
+  claim every part: Part {
+    if now.books().has_returned(before.books(), group)
+        and before.has_part(part)
+        and before.group_of_part(part) == group {
+      now.has_expired(part)
+    }
+  }
+
+  valid_books(before.books())
+  valid_parts(before)
+}
+
+internal proof fn joining_keeps_count(
+  before: Arenas,
+  now: Arenas,
+  holders: [Holder],
+  a: Int,
+  b: Int,
+) {
+  require before.is_valid(), before.counts(holders), before.groups.has(a), before.groups.has(b)
+  require now.groups.has_joined(before.groups, a, b)
+
+  claim now.counts(holders)
+
+  valid_books(before.books())
+  (first, second) = (before.groups.group_of(a), before.groups.group_of(b))
+  if first == second { return }
+  joined = now.groups.group_of(a)
+  prove holders.count(holder => now.group_of(holder) == joined)
+    == holders.count(holder => before.group_of(holder) == first)
+      + holders.count(holder => before.group_of(holder) == second)
+  prove every group: Int {
+    if group != first and group != second {
+      holders.count(holder => now.group_of(holder) == group)
+        == holders.count(holder => before.group_of(holder) == group)
+    }
+  }
+}
+
+internal spec fn arena_of(holder: Holder) -> Int { holder.arena }
+
+internal spec fn chunk_of(part: Part) -> Int { part.extent.chunk() }
+
+internal proof fn no_chunks_no_bytes(pool: Arenas) {
+  require pool.is_valid(), every id: Int { not pool.has_chunk(id) }
+
+  claim pool.usage().live_bytes == 0 and pool.usage().chunks_returned == pool.usage().chunks_taken
+
+  chunks.none_in_use(pool.chunks)
+}
+
+internal proof fn bytes_are_overwritten(before: Arenas, now: Arenas, part: Part, bytes: [u8]) {
+  spec id = part.extent.chunk()
+  spec from = layout.slot_of(part.extent, part.link_count())
+  spec was = before.chunks.chunk(id)
+  spec chunk = now.chunks.chunk(id)
+
+  require before.is_valid(), before.has_part(part), now.parts == before.parts
+  require identical(now.groups, before.groups),
+    now.filling == before.filling,
+    chunk.used == was.used
+  require if before.chunks.has(id) { now.chunks.has_replaced(before.chunks, id) }
+  require layout.only_differ_in(was.bytes, chunk.bytes, from, part.extent.end())
+  require 0 <= from,
+    part.extent.end() <= chunk.bytes.size,
+    chunk.bytes[from..part.extent.end()] == bytes
+
+  claim now.has_changed(before, part.extent)
+  claim now.contents(part) == Contents { ..before.contents(part), bytes }
+
+  valid_parts(before)
+  layout.bytes_are_written(was.bytes, chunk.bytes, part.extent)
+  layout.bytes_are_read(chunk.bytes, part.extent)
+  prove is_linked(before.chunks, before.groups, before.parts, part.extent)
+  part_is_changed(before, now, part.extent, from, part.extent.end())
+}

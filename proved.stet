@@ -1,0 +1,188 @@
+// This file is only here for its proofs. It has no "pub module" line, so users can't import it.
+//
+// Most of the package's claims are only for a valid pool, and for its own holders and parts. A
+// Session shows that this is no gap. It stands for any program that only passes a pool what that
+// pool returned, and it has a method for each call that changes a pool or returns a part.
+import ./arenas { Adoption, Arenas, Costs, Holder, Part, PartSize }
+
+pub unique type Session {
+  pool: Arenas,
+  // Every holder that hasn't been released.
+  holders: List<Holder> = [],
+  // Every part that the pool has ever returned.
+  parts: List<Part> = [],
+}
+  // The conditions of the package's claims always hold.
+  claim @pool.is_valid() and every holder in @holders { @pool.has_holder(holder) }
+  claim every part in @parts { @pool.has_part(part) or @pool.has_expired(part) }
+  // A group's count is the number of holders that it really has.
+  claim @pool.counts(@holders)
+  // A part that has ended never comes back, whatever uses its memory next.
+  claim every method {
+    every part in old @parts {
+      if (old @pool).has_expired(part) { @pool.has_expired(part) }
+    }
+  }
+  // No other call ends a part, or changes its bytes or its links.
+  claim every method except [release, overwrite, link, unlink] {
+    every part in old @parts { @pool.has_spared(old @pool, part) }
+  }
+
+pub fn Session.new(spare_limit: Size) -> Session { Session { pool: Arenas(spare_limit) } }
+
+pub fn Session.open(edit self) { @holders.push(@pool.open()) }
+
+pub fn Session.hold(edit self, holder: Size) { @holders.push(@pool.hold(@holders[holder])) }
+
+pub fn Session.release(edit self, holder: Size) {
+  require holder < @holders.size
+
+  // A part ends if its group has no holder left. Otherwise it's still live, and as it was.
+  claim every part in @parts {
+    if (old @pool).has_part(part) {
+      if (old @pool).is_held(@holders, (old @pool).group_of_part(part)) {
+        @pool.has_spared(old @pool, part)
+      } else {
+        @pool.has_expired(part)
+      }
+    }
+  }
+
+  proof arenas.others_still_hold(@pool, @holders, holder)
+  @pool.release(@holders.remove(holder))
+  prove identical(@holders, (old @holders).without(holder))
+  proof arenas.last_holder_ends_parts(old @pool, @pool, old @holders[holder])
+}
+
+pub fn Session.fuse(edit self, a: Size, b: Size) {
+  require a < @holders.size, b < @holders.size
+
+  claim @pool.group_of(@holders[a]) == @pool.group_of(@holders[b])
+
+  @pool.fuse(@holders[a], @holders[b])
+  proof arenas.joining_keeps_count(
+    old @pool,
+    @pool,
+    @holders,
+    arenas.arena_of(@holders[a]),
+    arenas.arena_of(@holders[b]),
+  )
+}
+
+// Returns what's read from the new part.
+pub fn Session.allocate(edit self, holder: Size, size: PartSize, link_count: u32) -> List<u8> {
+  claim result.size == size and every byte in result { byte == 0 }
+
+  part = @pool.allocate(@holders[holder], size, link_count)
+  @parts.push(part)
+  proof arenas.bytes_are_contents(@pool, part)
+  copy @pool.bytes(part)
+}
+
+// Returns what's read from the new part.
+pub fn Session.store(edit self, holder: Size, bytes: [u8], link_count: u32) -> List<u8> {
+  claim result == bytes
+
+  part = @pool.store(@holders[holder], bytes, link_count)
+  @parts.push(part)
+  proof arenas.bytes_are_contents(@pool, part)
+  copy @pool.bytes(part)
+}
+
+// This stands for any write to a part's bytes, since it can leave them with any values.
+pub fn Session.overwrite(edit self, number: Size, bytes: [u8]) {
+  spec part = old @parts[number]
+
+  require number < @parts.size
+
+  claim @pool.contents(part).bytes == bytes
+    and @pool.contents(part).links == (old @pool).contents(part).links
+  claim every other in @parts { other == part or @pool.has_spared(old @pool, other) }
+
+  @pool.bytes(@parts[number]).copy_from(bytes)
+  proof arenas.bytes_are_overwritten(old @pool, @pool, part, bytes)
+}
+
+pub fn Session.link(edit self, parent: Size, index: Int, child: Size) {
+  require parent < @parts.size
+
+  claim every other in @parts {
+    other == @parts[parent] or @pool.has_spared(old @pool, other)
+  }
+
+  @pool.link(@parts[parent], index, @parts[child])
+}
+
+pub fn Session.unlink(edit self, parent: Size, index: Int) {
+  require parent < @parts.size
+
+  claim every other in @parts {
+    other == @parts[parent] or @pool.has_spared(old @pool, other)
+  }
+
+  @pool.unlink(@parts[parent], index)
+}
+
+pub fn Session.child(edit self, parent: Size, index: Int) {
+  if @pool.child(@parts[parent], index) is some(child) { @parts.push(child) }
+}
+
+// What a caller sees by asking before and after an adoption.
+pub data Seen { weighed: Costs, adoption: Adoption, growth: Int }
+
+pub fn Session.adopt(edit self, holder: Size, part: Size, limit: Size) -> Seen {
+  claim result.adoption.costs == result.weighed
+  claim result.growth
+    == if result.adoption.choice == :copied {
+      result.weighed.if_copied
+    } else {
+      result.weighed.if_fused
+    }
+
+  // Fusing never leaves the caller retaining more than it allowed.
+  claim if result.adoption.choice == :fused { result.growth <= limit }
+
+  before = @pool.retained_bytes(@holders[holder])
+  weighed = @pool.weigh(@holders[holder], @parts[part])
+  adoption = @pool.adopt(@holders[holder], @parts[part], limit)
+  proof if adoption.choice == :fused {
+    arenas.joining_keeps_count(
+      old @pool,
+      @pool,
+      @holders,
+      arenas.arena_of(@holders[holder]),
+      arenas.chunk_of(@parts[part]),
+    )
+  }
+
+  @parts.push(adoption.part)
+  Seen { weighed, adoption, growth: @pool.retained_bytes(@holders[holder]) - before }
+}
+
+// `is_live` tells the two kinds of part apart.
+pub proof fn live_parts_are_known(session: Session) {
+  claim every part in session.parts { session.pool.is_live(part) == session.pool.has_part(part) }
+}
+
+// A chunk is in use just while some holder is in its group.
+pub proof fn chunks_last_while_held(session: Session) {
+  claim every id: Int {
+    session.pool.has_chunk(id) == any holder in session.holders {
+      session.pool.group_of(holder) == session.pool.group_of_chunk(id)
+    }
+  }
+
+  arenas.held_groups(session.pool, session.holders)
+}
+
+// Once every holder has let go, as many chunks have returned as were taken.
+pub proof fn nothing_leaks(session: Session) {
+  require session.holders.is_empty()
+
+  spec usage = session.pool.usage()
+
+  claim usage.live_bytes == 0 and usage.chunks_returned == usage.chunks_taken
+
+  chunks_last_while_held(session)
+  arenas.no_chunks_no_bytes(session.pool)
+}
