@@ -209,7 +209,7 @@ inline fn Arenas.copy_message(edit self, holder: Holder, root: Extent) -> Extent
   root_copy
 }
 
-// Does just what `copy_all` would, or else changes nothing and returns none.
+// Does just what `copy_all` would, or else returns none, having only written in free space.
 inline fn Arenas.try_copy_tree(edit self, holder: Holder, root: Extent) -> Extent? {
   spec is_fair = (old self).can_copy(holder, root)
 

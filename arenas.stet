@@ -154,13 +154,20 @@ pub fn Arenas.release(edit self, take holder: Holder) {
 // Joins two arenas' groups for good, so that all of their chunks last until every holder of either
 // has let go. It copies nothing, and changes nothing if they're already joined.
 pub fn Arenas.fuse(edit self, a: Holder, b: Holder) {
+  spec is_fair = (old self).accepts(a) and (old self).accepts(b)
+
   claim identical(@chunks, old @chunks) and @filling == old @filling
-  claim if (old self).accepts(a) and (old self).accepts(b) {
+  claim if is_fair {
     @is_valid() and @has_kept(old self) and @groups.has_joined(old @groups, a.arena, b.arena)
   }
 
+  // Fusing a joined pair changes nothing.
+  claim if is_fair and (old self).group_of(a) == (old self).group_of(b) {
+    @groups.is_same_as(old @groups)
+  }
+
   @groups.join(a.arena, b.arena)
-  proof if (old self).accepts(a) and (old self).accepts(b) {
+  proof if is_fair {
     nothing_is_appended((old self).books())
     parts_stay(old self, self)
   }

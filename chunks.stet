@@ -178,6 +178,16 @@ pub fn Chunks.give_back(edit self, id: ChunkId) {
   claim @usage.live_bytes == old @usage.live_bytes - (old self).chunk(id).capacity
   claim if (old self).is_valid() { @is_valid() }
 
+  // Its memory is either counted as spare and ready for reuse, or freed.
+  claim if @vacant.size > old @vacant.size {
+    @vacant.last() == id
+      and @slots[id].bytes.is_empty()
+      and @usage.spare_bytes == old @usage.spare_bytes
+  } else {
+    (any ids in @spare { ids.last() == id })
+      and @usage.spare_bytes == old @usage.spare_bytes + @slots[id].capacity
+  }
+
   edit chunk = @slots[id]
   chunk.stamp = not_in_use
   chunk.used = 0

@@ -37,6 +37,8 @@ pub fn Session.hold(edit self, holder: Size) { @holders.push(@pool.hold(@holders
 pub fn Session.release(edit self, holder: Size) {
   require holder < @holders.size
 
+  claim identical(@holders, (old @holders).without(holder))
+
   // A part ends if its group has no holder left. Otherwise it's still live, and as it was.
   claim every part in @parts {
     if (old @pool).has_part(part) {
@@ -50,7 +52,6 @@ pub fn Session.release(edit self, holder: Size) {
 
   proof arenas.others_still_hold(@pool, @holders, holder)
   @pool.release(@holders.remove(holder))
-  prove identical(@holders, (old @holders).without(holder))
   proof arenas.last_holder_ends_parts(old @pool, @pool, old @holders[holder])
 }
 
@@ -81,7 +82,7 @@ pub fn Session.allocate(edit self, holder: Size, size: PartSize, link_count: u32
 
 // Returns what's read from the new part.
 pub fn Session.store(edit self, holder: Size, bytes: [u8], link_count: u32) -> List<u8> {
-  claim result == bytes
+  claim result == bytes and @parts.size == old @parts.size + 1
 
   part = @pool.store(@holders[holder], bytes, link_count)
   @parts.push(part)
@@ -104,8 +105,9 @@ pub fn Session.overwrite(edit self, number: Size, bytes: [u8]) {
 }
 
 pub fn Session.link(edit self, parent: Size, index: Int, child: Size) {
-  require parent < @parts.size
+  require parent < @parts.size, child < @parts.size
 
+  claim @pool.contents(@parts[parent]).link(index) == arenas.extent_of(@parts[child])
   claim every other in @parts {
     other == @parts[parent] or @pool.has_spared(old @pool, other)
   }
@@ -116,6 +118,7 @@ pub fn Session.link(edit self, parent: Size, index: Int, child: Size) {
 pub fn Session.unlink(edit self, parent: Size, index: Int) {
   require parent < @parts.size
 
+  claim @pool.contents(@parts[parent]).link(index).is_missing()
   claim every other in @parts {
     other == @parts[parent] or @pool.has_spared(old @pool, other)
   }
@@ -131,6 +134,11 @@ pub fn Session.child(edit self, parent: Size, index: Int) {
 pub data Seen { weighed: Costs, adoption: Adoption, growth: Int }
 
 pub fn Session.adopt(edit self, holder: Size, part: Size, limit: Size) -> Seen {
+  require holder < @holders.size
+
+  claim @parts == old @parts + [result.adoption.part] and @pool.has_part(result.adoption.part)
+  claim @pool.group_of_part(result.adoption.part) == @pool.group_of(@holders[holder])
+  claim (result.adoption.choice == :copied) == (result.weighed.if_fused > limit)
   claim result.adoption.costs == result.weighed
   claim result.growth
     == if result.adoption.choice == :copied {
@@ -151,7 +159,7 @@ pub fn Session.adopt(edit self, holder: Size, part: Size, limit: Size) -> Seen {
       @pool,
       @holders,
       arenas.arena_of(@holders[holder]),
-      arenas.chunk_of(@parts[part]),
+      arenas.extent_of(@parts[part]).chunk(),
     )
   }
 

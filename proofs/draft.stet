@@ -149,7 +149,6 @@ proof fn contents_step(
   unfold search.step(memory)
   part = search.parts[number]
   original = layout.contents(memory, part)
-  layout.has_its_links(memory.chunk(part.chunk()).bytes, part)
   prove every index in 0..part.link_count() {
     next.has_followed(number, index)
       == (search.has_followed(number, index) or link == Link { number, index })
@@ -251,8 +250,6 @@ pub proof fn draft_ends(draft: Draft, search: Search, memory: Chunks, root: Exte
     every index, child in layout.contents(memory, part).links {
       search.has_followed(number, index) and not search.is_new(child)
     }
-  } by {
-    layout.has_its_links(memory.chunk(part.chunk()).bytes, part)
   }
 
   prove is_closed(memory, draft.originals)

@@ -28,6 +28,8 @@ pub spec fn contents(memory: Chunks, part: Extent) -> Contents {
 pub spec fn read(bytes: [u8], part: Extent) -> Contents {
   opaque
 
+  claim result.links.size == part.link_count()
+
   Contents {
     links: range_list(0, part.link_count()).map(index => link_at(bytes, slot_of(part, index))),
     bytes: if fits(part, bytes.size) {
@@ -66,14 +68,9 @@ pub spec fn have_one_shape(a: Extent, b: Extent) -> Bool {
   a.size() == b.size() and a.link_count() == b.link_count()
 }
 
-pub proof fn has_its_links(bytes: [u8], part: Extent) {
-  claim read(bytes, part).links.size == part.link_count()
-}
-
 pub proof fn link_is_read(bytes: [u8], part: Extent, index: Int) {
   require 0 <= index < part.link_count()
 
-  claim read(bytes, part).links.size == part.link_count()
   claim read(bytes, part).link(index) == link_at(bytes, slot_of(part, index))
 }
 

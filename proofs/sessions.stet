@@ -117,7 +117,7 @@ internal proof fn joining_keeps_count(
 
 internal spec fn arena_of(holder: Holder) -> Int { holder.arena }
 
-internal spec fn chunk_of(part: Part) -> Int { part.extent.chunk() }
+internal spec fn extent_of(part: Part) -> Extent { part.extent }
 
 internal proof fn no_chunks_no_bytes(pool: Arenas) {
   require pool.is_valid(), every id: Int { not pool.has_chunk(id) }
