@@ -42,3 +42,8 @@ expect_stopped adopt_after_release "$unmet" 'pool.release(b); _ = pool.adopt(a, 
 expect_stopped link_across_groups 'adopt the child first' 'pool.link(parent, 0, child); pool.release(b)'
 expect_stopped link_after_release "$unmet" 'pool.release(b); pool.link(parent, 0, child)'
 expect_stopped link_out_of_range "$unmet" 'pool.link(parent, 1, parent); pool.release(b)'
+expect_stopped unlink_out_of_range "$unmet" 'pool.unlink(parent, 1); pool.release(b)'
+expect_stopped child_out_of_range "$unmet" '_ = pool.child(parent, 1); pool.release(b)'
+expect_stopped weigh_after_release "$unmet" 'pool.release(b); _ = pool.weigh(a, child)'
+expect_stopped read_after_reuse "$unmet" \
+  'pool.release(b); c = pool.open(); _ = pool.store(c, "other"); _ = pool.bytes(child)[0]; pool.release(c)'

@@ -1,0 +1,29 @@
+// A claim says nothing about a call that panics, so this shows that each of a session's returns.
+test "a session can make every call, and ends with nothing live" {
+  var session = Session.new(1024)
+  session.open()
+  session.open()
+  session.hold(1)
+  expect session.store(1, "root", link_count: 2) == "root".bytes
+  expect session.allocate(1, 300, link_count: 0) == [0; 300]
+  session.overwrite(0, "ROOT")
+  session.link(0, 0, 1)
+  session.link(0, 1, 0)
+  session.unlink(0, 1)
+
+  limit = each(767, 768)
+  seen = session.adopt(0, 0, limit)
+  expect seen.weighed == Costs { if_copied: 512, if_fused: 768 }
+  expect seen.growth == if limit == 767 { 512 } else { 768 }
+  session.child(2, 0)
+  session.fuse(1, 2)
+  session.release(1)
+  session.release(1)
+  expect session.pool.is_live(session.parts[0]) == (limit == 768)
+  expect session.pool.bytes(session.parts[2]) == "ROOT".bytes and session.parts[3].size() == 300
+
+  session.release(0)
+  Session { pool, holders, .. } = take session
+  holders.drop_empty()
+  expect pool.usage().live_bytes == 0
+}
