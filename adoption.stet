@@ -21,14 +21,14 @@ pub data Adoption { part: Part, choice: Choice, costs: Costs }
 pub fn Arenas.adopt(edit self, holder: Holder, part: Part, limit: Size) -> Adoption {
   require @is_live(part)
 
-  spec is_fair = (old self).can_adopt(holder, part)
+  spec is_valid_call = (old self).can_adopt(holder, part)
   spec ours = (old self).group_of(holder)
   spec theirs = (old self).group_of_part(part)
 
   // It reports what `weigh` does, whichever way it then goes.
   claim if (old self).weigh(holder, part) returns costs { result.costs.if_fused == costs.if_fused }
-  claim if is_fair and (old self).weigh(holder, part) returns costs { result.costs == costs }
-  claim if is_fair {
+  claim if is_valid_call and (old self).weigh(holder, part) returns costs { result.costs == costs }
+  claim if is_valid_call {
     result.costs.if_fused == (old self).cost_to_fuse(holder, part)
       and result.costs.if_copied == (old self).cost_to_copy(holder, part)
   }
@@ -40,28 +40,27 @@ pub fn Arenas.adopt(edit self, holder: Holder, part: Part, limit: Size) -> Adopt
   }
 
   // The adopter's group grows by the cost of the choice that was made.
-  claim if is_fair {
+  claim if is_valid_call {
     @groups.bytes_of(@group_of(holder)) - (old @groups).bytes_of(ours)
       == if result.choice == :copied { result.costs.if_copied } else { result.costs.if_fused }
   }
 
   // What's adopted is in the adopter's group, and no other part has changed.
-  claim if is_fair {
+  claim if is_valid_call {
     @is_valid()
       and @has_kept(old self)
       and @has_part(result.part)
       and @group_of_part(result.part) == @group_of(holder)
   }
 
-  claim if is_fair and result.choice == :fused {
+  claim if is_valid_call and result.choice == :fused {
     @groups.has_joined(old @groups, holder.arena, part.extent.chunk())
   }
 
-  claim if is_fair and result.choice == :copied {
+  claim if is_valid_call and result.choice == :copied {
     ours != theirs and @has_copied(old self, holder, part.extent, result.part.extent)
   }
 
-  proof if is_fair { valid_parts(self) }
   if_fused = @fusing_cost(holder, part)
   if if_fused > limit {
     before = @usage().live_bytes
@@ -76,9 +75,8 @@ pub fn Arenas.adopt(edit self, holder: Holder, part: Part, limit: Size) -> Adopt
   }
 
   @groups.join(holder.arena, part.extent.chunk())
-  proof if is_fair {
+  proof if is_valid_call {
     bytes_are_capacities((old self).books(), part.extent.chunk())
-    nothing_is_appended((old self).books())
     parts_stay(old self, self)
   }
 
@@ -107,10 +105,7 @@ fn Arenas.fusing_cost(self, holder: Holder, part: Part) -> Int {
   claim if @can_adopt(holder, part) { result == @cost_to_fuse(holder, part) }
 
   source = part.extent.chunk()
-  proof if @can_adopt(holder, part) {
-    valid_parts(self)
-    bytes_are_capacities(@books(), source)
-  }
+  proof if @can_adopt(holder, part) { bytes_are_capacities(@books(), source) }
 
   if @groups.are_joined(holder.arena, source) { 0 } else { @groups.bytes(source) }
 }
@@ -152,12 +147,7 @@ fn copying_cost(memory: Chunks, filling: ChunkId, root: Extent, edit walk: Walk)
 
   spec start = outlook_of(memory, filling)
   spec var plain = search.begin(root)
-  proof {
-    search.search_begins(memory, root)
-    search.pending_begins(root, root)
-    first_is_placed(start, root)
-    if root.link_count() == 0 { search.search_ends(plain, memory, root) }
-  }
+  proof if root.link_count() == 0 { search.search_ends(plain, memory, root) }
 
   var forecast = Forecast { capacity: memory.at(filling).capacity, room: memory.at(filling).room() }
   forecast.place(root.footprint())
@@ -185,24 +175,21 @@ fn copying_cost(memory: Chunks, filling: ChunkId, root: Extent, edit walk: Walk)
     walk.add(edit progress, child, child)
   }
 
-  proof {
-    search.pending_ends(plain, memory, root, plain.parts)
-    search.search_ends(plain, memory, root)
-  }
-
+  proof search.pending_ends(plain, memory, root, plain.parts)
   walk.end()
   forecast.added
 }
 
+// Copies a part of another group, with all that it links to, by the quick way if that works.
 inline fn Arenas.copy_message(edit self, holder: Holder, root: Extent) -> Extent {
-  spec is_fair = (old self).can_copy(holder, root)
+  spec is_valid_call = (old self).can_copy(holder, root)
 
-  claim if is_fair { @has_copied(old self, holder, root, result) }
+  claim if is_valid_call { @has_copied(old self, holder, root, result) }
 
   if @try_copy_tree(holder, root) is some(root_copy) { return root_copy }
   spec scribbled = self
   root_copy = @copy_all(holder, root)
-  proof if is_fair {
+  proof if is_valid_call {
     scribbles_dont_show(old self, scribbled, self, holder, root, root_copy)
   }
 
@@ -211,9 +198,9 @@ inline fn Arenas.copy_message(edit self, holder: Holder, root: Extent) -> Extent
 
 // Does just what `copy_all` would, or else returns none, having only written in free space.
 inline fn Arenas.try_copy_tree(edit self, holder: Holder, root: Extent) -> Extent? {
-  spec is_fair = (old self).can_copy(holder, root)
+  spec is_valid_call = (old self).can_copy(holder, root)
 
-  claim if is_fair {
+  claim if is_valid_call {
     if result is some(root_copy) {
       @has_copied(old self, holder, root, root_copy)
     } else {
@@ -223,7 +210,6 @@ inline fn Arenas.try_copy_tree(edit self, holder: Holder, root: Extent) -> Exten
 
   id = @filling[holder.arena]
   start = @chunks.at(id).used
-  proof if is_fair { chunks.valid_chunks(@chunks) }
 
   // The bytes are taken out meanwhile, so that they can be written while the other chunks are read.
   var target = @chunks.at(id).bytes.take()
@@ -231,7 +217,7 @@ inline fn Arenas.try_copy_tree(edit self, holder: Holder, root: Extent) -> Exten
   outcome = @tree_copier.try_copy(@chunks, root, edit target, id, start)
   @chunks.at(id).bytes = target
   end = outcome else {
-    proof if is_fair { scribbling_is_harmless(old self, self, holder) }
+    proof if is_valid_call { scribbling_is_harmless(old self, self, holder) }
     return none
   }
 
@@ -239,12 +225,11 @@ inline fn Arenas.try_copy_tree(edit self, holder: Holder, root: Extent) -> Exten
   root_copy = Extent(id, start, root.size(), root.link_count())
   spec made = @tree_copier.made
   @parts = proof_only(@parts + made.copies)
-  proof if is_fair {
+  proof if is_valid_call {
     other_chunks_suffice(old self, memory, id, root, made)
     row_is_drafted((old self).books(), @books(), holder.arena, made)
     copies_are_sound(old self, self, holder, root, made)
     unfold made.is_whole(memory, root)
-    links.extents_are_equal(root_copy, made.copies[0])
   }
 
   root_copy
@@ -253,20 +238,17 @@ inline fn Arenas.try_copy_tree(edit self, holder: Holder, root: Extent) -> Exten
 // Copies a part of another group, with all that it links to, into the holder's arena. Each copy's
 // links start out leading to the originals, and are replaced as the walk comes to them.
 fn Arenas.copy_all(edit self, holder: Holder, root: Extent) -> Extent {
-  spec is_fair = (old self).accepts(holder) and (old @parts).has(root)
+  spec is_valid_call = (old self).accepts(holder) and (old @parts).has(root)
 
-  claim if is_fair { @has_copied(old self, holder, root, result) }
+  claim if is_valid_call { @has_copied(old self, holder, root, result) }
 
   spec (before, memory) = (@books(), @chunks)
-  proof if is_fair {
-    valid_parts(self)
-    nothing_is_drafted(before, holder.arena)
-  }
+  proof if is_valid_call { valid_parts(self) }
 
   root_copy = @copy_part(holder, root)
   spec var plain = search.begin(root),
     draft = Draft {}.place(root, root_copy, layout.contents(memory, root))
-  proof if is_fair {
+  proof if is_valid_call {
     search.draft_begins(memory, root, root_copy)
     copy_is_placed(before, before, @books(), holder.arena, Draft {}, root, root_copy)
   }
@@ -274,7 +256,7 @@ fn Arenas.copy_all(edit self, holder: Holder, root: Extent) -> Extent {
   if root.link_count() > 0 {
     var progress = @walk.begin(root, root_copy)
     while @walk.next_link(edit progress) is some((parent, index)) {
-      invariant if is_fair {
+      invariant if is_valid_call {
         draft.follows(plain, memory, root)
           and @books().has_drafted(before, holder.arena, draft)
           and keeps_up_with(@walk, progress, draft)
@@ -284,7 +266,7 @@ fn Arenas.copy_all(edit self, holder: Holder, root: Extent) -> Extent {
 
       child = links.load(link_slot(@chunks, parent, index))
       spec (was, step, link) = (draft, plain, plain.next_link())
-      proof if is_fair {
+      proof if is_valid_call {
         child_is_read(old self, @books(), holder.arena, was, step, root)
         prove child == step.next_child(memory)
         if not step.is_new(child) { search.draft_passes(was, step, memory, root) }
@@ -297,7 +279,7 @@ fn Arenas.copy_all(edit self, holder: Holder, root: Extent) -> Extent {
         spec ready = @books()
         placed = @copy_part(holder, child)
         @walk.add(edit progress, child, placed)
-        proof if is_fair {
+        proof if is_valid_call {
           search.draft_grows(was, step, memory, root, placed)
           copy_is_placed(before, ready, @books(), holder.arena, draft, child, placed)
         }
@@ -306,14 +288,14 @@ fn Arenas.copy_all(edit self, holder: Holder, root: Extent) -> Extent {
         placed
       }
 
-      prove if is_fair {
+      prove if is_valid_call {
         draft.redirect(link, child_copy).follows(plain, memory, root)
       }
 
       spec unlinked = @books()
-      proof if is_fair { chunks.valid_chunks(@chunks) }
+      proof if is_valid_call { chunks.valid_chunks(@chunks) }
       links.store(edit link_slot(edit @chunks, parent, index), child_copy)
-      proof if is_fair {
+      proof if is_valid_call {
         copy_is_linked(before, unlinked, @books(), holder.arena, draft, link, child_copy)
       }
 
@@ -324,7 +306,7 @@ fn Arenas.copy_all(edit self, holder: Holder, root: Extent) -> Extent {
   }
 
   @parts = proof_only(@parts + draft.copies)
-  proof if is_fair {
+  proof if is_valid_call {
     search.draft_ends(draft, plain, memory, root)
     copies_are_sound(old self, self, holder, root, draft)
   }
@@ -334,10 +316,10 @@ fn Arenas.copy_all(edit self, holder: Holder, root: Extent) -> Extent {
 
 inline fn Arenas.copy_part(edit self, holder: Holder, original: Extent) -> Extent {
   spec before = (old self).books()
-  spec is_fair = before.accepts(holder.arena) and is_allocated(before.chunks, original)
+  spec is_valid_call = before.accepts(holder.arena) and is_allocated(before.chunks, original)
 
   claim layout.have_one_shape(original, result)
-  claim if is_fair {
+  claim if is_valid_call {
     @books().has_placed(before, holder.arena, result)
       and layout.contents(@chunks, result) == layout.contents(before.chunks, original)
   }
@@ -345,13 +327,13 @@ inline fn Arenas.copy_part(edit self, holder: Holder, original: Extent) -> Exten
   (from, footprint) = (original.start(), original.footprint())
   id = @chunk_with_room(holder, footprint)
   spec ready = @books()
-  proof if is_fair { chunks.valid_chunks(@chunks) }
+  proof if is_valid_call { chunks.valid_chunks(@chunks) }
   start = @chunks.edit_two(id, original.chunk(), (edit target, edit source) => {
     target.append(zeros: 0, source.bytes[from..from + footprint])
   })
 
   placed = Extent(id, start, original.size(), original.link_count())
-  proof if is_fair {
+  proof if is_valid_call {
     appending_places(before, ready, @books(), holder.arena, placed)
     layout.same_bytes_read_alike(
       before.chunks.chunk(original.chunk()).bytes,

@@ -3,6 +3,9 @@
 // One `Arenas` value owns the memory of any number of arenas. A `Holder` keeps an arena alive and
 // allocates in it, and a `Part` refers to what was allocated. Neither knows which `Arenas` made it,
 // so use them only with that one.
+//
+// That's why most claims here have a condition: the pool is valid, and what it's passed is its own.
+// proved.stet shows that any program that keeps to one pool always meets it.
 
 pub module
 
@@ -91,27 +94,24 @@ pub fn Arenas.hold(edit self, holder: Holder) -> Holder {
   }
 
   @groups.hold(holder.arena)
-  proof if (old self).accepts(holder) {
-    nothing_is_appended((old self).books())
-    parts_stay(old self, self)
-  }
+  proof if (old self).accepts(holder) { parts_stay(old self, self) }
 
   Holder { arena: holder.arena }
 }
 
 // Lets go of an arena. If this was its group's last holder, all of the group's chunks return.
 pub fn Arenas.release(edit self, take holder: Holder) {
-  spec is_fair = (old self).accepts(old holder)
+  spec is_valid_call = (old self).accepts(old holder)
   spec group = (old @groups).group_of((old holder).arena)
 
-  claim if is_fair { @is_valid() }
-  claim if is_fair and (old @groups).holders_of(group) > 1 {
+  claim if is_valid_call { @is_valid() }
+  claim if is_valid_call and (old @groups).holders_of(group) > 1 {
     identical(@chunks, old @chunks)
       and @has_kept(old self)
       and @groups.has_holders_changed(old @groups, holder.arena, change: -1)
   }
 
-  claim if is_fair and (old @groups).holders_of(group) <= 1 {
+  claim if is_valid_call and (old @groups).holders_of(group) <= 1 {
     @books().has_returned((old self).books(), group)
       and @has_parts_outside(old self, group)
       and @usage().live_bytes == (old self).usage().live_bytes - (old @groups).bytes_of(group)
@@ -119,17 +119,17 @@ pub fn Arenas.release(edit self, take holder: Holder) {
 
   // No chunk returns twice, and none of another group returns at all.
   claim before Chunks.give_back(memory, id) {
-    if is_fair { memory.has(id) and (old @groups).group_of(id) == group }
+    if is_valid_call { memory.has(id) and (old @groups).group_of(id) == group }
   }
 
   Holder { arena } = take holder
-  proof if is_fair {
+  proof if is_valid_call {
     valid_books(@books())
     groups.ring_starts(@groups, arena)
   }
 
   leader = @groups.release(arena) else {
-    proof if is_fair {
+    proof if is_valid_call {
       nothing_is_appended((old self).books())
       parts_stay(old self, self)
     }
@@ -139,35 +139,35 @@ pub fn Arenas.release(edit self, take holder: Holder) {
 
   var at = leader
   loop {
-    invariant if is_fair { is_returning(old @chunks, old @groups, @chunks, group, at) }
+    invariant if is_valid_call { is_returning(old @chunks, old @groups, @chunks, group, at) }
 
-    proof if is_fair { groups.ring_goes_on(old @groups, at) }
+    proof if is_valid_call { groups.ring_goes_on(old @groups, at) }
     @chunks.give_back(at)
     at = @groups.next(at)
     if at == leader { break }
   }
 
   @parts = proof_only(outside(@parts, old @groups, group))
-  proof if is_fair { others_stay(old self, self, group) }
+  proof if is_valid_call { others_stay(old self, self, group) }
 }
 
 // Joins two arenas' groups for good, so that all of their chunks last until every holder of either
 // has let go. It copies nothing, and changes nothing if they're already joined.
 pub fn Arenas.fuse(edit self, a: Holder, b: Holder) {
-  spec is_fair = (old self).accepts(a) and (old self).accepts(b)
+  spec is_valid_call = (old self).accepts(a) and (old self).accepts(b)
 
   claim identical(@chunks, old @chunks) and @filling == old @filling
-  claim if is_fair {
+  claim if is_valid_call {
     @is_valid() and @has_kept(old self) and @groups.has_joined(old @groups, a.arena, b.arena)
   }
 
   // Fusing a joined pair changes nothing.
-  claim if is_fair and (old self).group_of(a) == (old self).group_of(b) {
+  claim if is_valid_call and (old self).group_of(a) == (old self).group_of(b) {
     @groups.is_same_as(old @groups)
   }
 
   @groups.join(a.arena, b.arena)
-  proof if is_fair {
+  proof if is_valid_call {
     nothing_is_appended((old self).books())
     parts_stay(old self, self)
   }
@@ -217,7 +217,6 @@ pub inline fn Arenas.store(edit self, holder: Holder, bytes: [u8], link_count: u
   part = Part { extent: Extent(id, start, bytes.size, link_count), stamp: chunk.stamp }
   @parts = proof_only(@parts + [part.extent])
   proof if (old self).accepts(holder) {
-    valid_books((old self).books())
     appending_adds(old self, (old self).books(), self, holder, part, bytes)
   }
 
@@ -284,7 +283,6 @@ pub proof fn bytes_are_contents(pool: Arenas, part: Part) {
   claim pool.is_live(part) and pool.bytes(part) == pool.contents(part).bytes
 
   valid_parts(pool)
-  layout.bytes_are_read(pool.chunks.chunk(part.extent.chunk()).bytes, part.extent)
 }
 
 // Whether both parts are live and in one group, so that neither can outlast the other.
@@ -293,7 +291,6 @@ pub fn Arenas.can_link(self, a: Part, b: Part) -> Bool {
     result == (@group_of_part(a) == @group_of_part(b))
   }
 
-  proof if @is_valid() { valid_parts(self) }
   @is_live(a) and @is_live(b) and @groups.are_joined(a.extent.chunk(), b.extent.chunk())
 }
 
@@ -301,21 +298,20 @@ pub fn Arenas.can_link(self, a: Part, b: Part) -> Bool {
 pub fn Arenas.link(edit self, parent: Part, index: Int, child: Part) {
   require @is_live(parent), @is_live(child), 0 <= index < parent.link_count()
 
-  spec is_fair =
+  spec is_valid_call =
     (old self).is_valid() and (old self).has_part(parent) and (old self).has_part(child)
 
-  claim if is_fair {
+  claim if is_valid_call {
     @has_changed(old self, parent.extent)
       and @contents(parent) == (old self).contents(parent).with_link(index, child.extent)
   }
 
-  proof if is_fair { valid_parts(self) }
   if not (child.is_beside(parent) or @can_link(parent, child)) {
     panic("a link between two groups could dangle, so adopt the child first")
   }
 
   links.store(edit link_slot(edit @chunks, parent.extent, index), child.extent)
-  proof if is_fair {
+  proof if is_valid_call {
     link_is_set(old self, self, parent.extent, index, child.extent)
   }
 }
@@ -324,16 +320,15 @@ pub fn Arenas.link(edit self, parent: Part, index: Int, child: Part) {
 pub fn Arenas.unlink(edit self, parent: Part, index: Int) {
   require @is_live(parent), 0 <= index < parent.link_count()
 
-  spec is_fair = (old self).is_valid() and (old self).has_part(parent)
+  spec is_valid_call = (old self).is_valid() and (old self).has_part(parent)
 
-  claim if is_fair {
+  claim if is_valid_call {
     @has_changed(old self, parent.extent)
       and @contents(parent) == (old self).contents(parent).with_link(index, links.missing)
   }
 
-  proof if is_fair { valid_parts(self) }
   links.store(edit link_slot(edit @chunks, parent.extent, index), links.missing)
-  proof if is_fair {
+  proof if is_valid_call {
     link_is_set(old self, self, parent.extent, index, links.missing)
   }
 }
@@ -342,16 +337,15 @@ pub fn Arenas.unlink(edit self, parent: Part, index: Int) {
 pub fn Arenas.child(self, parent: Part, index: Int) -> Part? {
   require @is_live(parent), 0 <= index < parent.link_count()
 
-  spec is_fair = @is_valid() and @has_part(parent)
+  spec is_valid_call = @is_valid() and @has_part(parent)
   spec written = @contents(parent).link(index)
 
-  claim if is_fair { (result is none) == written.is_missing() }
-  claim if is_fair and result is some(found) {
+  claim if is_valid_call { (result is none) == written.is_missing() }
+  claim if is_valid_call and result is some(found) {
     found.extent == written and @has_part(found) and @group_of_part(found) == @group_of_part(parent)
   }
 
-  proof if is_fair {
-    valid_parts(self)
+  proof if is_valid_call {
     layout.link_is_read(@chunks.chunk(parent.extent.chunk()).bytes, parent.extent, index)
     prove is_linked(@chunks, @groups, @parts, parent.extent)
   }

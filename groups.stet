@@ -82,26 +82,21 @@ pub fn Groups.leader(self, member: ChunkId) -> ChunkId {
   claim if @is_valid() and @has(member) { result == @group_of(member) }
 
   var at = member
-  while @nodes[at].parent != at {
-    invariant if @is_valid() and @has(member) { @group_of(at) == @group_of(member) }
-
-    at = @nodes[at].parent
-  }
+  while @nodes[at].parent != at { at = @nodes[at].parent }
 
   at
 }
 
 // Finds the leader, and links every second node on the way to its grandparent.
 fn Groups.find(edit self, member: ChunkId) -> ChunkId {
-  spec is_fair = (old self).is_valid() and (old self).has(member)
+  spec is_valid_call = (old self).is_valid() and (old self).has(member)
 
   claim @is_same_as(old self)
-  claim if is_fair { @is_valid() and result == @group_of(member) }
+  claim if is_valid_call { @is_valid() and result == @group_of(member) }
 
   var at = member
   while @nodes[at].parent != at {
-    invariant @is_same_as(old self)
-    invariant if is_fair { @is_valid() and @group_of(at) == @group_of(member) }
+    invariant if is_valid_call { @is_valid() and @group_of(at) == @group_of(member) }
 
     grandparent = @nodes[@nodes[at].parent].parent
     @nodes[at].parent = grandparent
@@ -119,9 +114,9 @@ pub fn Groups.holders(self, member: ChunkId) -> Int { @totals[@leader(member)].h
 
 // Makes two groups into one. If they already are, it at most shortens paths.
 pub fn Groups.join(edit self, a: ChunkId, b: ChunkId) {
-  spec is_fair = (old self).is_valid() and (old self).has(a) and (old self).has(b)
+  spec is_valid_call = (old self).is_valid() and (old self).has(a) and (old self).has(b)
 
-  claim if is_fair { @is_valid() and @has_joined(old self, a, b) }
+  claim if is_valid_call { @is_valid() and @has_joined(old self, a, b) }
 
   var leader = @find(a), follower = @find(b)
   if leader == follower { return }
@@ -136,7 +131,7 @@ pub fn Groups.join(edit self, a: ChunkId, b: ChunkId) {
   kept.holders += absorbed.holders
   kept.bytes += absorbed.bytes
   @members = proof_only(after_join(@members, leader, follower))
-  proof if is_fair { join_is_valid(before, self, leader, follower) }
+  proof if is_valid_call { join_is_valid(before, self, leader, follower) }
 }
 
 pub fn Groups.hold(edit self, member: ChunkId) {

@@ -23,11 +23,7 @@ pub fn plan(current_capacity: Size, size: Size) -> Growth {
 
   if size > largest_shared { return Growth { capacity: size, is_shared: false } }
   var capacity = min(2 * current_capacity, chunks.largest)
-  while capacity < size {
-    invariant doubled_to(capacity, size) == planned_capacity(current_capacity, size)
-
-    capacity *= 2
-  }
+  while capacity < size { capacity *= 2 }
 
   Growth { capacity, is_shared: true }
 }

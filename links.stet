@@ -98,8 +98,6 @@ pub inline fn clear(edit space: [u8], link_count: u32) {
     space[..few * link_size].fill(0)
   } else {
     for index in 0..Int(link_count) {
-      invariant every at in 0..index * link_size { space[at] == 0 }
-
       store(edit space[index * link_size..(index + 1) * link_size], missing)
     }
   }
@@ -117,25 +115,10 @@ pub spec fn Extent.moved_to(self, id: ChunkId, start: Int) -> Extent {
   Extent(id, start.clamp(0, chunks.largest), @size(), @link_count())
 }
 
-pub proof fn extents_are_equal(a: Extent, b: Extent) {
-  require a.chunk() == b.chunk(),
-    a.start() == b.start(),
-    a.size() == b.size(),
-    a.link_count() == b.link_count()
-
-  claim a == b
-}
-
 // What `load` returns, for proofs.
 pub spec fn decode(slot: [u8]) -> Extent {
   opaque
 
   if slot.size != link_size { return missing }
   Extent { count_and_chunk: slot.load_le64(0), size_and_start: slot.load_le64(8) }
-}
-
-pub proof fn zeros_are_missing(slot: [u8]) {
-  require every byte in slot { byte == 0 }
-
-  claim decode(slot) == missing
 }

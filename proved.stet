@@ -179,8 +179,6 @@ pub proof fn chunks_last_while_held(session: Session) {
       session.pool.group_of(holder) == session.pool.group_of_chunk(id)
     }
   }
-
-  arenas.held_groups(session.pool, session.holders)
 }
 
 // Once every holder has let go, as many chunks have returned as were taken.
@@ -191,6 +189,5 @@ pub proof fn nothing_leaks(session: Session) {
 
   claim usage.live_bytes == 0 and usage.chunks_returned == usage.chunks_taken
 
-  chunks_last_while_held(session)
   arenas.no_chunks_no_bytes(session.pool)
 }

@@ -73,16 +73,18 @@ pub fn TreeCopier.try_copy(
   edit queue = @queue[..queue_size]
   var original = root, end = start, followed = 0, queued = 0
   spec var plain = search.begin(root), draft = Draft {}
-  proof search.draft_begins(memory, root, root.moved_to(id, start))
   loop {
     spec grown =
       draft.place(original, original.moved_to(id, end), layout.contents(memory, original))
 
-    invariant layout.only_differ_in(old target, target, start, target.size) and start <= end
+    // The copies so far lie in a row from `start`, and what's past them doesn't matter.
+    invariant layout.only_differ_in(old target, target, start, target.size)
     invariant is_row(target, draft, id, start, end)
       and is_queue(queue, followed, queued, draft.pending)
     invariant draft.originals.size <= followed and queued <= most_links
     invariant every part in draft.originals { is_marked(table, part, tag) }
+
+    // A part that has been met is about to be refused. Otherwise this is the plain search's step.
     invariant draft.originals.has(original) or grown.follows(plain, memory, root)
 
     if not mark(edit table, original, tag) { return none }
@@ -118,7 +120,6 @@ pub fn TreeCopier.try_copy(
 
     // The next link that isn't empty is pointed at where its part is about to go.
     loop {
-      invariant layout.only_differ_in(old target, target, start, target.size)
       invariant is_row(target, draft, id, start, end)
         and is_queue(queue, followed, queued, draft.pending)
       invariant draft.originals.size <= followed + 1 and draft.follows(plain, memory, root)
@@ -147,7 +148,6 @@ pub fn TreeCopier.try_copy(
       placed = Extent(id, end, original.size(), original.link_count())
       links.store(edit slot, placed)
       proof {
-        links.extents_are_equal(placed, original.moved_to(id, end))
         row_is_linked(unlinked, target, draft, id, start, end, step.next_link(), placed)
         if step.is_new(original) { search.draft_grows(was, step, memory, root, placed) }
       }
@@ -172,8 +172,6 @@ inline fn queue_each(edit queue: [u8], queued: Int, start: Int, link_count: Int)
   claim has_queued(queue, old queue, queued, start, link_count)
 
   for index in 0..link_count {
-    invariant has_queued(queue, old queue, queued, start, index)
-
     queue.store_le16(2 * (queued + index), u16(start + index * link_size))
   }
 }
@@ -198,7 +196,6 @@ inline fn mark(edit table: [u64], part: Extent, tag: u64) -> Bool {
 
   home = Int(part.hash() >> (64 - table_bits))
   for step in 0..longest_probe {
-    invariant table == old table
     invariant every earlier in 0..step {
       probed(table, part, earlier) >= tag and probed(table, part, earlier) != tag | part.key()
     }
@@ -206,7 +203,6 @@ inline fn mark(edit table: [u64], part: Extent, tag: u64) -> Bool {
     edit entry = table[(home + step) % table_size]
     if entry < tag {
       entry = tag | part.key()
-      proof marks_stay(old table, table, tag)
       prove probed(old table, part, step) < tag and probed(table, part, step) == tag | part.key()
       return true
     }

@@ -112,10 +112,10 @@ pub inline fn Walk.find(self, original: Extent) -> Extent? {
 
 // Records a new part, whose links will be followed in their turn.
 pub inline fn Walk.add(edit self, edit progress: Progress, original: Extent, placed: Extent) {
-  spec is_fair = (old self).is_at(old progress)
+  spec is_valid_call = (old self).is_at(old progress)
 
   claim @originals == old @originals + [original] and @placements == old @placements + [placed]
-  claim if is_fair {
+  claim if is_valid_call {
     @is_at(progress) and @pending(progress) == (old self).pending(old progress) + slots_of(placed)
   }
 
@@ -131,7 +131,7 @@ pub inline fn Walk.add(edit self, edit progress: Progress, original: Extent, pla
   progress.queued += Int(placed.link_count() > 0)
   (@originals, @placements) =
     (proof_only(@originals + [original]), proof_only(@placements + [placed]))
-  proof if is_fair {
+  proof if is_valid_call {
     visit_is_chained(
       ready.buckets,
       @buckets,
@@ -168,19 +168,10 @@ fn Walk.grow(edit self) {
   @shift = 64 - bucket_count.trailing_zeros()
   for position in 0..visited {
     invariant are_chained(@buckets, @first, @shift, @visits, position)
-    invariant @visits.size == size and every number in @buckets { number < @first + size }
-    invariant every at in 0..visited {
-      @visits[at].original == old @visits[at].original
-        and @visits[at].placed == old @visits[at].placed
-    }
 
-    spec before = self
     bucket = @bucket(@visits[position].original)
     @visits[position].earlier = @buckets[bucket]
     @buckets[bucket] = @first + position
-    proof visit_is_chained(
-      before.buckets, @buckets, @first, @shift, before.visits, @visits, position,
-    )
   }
 }
 

@@ -49,9 +49,6 @@ proof fn valid_books(books: Books) {
       books.groups.group_of(group) == group and books.groups.holders_of(group) > 0
     }
   }
-
-  chunks.valid_chunks(books.chunks)
-  groups.valid_groups(books.groups)
 }
 
 // The capacity of those of a group's chunks whose ids are below `end`.

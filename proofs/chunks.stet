@@ -42,14 +42,6 @@ pub proof fn valid_chunks(memory: Chunks) {
   }
 }
 
-pub proof fn none_in_use(memory: Chunks) {
-  require memory.is_valid(), every id: Int { not memory.has(id) }
-
-  claim memory.usage.live_bytes == 0 and memory.usage.chunks_returned == memory.usage.chunks_taken
-
-  prove every id, chunk in memory.slots { not memory.has(id) and chunk.stamp == not_in_use }
-}
-
 // Whether they only differ in the bytes and the bump pointer of one chunk that's in use.
 pub spec fn Chunks.has_replaced(self, before: Chunks, id: Int) -> Bool {
   before.has(id)
@@ -60,10 +52,4 @@ pub spec fn Chunks.has_replaced(self, before: Chunks, id: Int) -> Bool {
 
 pub spec fn Chunks.has_written(self, before: Chunks, id: Int) -> Bool {
   @has_replaced(before, id) and @chunk(id).is_valid()
-}
-
-pub proof fn writing_is_valid(before: Chunks, after: Chunks, id: Int) {
-  require before.is_valid(), after.has_written(before, id)
-
-  claim after.is_valid() and after.has_others_of(before, id) and after.usage == before.usage
 }

@@ -31,14 +31,6 @@ spec fn Books.has_copies(
     }
 }
 
-proof fn nothing_is_drafted(books: Books, arena: Int) {
-  require books.accepts(arena)
-
-  claim books.has_drafted(books, arena, Draft {})
-
-  nothing_is_appended(books)
-}
-
 proof fn growth_adds_up(first: Books, second: Books, third: Books, arena: Int) {
   require first.accepts(arena), second.has_grown(first, arena), third.has_grown(second, arena)
 
@@ -151,11 +143,7 @@ proof fn child_is_read(
       and layout.contents(now.chunks, child) == layout.contents(before.chunks, child))
 
   search.draft_goes_on(draft, plain, before.chunks, root)
-  unfold now.has_copies(before.books(), arena, draft.originals, draft.copies, draft.contents)
   layout.link_is_read(now.chunks.chunk(parent.chunk()).bytes, parent, link.index)
-  prove is_linked(before.chunks, before.groups, before.parts, draft.originals[link.number])
-  prove child.is_missing() or before.parts.has(child)
-  valid_parts(before)
   appending_spares_parts(before.chunks, now.chunks)
 }
 
@@ -174,9 +162,7 @@ proof fn copies_are_sound(before: Arenas, now: Arenas, holder: Holder, root: Ext
   claim draft.copies.size > 0 and now.has_copied(before, holder, root, draft.copies[0])
 
   valid_parts(before)
-  parts_are_apart(before)
   appending_spares_parts(before.chunks, now.chunks)
-  unfold draft.is_whole(before.chunks, root)
   unfold now.books()
     .has_copies(before.books(), holder.arena, draft.originals, draft.copies, draft.contents)
   prove never_overlap(draft.copies)
@@ -223,9 +209,7 @@ proof fn free_space_is_written(before: Books, now: Books, arena: Int) {
   claim now.has_grown(before, arena) and has_only_appended(now.chunks, before.chunks)
   claim now.chunks.usage == before.chunks.usage
 
-  valid_books(before)
   writing_keeps_books(before, now, id)
-  prove now.chunks.chunk(id).has_grown(before.chunks.chunk(id))
 }
 
 proof fn scribbling_is_harmless(before: Arenas, now: Arenas, holder: Holder) {
@@ -235,7 +219,6 @@ proof fn scribbling_is_harmless(before: Arenas, now: Arenas, holder: Holder) {
 
   claim now.has_scribbled(before, holder)
 
-  chunks.valid_chunks(before.chunks)
   free_space_is_written(before.books(), now.books(), holder.arena)
   parts_stay(before, now)
 }
@@ -261,7 +244,6 @@ proof fn row_is_drafted(before: Books, now: Books, arena: Int, draft: Draft) {
   )
   free_space_is_written(before, now, arena)
   all_fit(before.outlook(arena), draft.originals)
-  prove now.has_copies(before, arena, draft.originals, draft.copies, draft.contents)
 }
 
 // A copy reads nothing outside its original's group.
@@ -275,10 +257,6 @@ proof fn other_chunks_suffice(pool: Arenas, memory: Chunks, id: Int, root: Exten
 
   group_is_closed(pool, group)
   search.reached_is_within(pool.chunks, memory, pool.parts_in(group), root)
-  unfold draft.is_whole(memory, root)
-  prove every part in draft.originals {
-    layout.contents(memory, part) == layout.contents(pool.chunks, part)
-  }
 }
 
 // A copy that follows a quick attempt is just as it would have been without that.

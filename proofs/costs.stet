@@ -17,12 +17,6 @@ proof fn one_more_is_placed(outlook: Outlook, parts: [Extent], part: Extent) {
   claim outlook.after_all(parts + [part]) == outlook.after_all(parts).after(part.footprint())
 }
 
-proof fn first_is_placed(outlook: Outlook, part: Extent) {
-  claim outlook.after_all([part]) == outlook.after(part.footprint())
-
-  one_more_is_placed(outlook, [], part)
-}
-
 spec fn Forecast.outlook(self, memory: Chunks) -> Outlook {
   Outlook { capacity: @capacity, room: @room, live_bytes: memory.usage.live_bytes + @added }
 }
@@ -66,9 +60,6 @@ proof fn range_holds_parts(parts: [Extent], id: Int, from: Int, to: Int) {
   if last.chunk() == id and from <= last.start() and last.end() <= to {
     range_holds_parts(rest, id, from, last.start())
     range_holds_parts(rest, id, last.end(), to)
-    prove every part in rest { layout.are_apart(part, last) }
-    prove footprint_within(rest, id, from, to)
-      <= footprint_within(rest, id, from, last.start()) + footprint_within(rest, id, last.end(), to)
   } else {
     range_holds_parts(rest, id, from, to)
   }
@@ -93,7 +84,6 @@ proof fn group_holds_parts(books: Books, parts: [Extent], group: Int, end: Int) 
   range_holds_parts(parts, id, 0, size)
   prove footprint_below(parts, end)
     <= footprint_below(parts, id) + footprint_within(parts, id, 0, size)
-  prove books.capacity_below(group, end) == books.capacity_below(group, id) + size
 }
 
 // The live parts of one group.
@@ -124,8 +114,6 @@ proof fn copy_is_no_larger_than_group(pool: Arenas, root: Extent) {
   claim layout.total_footprint(search.reached(pool.chunks, root)) <= pool.groups.bytes_of(group)
 
   reached = search.reached(pool.chunks, root)
-  valid_parts(pool)
-  parts_are_apart(pool)
   group_is_closed(pool, group)
   search.reached_is_within(pool.chunks, pool.chunks, pool.parts_in(group), root)
   prove every part in reached {

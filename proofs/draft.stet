@@ -95,10 +95,6 @@ pub proof fn draft_begins(memory: Chunks, root: Extent, placed: Extent) {
 
   claim Draft {}.place(root, placed, layout.contents(memory, root))
     .follows(begin(root), memory, root)
-
-  search_begins(memory, root)
-  pending_begins(root, placed)
-  prove begin(root).contents_so_far(memory, [placed], 0) == layout.contents(memory, root)
 }
 
 // What the next link to follow is.
@@ -113,12 +109,6 @@ pub proof fn draft_goes_on(draft: Draft, search: Search, memory: Chunks, root: E
   claim 0 <= link.index < draft.originals[link.number].link_count()
   claim draft.pending[0] == Slot { part: draft.copies[link.number], index: link.index }
   claim draft.contents[link.number].link(link.index) == search.next_child(memory)
-
-  unfold draft.follows(search, memory, root)
-  pending_ends(search, memory, root, draft.copies)
-  search_steps(search, memory, root)
-  prove not search.has_followed(link.number, link.index) by { unfold search.is_from(memory, root) }
-  unfold search.contents_so_far(memory, draft.copies, link.number)
 }
 
 // A step changes one link of one copy, whatever copy it may add.
@@ -144,27 +134,15 @@ proof fn contents_step(
       was
     }
 
-  search_steps(search, memory, root)
-  unfold search.is_from(memory, root)
-  unfold search.step(memory)
   part = search.parts[number]
   original = layout.contents(memory, part)
-  prove every index in 0..part.link_count() {
-    next.has_followed(number, index)
-      == (search.has_followed(number, index) or link == Link { number, index })
-  }
 
   prove every index in 0..part.link_count() {
     if search.has_followed(number, index) {
       image(next.parts, copies + more, original.link(index))
         == image(search.parts, copies, original.link(index))
     }
-  } by {
-    prove not search.is_new(original.link(index))
   }
-
-  unfold search.contents_so_far(memory, copies, number)
-  unfold next.contents_so_far(memory, copies + more, number)
 }
 
 // The link is empty, or leads to a part that has a copy already.
@@ -186,15 +164,10 @@ pub proof fn draft_passes(draft: Draft, search: Search, memory: Chunks, root: Ex
   }
 
   draft_goes_on(draft, search, memory, root)
-  unfold draft.follows(search, memory, root)
-  search_steps(search, memory, root)
   pending_steps(search, memory, root, draft.copies, child)
-  prove have_no_repeats(draft.originals) by { unfold search.is_from(memory, root) }
   after = draft.skip().redirect(search.next_link(), target)
   prove every number, contents in after.contents {
     contents == search.step(memory).contents_so_far(memory, draft.copies, number)
-  } by {
-    contents_step(search, memory, root, draft.copies, [], number)
   }
 }
 
@@ -217,11 +190,9 @@ pub proof fn draft_grows(
   claim grown.follows(search.step(memory), memory, root)
 
   draft_goes_on(draft, search, memory, root)
-  unfold draft.follows(search, memory, root)
   search_steps(search, memory, root)
   pending_steps(search, memory, root, draft.copies, placed)
   next = search.step(memory)
-  prove image(next.parts, grown.copies, child) == placed
   prove every number in 0..draft.contents.size {
     grown.contents[number] == next.contents_so_far(memory, grown.copies, number)
   } by {
@@ -229,10 +200,7 @@ pub proof fn draft_grows(
   }
 
   prove layout.contents(memory, child)
-      == next.contents_so_far(memory, grown.copies, draft.contents.size) by {
-    unfold search.is_from(memory, root)
-    unfold search.step(memory)
-  }
+    == next.contents_so_far(memory, grown.copies, draft.contents.size)
 }
 
 pub proof fn draft_ends(draft: Draft, search: Search, memory: Chunks, root: Extent) {
@@ -242,20 +210,9 @@ pub proof fn draft_ends(draft: Draft, search: Search, memory: Chunks, root: Exte
 
   claim draft.is_whole(memory, root)
 
-  unfold draft.follows(search, memory, root)
-  pending_ends(search, memory, root, draft.copies)
   search_ends(search, memory, root)
-  unfold search.is_from(memory, root)
-  prove every number, part in search.parts {
-    every index, child in layout.contents(memory, part).links {
-      search.has_followed(number, index) and not search.is_new(child)
-    }
-  }
 
-  prove is_closed(memory, draft.originals)
   prove every number, part in search.parts {
     draft.contents[number] == relinked(layout.contents(memory, part), draft.originals, draft.copies)
-  } by {
-    unfold search.contents_so_far(memory, draft.copies, number)
   }
 }

@@ -147,11 +147,9 @@ proof fn join_is_valid(before: Groups, after: Groups, leader: ChunkId, follower:
 
   claim after.is_valid()
 
-  unfold before.is_valid()
   prove has_leaders(after.members)
   prove has_paths(after.nodes, after.members)
   prove has_rings(after.nodes, after.members)
-  prove has_positions(after.members)
   prove has_totals(after.totals, after.members) by {
     join_adds_bytes(before.members, leader, follower)
   }
@@ -178,17 +176,6 @@ spec fn after_end(members: [Membership], group: Int) -> List<Membership> {
   } else {
     member
   })
-}
-
-pub proof fn valid_groups(groups: Groups) {
-  require groups.is_valid()
-
-  claim every id: Int {
-    if groups.has(id) {
-      group = groups.group_of(id)
-      groups.group_of(group) == group and groups.holders_of(group) > 0
-    }
-  }
 }
 
 pub proof fn bytes_are_sizes(groups: Groups, id: Int) {

@@ -74,24 +74,12 @@ pub proof fn link_is_read(bytes: [u8], part: Extent, index: Int) {
   claim read(bytes, part).link(index) == link_at(bytes, slot_of(part, index))
 }
 
-pub proof fn bytes_are_read(bytes: [u8], part: Extent) {
-  require fits(part, bytes.size)
-
-  claim read(bytes, part).bytes == bytes[slot_of(part, part.link_count())..part.end()]
-}
-
 pub proof fn zeros_are_unlinked(bytes: [u8], part: Extent) {
   spec links_end = slot_of(part, part.link_count())
 
   require fits(part, bytes.size), every at in part.start()..links_end { bytes[at] == 0 }
 
   claim read(bytes, part) == unlinked(bytes[links_end..part.end()], part.link_count())
-
-  prove every index in 0..part.link_count() {
-    link_at(bytes, slot_of(part, index)) == links.missing
-  } by {
-    links.zeros_are_missing(bytes[slot_of(part, index)..slot_of(part, index) + link_size])
-  }
 }
 
 pub proof fn same_bytes_read_alike(from: [u8], original: Extent, to: [u8], twin: Extent) {
@@ -99,23 +87,6 @@ pub proof fn same_bytes_read_alike(from: [u8], original: Extent, to: [u8], twin:
   require to[twin.start()..twin.end()] == from[original.start()..original.end()]
 
   claim read(to, twin) == read(from, original)
-
-  prove every index in 0..original.link_count() {
-    link_at(to, slot_of(twin, index)) == link_at(from, slot_of(original, index))
-  } by {
-    (a, b) = (slot_of(twin, index), slot_of(original, index))
-    prove to[a..a + link_size] == from[b..b + link_size]
-  }
-}
-
-pub proof fn front_is_spared(before: [u8], after: [u8], size: Int) {
-  require 0 <= size <= min(before.size, after.size), after[..size] == before[..size]
-
-  claim every part: Extent {
-    if fits(part, size) { read(after, part) == read(before, part) }
-  } by {
-    same_bytes_read_alike(before, part, after, part)
-  }
 }
 
 // Whether the bytes only differ in `from..to`.
@@ -131,8 +102,6 @@ pub proof fn rest_is_spared(before: [u8], after: [u8], from: Int, to: Int) {
     if fits(part, before.size) and (part.end() <= from or to <= part.start()) {
       read(after, part) == read(before, part)
     }
-  } by {
-    same_bytes_read_alike(before, part, after, part)
   }
 }
 
@@ -143,15 +112,6 @@ pub proof fn link_is_written(before: [u8], after: [u8], part: Extent, index: Int
   require only_differ_in(before, after, slot, slot + link_size)
 
   claim read(after, part) == read(before, part).with_link(index, link_at(after, slot))
-
-  prove every other in 0..part.link_count() {
-    if other != index {
-      link_at(after, slot_of(part, other)) == link_at(before, slot_of(part, other))
-    }
-  } by {
-    at = slot_of(part, other)
-    prove after[at..at + link_size] == before[at..at + link_size]
-  }
 }
 
 pub proof fn bytes_are_written(before: [u8], after: [u8], part: Extent) {
@@ -159,11 +119,4 @@ pub proof fn bytes_are_written(before: [u8], after: [u8], part: Extent) {
   require only_differ_in(before, after, slot_of(part, part.link_count()), part.end())
 
   claim read(after, part).links == read(before, part).links
-
-  prove every index in 0..part.link_count() {
-    link_at(after, slot_of(part, index)) == link_at(before, slot_of(part, index))
-  } by {
-    at = slot_of(part, index)
-    prove after[at..at + link_size] == before[at..at + link_size]
-  }
 }

@@ -41,8 +41,6 @@ proof fn valid_parts(pool: Arenas) {
       and pool.chunks.chunk(part.chunk()).is_valid()
       and pool.groups.has(part.chunk())
   }
-
-  chunks.valid_chunks(pool.chunks)
 }
 
 proof fn parts_are_apart(pool: Arenas) {
@@ -67,10 +65,6 @@ proof fn appending_spares_parts(before: Chunks, now: Chunks) {
     if is_allocated(before, part) {
       is_allocated(now, part) and layout.contents(now, part) == layout.contents(before, part)
     }
-  } by {
-    (was, chunk) = (before.chunk(part.chunk()), now.chunk(part.chunk()))
-    prove chunk.has_grown(was)
-    layout.front_is_spared(was.bytes, chunk.bytes, was.used)
   }
 }
 
@@ -91,20 +85,13 @@ proof fn parts_stay(before: Arenas, now: Arenas) {
 
   claim are_sound(now.chunks, now.groups, now.parts) and now.has_parts_of(before)
 
-  valid_parts(before)
-  parts_are_apart(before)
   appending_spares_parts(before.chunks, now.chunks)
-  prove every part in now.parts { is_linked(now.chunks, now.groups, now.parts, part) } by {
-    prove is_linked(before.chunks, before.groups, before.parts, part)
-  }
 }
 
 proof fn nothing_is_appended(books: Books) {
   require books.is_valid()
 
   claim has_only_appended(books.chunks, books.chunks)
-
-  valid_books(books)
 }
 
 spec fn outside(parts: [Extent], sets: Groups, group: Int) -> List<Extent> {
@@ -117,8 +104,6 @@ proof fn others_stay(before: Arenas, now: Arenas, group: Int) {
 
   claim are_sound(now.chunks, now.groups, now.parts) and now.has_parts_outside(before, group)
 
-  valid_parts(before)
-  parts_are_apart(before)
   prove every part in now.parts { is_linked(now.chunks, now.groups, now.parts, part) } by {
     prove before.parts.has(part) and before.groups.group_of(part.chunk()) != group
     prove is_linked(before.chunks, before.groups, before.parts, part)
@@ -147,11 +132,6 @@ proof fn writing_keeps_books(before: Books, now: Books, id: Int) {
 
   claim now.is_valid() and now.has_kept(before)
   claim now.chunks.has_others_of(before.chunks, id) and now.chunks.usage == before.chunks.usage
-
-  chunks.writing_is_valid(before.chunks, now.chunks, id)
-  prove every other: Int {
-    now.chunks.chunk(other).stamp == before.chunks.chunk(other).stamp
-  }
 }
 
 proof fn appending_places(before: Books, ready: Books, now: Books, arena: Int, part: Extent) {
@@ -165,9 +145,7 @@ proof fn appending_places(before: Books, ready: Books, now: Books, arena: Int, p
 
   claim now.has_placed(before, arena, part)
 
-  valid_books(before)
   writing_keeps_books(ready, now, id)
-  prove now.has_grown(before, arena)
   prove has_only_appended(now.chunks, before.chunks)
 }
 
@@ -240,7 +218,6 @@ proof fn overwriting_spares_others(before: Books, now: Books, part: Extent, from
     }
   }
 
-  valid_books(before)
   writing_keeps_books(before, now, part.chunk())
   layout.rest_is_spared(
     before.chunks.chunk(part.chunk()).bytes,
@@ -261,9 +238,7 @@ proof fn part_is_changed(before: Arenas, now: Arenas, part: Extent, from: Int, t
   valid_parts(before)
   parts_are_apart(before)
   overwriting_spares_others(before.books(), now.books(), part, from, to)
-  prove every other in now.parts { is_linked(now.chunks, now.groups, now.parts, other) } by {
-    prove is_linked(before.chunks, before.groups, before.parts, other)
-  }
+  prove every other in now.parts { is_linked(now.chunks, now.groups, now.parts, other) }
 }
 
 proof fn link_is_set(before: Arenas, now: Arenas, parent: Extent, index: Int, child: Extent) {
@@ -282,7 +257,6 @@ proof fn link_is_set(before: Arenas, now: Arenas, parent: Extent, index: Int, ch
   claim layout.contents(now.chunks, parent)
     == layout.contents(before.chunks, parent).with_link(index, child)
 
-  valid_parts(before)
   layout.link_is_written(before.chunks.chunk(parent.chunk()).bytes, bytes, parent, index)
   prove is_linked(before.chunks, before.groups, before.parts, parent)
   part_is_changed(before, now, parent, slot, slot + link_size)

@@ -127,8 +127,6 @@ spec fn Search.has_met_children(self, memory: Chunks) -> Bool {
   }
 }
 
-pub proof fn search_begins(memory: Chunks, root: Extent) { claim begin(root).is_from(memory, root) }
-
 pub proof fn search_steps(search: Search, memory: Chunks, root: Extent) {
   require search.is_from(memory, root), not search.is_done()
 
@@ -140,14 +138,6 @@ pub proof fn search_steps(search: Search, memory: Chunks, root: Extent) {
   claim 0 <= link.number < search.parts.size
     and 0 <= link.index < search.parts[link.number].link_count()
   claim next.parts == if search.is_new(child) { search.parts + [child] } else { search.parts }
-
-  unfold search.is_from(memory, root)
-  unfold search.step(memory)
-  prove next.has_links()
-  prove next.has_firsts()
-  prove next.has_no_repeats()
-  prove next.has_met_children(memory)
-  prove next == after_steps(memory, root, next.followed)
 }
 
 proof fn search_stays(memory: Chunks, root: Extent, steps: Int, more: Int) {
@@ -164,7 +154,6 @@ pub proof fn search_ends(search: Search, memory: Chunks, root: Extent) {
 
   claim search.parts == reached(memory, root)
 
-  unfold search.is_from(memory, root)
   search_stays(memory, root, search.followed, most_steps())
 }
 
@@ -176,12 +165,6 @@ pub spec fn Search.pending(self, placements: [Extent]) -> List<Slot> {
     part: part_at(placements, link.number),
     index: link.index,
   })
-}
-
-pub proof fn pending_begins(root: Extent, placed: Extent) {
-  require placed.link_count() == root.link_count()
-
-  claim begin(root).pending([placed]) == walk.slots_of(placed)
 }
 
 pub proof fn pending_ends(search: Search, memory: Chunks, root: Extent, placements: [Extent]) {
@@ -214,9 +197,6 @@ pub proof fn pending_steps(
   } else {
     search.step(memory).pending(placements) == rest
   }
-
-  unfold search.is_from(memory, root)
-  unfold search.step(memory)
 }
 
 // Whether a list has all that its own parts link to.
@@ -246,21 +226,11 @@ proof fn search_stays_within(
   claim search == after_steps(other, root, steps) and search.is_from(memory, root)
   claim every part in search.parts { parts.has(part) }
 
-  if steps <= 0 {
-    search_begins(memory, root)
-    return
-  }
+  if steps <= 0 { return }
 
   search_stays_within(memory, other, parts, root, steps - 1)
   before = after_steps(memory, root, steps - 1)
-  unfold before.step(memory)
-  unfold before.step(other)
-  if not before.is_done() {
-    search_steps(before, memory, root)
-    prove parts.has(before.parts[before.next_link().number])
-    prove before.next_child(other) == before.next_child(memory)
-    prove before.next_child(memory).is_missing() or parts.has(before.next_child(memory))
-  }
+  if not before.is_done() { search_steps(before, memory, root) }
 }
 
 pub proof fn reached_is_within(memory: Chunks, other: Chunks, parts: [Extent], root: Extent) {

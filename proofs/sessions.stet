@@ -32,18 +32,6 @@ internal spec fn Arenas.counts(self, holders: [Holder]) -> Bool {
   }
 }
 
-internal proof fn held_groups(pool: Arenas, holders: [Holder]) {
-  require pool.is_valid(), pool.counts(holders)
-
-  claim every id: Int {
-    if pool.has_chunk(id) {
-      any holder in holders { pool.group_of(holder) == pool.group_of_chunk(id) }
-    }
-  }
-
-  valid_books(pool.books())
-}
-
 internal proof fn others_still_hold(pool: Arenas, holders: [Holder], at: Int) {
   require pool.is_valid(),
     pool.counts(holders),
@@ -83,9 +71,6 @@ internal proof fn last_holder_ends_parts(before: Arenas, now: Arenas, holder: Ho
       now.has_expired(part)
     }
   }
-
-  valid_books(before.books())
-  valid_parts(before)
 }
 
 internal proof fn joining_keeps_count(
@@ -123,8 +108,6 @@ internal proof fn no_chunks_no_bytes(pool: Arenas) {
   require pool.is_valid(), every id: Int { not pool.has_chunk(id) }
 
   claim pool.usage().live_bytes == 0 and pool.usage().chunks_returned == pool.usage().chunks_taken
-
-  chunks.none_in_use(pool.chunks)
 }
 
 internal proof fn bytes_are_overwritten(before: Arenas, now: Arenas, part: Part, bytes: [u8]) {
@@ -146,9 +129,7 @@ internal proof fn bytes_are_overwritten(before: Arenas, now: Arenas, part: Part,
   claim now.has_changed(before, part.extent)
   claim now.contents(part) == Contents { ..before.contents(part), bytes }
 
-  valid_parts(before)
   layout.bytes_are_written(was.bytes, chunk.bytes, part.extent)
-  layout.bytes_are_read(chunk.bytes, part.extent)
   prove is_linked(before.chunks, before.groups, before.parts, part.extent)
   part_is_changed(before, now, part.extent, from, part.extent.end())
 }

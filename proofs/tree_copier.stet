@@ -58,10 +58,7 @@ proof fn row_grows(
     end + original.footprint(),
   )
 
-  unfold has_row(before, draft.originals, draft.copies, draft.contents, id, start, end)
   layout.rest_is_spared(before, target, end, target.size)
-  layout.same_bytes_read_alike(source, original, target, placed)
-  prove layout.are_all_apart(draft.copies + [placed])
 }
 
 proof fn row_is_linked(
@@ -84,7 +81,6 @@ proof fn row_is_linked(
 
   claim is_row(target, draft.redirect(link, child), id, start, end)
 
-  unfold has_row(before, draft.originals, draft.copies, draft.contents, id, start, end)
   layout.rest_is_spared(before, target, slot, slot + link_size)
   layout.link_is_written(before, target, parent, link.index)
   prove every number, part in draft.copies {
@@ -117,8 +113,6 @@ proof fn next_link_is_read(
   claim layout.link_at(target, layout.slot_of(parent, link.index)) == plain.next_child(memory)
 
   search.draft_goes_on(draft, plain, memory, root)
-  unfold has_row(target, draft.originals, draft.copies, draft.contents, id, start, end)
-  layout.link_is_read(target, parent, link.index)
 }
 
 spec fn entry_at(queue: [u8], at: Int) -> Int {
@@ -174,13 +168,5 @@ spec fn is_marked(table: [u64], part: Extent, tag: u64) -> Bool {
   any step in 0..longest_probe {
     probed(table, part, step) == tag | part.key()
       and every earlier in 0..=step { probed(table, part, earlier) >= tag }
-  }
-}
-
-proof fn marks_stay(before: [u64], table: [u64], tag: u64) {
-  require table.size == before.size, every at, entry in before { entry < tag or table[at] == entry }
-
-  claim every part: Extent {
-    if is_marked(before, part, tag) { is_marked(table, part, tag) }
   }
 }

@@ -40,9 +40,6 @@ proof fn cursor_moves(parents: [Extent], before: Progress, now: Progress) {
 
   prove parents[before.parent..before.queued]
     == [parents[before.parent]] + parents[before.parent + 1..before.queued]
-  prove parents[before.parent..before.queued].flat_map(parent => slots_of(parent))
-    == slots_of(parents[before.parent])
-      + parents[before.parent + 1..before.queued].flat_map(parent => slots_of(parent))
 }
 
 proof fn queue_grows(
@@ -62,7 +59,6 @@ proof fn queue_grows(
 
   waiting = was[before.parent..before.queued]
   prove waiting.size == 0 or waiting == [waiting[0]] + waiting[1..]
-  prove before.index <= waiting.flat_map(parent => slots_of(parent)).size
   if placed.link_count() > 0 {
     prove parents[now.parent..now.queued] == waiting + [placed]
   } else {
