@@ -62,17 +62,26 @@ A cost is how much the adopter's `retained_bytes` grows. For fusing, that's ever
 
 **The compiler** refuses a program that drops a holder, or releases one twice.
 
-**Proved:**
-- Adoption chooses to copy exactly when the cost that it reports for fusing is over the limit, and that cost is the one that `weigh` reports. Working it out, and carrying out the choice, are only tested.
-- When adoption copies, the cost that it reports for the copy is the growth in the pool's live bytes.
-- Fusing, directly or by adoption, takes no chunk, returns none and changes no part's bytes.
-- Returning a chunk ends its use, and leaves every other chunk as it was. Which chunks return, and when, is only tested.
-- The pool's count of spare bytes never exceeds its limit.
-- A link's 16 bytes decode to what was encoded in them.
+**Proved,** for any sequence of calls that only passes a pool its own holders and parts:
+- **Groups.** A chunk is in use just while its group has a holder. The last release returns each of the group's chunks once, and no other call returns any. With no holder left, `live_bytes` is 0, and as many chunks have returned as were taken.
+- **Fusing** joins those two groups and no others, and takes no chunk. Fusing a joined pair changes nothing, except that it may shorten the union-find's paths.
+- **Counts.** `holder_count` is the number of holders that a group really has, and `retained_bytes` is the capacity of its chunks. The pool's count of spare bytes never exceeds its limit.
+- **Your bytes.** A part is live while its group has a holder, and only `bytes`, `link` and `unlink` on that same part change it. That covers what `store` and the quick copy write past the bump pointer, even when the copy gives up. A link never leads out of its group.
+- **Nobody else's.** A new part has just the bytes that you gave, or zeros, and empty links. Once `is_live` is false for a part, it stays false.
+- **Costs.** `adopt` reports the same costs as `weigh`. The cost of fusing is the capacity of the part's group, or 0 if the adopter is in it. The cost of a copy is the chunks that it takes to place each part that's reached, breadth first. The adopter's `retained_bytes` grows by the cost of the choice that was made.
+- **The limit.** Adoption copies exactly when the cost of fusing is over the limit.
+- **Copies.** Each part that's reached gets one copy, in the adopter's group, with the same bytes. The copies link to each other as their originals do, including shared children and cycles.
 
-**Checked on every call,** with a panic: a part isn't used after its chunk has returned, a link doesn't join two groups, and no chunk returns twice.
+proved.stet states the rules for a sequence of calls, and each call has its own claims. proofs/ has the reasons, starting with the plain search in search.stet that the forecast and both ways of copying are proved to follow.
 
-**Only tested,** mostly against a plain model in tests/ that predicts every cost and chunk: that `adopt` and `weigh` report the same cost for a copy, the union-find, that a group's chunks all return with its last holder and no sooner, that fusing a joined pair changes nothing, that parts keep their bytes and new ones are zero, and that a copy is whole, with its shared children and cycles.
+**Where the proofs stop:**
+- They're about calls that return. That a valid call ends, and doesn't panic, is only tested.
+- Nothing detects a holder or a part from another pool. After one is used, these rules may not hold.
+- They count chunks' capacities, and not the memory that the process really has. Leftover bytes aren't erased, and are only kept out of every part.
+
+**Checked on every call,** with a panic: a part isn't used after its chunk has returned, a link's index is in range, and a link doesn't join two groups. So is that no chunk returns twice, though that's also proved.
+
+**Only tested,** mostly against a plain model in tests/ that predicts every cost and chunk: that valid calls succeed, the sizes that an arena grows by, which returned chunks are kept for reuse, that the union-find's paths stay short, and that the quick copy and the shortcut for a small group are taken when they can be.
 
 ## Speed
 
