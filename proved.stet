@@ -94,7 +94,7 @@ pub fn Session.store(edit self, holder: Size, bytes: [u8], link_count: u32) -> L
 pub fn Session.overwrite(edit self, number: Size, bytes: [u8]) {
   spec part = old @parts[number]
 
-  require number < @parts.size
+  require number < @parts.size, bytes.size == @parts[number].size()
 
   claim @pool.contents(part).bytes == bytes
     and @pool.contents(part).links == (old @pool).contents(part).links
