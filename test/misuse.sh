@@ -47,3 +47,7 @@ expect_stopped child_out_of_range "$unmet" '_ = pool.child(parent, 1); pool.rele
 expect_stopped weigh_after_release "$unmet" 'pool.release(b); _ = pool.weigh(a, child)'
 expect_stopped read_after_reuse "$unmet" \
   'pool.release(b); c = pool.open(); _ = pool.store(c, "other"); _ = pool.bytes(child)[0]; pool.release(c)'
+expect_stopped read_from_another_pool "$unmet" \
+  'var other = Arenas(); c = other.open(); _ = pool.bytes(other.store(c, "x"))[0]; other.release(c); pool.release(b)'
+expect_stopped release_to_another_pool "$unmet" \
+  'var other = Arenas(); c = other.open(); pool.release(other.hold(c)); other.release(c); pool.release(b)'
