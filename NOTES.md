@@ -12,6 +12,7 @@
 4. Adoption copies whenever fusing would retain more extra bytes than my limit, and the bytes that it reports are the bytes that I then retain.
 5. What I adopt is whole, and outlives the arena that it came from.
 6. I never see another message's bytes, whether through a part whose chunk has returned or in a new part.
+7. A pool never acts on another pool's holder or part.
 
 ## Other rules
 - An arena starts with a chunk of 256 bytes, so a limit below that always copies from another group. Its later chunks at least double, up to 64 KiB.

@@ -2,7 +2,7 @@
 
 Bump arenas whose lifetimes can be joined, so that messages can adopt each other's parts without copying. Fused arenas form a group, whose chunks all return when its last holder lets go. Adoption fuses if that's cheap enough, copies if it isn't, and reports what each would retain.
 
-Add it to a program with `stet add PATH_TO_THIS_FOLDER local/arenas`.
+Add it to a program with `stet add PATH_TO_THIS_FOLDER local/arenas`, and put `may use Random` below its entry in package.stet. That's only for drawing each pool's id.
 
 ```stet
 import local/arenas { Arenas }
@@ -38,6 +38,7 @@ An `Arenas` is the pool that owns all the memory. A `Holder` keeps an arena aliv
 | Call | What it does |
 |-|-|
 | `Arenas(spare_limit)` | Makes a pool that keeps up to that many bytes of returned chunks for reuse. The default is 4 MiB. |
+| `Arenas.with_id(id, spare_limit)` | The same, for code that can't use Random. Give each pool an id that no other has had. |
 | `open()` | Starts an arena, and returns its holder. |
 | `hold(holder)` | Returns another holder of the same arena. |
 | `release(holder)` | Lets go. A group's chunks return with its last holder. |
@@ -48,26 +49,27 @@ An `Arenas` is the pool that owns all the memory. A `Holder` keeps an arena aliv
 | `fuse(a, b)` | Joins two holders' groups for good. |
 | `adopt(holder, part, limit)` | Brings a part and all that it links to into the holder's group. It fuses if that retains at most `limit` extra bytes, and otherwise copies. |
 | `weigh(holder, part)` | Returns the costs that `adopt` would report, and changes nothing. |
-| `is_live(part)`, `can_link(a, b)`, `are_fused(a, b)`, `holder_count(holder)` | Answer questions about lifetimes. |
+| `is_live(part)`, `can_link(a, b)`, `are_fused(a, b)`, `holder_count(holder)`, `owns(holder)` | Answer questions about lifetimes. |
 | `retained_bytes(holder)`, `usage()` | Count the chunks of one group, and of the whole pool. |
 
 A cost is how much the adopter's `retained_bytes` grows. For fusing, that's every chunk of the part's group. For copying, it's the new chunks that the copy needs, so it's 0 if the copy fits in the current one.
 
 - **Use `adoption.part` afterward.** If it's a copy, the original still ends with its own group, and a change to one doesn't show in the other.
 - **The limit is for one call, at that moment.** Adoptions add up, and a fused arena can go on growing. Fusing also lets the source's holders keep the adopter alive.
-- **Use holders and parts only with the pool that made them.** Another pool can mistake them for its own.
+- **Use holders and parts only with the pool that made them.** Another pool panics, except that its `is_live`, `can_link` and `owns` return false.
 - **A holder has to be released on every path.** So catch a decoder's failure, release its arena, and then fail.
 
 ## What's proved, checked and tested
 
 **The compiler** refuses a program that drops a holder, or releases one twice.
 
-**Proved,** for any sequence of calls that only passes a pool its own holders and parts:
+**Proved,** for any sequence of calls, as long as no two pools share an id:
 - **Groups.** A chunk is in use just while its group has a holder. The last release returns each of the group's chunks once, and no other call returns any. With no holder left, `live_bytes` is 0, and as many chunks have returned as were taken.
 - **Fusing** joins those two groups and no others, and takes no chunk. Fusing a joined pair changes nothing, except that it may shorten the union-find's paths.
 - **Counts.** `holder_count` is the number of holders that a group really has, and `retained_bytes` is the capacity of its chunks. The pool's count of spare bytes never exceeds its limit.
 - **Your bytes.** A part is live while its group has a holder, and only `bytes`, `link` and `unlink` on that same part change it. That covers what `store` and the quick copy write past the bump pointer, even when the copy gives up. A link never leads out of its group.
 - **Nobody else's.** A new part has just the bytes that you gave, or zeros, and empty links. Once `is_live` is false for a part, it stays false.
+- **Other pools.** `owns` is false for another pool's holder, and `is_live` for another pool's part.
 - **Costs.** `adopt` reports the same costs as `weigh`. The cost of fusing is the capacity of the part's group, or 0 if the adopter is in it. The cost of a copy is the chunks that it takes to place each part that's reached, breadth first. The adopter's `retained_bytes` grows by the cost of the choice that was made.
 - **The limit.** Adoption copies exactly when the cost of fusing is over the limit.
 - **Copies.** Each part that's reached gets one copy, in the adopter's group, with the same bytes. The copies link to each other as their originals do, including shared children and cycles.
@@ -76,10 +78,10 @@ proved.stet states the rules for a sequence of calls, and each call has its own 
 
 **Where the proofs stop:**
 - They're about calls that return. That a valid call ends, and doesn't panic, is only tested.
-- Nothing detects a holder or a part from another pool. After one is used, these rules may not hold.
+- Two pools with the same id can mistake each other's holders and parts for their own. For a pair from `Arenas()`, the chance of that is 1 in 2^63.
 - They count chunks' capacities, and not the memory that the process really has. Leftover bytes aren't erased, and are only kept out of every part.
 
-**Checked on every call,** with a panic: a part isn't used after its chunk has returned, a link's index is in range, and a link doesn't join two groups. So is that no chunk returns twice, though that's also proved.
+**Checked on every call,** with a panic: a holder or a part is the pool's own, a part isn't used after its chunk has returned, a link's index is in range, and a link doesn't join two groups. So is that no chunk returns twice, though that's also proved.
 
 **Only tested,** mostly against a plain model in tests/ that predicts every cost and chunk: that valid calls succeed, the sizes that an arena grows by, which returned chunks are kept for reuse, that the union-find's paths stay short, and that the quick copy and the shortcut for a small group are taken when they can be.
 

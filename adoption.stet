@@ -19,7 +19,7 @@ pub data Adoption { part: Part, choice: Choice, costs: Costs }
 // Makes a part, and all that it links to, last as long as the holder's group. It fuses the two
 // groups if that retains at most `limit` extra bytes, and otherwise copies.
 pub fn Arenas.adopt(edit self, holder: Holder, part: Part, limit: Size) -> Adoption {
-  require @is_live(part)
+  require @owns(holder), @is_live(part)
 
   spec is_valid_call = (old self).can_adopt(holder, part)
   spec ours = (old self).group_of(holder)
@@ -85,7 +85,7 @@ pub fn Arenas.adopt(edit self, holder: Holder, part: Part, limit: Size) -> Adopt
 
 // Reports what adopting a part would retain, and changes nothing.
 pub fn Arenas.weigh(self, holder: Holder, part: Part) -> Costs {
-  require @is_live(part)
+  require @owns(holder), @is_live(part)
 
   claim if @can_adopt(holder, part) {
     result.if_fused == @cost_to_fuse(holder, part)

@@ -1,16 +1,17 @@
 // Bump arenas whose lifetimes can be joined, so that messages can adopt each other's parts.
 //
 // One `Arenas` value owns the memory of any number of arenas. A `Holder` keeps an arena alive and
-// allocates in it, and a `Part` refers to what was allocated. Neither knows which `Arenas` made it,
-// so use them only with that one.
+// allocates in it, and a `Part` refers to what was allocated. Both have the id of the pool that
+// made them, and any other pool refuses them.
 //
-// That's why most claims here have a condition: the pool is valid, and what it's passed is its own.
-// proved.stet shows that any program that keeps to one pool always meets it.
+// Most claims here have a condition: the pool is valid, and what it's passed is its own.
+// proved.stet shows that every call meets it, as long as no two pools share an id.
 
 pub module
 
 part adoption, proofs/books, proofs/copies, proofs/costs, proofs/parts, proofs/sessions
 
+import clock
 import ./chunks { ChunkId, Chunks, Stamp }
 import ./groups { Groups }
 import ./growth
@@ -27,6 +28,8 @@ pub type Usage = chunks.Usage
 pub type PartSize = links.PartSize
 
 pub unique type Arenas {
+  // Pools number their chunks alike, so only this tells one's holders and parts from another's.
+  id: Int,
   chunks: Chunks,
   groups: Groups,
   // An arena is known by its first chunk. At that chunk's id, this has the one that it's filling.
@@ -37,14 +40,15 @@ pub unique type Arenas {
   // Every live part. The code keeps no such list.
   parts: ProofOnly<List<Extent>> = proof_only([]),
 }
+  claim every pub method except [bytes] { @id == old @id }
 
 // Keeps an arena alive, along with all that are fused with it. It can't be copied or dropped, so
 // each one is released exactly once.
-pub unique type Holder { arena: ChunkId } must finish
+pub unique type Holder { arena: ChunkId, pool_id: Int } must finish
 
 // Refers to a piece of a message, which has some bytes and some links to other parts. It can be
 // copied freely, and doesn't keep its arena alive.
-pub type Part { extent: Extent, stamp: Stamp }
+pub type Part { extent: Extent, stamp: Stamp, pool_id: Int }
 
 pub Part is Equal
 
@@ -55,16 +59,30 @@ pub fn Part.link_count(self) -> Size { @extent.link_count() }
 // Whether two live parts are of one arena, which shows that they're in one group without a search.
 fn Part.is_beside(self, other: Part) -> Bool { @stamp == other.stamp }
 
-// Up to `spare_limit` bytes of returned chunks are kept for reuse, and the rest are freed.
-pub fn Arenas.new(spare_limit: Size = default_spare_limit) -> Arenas {
+// Makes a pool with a random id. Up to `spare_limit` bytes of returned chunks are kept for reuse,
+// and the rest are freed.
+pub fn Arenas.new(spare_limit: Size = default_spare_limit) -> Arenas uses Random {
   claim result.is_valid() and result.usage() == Usage {}
   claim every id: Int { not result.groups.has(id) }
 
-  Arenas { chunks: Chunks.new(spare_limit), groups: Groups.new() }
+  Arenas.with_id(clock.random_id(Int.max_value()), spare_limit)
 }
+
+// Makes a pool without using Random. No other pool may have the same id, even one that has ended,
+// or each could mistake the other's holders and parts for its own.
+pub fn Arenas.with_id(id: Int, spare_limit: Size = default_spare_limit) -> Arenas {
+  claim result.is_valid() and result.usage() == Usage {} and result.id == id
+  claim every chunk: Int { not result.groups.has(chunk) }
+
+  Arenas { id, chunks: Chunks.new(spare_limit), groups: Groups.new() }
+}
+
+// Whether a holder came from this pool.
+pub fn Arenas.owns(self, holder: Holder) -> Bool { holder.pool_id == @id }
 
 // Starts an empty arena, in a group of its own, and returns its first holder.
 pub fn Arenas.open(edit self) -> Holder {
+  claim @owns(result)
   claim if (old self).is_valid() {
     @is_valid()
       and @has_holder(result)
@@ -81,12 +99,14 @@ pub fn Arenas.open(edit self) -> Holder {
   @filling.grow_to(Int(arena) + 1, arena)
   @filling[arena] = arena
   proof if (old self).is_valid() { parts_stay(old self, self) }
-  Holder { arena }
+  Holder { arena, pool_id: @id }
 }
 
 // Returns another holder of the same arena.
 pub fn Arenas.hold(edit self, holder: Holder) -> Holder {
-  claim result.arena == holder.arena and identical(@chunks, old @chunks)
+  require @owns(holder)
+
+  claim @owns(result) and result.arena == holder.arena and identical(@chunks, old @chunks)
   claim if (old self).accepts(holder) {
     @is_valid()
       and @has_kept(old self)
@@ -96,11 +116,13 @@ pub fn Arenas.hold(edit self, holder: Holder) -> Holder {
   @groups.hold(holder.arena)
   proof if (old self).accepts(holder) { parts_stay(old self, self) }
 
-  Holder { arena: holder.arena }
+  Holder { arena: holder.arena, pool_id: @id }
 }
 
 // Lets go of an arena. If this was its group's last holder, all of the group's chunks return.
 pub fn Arenas.release(edit self, take holder: Holder) {
+  require @owns(holder)
+
   spec is_valid_call = (old self).accepts(old holder)
   spec group = (old @groups).group_of((old holder).arena)
 
@@ -122,7 +144,7 @@ pub fn Arenas.release(edit self, take holder: Holder) {
     if is_valid_call { memory.has(id) and (old @groups).group_of(id) == group }
   }
 
-  Holder { arena } = take holder
+  Holder { arena, .. } = take holder
   proof if is_valid_call {
     valid_books(@books())
     groups.ring_starts(@groups, arena)
@@ -154,6 +176,8 @@ pub fn Arenas.release(edit self, take holder: Holder) {
 // Joins two arenas' groups for good, so that all of their chunks last until every holder of either
 // has let go. It copies nothing, and changes nothing if they're already joined.
 pub fn Arenas.fuse(edit self, a: Holder, b: Holder) {
+  require @owns(a), @owns(b)
+
   spec is_valid_call = (old self).accepts(a) and (old self).accepts(b)
 
   claim identical(@chunks, old @chunks) and @filling == old @filling
@@ -174,6 +198,8 @@ pub fn Arenas.fuse(edit self, a: Holder, b: Holder) {
 }
 
 pub fn Arenas.are_fused(self, a: Holder, b: Holder) -> Bool {
+  require @owns(a), @owns(b)
+
   claim if @accepts(a) and @accepts(b) { result == (@group_of(a) == @group_of(b)) }
 
   @groups.are_joined(a.arena, b.arena)
@@ -181,6 +207,8 @@ pub fn Arenas.are_fused(self, a: Holder, b: Holder) -> Bool {
 
 // Returns a part whose bytes are all zero, and whose links are all empty.
 pub fn Arenas.allocate(edit self, holder: Holder, size: PartSize, link_count: u32 = 0) -> Part {
+  require @owns(holder)
+
   claim if (old self).accepts(holder) {
     @has_added(old self, holder, result, repeated_byte(0, size), link_count)
   }
@@ -201,6 +229,8 @@ pub fn Arenas.allocate(edit self, holder: Holder, size: PartSize, link_count: u3
 
 // Returns a part that has a copy of `bytes`, and whose links are all empty.
 pub inline fn Arenas.store(edit self, holder: Holder, bytes: [u8], link_count: u32 = 0) -> Part {
+  require @owns(holder)
+
   claim if (old self).accepts(holder) { @has_added(old self, holder, result, bytes, link_count) }
 
   id = @filling[holder.arena]
@@ -214,7 +244,12 @@ pub inline fn Arenas.store(edit self, holder: Holder, bytes: [u8], link_count: u
   chunk.prefetch_ahead()
   links.clear(edit chunk.bytes[start..], link_count)
   short.copy_bytes(edit chunk.bytes[start + links_size..end], bytes)
-  part = Part { extent: Extent(id, start, bytes.size, link_count), stamp: chunk.stamp }
+  part = Part {
+    extent: Extent(id, start, bytes.size, link_count),
+    stamp: chunk.stamp,
+    pool_id: @id,
+  }
+
   @parts = proof_only(@parts + [part.extent])
   proof if (old self).accepts(holder) {
     appending_adds(old self, (old self).books(), self, holder, part, bytes)
@@ -263,9 +298,9 @@ fn Arenas.add_chunk(edit self, holder: Holder, size: Size) -> ChunkId {
   id
 }
 
-// Whether a part's group still has a holder. Once this is false, it stays false.
+// Whether a part is this pool's, and its group still has a holder. Once false, this stays false.
 pub fn Arenas.is_live(self, part: Part) -> Bool {
-  @chunks.has_stamp(part.extent.chunk(), part.stamp)
+  part.pool_id == @id and @chunks.has_stamp(part.extent.chunk(), part.stamp)
 }
 
 // Returns a part's own bytes and not a copy, so they can be changed in place.
@@ -357,7 +392,7 @@ pub fn Arenas.child(self, parent: Part, index: Int) -> Part? {
 }
 
 fn Arenas.part_at(self, extent: Extent) -> Part {
-  Part { extent, stamp: @chunks.at(extent.chunk()).stamp }
+  Part { extent, stamp: @chunks.at(extent.chunk()).stamp, pool_id: @id }
 }
 
 inline fn link_slot(memory: Chunks, parent: Extent, index: Int) -> edit [u8] {
@@ -367,6 +402,8 @@ inline fn link_slot(memory: Chunks, parent: Extent, index: Int) -> edit [u8] {
 
 // The bytes that a holder keeps alive, which is the capacity of all of its group's chunks.
 pub fn Arenas.retained_bytes(self, holder: Holder) -> Int {
+  require @owns(holder)
+
   claim if @accepts(holder) {
     result == @groups.bytes_of(@group_of(holder)) and result == @capacity_of(@group_of(holder))
   }
@@ -377,6 +414,8 @@ pub fn Arenas.retained_bytes(self, holder: Holder) -> Int {
 
 // How many holders its group has, counting this one.
 pub fn Arenas.holder_count(self, holder: Holder) -> Int {
+  require @owns(holder)
+
   claim if @accepts(holder) { result == @groups.holders_of(@group_of(holder)) }
 
   @groups.holders(holder.arena)
@@ -390,7 +429,7 @@ pub spec fn Arenas.is_valid(self) -> Bool {
   @books().is_valid() and are_sound(@chunks, @groups, @parts)
 }
 
-// Whether a holder is one of this pool's. One from another pool may not be.
+// Whether a holder's arena is in use in this pool.
 pub spec fn Arenas.has_holder(self, holder: Holder) -> Bool { @books().has_arena(holder.arena) }
 
 pub spec fn Arenas.accepts(self, holder: Holder) -> Bool { @is_valid() and @has_holder(holder) }
@@ -402,9 +441,13 @@ spec fn Arenas.capacity_of(self, group: Int) -> Int {
   @books().capacity_below(group, @groups.id_count())
 }
 
+internal spec fn Arenas.has_made(self, part: Part) -> Bool { part.pool_id == @id }
+
 // Whether a part is live, and is one of this pool's.
 pub spec fn Arenas.has_part(self, part: Part) -> Bool {
-  @parts.has(part.extent) and @chunks.chunk(part.extent.chunk()).stamp == part.stamp
+  @has_made(part)
+    and @parts.has(part.extent)
+    and @chunks.chunk(part.extent.chunk()).stamp == part.stamp
 }
 
 internal spec fn Arenas.group_of_part(self, part: Part) -> Int {

@@ -1,8 +1,9 @@
 // This file is only here for its proofs. It has no "pub module" line, so users can't import it.
 //
 // Most of the package's claims are only for a valid pool, and for its own holders and parts. A
-// Session shows that this is no gap. It stands for any program that only passes a pool what that
-// pool returned, and it has a method for each call that changes a pool or returns a part.
+// Session shows that this is no gap. It keeps all that one pool has returned, and it has a method
+// for each call that changes a pool or returns a part. Nothing else gets past a call's `require`,
+// as `pools_disown_each_other` shows.
 import ./arenas { Adoption, Arenas, Costs, Holder, Part, PartSize }
 
 pub unique type Session {
@@ -15,6 +16,9 @@ pub unique type Session {
   // The conditions of the package's claims always hold.
   claim @pool.is_valid() and every holder in @holders { @pool.has_holder(holder) }
   claim every part in @parts { @pool.has_part(part) or @pool.has_expired(part) }
+  // All that the pool has returned has its id.
+  claim every holder in @holders { @pool.owns(holder) }
+  claim every part in @parts { @pool.has_made(part) }
   // A group's count is the number of holders that it really has.
   claim @pool.counts(@holders)
   // A part that has ended never comes back, whatever uses its memory next.
@@ -170,6 +174,14 @@ pub fn Session.adopt(edit self, holder: Size, part: Size, limit: Size) -> Seen {
 // `is_live` tells the two kinds of part apart.
 pub proof fn live_parts_are_known(session: Session) {
   claim every part in session.parts { session.pool.is_live(part) == session.pool.has_part(part) }
+}
+
+// Whatever two pools have been through, one never takes the other's holder or part for its own.
+pub proof fn pools_disown_each_other(ours: Session, theirs: Session) {
+  require arenas.id_of(ours.pool) != arenas.id_of(theirs.pool)
+
+  claim every holder in theirs.holders { not ours.pool.owns(holder) }
+  claim every part in theirs.parts { not ours.pool.is_live(part) }
 }
 
 // A chunk is in use just while some holder is in its group.

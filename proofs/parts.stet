@@ -182,7 +182,7 @@ proof fn appending_adds(
     ready.has_made_room(before.books(), holder.arena, part.extent.footprint(), id)
   require now.chunks.has_written(ready.chunks, id), chunk.has_grown(ready.chunks.chunk(id))
   require identical(now.groups, ready.groups), now.filling == ready.filling
-  require now.parts == before.parts + [part.extent], part.stamp == chunk.stamp
+  require now.parts == before.parts + [part.extent], part.stamp == chunk.stamp, now.has_made(part)
   require part.extent.start() == ready.chunks.chunk(id).used, part.extent.end() == chunk.used
   require every at in part.extent.start()..links_end { chunk.bytes[at] == 0 }
   require chunk.bytes[links_end..chunk.used] == bytes

@@ -2,6 +2,8 @@
 
 part of arenas
 
+internal spec fn id_of(pool: Arenas) -> Int { pool.id }
+
 // Whether a part's chunk has returned. Its stamp is then never given out again.
 internal spec fn Arenas.has_expired(self, part: Part) -> Bool { @books().has_retired(part.stamp) }
 

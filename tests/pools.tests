@@ -29,6 +29,17 @@ test "a part that has ended doesn't come back when its pool is replaced" {
   pool.release(after)
 }
 
+test "pools with ids of the caller's choosing know their own holders and parts" {
+  var ours = Arenas.with_id(0), theirs = Arenas.with_id(each(1, -1, Int.min_value()))
+  our_arena = ours.open()
+  their_arena = theirs.open()
+  note = ours.store(our_arena, "note")
+  expect ours.owns(our_arena) and not ours.owns(their_arena)
+  expect ours.is_live(note) and not theirs.is_live(note)
+  ours.release(our_arena)
+  theirs.release(their_arena)
+}
+
 // Each place where a call acts on a holder or a part.
 type Argument =
   | hold
