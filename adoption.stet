@@ -394,6 +394,9 @@ spec fn Arenas.has_whole_copy(self, before: Arenas, root: Extent, root_copy: Ext
     and copies.size == originals.size
     and search.is_closed(before.chunks, originals)
     and layout.are_all_apart(copies)
+    and (every earlier in before.parts {
+      every part in copies { layout.are_apart(earlier, part) }
+    })
     and every number, original in originals {
       layout.have_one_shape(original, copies[number])
         and layout.contents(@chunks, copies[number])
