@@ -87,7 +87,7 @@ proved.stet states the rules for a sequence of calls, and each call has its own 
 
 ## Speed
 
-Fusing takes nearly constant time, amortized, and allocating is a bump. The last release visits each of the group's chunks. `adopt` and `weigh` report the cost of a copy, so they visit each part that's reached, even to fuse, unless the part's whole group would fit in the adopter's current chunk. If you don't need that cost, call `fuse`.
+Fusing takes nearly constant time, amortized, and allocating is a bump. The last release visits each of the group's chunks. `adopt` and `weigh` report the cost of a copy, so they visit each part that's reached, even to fuse, unless the part's whole group would fit in the adopter's current chunk. So a chain of messages that each adopt the one before takes quadratic time. If you don't need that cost, call `fuse`.
 
 bench/gateway.stet is a message gateway's traffic. It decodes 2 million messages of 10 to 200 parts, and batches adopt, read and release them. That takes about 9 s on one core, and 37 MB, of which 34 MB are chunks. Run it with `stet build bench/gateway.stet -o tmp/gateway && tmp/gateway 2000000 late`.
 
