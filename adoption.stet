@@ -16,6 +16,10 @@ pub type Choice = copied | fused
 // `part` is in the adopter's group. It's the original after fusing, and otherwise the copy.
 pub data Adoption { part: Part, choice: Choice, costs: Costs }
 
+// The same, with only the cost of the choice that was made. That's how much the adopter's
+// `retained_bytes` grew.
+pub data UnweighedAdoption { part: Part, choice: Choice, growth: Int }
+
 // Makes a part, and all that it links to, last as long as the holder's group. It fuses the two
 // groups if that retains at most `limit` extra bytes, and otherwise copies.
 pub fn Arenas.adopt(edit self, holder: Holder, part: Part, limit: Size) -> Adoption {
@@ -63,10 +67,9 @@ pub fn Arenas.adopt(edit self, holder: Holder, part: Part, limit: Size) -> Adopt
 
   if_fused = @fusing_cost(holder, part)
   if if_fused > limit {
-    before = @usage().live_bytes
-    copied = @part_at(@copy_message(holder, part.extent))
-    costs = Costs { if_copied: @usage().live_bytes - before, if_fused }
-    return Adoption { part: copied, choice: :copied, costs }
+    copied = @adopt_by_copying(holder, part)
+    costs = Costs { if_copied: copied.growth, if_fused }
+    return Adoption { part: copied.part, choice: :copied, costs }
   }
 
   var if_copied = 0
@@ -81,6 +84,29 @@ pub fn Arenas.adopt(edit self, holder: Holder, part: Part, limit: Size) -> Adopt
   }
 
   Adoption { part, choice: :fused, costs: Costs { if_copied, if_fused } }
+}
+
+// Adopts just as `adopt` does, but doesn't report the choice that it didn't make. So it can fuse
+// without visiting what the part links to.
+pub fn Arenas.adopt_unweighed(
+  edit self,
+  holder: Holder,
+  part: Part,
+  limit: Size,
+) -> UnweighedAdoption {
+  require @owns(holder), @is_live(part)
+
+  if_fused = @fusing_cost(holder, part)
+  if if_fused > limit { return @adopt_by_copying(holder, part) }
+
+  @groups.join(holder.arena, part.extent.chunk())
+  UnweighedAdoption { part, choice: :fused, growth: if_fused }
+}
+
+inline fn Arenas.adopt_by_copying(edit self, holder: Holder, part: Part) -> UnweighedAdoption {
+  before = @usage().live_bytes
+  copied = @part_at(@copy_message(holder, part.extent))
+  UnweighedAdoption { part: copied, choice: :copied, growth: @usage().live_bytes - before }
 }
 
 // Reports what adopting a part would retain, and changes nothing.

@@ -39,6 +39,8 @@ expect_stopped never_released 'not-finished' ''
 expect_stopped released_twice 'use-after-move' 'pool.release(b); pool.release(b)'
 expect_stopped read_after_release "$unmet" 'pool.release(b); Console.print("{pool.bytes(child)[0]}")'
 expect_stopped adopt_after_release "$unmet" 'pool.release(b); _ = pool.adopt(a, child, 0)'
+expect_stopped adopt_unweighed_after_release "$unmet" \
+  'pool.release(b); _ = pool.adopt_unweighed(a, child, 0)'
 expect_stopped link_across_groups 'adopt the child first' 'pool.link(parent, 0, child); pool.release(b)'
 expect_stopped link_after_release "$unmet" 'pool.release(b); pool.link(parent, 0, child)'
 expect_stopped link_out_of_range "$unmet" 'pool.link(parent, 1, parent); pool.release(b)'

@@ -60,6 +60,8 @@ type Argument =
   | child
   | adopt_holder
   | adopt_part
+  | adopt_unweighed_holder
+  | adopt_unweighed_part
   | weigh_holder
   | weigh_part
 
@@ -104,6 +106,8 @@ fn call(edit pool: Arenas, argument: Argument, own: Message, take tried: Message
     :child => _ = pool.child(root, 0)
     :adopt_holder => _ = pool.adopt(arena, own.root, limit: 0)
     :adopt_part => _ = pool.adopt(own.arena, root, limit: 0)
+    :adopt_unweighed_holder => _ = pool.adopt_unweighed(arena, own.root, limit: 0)
+    :adopt_unweighed_part => _ = pool.adopt_unweighed(own.arena, root, limit: 0)
     :weigh_holder => _ = pool.weigh(arena, own.root)
     :weigh_part => _ = pool.weigh(own.arena, root)
   }
