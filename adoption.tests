@@ -48,6 +48,58 @@ test "the quick copy leaves the same bytes as the general one" (seed: Int) {
   expect chunks_after_copy(seed, tries_tree: true) == chunks_after_copy(seed, tries_tree: false)
 }
 
+// All that a pool has after some adoptions, apart from the tables that its searches use.
+type Outcome {
+  adopted: List<(Part, Choice)>,
+  usage: Usage,
+  filling: List<ChunkId>,
+  contents: List<List<u8>>,
+  groups: Groups,
+}
+
+// Any arena adopts any message, or what was adopted before, with limits on both sides of the cost.
+fn after_adoptions(seed: Int, is_weighed: Bool) -> Outcome {
+  var pool = Arenas.with_id(1), rng = random.new(seed)
+  var holders = List<Holder>(), parts = List<Part>(), adopted = List<(Part, Choice)>()
+  for n in 0..6 {
+    holders.push(pool.open())
+    parts.push(random_message(edit pool, holders[n], edit rng))
+  }
+
+  for _ in 0..12 {
+    (adopter, part) = (rng.below(holders.size), parts[rng.below(parts.size)])
+    limit = max(pool.weigh(holders[adopter], part).if_fused - rng.below(3), 0)
+    (result, choice) = if is_weighed {
+      adoption = pool.adopt(holders[adopter], part, limit)
+      (adoption.part, adoption.choice)
+    } else {
+      adoption = pool.adopt_unweighed(holders[adopter], part, limit)
+      (adoption.part, adoption.choice)
+    }
+
+    adopted.push((result, choice))
+    parts.push(result)
+  }
+
+  usage = pool.usage()
+  contents = List.filled_by(usage.chunks_taken, id => {
+    chunk = pool.chunks.at(u32(id))
+    copy chunk.bytes[..chunk.used]
+  })
+
+  outcome = Outcome { adopted, usage, filling: pool.filling, contents, groups: pool.groups }
+  for holder in take holders { pool.release(holder) }
+  outcome
+}
+
+test "both ways of adopting give the same parts, and leave the same pool" (seed: Int) {
+  weighed = after_adoptions(seed, is_weighed: true)
+  unweighed = after_adoptions(seed, is_weighed: false)
+  expect weighed.adopted == unweighed.adopted and weighed.usage == unweighed.usage
+  expect weighed.filling == unweighed.filling and weighed.contents == unweighed.contents
+  expect groups.have_same_tables(weighed.groups, unweighed.groups)
+}
+
 // The proofs would all hold if the quick copy always gave up, or the shortcut was never taken.
 test "a plain tree takes the quick copy, and a small group takes the shortcut" {
   var pool = Arenas()

@@ -1,6 +1,6 @@
 // Runs the same steps on the package and on a plain model, in which a group is a label and fusing
 // relabels everything. It sees only what a user does, and predicts every answer.
-import arenas { Arenas, Holder, Part }
+import arenas { Arenas, Holder, Part, UnweighedAdoption }
 import random
 import ./ledger { Filling, Group, Ledger }
 
@@ -77,6 +77,9 @@ type LinkCount = u32 where it <= 10
 // A limit is set against what fusing would cost, so that many adoptions are at the boundary.
 type Limit = zero | just_under | exact | huge
 
+// The model is the same for both ways of adopting.
+type Way = weighed | unweighed
+
 type Step =
   | open
   | hold(Pick)
@@ -88,7 +91,7 @@ type Step =
   | overwrite(Pick)
   | link(Pick, Pick)
   | unlink(Pick)
-  | adopt(Pick, Pick, Limit)
+  | adopt(Pick, Pick, Limit, Way)
 
 type World { pool: Arenas, holders: List<Holder> = [], parts: List<Part> = [], model: Model }
 
@@ -160,7 +163,7 @@ fn World.link(edit self, first: Pick, second: Pick) {
   }
 }
 
-fn World.adopt(edit self, holder: Int, original: Int, limit: Limit) {
+fn World.adopt(edit self, holder: Int, original: Int, limit: Limit, way: Way) {
   (group, source) = (@model.holder_groups[holder], @model.parts[original].group)
   extra = if group == source { 0 } else { @model.groups[source].bytes() }
   limit_bytes = match limit {
@@ -172,9 +175,18 @@ fn World.adopt(edit self, holder: Int, original: Int, limit: Limit) {
 
   before = @pool.retained_bytes(@holders[holder])
   costs = @pool.weigh(@holders[holder], @parts[original])
-  adoption = @pool.adopt(@holders[holder], @parts[original], limit_bytes)
+  adoption = match way {
+    :unweighed => @pool.adopt_unweighed(@holders[holder], @parts[original], limit_bytes)
+    :weighed => {
+      weighed = @pool.adopt(@holders[holder], @parts[original], limit_bytes)
+      expect weighed.costs == costs
+      cost = if weighed.choice == :copied { costs.if_copied } else { costs.if_fused }
+      UnweighedAdoption { part: weighed.part, choice: weighed.choice, growth: cost }
+    }
+  }
+
   growth = @pool.retained_bytes(@holders[holder]) - before
-  expect adoption.costs == costs and costs.if_fused == extra
+  expect adoption.growth == growth and costs.if_fused == extra
   expect costs.if_copied == @model.copy_cost(holder, original)
 
   if extra > limit_bytes {
@@ -244,8 +256,8 @@ fn World.apply(edit self, step: Step) {
       @pool.bytes(@parts[part]).fill(pick)
       @model.parts[part].bytes.fill(pick)
     }
-    :adopt(holder, pick, limit) => if @pick_part(pick) is some(part) {
-      @adopt(@pick_holder(holder), part, limit)
+    :adopt(holder, pick, limit, way) => if @pick_part(pick) is some(part) {
+      @adopt(@pick_holder(holder), part, limit, way)
     }
     :link(first, second) => @link(first, second)
     :unlink(pick) => if @pick_part(pick) is some(part) and @parts[part].link_count() > 0 {
@@ -321,7 +333,8 @@ fn random_step(edit rng: random.Rng) -> Step {
     8 | 9 => :store(a, size, link_count)
     10 => :overwrite(a)
     11 => :unlink(a)
-    12 | 13 => :adopt(a, b, Limit.all[rng.below(Limit.all.size)])
+    12 => :adopt(a, b, Limit.all[rng.below(Limit.all.size)], :weighed)
+    13 => :adopt(a, b, Limit.all[rng.below(Limit.all.size)], :unweighed)
     else => :link(a, b)
   }
 }
@@ -332,7 +345,7 @@ test "long runs agree with the model" (seed: Int) {
 }
 
 // A batch takes from messages as the gateway's do. The first part of each message is its root.
-test "a batch of messages agrees with the model" (seed: Int) {
+test "a batch of messages agrees with the model" (seed: Int, way: Way) {
   var rng = random.new(seed)
   model = Model { ledger: Ledger { spare_limit: 10_000 } }
   var world = World { pool: Arenas(10_000), model }
@@ -342,7 +355,7 @@ test "a batch of messages agrees with the model" (seed: Int) {
     world.open()
     world.decode(1, rng.below(1 << 32))
     for subtree in [root + rng.below(10), root, root + 1] {
-      world.adopt(0, subtree, Limit.all[rng.below(Limit.all.size)])
+      world.adopt(0, subtree, Limit.all[rng.below(Limit.all.size)], way)
     }
 
     world.release(1)
