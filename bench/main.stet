@@ -9,7 +9,7 @@ fn timed(name: Str, count: Size, work: fn()) {
   start = Clock.monotonic()
   work()
   nanoseconds = F64((Clock.monotonic() - start).micros()) * 1000.0 / F64(count)
-  Console.print("{name.pad_end(44)}{nanoseconds.to_fixed(1).pad_start(8)} ns")
+  Console.print("{name.pad_end(60)}{nanoseconds.to_fixed(1).pad_start(8)} ns")
 }
 
 fn check(is_right: Bool) {
@@ -82,7 +82,7 @@ fn tree(edit pool: Arenas, arena: Holder, size: Size) -> Part {
 }
 
 // Builds messages of `size` parts, and adopts each one by copying and then by fusing.
-fn time_adoption(edit pool: Arenas, count: Size, size: Size) {
+fn time_adoption(edit pool: Arenas, count: Size, size: Size, is_weighed: Bool) {
   adopter = pool.open()
   var roots = List<Part>(), sources = List<Holder>()
   for n in 0..count.ceil_div(size) {
@@ -92,14 +92,61 @@ fn time_adoption(edit pool: Arenas, count: Size, size: Size) {
 
   for choice in arenas.Choice.all {
     limit = if choice == :copied { 0 } else { 1 << 50 }
-    timed("adopt a tree of {size}, {choice.name}, per part", roots.size * size, () => {
-      for root in roots { check(pool.adopt(adopter, root, limit).choice == choice) }
+    call = if is_weighed { "adopt" } else { "adopt_unweighed" }
+    timed("{call} a tree of {size}, {choice.name}, per part", roots.size * size, () => {
+      if is_weighed {
+        for root in roots { check(pool.adopt(adopter, root, limit).choice == choice) }
+      } else {
+        for root in roots {
+          check(pool.adopt_unweighed(adopter, root, limit).choice == choice)
+        }
+      }
     })
   }
 
   for source in take sources { pool.release(source) }
   check(roots.all(root => pool.bytes(root) == field_text.bytes))
   pool.release(adopter)
+}
+
+// Has `count` arenas adopt one message of `size` parts by fusing, and then again from its group.
+fn time_unweighed_fusing(edit pool: Arenas, count: Size, size: Size) {
+  source = pool.open()
+  root = tree(edit pool, source, size)
+  var adopters = List<Holder>()
+  for _ in 0..count { adopters.push(pool.open()) }
+
+  for whose in ["another", "its own"] {
+    timed("adopt_unweighed a tree of {size}, {whose} group, per call", count, () => {
+      for adopter in adopters {
+        check(pool.adopt_unweighed(adopter, root, 1 << 50).part == root)
+      }
+    })
+  }
+
+  check(pool.holder_count(source) == count + 1)
+  for adopter in take adopters { pool.release(adopter) }
+  pool.release(source)
+}
+
+// Builds a log in which each message adopts the one before.
+fn time_log(edit pool: Arenas, count: Size) {
+  var holder = pool.open()
+  var last = pool.allocate(holder, 8, link_count: 1)
+  timed("add a message to a log, by adopt_unweighed", count, () => {
+    for n in 1..count {
+      next = pool.open()
+      root = pool.allocate(next, 8, link_count: 1)
+      adoption = pool.adopt_unweighed(next, last, limit: 1 << 40)
+      check(adoption.choice == :fused and adoption.growth == 256 * n)
+      pool.link(root, 0, adoption.part)
+      pool.release(replace(edit holder, next))
+      last = root
+    }
+  })
+
+  check(pool.retained_bytes(holder) == 256 * count)
+  pool.release(holder)
 }
 
 fn main() -> u8 {
@@ -116,7 +163,12 @@ fn run(count: Size) {
   var pool = Arenas()
   time_messages(edit pool, count)
   time_fusing(edit pool, count)
-  for size in [1, 15, count] { time_adoption(edit pool, count, size) }
+  for size in [1, 15, count] {
+    for is_weighed in [true, false] { time_adoption(edit pool, count, size, is_weighed) }
+  }
+
+  for size in [1, count] { time_unweighed_fusing(edit pool, count, size) }
+  time_log(edit pool, count)
 
   usage = pool.usage()
   check(usage.live_bytes == 0 and usage.chunks_returned == usage.chunks_taken)

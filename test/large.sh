@@ -4,4 +4,6 @@
 set -e
 mkdir -p tmp
 stet build bench/main.stet -o tmp/large
-tmp/large 1000000
+
+# This takes a few seconds. It would take hours if `adopt_unweighed` visited what it fuses with.
+timeout 120 tmp/large 1000000
