@@ -26,8 +26,6 @@ pub fn Arenas.adopt(edit self, holder: Holder, part: Part, limit: Size) -> Adopt
   require @owns(holder), @is_live(part)
 
   spec is_valid_call = (old self).can_adopt(holder, part)
-  spec ours = (old self).group_of(holder)
-  spec theirs = (old self).group_of_part(part)
 
   // It reports what `weigh` does, whichever way it then goes.
   claim if (old self).weigh(holder, part) returns costs { result.costs.if_fused == costs.if_fused }
@@ -43,26 +41,9 @@ pub fn Arenas.adopt(edit self, holder: Holder, part: Part, limit: Size) -> Adopt
     result.costs.if_copied == @usage().live_bytes - (old self).usage().live_bytes
   }
 
-  // The adopter's group grows by the cost of the choice that was made.
   claim if is_valid_call {
-    @groups.bytes_of(@group_of(holder)) - (old @groups).bytes_of(ours)
-      == if result.choice == :copied { result.costs.if_copied } else { result.costs.if_fused }
-  }
-
-  // What's adopted is in the adopter's group, and no other part has changed.
-  claim if is_valid_call {
-    @is_valid()
-      and @has_kept(old self)
-      and @has_part(result.part)
-      and @group_of_part(result.part) == @group_of(holder)
-  }
-
-  claim if is_valid_call and result.choice == :fused {
-    @groups.has_joined(old @groups, holder.arena, part.extent.chunk())
-  }
-
-  claim if is_valid_call and result.choice == :copied {
-    ours != theirs and @has_copied(old self, holder, part.extent, result.part.extent)
+    growth = if result.choice == :copied { result.costs.if_copied } else { result.costs.if_fused }
+    @has_adopted(old self, holder, part, result.part, result.choice, growth)
   }
 
   if_fused = @fusing_cost(holder, part)
@@ -96,10 +77,40 @@ pub fn Arenas.adopt_unweighed(
 ) -> UnweighedAdoption {
   require @owns(holder), @is_live(part)
 
+  spec is_valid_call = (old self).can_adopt(holder, part)
+
+  claim if is_valid_call {
+    (result.choice == :copied) == ((old self).cost_to_fuse(holder, part) > limit)
+  }
+
+  // The growth is the cost that `adopt` would report for this choice.
+  claim if is_valid_call {
+    result.growth
+      == if result.choice == :copied {
+        (old self).cost_to_copy(holder, part)
+      } else {
+        (old self).cost_to_fuse(holder, part)
+      }
+  }
+
+  claim if is_valid_call {
+    @has_adopted(old self, holder, part, result.part, result.choice, result.growth)
+  }
+
+  claim if result.choice == :fused { result.part == part and identical(@chunks, old @chunks) }
+
+  // Fusing reads no link, so it can't visit any other part.
+  claim if result.choice == :fused { links.load never called }
+
   if_fused = @fusing_cost(holder, part)
   if if_fused > limit { return @adopt_by_copying(holder, part) }
 
   @groups.join(holder.arena, part.extent.chunk())
+  proof if is_valid_call {
+    bytes_are_capacities((old self).books(), part.extent.chunk())
+    parts_stay(old self, self)
+  }
+
   UnweighedAdoption { part, choice: :fused, growth: if_fused }
 }
 
@@ -389,6 +400,29 @@ spec fn Arenas.cost_to_fuse(self, holder: Holder, part: Part) -> Int {
 
 spec fn Arenas.cost_to_copy(self, holder: Holder, part: Part) -> Int {
   cost_of_copy(@chunks, @books().filling_of(holder.arena), part.extent)
+}
+
+// What both ways of adopting guarantee. The holder's group has grown by `growth` and has the
+// adopted part, and no other part has changed.
+spec fn Arenas.has_adopted(
+  self,
+  before: Arenas,
+  holder: Holder,
+  part: Part,
+  adopted: Part,
+  choice: Choice,
+  growth: Int,
+) -> Bool {
+  (ours, theirs) = (before.group_of(holder), before.group_of_part(part))
+  @is_valid()
+    and @has_kept(before)
+    and @has_part(adopted)
+    and @group_of_part(adopted) == @group_of(holder)
+    and @groups.bytes_of(@group_of(holder)) - before.groups.bytes_of(ours) == growth
+    and match choice {
+      :fused => @groups.has_joined(before.groups, holder.arena, part.extent.chunk())
+      :copied => ours != theirs and @has_copied(before, holder, part.extent, adopted.extent)
+    }
 }
 
 // The holder's group has gained a copy of `root` and all that it links to, for just the forecast

@@ -4,7 +4,7 @@
 // Session shows that this is no gap. It keeps all that one pool has returned, and it has a method
 // for each call that changes a pool or returns a part. Nothing else gets past a call's `require`,
 // as `pools_disown_each_other` shows.
-import ./arenas { Adoption, Arenas, Costs, Holder, Part, PartSize }
+import ./arenas { Adoption, Arenas, Costs, Holder, Part, PartSize, UnweighedAdoption }
 
 pub unique type Session {
   pool: Arenas,
@@ -135,9 +135,9 @@ pub fn Session.child(edit self, parent: Size, index: Int) {
 }
 
 // What a caller sees by asking before and after an adoption.
-pub data Seen { weighed: Costs, adoption: Adoption, growth: Int }
+pub data Seen<Report> { weighed: Costs, adoption: Report, growth: Int }
 
-pub fn Session.adopt(edit self, holder: Size, part: Size, limit: Size) -> Seen {
+pub fn Session.adopt(edit self, holder: Size, part: Size, limit: Size) -> Seen<Adoption> {
   require holder < @holders.size
 
   claim @parts == old @parts + [result.adoption.part] and @pool.has_part(result.adoption.part)
@@ -157,6 +157,45 @@ pub fn Session.adopt(edit self, holder: Size, part: Size, limit: Size) -> Seen {
   before = @pool.retained_bytes(@holders[holder])
   weighed = @pool.weigh(@holders[holder], @parts[part])
   adoption = @pool.adopt(@holders[holder], @parts[part], limit)
+  proof if adoption.choice == :fused {
+    arenas.joining_keeps_count(
+      old @pool,
+      @pool,
+      @holders,
+      arenas.arena_of(@holders[holder]),
+      arenas.extent_of(@parts[part]).chunk(),
+    )
+  }
+
+  @parts.push(adoption.part)
+  Seen { weighed, adoption, growth: @pool.retained_bytes(@holders[holder]) - before }
+}
+
+pub fn Session.adopt_unweighed(
+  edit self,
+  holder: Size,
+  part: Size,
+  limit: Size,
+) -> Seen<UnweighedAdoption> {
+  require holder < @holders.size
+
+  claim @parts == old @parts + [result.adoption.part] and @pool.has_part(result.adoption.part)
+  claim @pool.group_of_part(result.adoption.part) == @pool.group_of(@holders[holder])
+  claim (result.adoption.choice == :copied) == (result.weighed.if_fused > limit)
+  claim result.adoption.growth == result.growth
+  claim result.growth
+    == if result.adoption.choice == :copied {
+      result.weighed.if_copied
+    } else {
+      result.weighed.if_fused
+    }
+
+  // Fusing never leaves the caller retaining more than it allowed.
+  claim if result.adoption.choice == :fused { result.growth <= limit }
+
+  before = @pool.retained_bytes(@holders[holder])
+  weighed = @pool.weigh(@holders[holder], @parts[part])
+  adoption = @pool.adopt_unweighed(@holders[holder], @parts[part], limit)
   proof if adoption.choice == :fused {
     arenas.joining_keeps_count(
       old @pool,

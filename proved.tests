@@ -16,6 +16,7 @@ test "a session can make every call, and ends with nothing live" {
   expect seen.weighed == Costs { if_copied: 512, if_fused: 768 }
   expect seen.growth == if limit == 767 { 512 } else { 768 }
   session.child(2, 0)
+  expect session.adopt_unweighed(0, 1, limit).growth == if limit == 767 { 1024 } else { 0 }
   session.fuse(1, 2)
   session.release(1)
   session.release(1)
