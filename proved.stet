@@ -210,6 +210,26 @@ pub fn Session.adopt_unweighed(
   Seen { weighed, adoption, growth: @pool.retained_bytes(@holders[holder]) - before }
 }
 
+// From the same pool, both ways of adopting make the same choice, give the same part, and leave the
+// same pool.
+pub fn both_ways_agree(
+  edit pool: Arenas,
+  edit twin: Arenas,
+  holder: Holder,
+  part: Part,
+  limit: Size,
+) -> ProofOnly<Bool> {
+  proved require identical(pool, twin), pool.accepts(holder), pool.has_part(part)
+
+  claim result
+
+  weighed = pool.adopt(holder, part, limit)
+  unweighed = twin.adopt_unweighed(holder, part, limit)
+  proof_only(
+    weighed.choice == unweighed.choice and weighed.part == unweighed.part and pool.is_same_as(twin)
+  )
+}
+
 // `is_live` tells the two kinds of part apart.
 pub proof fn live_parts_are_known(session: Session) {
   claim every part in session.parts { session.pool.is_live(part) == session.pool.has_part(part) }

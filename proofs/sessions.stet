@@ -4,6 +4,11 @@ part of arenas
 
 internal spec fn id_of(pool: Arenas) -> Int { pool.id }
 
+// Only the walk's tables may differ, which hold nothing that a later walk reads.
+internal spec fn Arenas.is_same_as(self, other: Arenas) -> Bool {
+  identical(self, Arenas { ..other, walk: @walk })
+}
+
 // Whether a part's chunk has returned. Its stamp is then never given out again.
 internal spec fn Arenas.has_expired(self, part: Part) -> Bool { @books().has_retired(part.stamp) }
 
