@@ -316,8 +316,6 @@ pub proof fn bytes_are_contents(pool: Arenas, part: Part) {
   require pool.is_valid(), pool.has_part(part)
 
   claim pool.is_live(part) and pool.bytes(part) == pool.contents(part).bytes
-
-  valid_parts(pool)
 }
 
 // Whether both parts are live and in one group, so that neither can outlast the other.

@@ -165,10 +165,6 @@ pub proof fn draft_passes(draft: Draft, search: Search, memory: Chunks, root: Ex
 
   draft_goes_on(draft, search, memory, root)
   pending_steps(search, memory, root, draft.copies, child)
-  after = draft.skip().redirect(search.next_link(), target)
-  prove every number, contents in after.contents {
-    contents == search.step(memory).contents_so_far(memory, draft.copies, number)
-  }
 }
 
 // The link leads to a part that hasn't been met.
@@ -198,9 +194,6 @@ pub proof fn draft_grows(
   } by {
     contents_step(search, memory, root, draft.copies, [placed], number)
   }
-
-  prove layout.contents(memory, child)
-    == next.contents_so_far(memory, grown.copies, draft.contents.size)
 }
 
 pub proof fn draft_ends(draft: Draft, search: Search, memory: Chunks, root: Extent) {

@@ -218,7 +218,6 @@ proof fn overwriting_spares_others(before: Books, now: Books, part: Extent, from
     }
   }
 
-  writing_keeps_books(before, now, part.chunk())
   layout.rest_is_spared(
     before.chunks.chunk(part.chunk()).bytes,
     now.chunks.chunk(part.chunk()).bytes,
