@@ -1,6 +1,6 @@
 # arenas
 
-Bump arenas whose lifetimes can be joined, so that messages can adopt each other's parts without copying. Fused arenas form a group, whose chunks all return when its last holder lets go. Adoption fuses if that's cheap enough, copies if it isn't, and reports what each would retain.
+Bump arenas whose lifetimes can be joined, so that messages can adopt each other's parts without copying. Fused arenas form a group, whose chunks all return when its last holder lets go. Adoption fuses if that's cheap enough, copies if it isn't, and can report what each would retain.
 
 Add it to a program with `stet add PATH_TO_THIS_FOLDER local/arenas`, and put `may use Random` below its entry in package.stet. That's only for drawing each pool's id.
 
@@ -47,15 +47,25 @@ An `Arenas` is the pool that owns all the memory. A `Holder` keeps an arena aliv
 | `bytes(part)` | Returns a part's bytes, to read or to change in place. |
 | `link(parent, index, child)`, `unlink(parent, index)`, `child(parent, index)` | Set, empty and follow a link. Both ends have to be in one group. |
 | `fuse(a, b)` | Joins two holders' groups for good. |
-| `adopt(holder, part, limit)` | Brings a part and all that it links to into the holder's group. It fuses if that retains at most `limit` extra bytes, and otherwise copies. |
+| `adopt(holder, part, limit)` | Brings a part and all that it links to into the holder's group. It fuses if that retains at most `limit` extra bytes, and otherwise copies. Returns the `part`, the `choice` and both `costs`. |
+| `adopt_unweighed(holder, part, limit)` | Does the same, but returns the `part`, the `choice` and just that choice's cost, as `growth`. |
 | `weigh(holder, part)` | Returns the costs that `adopt` would report, and changes nothing. |
 | `is_live(part)`, `can_link(a, b)`, `are_fused(a, b)`, `holder_count(holder)`, `owns(holder)` | Answer questions about lifetimes. |
 | `retained_bytes(holder)`, `usage()` | Count the chunks of one group, and of the whole pool. |
 
 A cost is how much the adopter's `retained_bytes` grows. For fusing, that's every chunk of the part's group. For copying, it's the new chunks that the copy needs, so it's 0 if the copy fits in the current one.
 
+**Use `adopt_unweighed` unless you need the cost of the choice that wasn't made.** It fuses about as quickly as `fuse`, however much the part links to, and copies as quickly as `adopt`. Use `adopt` when you want both costs, say to tune a limit. To work out the cost of a copy, it visits all that the part links to, even when it fuses.
+
 - **Use `adoption.part` afterward.** If it's a copy, the original still ends with its own group, and a change to one doesn't show in the other.
-- **The limit is for one call, at that moment.** Adoptions add up, and a fused arena can go on growing. Fusing also lets the source's holders keep the adopter alive.
+- **The limit is for one call, at that moment.** Adoptions add up, and a fused arena can go on growing.
+- **Adopt from a long-lived arena with a limit of 0,** which always copies from another group. The limit counts only what the adopter newly keeps alive, but fusing also lets the source's holders keep the adopter alive. Say that a template arena has only the 6 bytes "header". An arena with one part of 100,000,000 bytes adopts the header, and is then released:
+
+  | Limit | Choice | The adopter grows by | The template's holder then retains |
+  |-:|-|-:|-:|
+  | 4,096 | fused | 256 | 100,000,512 |
+  | 0 | copied | 0 | 256 |
+
 - **Use holders and parts only with the pool that made them.** Another pool panics, except that its `is_live`, `can_link` and `owns` return false.
 - **A holder has to be released on every path.** So catch a decoder's failure, release its arena, and then fail.
 
@@ -70,8 +80,9 @@ A cost is how much the adopter's `retained_bytes` grows. For fusing, that's ever
 - **Your bytes.** A part is live while its group has a holder, and only `bytes`, `link` and `unlink` on that same part change it. That covers what `store` and the quick copy write past the bump pointer, even when the copy gives up. A link never leads out of its group.
 - **Nobody else's.** A new part has just the bytes that you gave, or zeros, and empty links. Once `is_live` is false for a part, it stays false.
 - **Other pools.** `owns` is false for another pool's holder, and `is_live` for another pool's part.
-- **Costs.** `adopt` reports the same costs as `weigh`. The cost of fusing is the capacity of the part's group, or 0 if the adopter is in it. The cost of a copy is the chunks that it takes to place each part that's reached, breadth first. The adopter's `retained_bytes` grows by the cost of the choice that was made.
-- **The limit.** Adoption copies exactly when the cost of fusing is over the limit.
+- **Costs.** `adopt` reports the same costs as `weigh`. The cost of fusing is the capacity of the part's group, or 0 if the adopter is in it. The cost of a copy is the chunks that it takes to place each part that's reached, breadth first. The adopter's `retained_bytes` grows by the cost of the choice that was made, and that's the `growth` that `adopt_unweighed` returns.
+- **The limit.** Either way of adopting copies exactly when the cost of fusing is over the limit.
+- **The two ways agree.** From the same pool, `adopt` and `adopt_unweighed` make the same choice, give the same part, and leave the same pool, apart from the scratch tables of a search. When `adopt_unweighed` fuses, it reads no link.
 - **Copies.** Each part that's reached gets one copy, in the adopter's group, with the same bytes. It shares no memory with any other part. The copies link to each other as their originals do, including shared children and cycles.
 
 proved.stet states the rules for a sequence of calls, and each call has its own claims. proofs/ has the reasons, starting with the plain search in search.stet that the forecast and both ways of copying are proved to follow.
@@ -79,6 +90,7 @@ proved.stet states the rules for a sequence of calls, and each call has its own 
 **Where the proofs stop:**
 - They're about calls that return. That a valid call ends, and doesn't panic, is only tested.
 - Two pools with the same id can mistake each other's holders and parts for their own. For a pair from `Arenas()`, the chance of that is 1 in 2^63.
+- They say nothing about time. That `adopt_unweighed` fuses a large message as quickly as a small one is measured, and the tests would run out of time if it visited the parts.
 - They count chunks' capacities, and not the memory that the process really has. Leftover bytes aren't erased, and are only kept out of every part.
 
 **Checked on every call,** with a panic: a holder or a part is the pool's own, a part isn't used after its chunk has returned, a link's index is in range, and a link doesn't join two groups. So is that no chunk returns twice, though that's also proved.
@@ -87,17 +99,20 @@ proved.stet states the rules for a sequence of calls, and each call has its own 
 
 ## Speed
 
-Fusing takes nearly constant time, amortized, and allocating is a bump. The last release visits each of the group's chunks. `adopt` and `weigh` report the cost of a copy, so they visit each part that's reached, even to fuse, unless the part's whole group would fit in the adopter's current chunk. So a chain of messages that each adopt the one before takes quadratic time. If you don't need that cost, call `fuse`.
+Fusing takes nearly constant time, amortized, and allocating is a bump. The last release visits each of the group's chunks. `adopt` and `weigh` report the cost of a copy, so they visit each part that's reached, even to fuse, unless the part's whole group would fit in the adopter's current chunk. So a chain of messages that each adopt the one before takes quadratic time. With `adopt_unweighed`, it takes linear time: under half a second for a million messages.
 
 bench/gateway.stet is a message gateway's traffic. It decodes 2 million messages of 10 to 200 parts, and batches adopt, read and release them. That takes about 9 s on one core, and 37 MB, of which 34 MB are chunks. Run it with `stet build bench/gateway.stet -o tmp/gateway && tmp/gateway 2000000 late`.
 
-These are rough times on one core, from `stet build bench/main.stet -o tmp/bench && tmp/bench 1000000`.
+These are rough times on one core, each the best of nine runs of `stet build bench/main.stet -o tmp/bench && tmp/bench 1000000`.
 
 | Operation | Time |
 |-|-:|
-| Store and read a 20-byte field, in messages of 50 | 6 ns |
-| The same with a List for each field, and no arena | 5 ns |
-| Open and release an arena | 15 ns |
-| Fuse two of a million arenas, in order / at random | 10 / 75 ns |
-| Adopt a message of 15 parts by fusing / copying, for each part | 4 / 28 ns |
-| Adopt a message of a million parts by fusing / copying, for each part | 80 / 105 ns |
+| Store and read a 20-byte field, in messages of 50 | 7 ns |
+| The same with a List for each field, and no arena | 6 ns |
+| Open and release an arena | 20 ns |
+| Fuse two of a million arenas, in order / at random | 40 / 220 ns |
+| `adopt` a message of 15 parts by fusing / copying, for each part | 6 / 45 ns |
+| `adopt` a message of a million parts by fusing / copying, for each part | 155 / 255 ns |
+| `adopt_unweighed` a message of 1 / a million parts by fusing, for the whole message | 120 / 90 ns |
+| The same, if it's in the adopter's own group | 17 / 21 ns |
+| `adopt_unweighed` a message of 15 / a million parts by copying, for each part | 50 / 205 ns |
