@@ -82,7 +82,7 @@ A cost is how much the adopter's `retained_bytes` grows. For fusing, that's ever
 - **Other pools.** `owns` is false for another pool's holder, and `is_live` for another pool's part.
 - **Costs.** `adopt` reports the same costs as `weigh`. The cost of fusing is the capacity of the part's group, or 0 if the adopter is in it. The cost of a copy is the chunks that it takes to place each part that's reached, breadth first. The adopter's `retained_bytes` grows by the cost of the choice that was made, and that's the `growth` that `adopt_unweighed` returns.
 - **The limit.** Either way of adopting copies exactly when the cost of fusing is over the limit.
-- **The two ways agree.** From the same pool, `adopt` and `adopt_unweighed` make the same choice, give the same part, and leave the same pool, apart from the scratch tables of a search. When `adopt_unweighed` fuses, it reads no link.
+- **The two ways agree.** From the same pool, `adopt` and `adopt_unweighed` make the same choice, give the same part, and leave the same pool, apart from the scratch tables of a search. When `adopt_unweighed` fuses, it never calls `links.load`, which is how the package follows a link.
 - **Copies.** Each part that's reached gets one copy, in the adopter's group, with the same bytes. It shares no memory with any other part. The copies link to each other as their originals do, including shared children and cycles.
 
 proved.stet states the rules for a sequence of calls, and each call has its own claims. proofs/ has the reasons, starting with the plain search in search.stet that the forecast and both ways of copying are proved to follow.
