@@ -7,24 +7,37 @@ None.
 1. My bytes stay as I wrote them for as long as anyone holds their arena, or one that's fused with it.
 2. A group's chunks return exactly once, when its last holder releases it.
 3. Fusing arenas that are already joined changes nothing.
-4. Whichever way I adopt, it copies exactly when fusing would retain more extra bytes than my limit. The bytes that it reports for its choice are the bytes that I then newly retain.
+4. Whichever way I adopt from another group, it fuses exactly when that retains no more extra bytes than my limit, the source has no budget, and the two together are within any mark that I have. Otherwise it copies. The bytes that it reports for its choice are the bytes that I then newly retain.
 5. Whichever way I adopt, what I get is whole, and outlives the arena that it came from.
 6. I never see another message's bytes, whether through a part whose chunk has returned or in a new part.
 7. A pool never acts on another pool's holder or part.
 8. When `adopt_unweighed` fuses, it takes no longer for a large message than for a small one.
+9. A group with a budget never retains more than its ceiling, whichever holder makes whichever call.
+10. A call is refused only as the rules below say, and then all goes on as if I hadn't made it. It takes no chunk, uses no room in one, leaves no half-made copy, and joins nothing.
 
 ## Other rules
-"Adoption" means both `adopt` and `adopt_unweighed`.
+"Adoption" means both `adopt` and `adopt_unweighed`. A rule about a call is about its `try_` form too.
 
 - `adopt_unweighed` refuses what `adopt` refuses, makes the same choice, gives the same part, and leaves the pool as `adopt` would. When it copies, it's no slower.
 - The extra bytes are all the chunks of the part's group. The cost of a copy isn't subtracted.
-- Within the limit, adoption fuses, even if a copy would retain less. Past it, adoption copies, even if the copy retains more.
+- Where rule 4 allows it, adoption fuses, even if a copy would retain less. Elsewhere it copies, even if the copy retains more.
 - The limit counts only what the adopter newly keeps alive, and not what the source's holders do. The pool can't know which group will last longer, and a large batch has to be able to fuse with a small message.
 - An arena starts with a chunk of 256 bytes, so a limit below that always copies from another group. Its later chunks at least double, up to 64 KiB.
 - A part of over 16 KiB that doesn't fit in the current chunk gets one of exactly its size. Each link takes 16 bytes, and parts aren't padded.
 - Only a chunk whose size is a power of two from 256 bytes to 64 KiB is kept for reuse. Any other is freed when it returns.
 - Byte counts are of chunks' capacities. They leave out the pool's own tables, which take about 80 bytes a chunk and stay as large as their peak, and up to about 110 KB that adoption keeps for its searches.
 - Adopting a part of the adopter's own group changes nothing, and is reported as fused at a cost of 0.
-- A limit is from 0 to 2^56. Any other, such as `Int.max_value()`, is a panic.
+- A limit, a ceiling or a mark is from 0 to 2^56. Any other, such as `Int.max_value()`, is a panic.
 - Two parts with no bytes and no links may be equal, though they were made separately.
-- Running out of memory is a panic, so check a size from outside input before allocating it.
+- Running out of memory is a panic, even within a budget. So give a group a ceiling that the machine can meet before allocating a size from outside input.
+
+### Budgets
+- A new arena has no budget. A budget belongs to the whole group, and lasts until it's replaced or removed, or the last holder lets go. Removing one that isn't there does nothing.
+- The mark is the ceiling unless it's given, even if the budget that's replaced had a lower one.
+- Setting a budget is refused if the ceiling is below what the group retains, or the mark is above the ceiling. If both are so, the refusal names the mark.
+- Allocating and storing are refused if the chunk that they'd take would put the group over its ceiling. Reaching it exactly is fine. A budget never makes a chunk smaller.
+- `try_allocate` can refuse any size up to `Int.max_value()`. A negative size is a panic, and so is one of 2^47 or more that no budget refuses.
+- Fusing gives the joined group the lower ceiling and the lower mark, or the one budget that there is. It's refused if together they'd be over that ceiling. The mark doesn't stop it, and a joined pair is never refused.
+- A copy that would put the adopter over its ceiling is refused, even if fusing would have fitted. Adopting within one's own group is never refused.
+- The costs that adoption and `weigh` report ignore budgets.
+- `set_budget` and the `try_` calls report a refusal as a failure that can be caught. The plain calls panic there, with a message that names the budget. Misuse panics in every form.
