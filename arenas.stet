@@ -12,6 +12,7 @@ pub module
 part adoption, proofs/books, proofs/copies, proofs/costs, proofs/parts, proofs/sessions
 
 import clock
+import ./budgets
 import ./chunks { ChunkId, Chunks, Stamp }
 import ./groups { Groups }
 import ./growth
@@ -24,6 +25,8 @@ import ./walk { Progress, Slot, Walk }
 
 pub const default_spare_limit = 4 << 20
 
+pub type Budget = budgets.Budget
+pub type BadBudget = budgets.BadBudget
 pub type Usage = chunks.Usage
 pub type PartSize = links.PartSize
 
@@ -420,6 +423,32 @@ pub fn Arenas.holder_count(self, holder: Holder) -> Int {
 }
 
 pub fn Arenas.usage(self) -> Usage { @chunks.usage }
+
+// The budget of a holder's group, if it has one.
+pub fn Arenas.budget(self, holder: Holder) -> Budget? {
+  require @owns(holder)
+
+  @groups.budget(holder.arena)
+}
+
+// Gives a holder's whole group a budget, in place of any that it had. The group may then retain up
+// to `ceiling` bytes, and adoption only fuses up to `mark`, which is the ceiling by default.
+pub fn Arenas.set_budget(edit self, holder: Holder, ceiling: Size, mark: Size? = none)
+    fails BadBudget {
+  require @owns(holder)
+
+  chosen_mark = mark else ceiling
+  if chosen_mark > ceiling { fail :mark_above_ceiling }
+  if ceiling < @groups.bytes(holder.arena) { fail :ceiling_below_retained }
+  @groups.set_budget(holder.arena, Budget { ceiling, mark: chosen_mark })
+}
+
+// Leaves a holder's group with no budget, whether or not it had one.
+pub fn Arenas.remove_budget(edit self, holder: Holder) {
+  require @owns(holder)
+
+  @groups.set_budget(holder.arena, none)
+}
 
 // The claims above are written in these terms.
 

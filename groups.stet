@@ -4,6 +4,7 @@
 
 part proofs/groups
 
+import ./budgets { Budget }
 import ./chunks { ChunkId }
 
 // Every search and every release goes through these, so they're kept small enough to stay in the
@@ -16,11 +17,14 @@ type Node {
 }
 
 // These are only kept up to date for a leader. No path to it has more than `rank` links.
-type Totals { rank: u8, holders: Int, bytes: Int }
+type Totals { rank: u8, has_budget: Bool = false, holders: Int, bytes: Int }
 
 pub type Groups {
   nodes: List<Node> = [],
   totals: List<Totals> = [],
+  // The budget of each leader that `has_budget`. They're apart from the totals, and only reach as
+  // far as they've been needed, so that a group without one has no more memory to go through.
+  budgets: List<Budget> = [],
   // What the links and the totals stand for. `is_valid` says that they agree with it.
   members: ProofOnly<List<Membership>> = proof_only([]),
 }
@@ -111,6 +115,22 @@ pub fn Groups.are_joined(self, a: ChunkId, b: ChunkId) -> Bool { @leader(a) == @
 pub fn Groups.bytes(self, member: ChunkId) -> Int { @totals[@leader(member)].bytes }
 
 pub fn Groups.holders(self, member: ChunkId) -> Int { @totals[@leader(member)].holders }
+
+pub fn Groups.budget(self, member: ChunkId) -> Budget? { @budget_at(@leader(member)) }
+
+inline fn Groups.budget_at(self, leader: ChunkId) -> Budget? {
+  if @totals[leader].has_budget { @budgets[leader] } else { none }
+}
+
+// Replaces a group's budget, or removes it.
+pub fn Groups.set_budget(edit self, member: ChunkId, budget: Budget?) {
+  leader = @find(member)
+  @totals[leader].has_budget = budget is not none
+  if budget is some(given) {
+    @budgets.grow_to(Int(leader) + 1, given)
+    @budgets[leader] = given
+  }
+}
 
 // Makes two groups into one. If they already are, it at most shortens paths.
 pub fn Groups.join(edit self, a: ChunkId, b: ChunkId) {

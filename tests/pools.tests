@@ -52,6 +52,9 @@ type Argument =
   | store
   | retained_bytes
   | holder_count
+  | budget
+  | set_budget
+  | remove_budget
   | read_bytes
   | write_bytes
   | link_parent
@@ -98,6 +101,9 @@ fn call(edit pool: Arenas, argument: Argument, own: Message, take tried: Message
     :store => _ = pool.store(arena, "more")
     :retained_bytes => _ = pool.retained_bytes(arena)
     :holder_count => _ = pool.holder_count(arena)
+    :budget => _ = pool.budget(arena)
+    :set_budget => pool.set_budget(arena, 4096) catch e { panic("{e}") }
+    :remove_budget => pool.remove_budget(arena)
     :read_bytes => _ = pool.bytes(root)[0]
     :write_bytes => pool.bytes(root).fill(0)
     :link_parent => pool.link(root, 0, own.root)
