@@ -58,7 +58,7 @@ pub fn Arenas.adopt(edit self, holder: Holder, part: Part, limit: Size) -> Adopt
     if_copied = copying_cost(@chunks, @filling[holder.arena], part.extent, edit @walk)
   }
 
-  @groups.join(holder.arena, part.extent.chunk())
+  @groups.join(holder.arena, part.extent.chunk()) catch e { budgets.stop(e) }
   proof if is_valid_call {
     bytes_are_capacities((old self).books(), part.extent.chunk())
     parts_stay(old self, self)
@@ -105,7 +105,7 @@ pub fn Arenas.adopt_unweighed(
   if_fused = @fusing_cost(holder, part)
   if if_fused > limit { return @adopt_by_copying(holder, part) }
 
-  @groups.join(holder.arena, part.extent.chunk())
+  @groups.join(holder.arena, part.extent.chunk()) catch e { budgets.stop(e) }
   proof if is_valid_call {
     bytes_are_capacities((old self).books(), part.extent.chunk())
     parts_stay(old self, self)

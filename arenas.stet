@@ -27,6 +27,7 @@ pub const default_spare_limit = 4 << 20
 
 pub type Budget = budgets.Budget
 pub type BadBudget = budgets.BadBudget
+pub type OverBudget = budgets.OverBudget
 pub type Usage = chunks.Usage
 pub type PartSize = links.PartSize
 
@@ -177,7 +178,8 @@ pub fn Arenas.release(edit self, take holder: Holder) {
 }
 
 // Joins two arenas' groups for good, so that all of their chunks last until every holder of either
-// has let go. It copies nothing, and changes nothing if they're already joined.
+// has let go. It copies nothing, and changes nothing if they're already joined. The joined group
+// has the lower ceiling and the lower mark, and this panics if it would be over that ceiling.
 pub fn Arenas.fuse(edit self, a: Holder, b: Holder) {
   require @owns(a), @owns(b)
 
@@ -193,8 +195,15 @@ pub fn Arenas.fuse(edit self, a: Holder, b: Holder) {
     @groups.is_same_as(old @groups)
   }
 
+  @try_fuse(a, b) catch e { budgets.stop(e) }
+}
+
+// Fuses as `fuse` does, but fails where the budget refuses, and then joins nothing.
+pub inline fn Arenas.try_fuse(edit self, a: Holder, b: Holder) fails OverBudget {
+  require @owns(a), @owns(b)
+
   @groups.join(a.arena, b.arena)
-  proof if is_valid_call {
+  proof if (old self).accepts(a) and (old self).accepts(b) {
     nothing_is_appended((old self).books())
     parts_stay(old self, self)
   }

@@ -7,6 +7,32 @@ pub data Budget {
   mark: Size,
 } where mark <= ceiling
 
+// Fails unless a group with this budget may grow from `retained` by `added` bytes.
+pub inline fn check_growth(budget: Budget?, retained: Int, added: Int) fails OverBudget {
+  if budget is some(given) and added > given.ceiling - retained {
+    fail OverBudget { ceiling: given.ceiling }
+  }
+}
+
+// The budget that two groups have once they're fused.
+pub fn joined(a: Budget?, b: Budget?) -> Budget? {
+  first = a else return b
+  second = b else return a
+  Budget { ceiling: min(first.ceiling, second.ceiling), mark: min(first.mark, second.mark) }
+}
+
+// A call was refused, and changed nothing, because it would have put a group over this ceiling.
+pub data OverBudget { ceiling: Size }
+
+pub OverBudget is Shown {
+  fn text(self) -> LogLine { "the group would be over its budget of {@ceiling} bytes" }
+}
+
+// What a plain call does where its `try_` form fails.
+pub fn stop(refusal: OverBudget) -> never {
+  panic("the group would be over its budget, whose ceiling is {refusal.ceiling} bytes")
+}
+
 // Why a budget can't be set.
 pub type BadBudget = mark_above_ceiling | ceiling_below_retained
 

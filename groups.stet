@@ -4,7 +4,7 @@
 
 part proofs/groups
 
-import ./budgets { Budget }
+import ./budgets { Budget, OverBudget }
 import ./chunks { ChunkId }
 
 // Every search and every release goes through these, so they're kept small enough to stay in the
@@ -132,8 +132,9 @@ pub fn Groups.set_budget(edit self, member: ChunkId, budget: Budget?) {
   }
 }
 
-// Makes two groups into one. If they already are, it at most shortens paths.
-pub fn Groups.join(edit self, a: ChunkId, b: ChunkId) {
+// Makes two groups into one. If they already are, it at most shortens paths, and so it does if
+// their budgets refuse.
+pub fn Groups.join(edit self, a: ChunkId, b: ChunkId) fails OverBudget {
   spec is_valid_call = (old self).is_valid() and (old self).has(a) and (old self).has(b)
 
   claim if is_valid_call { @is_valid() and @has_joined(old self, a, b) }
@@ -141,6 +142,7 @@ pub fn Groups.join(edit self, a: ChunkId, b: ChunkId) {
   var leader = @find(a), follower = @find(b)
   if leader == follower { return }
   if @totals[leader].rank < @totals[follower].rank { swap(edit leader, edit follower) }
+  if @totals[leader].has_budget or @totals[follower].has_budget { @join_budgets(leader, follower) }
 
   spec before = self
   @nodes[follower].parent = leader
@@ -152,6 +154,12 @@ pub fn Groups.join(edit self, a: ChunkId, b: ChunkId) {
   kept.bytes += absorbed.bytes
   @members = proof_only(after_join(@members, leader, follower))
   proof if is_valid_call { join_is_valid(before, self, leader, follower) }
+}
+
+fn Groups.join_budgets(edit self, leader: ChunkId, follower: ChunkId) fails OverBudget {
+  budget = budgets.joined(@budget_at(leader), @budget_at(follower))
+  budgets.check_growth(budget, @totals[leader].bytes, added: @totals[follower].bytes)
+  @set_budget(leader, budget)
 }
 
 pub fn Groups.hold(edit self, member: ChunkId) {

@@ -53,3 +53,9 @@ expect_stopped read_from_another_pool "$unmet" \
   'var other = Arenas(); c = other.open(); _ = pool.bytes(other.store(c, "x"))[0]; other.release(c); pool.release(b)'
 expect_stopped release_to_another_pool "$unmet" \
   'var other = Arenas(); c = other.open(); pool.release(other.hold(c)); other.release(c); pool.release(b)'
+
+# A plain call panics where its `try_` form would fail. This leaves `a` no room for another chunk.
+full='pool.set_budget(a, 256) catch _ { panic("not set") }'
+over='over its budget'
+
+expect_stopped fuse_over_budget "$over" "$full; pool.fuse(a, b); pool.release(b)"

@@ -1,4 +1,10 @@
-import arenas { Arenas, Budget }
+import arenas { Arenas, Budget, Holder, OverBudget }
+
+fn open_with_budget(edit pool: Arenas, ceiling: Size, mark: Size? = none) -> Holder {
+  arena = pool.open()
+  expect pool.set_budget(arena, ceiling, mark) succeeds
+  arena
+}
 
 test "any holder can set, replace, remove and read its group's budget" {
   var pool = Arenas()
@@ -36,4 +42,50 @@ test "a budget ends with its group, and is no other group's" {
   expect pool.budget(earlier) is none and pool.budget(later) is none
   pool.release(earlier)
   pool.release(later)
+}
+
+test "fusing keeps the lower ceiling and the lower mark, and is refused over that ceiling" {
+  var pool = Arenas()
+  a = open_with_budget(edit pool, 2000, mark: 300)
+  b = pool.open()
+  part = pool.allocate(b, 1000)
+  expect pool.retained_bytes(b) == 1280
+  expect pool.set_budget(b, 1536) succeeds
+
+  joined = Budget { ceiling: 1536, mark: 300 }
+  is_a_first = each(true, false)
+  for _ in 0..2 {
+    if is_a_first {
+      expect pool.try_fuse(a, b) succeeds
+    } else {
+      expect pool.try_fuse(b, a) succeeds
+    }
+
+    expect pool.budget(a) == joined and pool.budget(b) == joined
+    expect pool.retained_bytes(a) == 1536 and pool.holder_count(a) == 2
+  }
+
+  c = pool.open()
+  expect pool.try_fuse(a, c) fails OverBudget { ceiling: 1536 }
+  expect pool.try_fuse(c, a) fails OverBudget { ceiling: 1536 }
+  expect not pool.are_fused(a, c) and pool.budget(c) is none and pool.retained_bytes(c) == 256
+
+  pool.release(b)
+  expect pool.budget(a) == joined and pool.is_live(part)
+  pool.release(a)
+  var next: List<Holder> = [pool.open(), pool.open(), pool.open()]
+  expect next.all(holder => pool.budget(holder) is none)
+  for holder in take next { pool.release(holder) }
+  pool.release(c)
+}
+
+test "fusing keeps the one budget that there is, whichever group leads" {
+  var pool = Arenas()
+  bounded = open_with_budget(edit pool, 1024, mark: 0)
+  free = pool.open()
+  _ = pool.allocate(if each(true, false) { bounded } else { free }, 512)
+  if each(true, false) { pool.fuse(bounded, free) } else { pool.fuse(free, bounded) }
+  expect pool.budget(free) == Budget { ceiling: 1024, mark: 0 }
+  pool.release(bounded)
+  pool.release(free)
 }

@@ -46,6 +46,8 @@ type Argument =
   | release
   | fuse_first
   | fuse_second
+  | try_fuse_first
+  | try_fuse_second
   | are_fused_first
   | are_fused_second
   | allocate
@@ -95,6 +97,8 @@ fn call(edit pool: Arenas, argument: Argument, own: Message, take tried: Message
     }
     :fuse_first => pool.fuse(arena, own.arena)
     :fuse_second => pool.fuse(own.arena, arena)
+    :try_fuse_first => pool.try_fuse(arena, own.arena) catch e { panic("{e}") }
+    :try_fuse_second => pool.try_fuse(own.arena, arena) catch e { panic("{e}") }
     :are_fused_first => _ = pool.are_fused(arena, own.arena)
     :are_fused_second => _ = pool.are_fused(own.arena, arena)
     :allocate => _ = pool.allocate(arena, 1)
