@@ -8,7 +8,7 @@ pub data Budget {
 } where mark <= ceiling
 
 // Fails unless a group with this budget may grow from `retained` by `added` bytes.
-pub inline fn check_growth(budget: Budget?, retained: Int, added: Int) fails OverBudget {
+pub inline fn check_growth(budget: Budget?, retained: Int, added: i128) fails OverBudget {
   if budget is some(given) and added > given.ceiling - retained {
     fail OverBudget { ceiling: given.ceiling }
   }

@@ -122,6 +122,12 @@ inline fn Groups.budget_at(self, leader: ChunkId) -> Budget? {
   if @totals[leader].has_budget { @budgets[leader] } else { none }
 }
 
+// Fails unless a group's budget lets it grow by `added` bytes.
+pub inline fn Groups.check_growth(self, member: ChunkId, added: i128) fails OverBudget {
+  leader = @leader(member)
+  budgets.check_growth(@budget_at(leader), @totals[leader].bytes, added)
+}
+
 // Replaces a group's budget, or removes it.
 pub fn Groups.set_budget(edit self, member: ChunkId, budget: Budget?) {
   leader = @find(member)

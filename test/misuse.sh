@@ -46,6 +46,8 @@ expect_stopped link_after_release "$unmet" 'pool.release(b); pool.link(parent, 0
 expect_stopped link_out_of_range "$unmet" 'pool.link(parent, 1, parent); pool.release(b)'
 expect_stopped unlink_out_of_range "$unmet" 'pool.unlink(parent, 1); pool.release(b)'
 expect_stopped child_out_of_range "$unmet" '_ = pool.child(parent, 1); pool.release(b)'
+expect_stopped negative_size "$unmet" '_ = pool.try_allocate(a, child.size() - 6) catch _ {}; pool.release(b)'
+expect_stopped impossible_size 'no machine' '_ = pool.try_allocate(a, 1 << 47) catch _ {}; pool.release(b)'
 expect_stopped weigh_after_release "$unmet" 'pool.release(b); _ = pool.weigh(a, child)'
 expect_stopped read_after_reuse "$unmet" \
   'pool.release(b); c = pool.open(); _ = pool.store(c, "other"); _ = pool.bytes(child)[0]; pool.release(c)'
@@ -59,3 +61,5 @@ full='pool.set_budget(a, 256) catch _ { panic("not set") }'
 over='over its budget'
 
 expect_stopped fuse_over_budget "$over" "$full; pool.fuse(a, b); pool.release(b)"
+expect_stopped allocate_over_budget "$over" "$full; _ = pool.allocate(a, 0, 15); pool.release(b)"
+expect_stopped store_over_budget "$over" "$full; _ = pool.store(a, [0; 235]); pool.release(b)"

@@ -89,3 +89,47 @@ test "fusing keeps the one budget that there is, whichever group leads" {
   pool.release(bounded)
   pool.release(free)
 }
+
+test "allocating and storing may reach the ceiling, and are refused past it" {
+  var pool = Arenas()
+  arena = open_with_budget(edit pool, 768)
+  expect pool.budget(arena)?.mark == 768
+  for _ in 0..2 { expect pool.try_store(arena, [7; 200]) succeeds }
+  expect pool.retained_bytes(arena) == 768
+
+  full = pool.usage()
+  expect pool.try_allocate(arena, 313) fails OverBudget { ceiling: 768 }
+  expect pool.try_store(arena, [7; 313]) fails OverBudget { ceiling: 768 }
+  expect pool.try_allocate(arena, 1 << 40) fails OverBudget { ceiling: 768 }
+  expect pool.try_allocate(arena, 312) succeeds
+  expect pool.try_allocate(arena, 0, link_count: 1) fails OverBudget { ceiling: 768 }
+  expect pool.try_store(arena, "", link_count: 1) fails OverBudget { ceiling: 768 }
+  expect pool.try_allocate(arena, 0) succeeds
+  expect pool.try_store(arena, "") succeeds
+  expect pool.usage() == full
+
+  expect pool.set_budget(arena, 767) fails :ceiling_below_retained
+  expect pool.set_budget(arena, 800, mark: 801) fails :mark_above_ceiling
+  expect pool.budget(arena) == Budget { ceiling: 768, mark: 768 }
+
+  pool.remove_budget(arena)
+  expect pool.try_allocate(arena, 0, link_count: 1) succeeds
+  expect pool.retained_bytes(arena) == 1792
+  pool.release(arena)
+}
+
+test "a size that no part could have is refused like any other" {
+  var pool = Arenas()
+  (ceiling, size) = each(
+    (768, (1 << 47) - 1),
+    (768, 1 << 47),
+    ((1 << 47) + 255, 1 << 47),
+    (1 << 56, 1 << 56),
+    (1 << 56, Int.max_value()),
+  )
+
+  arena = open_with_budget(edit pool, ceiling)
+  expect pool.try_allocate(arena, size, each(0, u32.max_value())) fails OverBudget { .. }
+  expect pool.retained_bytes(arena) == 256
+  pool.release(arena)
+}

@@ -51,7 +51,9 @@ type Argument =
   | are_fused_first
   | are_fused_second
   | allocate
+  | try_allocate
   | store
+  | try_store
   | retained_bytes
   | holder_count
   | budget
@@ -102,7 +104,9 @@ fn call(edit pool: Arenas, argument: Argument, own: Message, take tried: Message
     :are_fused_first => _ = pool.are_fused(arena, own.arena)
     :are_fused_second => _ = pool.are_fused(own.arena, arena)
     :allocate => _ = pool.allocate(arena, 1)
+    :try_allocate => _ = pool.try_allocate(arena, 1) catch e { panic("{e}") }
     :store => _ = pool.store(arena, "more")
+    :try_store => _ = pool.try_store(arena, "more") catch e { panic("{e}") }
     :retained_bytes => _ = pool.retained_bytes(arena)
     :holder_count => _ = pool.holder_count(arena)
     :budget => _ = pool.budget(arena)
