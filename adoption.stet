@@ -21,7 +21,9 @@ pub data Adoption { part: Part, choice: Choice, costs: Costs }
 pub data UnweighedAdoption { part: Part, choice: Choice, growth: Int }
 
 // Makes a part, and all that it links to, last as long as the holder's group. It fuses the two
-// groups if that retains at most `limit` extra bytes, and otherwise copies.
+// groups if that retains at most `limit` extra bytes, the part's group has no budget, and the two
+// together are within any mark of the holder's. Otherwise it copies, and panics if the copy would
+// put the holder's group over its ceiling.
 pub fn Arenas.adopt(edit self, holder: Holder, part: Part, limit: Size) -> Adoption {
   require @owns(holder), @is_live(part)
 
@@ -46,19 +48,25 @@ pub fn Arenas.adopt(edit self, holder: Holder, part: Part, limit: Size) -> Adopt
     @has_adopted(old self, holder, part, result.part, result.choice, growth)
   }
 
+  @try_adopt(holder, part, limit) catch e { budgets.stop(e) }
+}
+
+// Adopts as `adopt` does, but fails where the budget refuses, and then changes nothing.
+pub inline fn Arenas.try_adopt(edit self, holder: Holder, part: Part, limit: Size) -> Adoption
+    fails OverBudget {
+  require @owns(holder), @is_live(part)
+
+  spec is_valid_call = (old self).can_adopt(holder, part)
+
   if_fused = @fusing_cost(holder, part)
-  if if_fused > limit {
+  if @must_copy(holder, part, if_fused, limit) {
     copied = @adopt_by_copying(holder, part)
     costs = Costs { if_copied: copied.growth, if_fused }
     return Adoption { part: copied.part, choice: :copied, costs }
   }
 
-  var if_copied = 0
-  if not @surely_fits(holder, part) {
-    if_copied = copying_cost(@chunks, @filling[holder.arena], part.extent, edit @walk)
-  }
-
-  @groups.join(holder.arena, part.extent.chunk()) catch e { budgets.stop(e) }
+  if_copied = @forecast_copy(holder, part)
+  @groups.join(holder.arena, part.extent.chunk())
   proof if is_valid_call {
     bytes_are_capacities((old self).books(), part.extent.chunk())
     parts_stay(old self, self)
@@ -102,10 +110,24 @@ pub fn Arenas.adopt_unweighed(
   // Fusing reads no link, so it can't visit any other part.
   claim if result.choice == :fused { links.load never called }
 
-  if_fused = @fusing_cost(holder, part)
-  if if_fused > limit { return @adopt_by_copying(holder, part) }
+  @try_adopt_unweighed(holder, part, limit) catch e { budgets.stop(e) }
+}
 
-  @groups.join(holder.arena, part.extent.chunk()) catch e { budgets.stop(e) }
+// Adopts as `adopt_unweighed` does, but fails where the budget refuses, and then changes nothing.
+pub inline fn Arenas.try_adopt_unweighed(
+  edit self,
+  holder: Holder,
+  part: Part,
+  limit: Size,
+) -> UnweighedAdoption fails OverBudget {
+  require @owns(holder), @is_live(part)
+
+  spec is_valid_call = (old self).can_adopt(holder, part)
+
+  if_fused = @fusing_cost(holder, part)
+  if @must_copy(holder, part, if_fused, limit) { return @adopt_by_copying(holder, part) }
+
+  @groups.join(holder.arena, part.extent.chunk())
   proof if is_valid_call {
     bytes_are_capacities((old self).books(), part.extent.chunk())
     parts_stay(old self, self)
@@ -114,13 +136,30 @@ pub fn Arenas.adopt_unweighed(
   UnweighedAdoption { part, choice: :fused, growth: if_fused }
 }
 
-inline fn Arenas.adopt_by_copying(edit self, holder: Holder, part: Part) -> UnweighedAdoption {
+inline fn Arenas.must_copy(self, holder: Holder, part: Part, if_fused: Int, limit: Size) -> Bool {
+  if_fused > limit or not @groups.may_absorb(holder.arena, part.extent.chunk())
+}
+
+inline fn Arenas.adopt_by_copying(edit self, holder: Holder, part: Part) -> UnweighedAdoption
+    fails OverBudget {
+  // A copy can't be undone, so under a budget all of it is weighed before any of it is made.
+  if @groups.budget(holder.arena) is not none {
+    if_copied = @forecast_copy(holder, part)
+    @groups.check_growth(holder.arena, if_copied)
+  }
+
   before = @usage().live_bytes
   copied = @part_at(@copy_message(holder, part.extent))
   UnweighedAdoption { part: copied, choice: :copied, growth: @usage().live_bytes - before }
 }
 
-// Reports what adopting a part would retain, and changes nothing.
+// What a copy would cost. This only changes the walk's tables.
+inline fn Arenas.forecast_copy(edit self, holder: Holder, part: Part) -> Int {
+  if @surely_fits(holder, part) { return 0 }
+  copying_cost(@chunks, @filling[holder.arena], part.extent, edit @walk)
+}
+
+// Reports what adopting a part would retain, whatever the budgets, and changes nothing.
 pub fn Arenas.weigh(self, holder: Holder, part: Part) -> Costs {
   require @owns(holder), @is_live(part)
 

@@ -128,6 +128,15 @@ pub inline fn Groups.check_growth(self, member: ChunkId, added: i128) fails Over
   budgets.check_growth(@budget_at(leader), @totals[leader].bytes, added)
 }
 
+// Whether budgets let an adoption fuse two groups, which they always do if those are one.
+pub inline fn Groups.may_absorb(self, adopter: ChunkId, source: ChunkId) -> Bool {
+  (ours, theirs) = (@leader(adopter), @leader(source))
+  if ours == theirs { return true }
+  if @totals[theirs].has_budget { return false }
+  budget = @budget_at(ours) else return true
+  @totals[ours].bytes + @totals[theirs].bytes <= budget.mark
+}
+
 // Replaces a group's budget, or removes it.
 pub fn Groups.set_budget(edit self, member: ChunkId, budget: Budget?) {
   leader = @find(member)

@@ -41,6 +41,10 @@ expect_stopped read_after_release "$unmet" 'pool.release(b); Console.print("{poo
 expect_stopped adopt_after_release "$unmet" 'pool.release(b); _ = pool.adopt(a, child, 0)'
 expect_stopped adopt_unweighed_after_release "$unmet" \
   'pool.release(b); _ = pool.adopt_unweighed(a, child, 0)'
+expect_stopped try_adopt_after_release "$unmet" \
+  'pool.release(b); _ = pool.try_adopt(a, child, 0) catch _ {}'
+expect_stopped try_adopt_unweighed_after_release "$unmet" \
+  'pool.release(b); _ = pool.try_adopt_unweighed(a, child, 0) catch _ {}'
 expect_stopped link_across_groups 'adopt the child first' 'pool.link(parent, 0, child); pool.release(b)'
 expect_stopped link_after_release "$unmet" 'pool.release(b); pool.link(parent, 0, child)'
 expect_stopped link_out_of_range "$unmet" 'pool.link(parent, 1, parent); pool.release(b)'
@@ -63,3 +67,7 @@ over='over its budget'
 expect_stopped fuse_over_budget "$over" "$full; pool.fuse(a, b); pool.release(b)"
 expect_stopped allocate_over_budget "$over" "$full; _ = pool.allocate(a, 0, 15); pool.release(b)"
 expect_stopped store_over_budget "$over" "$full; _ = pool.store(a, [0; 235]); pool.release(b)"
+expect_stopped adopt_over_budget "$over" \
+  "$full; large = pool.allocate(b, 235); _ = pool.adopt(a, large, 4096); pool.release(b)"
+expect_stopped adopt_unweighed_over_budget "$over" \
+  "$full; large = pool.allocate(b, 235); _ = pool.adopt_unweighed(a, large, 4096); pool.release(b)"

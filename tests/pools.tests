@@ -69,6 +69,10 @@ type Argument =
   | adopt_part
   | adopt_unweighed_holder
   | adopt_unweighed_part
+  | try_adopt_holder
+  | try_adopt_part
+  | try_adopt_unweighed_holder
+  | try_adopt_unweighed_part
   | weigh_holder
   | weigh_part
 
@@ -122,6 +126,14 @@ fn call(edit pool: Arenas, argument: Argument, own: Message, take tried: Message
     :adopt_part => _ = pool.adopt(own.arena, root, limit: 0)
     :adopt_unweighed_holder => _ = pool.adopt_unweighed(arena, own.root, limit: 0)
     :adopt_unweighed_part => _ = pool.adopt_unweighed(own.arena, root, limit: 0)
+    :try_adopt_holder => _ = pool.try_adopt(arena, own.root, 0) catch e { panic("{e}") }
+    :try_adopt_part => _ = pool.try_adopt(own.arena, root, 0) catch e { panic("{e}") }
+    :try_adopt_unweighed_holder => _ = pool.try_adopt_unweighed(arena, own.root, 0) catch e {
+      panic("{e}")
+    }
+    :try_adopt_unweighed_part => _ = pool.try_adopt_unweighed(own.arena, root, 0) catch e {
+      panic("{e}")
+    }
     :weigh_holder => _ = pool.weigh(arena, own.root)
     :weigh_part => _ = pool.weigh(own.arena, root)
   }
