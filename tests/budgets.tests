@@ -1,4 +1,7 @@
 import arenas { Arenas, Budget, Choice, Holder, OverBudget, Part, UnweighedAdoption }
+import runtime
+import sim
+import tasks
 
 fn open_with_budget(edit pool: Arenas, ceiling: Size, mark: Size? = none) -> Holder {
   arena = pool.open()
@@ -140,6 +143,32 @@ test "allocating and storing may reach the ceiling, and are refused past it" {
   expect pool.try_allocate(arena, 0, link_count: 1) succeeds
   expect pool.retained_bytes(arena) == 1792
   pool.release(arena)
+}
+
+type PlainCall = allocate | store | fuse | adopt | adopt_unweighed
+
+test "a plain call panics where it would be refused, and names the budget" {
+  call = each(PlainCall.all)
+  sim.allow_panics(1)
+  tasks.isolated(() => {
+    var pool = Arenas()
+    full = open_with_budget(edit pool, 768)
+    for size in [200, 200, 312] { _ = pool.allocate(full, size) }
+    other = pool.open()
+    part = pool.store(other, "part")
+    match call {
+      :allocate => _ = pool.allocate(full, 0, link_count: 1)
+      :store => _ = pool.store(full, "", link_count: 1)
+      :fuse => pool.fuse(other, full)
+      :adopt => _ = pool.adopt(full, part, limit: 4096)
+      :adopt_unweighed => _ = pool.adopt_unweighed(full, part, limit: 4096)
+    }
+
+    panic("accepted")
+  }) catch _ {}
+
+  stop = runtime.last_stop() else panic("the task always stops")
+  expect "{stop.message}".contains("over its budget")
 }
 
 test "a size that no part could have is refused like any other" {

@@ -5,6 +5,7 @@ import random
 import ./ledger { Filling, Group, Ledger }
 
 data ModelPart { group: Int, bytes: List<u8>, children: List<Int?> }
+data ModelBudget { ceiling: Int, mark: Int }
 
 // The two lists for holders are in the same order as the real holders, and `parts` as the real
 // parts. A group's label is the number of one of its arenas.
@@ -12,6 +13,7 @@ type Model {
   ledger: Ledger,
   arenas: List<Filling> = [],
   groups: List<Group> = [],
+  budgets: Map<Int, ModelBudget> = Map(),
   holder_arenas: List<Int> = [],
   holder_groups: List<Int> = [],
   parts: List<ModelPart> = [],
@@ -26,6 +28,30 @@ fn Model.held_total(self, amount: fn(Group) -> Int) -> Int {
   }
 
   total
+}
+
+fn Model.may_retain(self, group: Int, bytes: Int) -> Bool {
+  budget = @budgets.get(group) else return true
+  bytes <= budget.ceiling
+}
+
+fn Model.may_place(self, holder: Int, size: Int, link_count: Int) -> Bool {
+  var filling = @arenas[@holder_arenas[holder]]
+  capacity = filling.place(size, link_count) else return true
+  group = @holder_groups[holder]
+  @may_retain(group, @groups[group].bytes() + capacity)
+}
+
+fn Model.may_fuse(self, a: Int, b: Int) -> Bool {
+  together = @groups[a].bytes() + @groups[b].bytes()
+  a == b or (@may_retain(a, together) and @may_retain(b, together))
+}
+
+fn Model.adoption_fuses(self, adopter: Int, source: Int, limit: Int) -> Bool {
+  if adopter == source { return true }
+  if @groups[source].bytes() > limit or @budgets.has(source) { return false }
+  budget = @budgets.get(adopter) else return true
+  @groups[adopter].bytes() + @groups[source].bytes() <= budget.mark
 }
 
 fn Model.place(edit self, holder: Int, size: Int, link_count: Int) {
@@ -60,6 +86,14 @@ fn Model.copy_cost(self, holder: Int, root: Int) -> Int {
 fn Model.fuse(edit self, kept: Int, absorbed: Int) {
   if kept == absorbed { return }
   @groups[kept] = ledger.joined(@groups[kept], @groups[absorbed])
+  if @budgets.swap_remove(absorbed) is some(theirs) {
+    edit ours = @budgets.get_or_insert(kept, theirs)
+    ours = ModelBudget {
+      ceiling: min(ours.ceiling, theirs.ceiling),
+      mark: min(ours.mark, theirs.mark),
+    }
+  }
+
   for edit group in @holder_groups {
     if group == absorbed { group = kept }
   }
@@ -80,6 +114,12 @@ type Limit = zero | just_under | exact | huge
 // The model is the same for both ways of adopting.
 type Way = weighed | unweighed
 
+// A ceiling or a mark is set against what the group retains. Most chunks are multiples of 256
+// bytes, so many calls then reach it exactly, or pass it by one byte.
+data Headroom { blocks: u8, is_short: Bool }
+
+fn Headroom.bytes(self) -> Int { 256 * Int(@blocks) - Int(@is_short) }
+
 type Step =
   | open
   | hold(Pick)
@@ -92,8 +132,18 @@ type Step =
   | link(Pick, Pick)
   | unlink(Pick)
   | adopt(Pick, Pick, Limit, Way)
+  | set_budget(Pick, Headroom, Headroom?)
+  | remove_budget(Pick)
+  | switch_forms
 
-type World { pool: Arenas, holders: List<Holder> = [], parts: List<Part> = [], model: Model }
+type World {
+  pool: Arenas,
+  holders: List<Holder> = [],
+  parts: List<Part> = [],
+  model: Model,
+  // Whether a call that should succeed is made by its `try_` form. One that shouldn't always is.
+  is_trying: Bool = false,
+}
 
 fn World.pick_holder(self, pick: Pick) -> Int { Int(pick) % @holders.size }
 
@@ -123,9 +173,64 @@ fn World.record(edit self, holder: Int, part: Part, bytes: [u8], link_count: Siz
   @model.parts.push(ModelPart { group, bytes, children: List<Int?>.filled(link_count, none) })
 }
 
+fn World.set_budget(edit self, holder: Int, to_ceiling: Headroom, to_mark: Headroom?) {
+  group = @model.holder_groups[holder]
+  retained = @model.groups[group].bytes()
+  ceiling = retained + to_ceiling.bytes()
+  mark: Size? = if to_mark is some(headroom) { retained + headroom.bytes() } else { none }
+  if ceiling < retained or (mark else ceiling) > ceiling {
+    expect @pool.set_budget(@holders[holder], ceiling, mark) fails _
+  } else {
+    expect @pool.set_budget(@holders[holder], ceiling, mark) succeeds
+    @model.budgets[group] = ModelBudget { ceiling, mark: mark else ceiling }
+  }
+}
+
+fn World.fuse(edit self, a: Int, b: Int) {
+  (kept, absorbed) = (@model.holder_groups[a], @model.holder_groups[b])
+  if not @model.may_fuse(kept, absorbed) {
+    expect @pool.try_fuse(@holders[a], @holders[b]) fails _
+    return
+  }
+
+  if @is_trying {
+    expect @pool.try_fuse(@holders[a], @holders[b]) succeeds
+  } else {
+    @pool.fuse(@holders[a], @holders[b])
+  }
+
+  @model.fuse(kept, absorbed)
+}
+
+fn World.allocate(edit self, holder: Int, size: Length, link_count: u32) {
+  if not @model.may_place(holder, size, link_count) {
+    expect @pool.try_allocate(@holders[holder], size, link_count) fails _
+    return
+  }
+
+  part = if @is_trying {
+    @pool.try_allocate(@holders[holder], size, link_count) catch e { panic("{e}") }
+  } else {
+    @pool.allocate(@holders[holder], size, link_count)
+  }
+
+  @model.place(holder, size, link_count)
+  @record(holder, part, List.filled(size, u8(0)), link_count)
+}
+
 fn World.store(edit self, holder: Int, size: Size, link_count: u32) {
   bytes = List.filled_by(size, n => u8.wrap(n + @parts.size))
-  part = @pool.store(@holders[holder], bytes, link_count)
+  if not @model.may_place(holder, size, link_count) {
+    expect @pool.try_store(@holders[holder], bytes, link_count) fails _
+    return
+  }
+
+  part = if @is_trying {
+    @pool.try_store(@holders[holder], bytes, link_count) catch e { panic("{e}") }
+  } else {
+    @pool.store(@holders[holder], bytes, link_count)
+  }
+
   @model.place(holder, size, link_count)
   @record(holder, part, bytes, link_count)
 }
@@ -137,6 +242,7 @@ fn World.decode(edit self, holder: Int, seed: Int) {
     child = @parts.size
     link_count = if empty_links.size <= 1 { 6 } else { rng.below(3) }
     @store(holder, rng.between(4, 64), u32(link_count))
+    if @parts.size == child { return }  // It was refused.
     if n > 0 {
       (parent, index) = empty_links.swap_remove(rng.below(empty_links.size))
       @pool.link(@parts[parent], index, @parts[child])
@@ -174,11 +280,36 @@ fn World.adopt(edit self, holder: Int, original: Int, limit: Limit, way: Way) {
   }
 
   before = @pool.retained_bytes(@holders[holder])
-  costs = @pool.weigh(@holders[holder], @parts[original])
+  part = @parts[original]
+  costs = @pool.weigh(@holders[holder], part)
+  expect costs.if_fused == extra and costs.if_copied == @model.copy_cost(holder, original)
+
+  is_copied = not @model.adoption_fuses(group, source, limit_bytes)
+  if is_copied and not @model.may_retain(group, before + costs.if_copied) {
+    match way {
+      :weighed => expect @pool.try_adopt(@holders[holder], part, limit_bytes) fails _
+      :unweighed => expect @pool.try_adopt_unweighed(@holders[holder], part, limit_bytes) fails _
+    }
+
+    return
+  }
+
   adoption = match way {
-    :unweighed => @pool.adopt_unweighed(@holders[holder], @parts[original], limit_bytes)
+    :unweighed if @is_trying => @pool.try_adopt_unweighed(
+      @holders[holder],
+      part,
+      limit_bytes,
+    ) catch e {
+      panic("{e}")
+    }
+    :unweighed => @pool.adopt_unweighed(@holders[holder], part, limit_bytes)
     :weighed => {
-      weighed = @pool.adopt(@holders[holder], @parts[original], limit_bytes)
+      weighed = if @is_trying {
+        @pool.try_adopt(@holders[holder], part, limit_bytes) catch e { panic("{e}") }
+      } else {
+        @pool.adopt(@holders[holder], part, limit_bytes)
+      }
+
       expect weighed.costs == costs
       cost = if weighed.choice == :copied { costs.if_copied } else { costs.if_fused }
       UnweighedAdoption { part: weighed.part, choice: weighed.choice, growth: cost }
@@ -186,10 +317,9 @@ fn World.adopt(edit self, holder: Int, original: Int, limit: Limit, way: Way) {
   }
 
   growth = @pool.retained_bytes(@holders[holder]) - before
-  expect adoption.growth == growth and costs.if_fused == extra
-  expect costs.if_copied == @model.copy_cost(holder, original)
+  expect adoption.growth == growth
 
-  if extra > limit_bytes {
+  if is_copied {
     expect adoption.choice == :copied and growth == costs.if_copied
     for number in @model.reached(original) {
       @model.place(holder, @model.parts[number].bytes.size, @model.parts[number].children.size)
@@ -239,17 +369,8 @@ fn World.apply(edit self, step: Step) {
       @model.holder_groups.push(@model.holder_groups[holder])
     }
     :release(pick) => @release(@pick_holder(pick))
-    :fuse(first, second) => {
-      (a, b) = (@pick_holder(first), @pick_holder(second))
-      @pool.fuse(@holders[a], @holders[b])
-      @model.fuse(@model.holder_groups[a], @model.holder_groups[b])
-    }
-    :allocate(pick, size, link_count) => {
-      holder = @pick_holder(pick)
-      part = @pool.allocate(@holders[holder], size, link_count)
-      @model.place(holder, size, link_count)
-      @record(holder, part, List.filled(size, u8(0)), link_count)
-    }
+    :fuse(first, second) => @fuse(@pick_holder(first), @pick_holder(second))
+    :allocate(pick, size, link_count) => @allocate(@pick_holder(pick), size, link_count)
     :store(pick, size, link_count) => @store(@pick_holder(pick), size, link_count)
     :decode(pick, seed) => @decode(@pick_holder(pick), seed)
     :overwrite(pick) => if @pick_part(pick) is some(part) {
@@ -264,6 +385,13 @@ fn World.apply(edit self, step: Step) {
       @pool.unlink(@parts[part], 0)
       @model.parts[part].children[0] = none
     }
+    :set_budget(pick, to_ceiling, to_mark) => @set_budget(@pick_holder(pick), to_ceiling, to_mark)
+    :remove_budget(pick) => {
+      holder = @pick_holder(pick)
+      @pool.remove_budget(@holders[holder])
+      _ = @model.budgets.swap_remove(@model.holder_groups[holder])
+    }
+    :switch_forms => @is_trying = not @is_trying
   }
 }
 
@@ -277,6 +405,10 @@ fn World.expect_agreement(self) {
   for n, group in @model.holder_groups {
     expect @pool.retained_bytes(@holders[n]) == @model.groups[group].bytes()
     expect @pool.holder_count(@holders[n]) == @model.holder_groups.count(other => other == group)
+    budget = @pool.budget(@holders[n])
+    expect budget.map(given => ModelBudget { ceiling: given.ceiling, mark: given.mark })
+      == @model.budgets.get(group)
+    if budget is some(given) { expect @pool.retained_bytes(@holders[n]) <= given.ceiling }
     for m in 0..n {
       expect @pool.are_fused(@holders[n], @holders[m]) == (@model.holder_groups[m] == group)
     }
@@ -344,12 +476,34 @@ test "long runs agree with the model" (seed: Int) {
   run(List.filled_by(200, _ => random_step(edit rng)), spare_limit: 4096)
 }
 
+fn random_budget_step(edit rng: random.Rng) -> Step {
+  pick = u8(rng.below(256))
+  to_ceiling = Headroom { blocks: u8(rng.below(9)), is_short: rng.below(2) == 0 }
+  to_mark = Headroom { blocks: u8(rng.below(5)), is_short: rng.below(2) == 0 }
+  match rng.below(5) {
+    0 => :switch_forms
+    1 | 2 => :remove_budget(pick)
+    3 => :set_budget(pick, to_ceiling, none)
+    else => :set_budget(pick, to_ceiling, to_mark)
+  }
+}
+
+test "long runs with budgets agree with the model" (seed: Int) {
+  var rng = random.new(seed), steps = List<Step>()
+  for _ in 0..250 {
+    steps.push(if rng.below(5) == 0 { random_budget_step(edit rng) } else { random_step(edit rng) })
+  }
+
+  run(steps, spare_limit: 4096)
+}
+
 // A batch takes from messages as the gateway's do. The first part of each message is its root.
-test "a batch of messages agrees with the model" (seed: Int, way: Way) {
+test "a batch of messages agrees with the model" (seed: Int, way: Way, to_ceiling: Headroom?) {
   var rng = random.new(seed)
   model = Model { ledger: Ledger { spare_limit: 10_000 } }
   var world = World { pool: Arenas(10_000), model }
   world.open()
+  if to_ceiling is some(headroom) { world.set_budget(0, headroom, to_mark: none) }
   for _ in 0..6 {
     root = world.parts.size
     world.open()
