@@ -3,6 +3,8 @@
 
 part of arenas
 
+import hint
+
 // How much the adopter's `retained_bytes` grows under each choice.
 pub data Costs {
   // The new chunks that a copy needs. This is 0 if it fits in the chunk that the arena is filling.
@@ -24,7 +26,7 @@ pub data UnweighedAdoption { part: Part, choice: Choice, growth: Int }
 // groups if that retains at most `limit` extra bytes, the part's group has no budget, and the two
 // together are within any mark of the holder's. Otherwise it copies, and panics if the copy would
 // put the holder's group over its ceiling.
-pub fn Arenas.adopt(edit self, holder: Holder, part: Part, limit: Size) -> Adoption {
+pub inline fn Arenas.adopt(edit self, holder: Holder, part: Part, limit: Size) -> Adoption {
   require @owns(holder), @is_live(part)
 
   spec is_valid_call = (old self).can_adopt(holder, part)
@@ -58,8 +60,8 @@ pub inline fn Arenas.try_adopt(edit self, holder: Holder, part: Part, limit: Siz
 
   spec is_valid_call = (old self).can_adopt(holder, part)
 
-  if_fused = @fusing_cost(holder, part)
-  if @must_copy(holder, part, if_fused, limit) {
+  (choice, if_fused) = @choose(holder, part, limit)
+  if choice == :copied {
     copied = @adopt_by_copying(holder, part)
     costs = Costs { if_copied: copied.growth, if_fused }
     return Adoption { part: copied.part, choice: :copied, costs }
@@ -77,7 +79,7 @@ pub inline fn Arenas.try_adopt(edit self, holder: Holder, part: Part, limit: Siz
 
 // Adopts just as `adopt` does, but doesn't report the choice that it didn't make. So it can fuse
 // without visiting what the part links to.
-pub fn Arenas.adopt_unweighed(
+pub inline fn Arenas.adopt_unweighed(
   edit self,
   holder: Holder,
   part: Part,
@@ -124,8 +126,8 @@ pub inline fn Arenas.try_adopt_unweighed(
 
   spec is_valid_call = (old self).can_adopt(holder, part)
 
-  if_fused = @fusing_cost(holder, part)
-  if @must_copy(holder, part, if_fused, limit) { return @adopt_by_copying(holder, part) }
+  (choice, if_fused) = @choose(holder, part, limit)
+  if choice == :copied { return @adopt_by_copying(holder, part) }
 
   @groups.join(holder.arena, part.extent.chunk())
   proof if is_valid_call {
@@ -136,21 +138,30 @@ pub inline fn Arenas.try_adopt_unweighed(
   UnweighedAdoption { part, choice: :fused, growth: if_fused }
 }
 
-inline fn Arenas.must_copy(self, holder: Holder, part: Part, if_fused: Int, limit: Size) -> Bool {
-  if_fused > limit or not @groups.may_absorb(holder.arena, part.extent.chunk())
+// Returns the choice, and what fusing would cost.
+inline fn Arenas.choose(self, holder: Holder, part: Part, limit: Size) -> (Choice, Int) {
+  (ours, theirs) = (@groups.leader(holder.arena), @groups.leader(part.extent.chunk()))
+  if ours == theirs { return (:fused, 0) }
+
+  if_fused = @groups.bytes_at(theirs)
+  if if_fused > limit or @groups.budget_at(theirs) is not none { return (:copied, if_fused) }
+  budget = @groups.budget_at(ours) else return (:fused, if_fused)
+  (if @groups.bytes_at(ours) + if_fused <= budget.mark { :fused } else { :copied }, if_fused)
 }
 
 inline fn Arenas.adopt_by_copying(edit self, holder: Holder, part: Part) -> UnweighedAdoption
     fails OverBudget {
-  // A copy can't be undone, so under a budget all of it is weighed before any of it is made.
-  if @groups.budget(holder.arena) is not none {
-    if_copied = @forecast_copy(holder, part)
-    @groups.check_growth(holder.arena, if_copied)
-  }
-
+  if @groups.budget(holder.arena) is not none { @check_copy(holder, part) }
   before = @usage().live_bytes
   copied = @part_at(@copy_message(holder, part.extent))
   UnweighedAdoption { part: copied, choice: :copied, growth: @usage().live_bytes - before }
+}
+
+// A copy can't be undone, so under a budget all of it is weighed before any of it is made.
+fn Arenas.check_copy(edit self, holder: Holder, part: Part) fails OverBudget {
+  hint.no_inline()  // Each adoption is inlined, and one without a budget shouldn't carry this.
+  if_copied = @forecast_copy(holder, part)
+  @groups.check_growth(holder.arena, if_copied)
 }
 
 // What a copy would cost. This only changes the walk's tables.

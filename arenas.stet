@@ -226,23 +226,7 @@ pub fn Arenas.allocate(edit self, holder: Holder, size: PartSize, link_count: u3
     @has_added(old self, holder, result, repeated_byte(0, size), link_count)
   }
 
-  @try_allocate(holder, size, link_count) catch e { budgets.stop(e) }
-}
-
-// Allocates as `allocate` does, but fails where the budget refuses, and then changes nothing. The
-// size may be one that a hostile message declared, and so too large for any part.
-pub inline fn Arenas.try_allocate(edit self, holder: Holder, size: Int, link_count: u32 = 0) -> Part
-    fails OverBudget {
-  require @owns(holder), size >= 0
-
-  if PartSize.of(size) is none {
-    // It would get a chunk of just its own size.
-    @groups.check_growth(holder.arena, i128(size) + i128(link_count) * link_size)
-    panic("no machine has the memory for a part of {size} bytes")
-  }
-
   footprint = links.footprint(size, link_count)
-  @check_room(holder, footprint)
   id = @chunk_with_room(holder, footprint)
   spec ready = @books()
   start = @chunks.at(id).append(zeros: footprint, bytes: [])
@@ -256,20 +240,28 @@ pub inline fn Arenas.try_allocate(edit self, holder: Holder, size: Int, link_cou
   part
 }
 
+// Allocates as `allocate` does, but fails where the budget refuses, and then changes nothing. The
+// size may be one that a hostile message declared, and so too large for any part.
+pub fn Arenas.try_allocate(edit self, holder: Holder, size: Int, link_count: u32 = 0) -> Part
+    fails OverBudget {
+  require @owns(holder), size >= 0
+
+  part_size = PartSize.of(size) else {
+    // It would get a chunk of just its own size.
+    @groups.check_growth(holder.arena, i128(size) + i128(link_count) * link_size)
+    panic("no machine has the memory for a part of {size} bytes")
+  }
+
+  @check_room(holder, links.footprint(part_size, link_count))
+  @allocate(holder, part_size, link_count)
+}
+
 // Returns a part that has a copy of `bytes`, and whose links are all empty. It panics if the chunk
 // that this takes would put the group over its ceiling.
 pub inline fn Arenas.store(edit self, holder: Holder, bytes: [u8], link_count: u32 = 0) -> Part {
   require @owns(holder)
 
   claim if (old self).accepts(holder) { @has_added(old self, holder, result, bytes, link_count) }
-
-  @try_store(holder, bytes, link_count) catch e { budgets.stop(e) }
-}
-
-// Stores as `store` does, but fails where the budget refuses, and then changes nothing.
-pub inline fn Arenas.try_store(edit self, holder: Holder, bytes: [u8], link_count: u32 = 0) -> Part
-    fails OverBudget {
-  require @owns(holder)
 
   id = @filling[holder.arena]
   edit chunk = @chunks.at(id)
@@ -296,15 +288,19 @@ pub inline fn Arenas.try_store(edit self, holder: Holder, bytes: [u8], link_coun
   part
 }
 
-fn Arenas.store_in_new_memory(edit self, holder: Holder, bytes: [u8], link_count: u32) -> Part
+// Stores as `store` does, but fails where the budget refuses, and then changes nothing.
+pub inline fn Arenas.try_store(edit self, holder: Holder, bytes: [u8], link_count: u32 = 0) -> Part
     fails OverBudget {
-  claim if succeeds and (old self).accepts(holder) {
-    @has_added(old self, holder, result, bytes, link_count)
-  }
+  require @owns(holder)
 
-  footprint = links.footprint(bytes.size, link_count)
-  @check_room(holder, footprint)
-  id = @chunk_with_room(holder, footprint)
+  @check_room(holder, links.footprint(bytes.size, link_count))
+  @store(holder, bytes, link_count)
+}
+
+fn Arenas.store_in_new_memory(edit self, holder: Holder, bytes: [u8], link_count: u32) -> Part {
+  claim if (old self).accepts(holder) { @has_added(old self, holder, result, bytes, link_count) }
+
+  id = @chunk_with_room(holder, links.footprint(bytes.size, link_count))
   spec ready = @books()
   start = @chunks.at(id).append(zeros: Int(link_count) * link_size, bytes)
   part = @part_at(Extent(id, start, bytes.size, link_count))
@@ -342,6 +338,7 @@ fn Arenas.add_chunk(edit self, holder: Holder, size: Size) -> ChunkId {
 
   proof if before.is_valid() { valid_books(before) }
   plan = growth.plan(@chunks.at(@filling[holder.arena]).capacity, size)
+  @groups.check_growth(holder.arena, plan.capacity) catch e { budgets.stop(e) }
   id = @chunks.take_chunk(plan.capacity, @chunks.at(holder.arena).stamp)
   @groups.add(holder.arena, id, plan.capacity)
   if plan.is_shared { @filling[holder.arena] = id }

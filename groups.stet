@@ -4,6 +4,7 @@
 
 part proofs/groups
 
+import hint
 import ./budgets { Budget, OverBudget }
 import ./chunks { ChunkId }
 
@@ -118,7 +119,10 @@ pub fn Groups.holders(self, member: ChunkId) -> Int { @totals[@leader(member)].h
 
 pub fn Groups.budget(self, member: ChunkId) -> Budget? { @budget_at(@leader(member)) }
 
-inline fn Groups.budget_at(self, leader: ChunkId) -> Budget? {
+// These two save a search, for a caller that has found the leader.
+pub inline fn Groups.bytes_at(self, leader: ChunkId) -> Int { @totals[leader].bytes }
+
+pub inline fn Groups.budget_at(self, leader: ChunkId) -> Budget? {
   if @totals[leader].has_budget { @budgets[leader] } else { none }
 }
 
@@ -126,15 +130,6 @@ inline fn Groups.budget_at(self, leader: ChunkId) -> Budget? {
 pub inline fn Groups.check_growth(self, member: ChunkId, added: i128) fails OverBudget {
   leader = @leader(member)
   budgets.check_growth(@budget_at(leader), @totals[leader].bytes, added)
-}
-
-// Whether budgets let an adoption fuse two groups, which they always do if those are one.
-pub inline fn Groups.may_absorb(self, adopter: ChunkId, source: ChunkId) -> Bool {
-  (ours, theirs) = (@leader(adopter), @leader(source))
-  if ours == theirs { return true }
-  if @totals[theirs].has_budget { return false }
-  budget = @budget_at(ours) else return true
-  @totals[ours].bytes + @totals[theirs].bytes <= budget.mark
 }
 
 // Replaces a group's budget, or removes it.
@@ -157,7 +152,10 @@ pub fn Groups.join(edit self, a: ChunkId, b: ChunkId) fails OverBudget {
   var leader = @find(a), follower = @find(b)
   if leader == follower { return }
   if @totals[leader].rank < @totals[follower].rank { swap(edit leader, edit follower) }
-  if @totals[leader].has_budget or @totals[follower].has_budget { @join_budgets(leader, follower) }
+  if @totals[leader].has_budget | @totals[follower].has_budget {
+    hint.cold_path()
+    @join_budgets(leader, follower)
+  }
 
   spec before = self
   @nodes[follower].parent = leader
