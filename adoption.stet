@@ -39,7 +39,11 @@ pub inline fn Arenas.adopt(edit self, holder: Holder, part: Part, limit: Size) -
       and result.costs.if_copied == (old self).cost_to_copy(holder, part)
   }
 
-  claim (result.choice == :copied) == (result.costs.if_fused > limit)
+  claim if result.costs.if_fused > limit { result.choice == :copied }
+  claim if is_valid_call {
+    (result.choice == :fused) == (old self).should_fuse(holder, part, limit)
+  }
+
   claim if result.choice == :fused { result.part == part and identical(@chunks, old @chunks) }
   claim if result.choice == :copied {
     result.costs.if_copied == @usage().live_bytes - (old self).usage().live_bytes
@@ -59,6 +63,33 @@ pub inline fn Arenas.try_adopt(edit self, holder: Holder, part: Part, limit: Siz
   require @owns(holder), @is_live(part)
 
   spec is_valid_call = (old self).can_adopt(holder, part)
+
+  claim if is_valid_call { fails == (old self).should_refuse(holder, part, limit) }
+  claim if is_valid_call and fails { @is_same_as(old self) }
+
+  // Otherwise it guarantees all that `adopt` does.
+  claim if succeeds and (old self).weigh(holder, part) returns costs {
+    result.costs.if_fused == costs.if_fused
+  }
+
+  claim if is_valid_call and succeeds {
+    result.costs.if_fused == (old self).cost_to_fuse(holder, part)
+      and result.costs.if_copied == (old self).cost_to_copy(holder, part)
+      and (result.choice == :fused) == (old self).should_fuse(holder, part, limit)
+  }
+
+  claim if succeeds and result.choice == :fused {
+    result.costs.if_fused <= limit and result.part == part and identical(@chunks, old @chunks)
+  }
+
+  claim if succeeds and result.choice == :copied {
+    result.costs.if_copied == @usage().live_bytes - (old self).usage().live_bytes
+  }
+
+  claim if is_valid_call and succeeds {
+    growth = if result.choice == :copied { result.costs.if_copied } else { result.costs.if_fused }
+    @has_adopted(old self, holder, part, result.part, result.choice, growth)
+  }
 
   (choice, if_fused) = @choose(holder, part, limit)
   if choice == :copied {
@@ -90,7 +121,7 @@ pub inline fn Arenas.adopt_unweighed(
   spec is_valid_call = (old self).can_adopt(holder, part)
 
   claim if is_valid_call {
-    (result.choice == :copied) == ((old self).cost_to_fuse(holder, part) > limit)
+    (result.choice == :fused) == (old self).should_fuse(holder, part, limit)
   }
 
   // The growth is the cost that `adopt` would report for this choice.
@@ -126,6 +157,27 @@ pub inline fn Arenas.try_adopt_unweighed(
 
   spec is_valid_call = (old self).can_adopt(holder, part)
 
+  claim if is_valid_call { fails == (old self).should_refuse(holder, part, limit) }
+  claim if is_valid_call and fails { @is_same_as(old self) }
+
+  // Otherwise it guarantees all that `adopt_unweighed` does.
+  claim if is_valid_call and succeeds {
+    (result.choice == :fused) == (old self).should_fuse(holder, part, limit)
+      and result.growth
+        == if result.choice == :copied {
+          (old self).cost_to_copy(holder, part)
+        } else {
+          (old self).cost_to_fuse(holder, part)
+        }
+      and @has_adopted(old self, holder, part, result.part, result.choice, result.growth)
+  }
+
+  claim if succeeds and result.choice == :fused {
+    result.part == part and identical(@chunks, old @chunks)
+  }
+
+  claim if succeeds and result.choice == :fused { links.load never called }
+
   (choice, if_fused) = @choose(holder, part, limit)
   if choice == :copied { return @adopt_by_copying(holder, part) }
 
@@ -140,6 +192,14 @@ pub inline fn Arenas.try_adopt_unweighed(
 
 // Returns the choice, and what fusing would cost.
 inline fn Arenas.choose(self, holder: Holder, part: Part, limit: Size) -> (Choice, Int) {
+  claim if @fusing_cost(holder, part) returns cost { result.1 == cost }
+  claim if result.0 == :fused { result.1 <= limit }
+  claim if @can_adopt(holder, part) {
+    (result.0 == :fused) == @should_fuse(holder, part, limit)
+      and result.1 == @cost_to_fuse(holder, part)
+  }
+
+  proof if @can_adopt(holder, part) { bytes_are_capacities(@books(), part.extent.chunk()) }
   (ours, theirs) = (@groups.leader(holder.arena), @groups.leader(part.extent.chunk()))
   if ours == theirs { return (:fused, 0) }
 
@@ -159,6 +219,11 @@ inline fn Arenas.adopt_by_copying(edit self, holder: Holder, part: Part) -> Unwe
 
 // A copy can't be undone, so under a budget all of it is weighed before any of it is made.
 fn Arenas.check_copy(edit self, holder: Holder, part: Part) fails OverBudget {
+  claim @is_same_as(old self)
+  claim if (old self).can_adopt(holder, part) {
+    succeeds == (old self).can_afford_copy(holder, part)
+  }
+
   hint.no_inline()  // Each adoption is inlined, and one without a budget shouldn't carry this.
   if_copied = @forecast_copy(holder, part)
   @groups.check_growth(holder.arena, if_copied)
@@ -452,8 +517,25 @@ spec fn Arenas.cost_to_copy(self, holder: Holder, part: Part) -> Int {
   cost_of_copy(@chunks, @books().filling_of(holder.arena), part.extent)
 }
 
+internal spec fn Arenas.should_fuse(self, holder: Holder, part: Part, limit: Int) -> Bool {
+  (ours, theirs) = (@group_of(holder), @group_of_part(part))
+  together = @groups.bytes_of(ours) + @groups.bytes_of(theirs)
+  ours == theirs
+    or (@cost_to_fuse(holder, part) <= limit
+      and @groups.budget_of(theirs) is none
+      and if @groups.budget_of(ours) is some(budget) { together <= budget.mark } else { true })
+}
+
+spec fn Arenas.can_afford_copy(self, holder: Holder, part: Part) -> Bool {
+  @groups.can_grow(@group_of(holder), @cost_to_copy(holder, part))
+}
+
+spec fn Arenas.should_refuse(self, holder: Holder, part: Part, limit: Int) -> Bool {
+  not @should_fuse(holder, part, limit) and not @can_afford_copy(holder, part)
+}
+
 // What both ways of adopting guarantee. The holder's group has grown by `growth` and has the
-// adopted part, and no other part has changed.
+// adopted part, and no other part has changed. Nor has the holder's budget.
 spec fn Arenas.has_adopted(
   self,
   before: Arenas,
@@ -469,6 +551,7 @@ spec fn Arenas.has_adopted(
     and @has_part(adopted)
     and @group_of_part(adopted) == @group_of(holder)
     and @groups.bytes_of(@group_of(holder)) - before.groups.bytes_of(ours) == growth
+    and @budget_of(holder) == before.budget_of(holder)
     and match choice {
       :fused => @groups.has_joined(before.groups, holder.arena, part.extent.chunk())
       :copied => ours != theirs and @has_copied(before, holder, part.extent, adopted.extent)

@@ -94,6 +94,7 @@ pub fn Arenas.open(edit self) -> Holder {
       and @groups.has_gained(old @groups, result.arena, growth.first_capacity, group: result.arena)
       and not (old @groups).has(result.arena)
       and @groups.holders_of(result.arena) == 1
+      and @budget_of(result) is none
       and @groups.has_totals_of(old @groups, but: result.arena)
   }
 
@@ -202,8 +203,24 @@ pub fn Arenas.fuse(edit self, a: Holder, b: Holder) {
 pub inline fn Arenas.try_fuse(edit self, a: Holder, b: Holder) fails OverBudget {
   require @owns(a), @owns(b)
 
-  @groups.join(a.arena, b.arena)
-  proof if (old self).accepts(a) and (old self).accepts(b) {
+  spec is_valid_call = (old self).accepts(a) and (old self).accepts(b)
+
+  claim identical(self, Arenas { ..old self, groups: @groups })
+  claim if is_valid_call { @is_valid() and @has_kept(old self) }
+  claim if is_valid_call { succeeds == (old @groups).can_join(a.arena, b.arena) }
+  claim if is_valid_call and succeeds { @groups.has_joined(old @groups, a.arena, b.arena) }
+  claim if fails { @groups.is_same_as(old @groups) }
+
+  @groups.join(a.arena, b.arena) catch e {
+    proof if is_valid_call {
+      nothing_is_appended((old self).books())
+      parts_stay(old self, self)
+    }
+
+    fail e
+  }
+
+  proof if is_valid_call {
     nothing_is_appended((old self).books())
     parts_stay(old self, self)
   }
@@ -246,13 +263,15 @@ pub fn Arenas.try_allocate(edit self, holder: Holder, size: Int, link_count: u32
     fails OverBudget {
   require @owns(holder), size >= 0
 
-  part_size = PartSize.of(size) else {
-    // It would get a chunk of just its own size.
-    @groups.check_growth(holder.arena, i128(size) + i128(link_count) * link_size)
-    panic("no machine has the memory for a part of {size} bytes")
+  claim if (old self).accepts(holder) { succeeds == (old self).can_place(holder, size, link_count) }
+  claim if (old self).accepts(holder) and succeeds {
+    @has_added(old self, holder, result, repeated_byte(0, size), link_count)
   }
 
-  @check_room(holder, links.footprint(part_size, link_count))
+  claim if fails { identical(self, old self) }
+
+  @check_room(holder, size, link_count)
+  part_size = PartSize.of(size) else panic("no machine has the memory for a part of {size} bytes")
   @allocate(holder, part_size, link_count)
 }
 
@@ -293,7 +312,17 @@ pub inline fn Arenas.try_store(edit self, holder: Holder, bytes: [u8], link_coun
     fails OverBudget {
   require @owns(holder)
 
-  @check_room(holder, links.footprint(bytes.size, link_count))
+  claim if (old self).accepts(holder) {
+    succeeds == (old self).can_place(holder, bytes.size, link_count)
+  }
+
+  claim if (old self).accepts(holder) and succeeds {
+    @has_added(old self, holder, result, bytes, link_count)
+  }
+
+  claim if fails { identical(self, old self) }
+
+  @check_room(holder, bytes.size, link_count)
   @store(holder, bytes, link_count)
 }
 
@@ -313,11 +342,25 @@ fn Arenas.store_in_new_memory(edit self, holder: Holder, bytes: [u8], link_count
   part
 }
 
-// Fails if `chunk_with_room` would take a chunk that the budget doesn't allow.
-inline fn Arenas.check_room(self, holder: Holder, size: Size) fails OverBudget {
+// Fails if a new part would take a chunk that the budget doesn't allow.
+inline fn Arenas.check_room(self, holder: Holder, size: Int, link_count: u32) fails OverBudget {
+  require size >= 0
+
+  claim if @accepts(holder) { succeeds == @can_place(holder, size, link_count) }
+
+  proof if @accepts(holder) { groups.is_within_budget(@groups, holder.arena) }
   chunk = @chunks.at(@filling[holder.arena])
-  if size <= chunk.room() { return }
-  @groups.check_growth(holder.arena, growth.plan(chunk.capacity, size).capacity)
+  footprint = i128(size) + i128(link_count) * link_size
+  if footprint <= chunk.room() { return }
+
+  // One that's too large to plan for would get a chunk of just its size, as any large part does.
+  added: i128 = if Size.of(footprint) is some(bytes) {
+    growth.plan(chunk.capacity, bytes).capacity
+  } else {
+    footprint
+  }
+
+  @groups.check_growth(holder.arena, added)
 }
 
 inline fn Arenas.chunk_with_room(edit self, holder: Holder, size: Size) -> ChunkId {
@@ -472,6 +515,8 @@ pub fn Arenas.usage(self) -> Usage { @chunks.usage }
 pub fn Arenas.budget(self, holder: Holder) -> Budget? {
   require @owns(holder)
 
+  claim if @accepts(holder) { result == @budget_of(holder) }
+
   @groups.budget(holder.arena)
 }
 
@@ -481,17 +526,44 @@ pub fn Arenas.set_budget(edit self, holder: Holder, ceiling: Size, mark: Size? =
     fails BadBudget {
   require @owns(holder)
 
+  spec is_valid_call = (old self).accepts(holder)
+  spec retained = (old @groups).bytes_of((old self).group_of(holder))
+
+  claim if is_valid_call {
+    fails == (ceiling < retained or (mark else ceiling) > ceiling)
+  }
+
+  claim if fails { identical(self, old self) }
+  claim if is_valid_call and succeeds {
+    @has_set_budget(old self, holder)
+      and @budget_of(holder) is some(given)
+      and given.ceiling == ceiling
+      and given.mark == (mark else ceiling)
+  }
+
   chosen_mark = mark else ceiling
   if chosen_mark > ceiling { fail :mark_above_ceiling }
   if ceiling < @groups.bytes(holder.arena) { fail :ceiling_below_retained }
   @groups.set_budget(holder.arena, Budget { ceiling, mark: chosen_mark })
+  proof if is_valid_call {
+    nothing_is_appended((old self).books())
+    parts_stay(old self, self)
+  }
 }
 
 // Leaves a holder's group with no budget, whether or not it had one.
 pub fn Arenas.remove_budget(edit self, holder: Holder) {
   require @owns(holder)
 
+  claim if (old self).accepts(holder) {
+    @has_set_budget(old self, holder) and @budget_of(holder) is none
+  }
+
   @groups.set_budget(holder.arena, none)
+  proof if (old self).accepts(holder) {
+    nothing_is_appended((old self).books())
+    parts_stay(old self, self)
+  }
 }
 
 // The claims above are written in these terms.
@@ -506,6 +578,24 @@ pub spec fn Arenas.has_holder(self, holder: Holder) -> Bool { @books().has_arena
 pub spec fn Arenas.accepts(self, holder: Holder) -> Bool { @is_valid() and @has_holder(holder) }
 
 internal spec fn Arenas.group_of(self, holder: Holder) -> Int { @groups.group_of(holder.arena) }
+
+internal spec fn Arenas.budget_of(self, holder: Holder) -> Budget? {
+  @groups.budget_of(@group_of(holder))
+}
+
+// Whether the holder's budget allows the chunk that a new part would take, if it takes one.
+spec fn Arenas.can_place(self, holder: Holder, size: Int, link_count: Int) -> Bool {
+  placed = @books().outlook(holder.arena).after(size + link_count * link_size)
+  @groups.can_grow(@group_of(holder), placed.live_bytes - @usage().live_bytes)
+}
+
+// Nothing has changed but the budget of the holder's group.
+spec fn Arenas.has_set_budget(self, before: Arenas, holder: Holder) -> Bool {
+  @is_valid()
+    and @has_kept(before)
+    and identical(self, Arenas { ..before, groups: @groups })
+    and @groups.has_set_budget(before.groups, before.group_of(holder), @budget_of(holder))
+}
 
 // The size of a group, worked out from its chunks and not from its running total.
 spec fn Arenas.capacity_of(self, group: Int) -> Int {

@@ -9,6 +9,8 @@ pub data Budget {
 
 // Fails unless a group with this budget may grow from `retained` by `added` bytes.
 pub inline fn check_growth(budget: Budget?, retained: Int, added: i128) fails OverBudget {
+  claim fails == not allows(budget, retained + added)
+
   if budget is some(given) and added > given.ceiling - retained {
     fail OverBudget { ceiling: given.ceiling }
   }
@@ -16,6 +18,8 @@ pub inline fn check_growth(budget: Budget?, retained: Int, added: i128) fails Ov
 
 // The budget that two groups have once they're fused.
 pub fn joined(a: Budget?, b: Budget?) -> Budget? {
+  claim is_joined(result, a, b)
+
   first = a else return b
   second = b else return a
   Budget { ceiling: min(first.ceiling, second.ceiling), mark: min(first.mark, second.mark) }
@@ -42,5 +46,21 @@ pub BadBudget is Shown {
       :mark_above_ceiling => "the budget's mark is above its ceiling"
       :ceiling_below_retained => "the budget's ceiling is below what the group retains"
     }
+  }
+}
+
+// The claims above are written in these terms.
+
+pub spec fn allows(budget: Budget?, bytes: Int) -> Bool {
+  if budget is some(given) { bytes <= given.ceiling } else { true }
+}
+
+pub spec fn is_joined(budget: Budget?, a: Budget?, b: Budget?) -> Bool {
+  if a is some(first) and b is some(second) {
+    budget is some(lower)
+      and lower.ceiling == min(first.ceiling, second.ceiling)
+      and lower.mark == min(first.mark, second.mark)
+  } else {
+    budget == (a else b)
   }
 }

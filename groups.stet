@@ -44,6 +44,7 @@ pub fn Groups.start(edit self, id: ChunkId, bytes: Size, holders: Size) {
       and @has_gained(old self, id, bytes, group: id)
       and @holders_of(id) == holders
       and @bytes_of(id) == bytes
+      and @budget_of(id) is none
       and @has_totals_of(old self, but: id)
   }
 
@@ -56,11 +57,15 @@ pub fn Groups.start(edit self, id: ChunkId, bytes: Size, holders: Size) {
 pub fn Groups.add(edit self, member: ChunkId, id: ChunkId, bytes: Size) {
   spec group = (old self).group_of(member)
 
-  claim if (old self).is_valid() and (old self).has(member) and not (old self).has(id) {
+  claim if (old self).is_valid()
+      and (old self).has(member)
+      and not (old self).has(id)
+      and (old self).can_grow(group, bytes) {
     @is_valid()
       and @has_gained(old self, id, bytes, group)
       and @holders_of(group) == (old self).holders_of(group)
       and @bytes_of(group) == (old self).bytes_of(group) + bytes
+      and @budget_of(group) == (old self).budget_of(group)
       and @has_totals_of(old self, but: group)
   }
 
@@ -117,7 +122,11 @@ pub fn Groups.bytes(self, member: ChunkId) -> Int { @totals[@leader(member)].byt
 
 pub fn Groups.holders(self, member: ChunkId) -> Int { @totals[@leader(member)].holders }
 
-pub fn Groups.budget(self, member: ChunkId) -> Budget? { @budget_at(@leader(member)) }
+pub fn Groups.budget(self, member: ChunkId) -> Budget? {
+  claim if @is_valid() and @has(member) { result == @budget_of(@group_of(member)) }
+
+  @budget_at(@leader(member))
+}
 
 // These two save a search, for a caller that has found the leader.
 pub inline fn Groups.bytes_at(self, leader: ChunkId) -> Int { @totals[leader].bytes }
@@ -128,13 +137,27 @@ pub inline fn Groups.budget_at(self, leader: ChunkId) -> Budget? {
 
 // Fails unless a group's budget lets it grow by `added` bytes.
 pub inline fn Groups.check_growth(self, member: ChunkId, added: i128) fails OverBudget {
+  claim if @is_valid() and @has(member) { fails == not @can_grow(@group_of(member), added) }
+
   leader = @leader(member)
   budgets.check_growth(@budget_at(leader), @totals[leader].bytes, added)
 }
 
 // Replaces a group's budget, or removes it.
 pub fn Groups.set_budget(edit self, member: ChunkId, budget: Budget?) {
+  spec group = (old self).group_of(member)
+
+  claim if (old self).is_valid()
+      and (old self).has(member)
+      and budgets.allows(budget, (old self).bytes_of(group)) {
+    @is_valid() and @has_set_budget(old self, group, budget)
+  }
+
   leader = @find(member)
+  @set_budget_at(leader, budget)
+}
+
+inline fn Groups.set_budget_at(edit self, leader: ChunkId, budget: Budget?) {
   @totals[leader].has_budget = budget is not none
   if budget is some(given) {
     @budgets.grow_to(Int(leader) + 1, given)
@@ -147,7 +170,9 @@ pub fn Groups.set_budget(edit self, member: ChunkId, budget: Budget?) {
 pub fn Groups.join(edit self, a: ChunkId, b: ChunkId) fails OverBudget {
   spec is_valid_call = (old self).is_valid() and (old self).has(a) and (old self).has(b)
 
-  claim if is_valid_call { @is_valid() and @has_joined(old self, a, b) }
+  claim if is_valid_call { @is_valid() and succeeds == (old self).can_join(a, b) }
+  claim if is_valid_call and succeeds { @has_joined(old self, a, b) }
+  claim if fails { @is_same_as(old self) }
 
   var leader = @find(a), follower = @find(b)
   if leader == follower { return }
@@ -170,9 +195,26 @@ pub fn Groups.join(edit self, a: ChunkId, b: ChunkId) fails OverBudget {
 }
 
 fn Groups.join_budgets(edit self, leader: ChunkId, follower: ChunkId) fails OverBudget {
+  spec is_valid_call = (old self).is_valid()
+    and (old self).group_of(leader) == leader
+    and (old self).group_of(follower) == follower
+    and leader != follower
+
+  claim if fails { identical(self, old self) }
+  claim if is_valid_call { succeeds == (old self).can_join(leader, follower) }
+  claim if is_valid_call and succeeds {
+    @is_valid()
+      and @has_set_budget(old self, leader, @budget_of(leader))
+      and budgets.is_joined(
+        @budget_of(leader),
+        (old self).budget_of(leader),
+        (old self).budget_of(follower),
+      )
+  }
+
   budget = budgets.joined(@budget_at(leader), @budget_at(follower))
   budgets.check_growth(budget, @totals[leader].bytes, added: @totals[follower].bytes)
-  @set_budget(leader, budget)
+  @set_budget_at(leader, budget)
 }
 
 pub fn Groups.hold(edit self, member: ChunkId) {
@@ -232,9 +274,25 @@ pub spec fn Groups.bytes_of(self, group: Int) -> Int {
   if 0 <= group < @totals.size { @totals[group].bytes } else { 0 }
 }
 
+pub spec fn Groups.budget_of(self, group: Int) -> Budget? {
+  if 0 <= group < @totals.size and @totals[group].has_budget { @budgets.get(group) } else { none }
+}
+
+pub spec fn Groups.can_grow(self, group: Int, added: Int) -> Bool {
+  budgets.allows(@budget_of(group), @bytes_of(group) + added)
+}
+
+pub spec fn Groups.can_join(self, a: Int, b: Int) -> Bool {
+  (first, second) = (@group_of(a), @group_of(b))
+  first == second or (@can_grow(first, @bytes_of(second)) and @can_grow(second, @bytes_of(first)))
+}
+
 // Only the lengths of paths may differ, which no answer depends on.
 pub spec fn Groups.is_same_as(self, before: Groups) -> Bool {
-  @members == before.members and @totals == before.totals and @has_rings_of(before)
+  @members == before.members
+    and @totals == before.totals
+    and @budgets == before.budgets
+    and @has_rings_of(before)
 }
 
 pub spec fn Groups.has_rings_of(self, before: Groups) -> Bool {
@@ -245,7 +303,9 @@ pub spec fn Groups.has_rings_of(self, before: Groups) -> Bool {
 pub spec fn Groups.has_totals_of(self, before: Groups, but: Int) -> Bool {
   every group: Int {
     if group != but and before.group_of(group) == group and @group_of(group) == group {
-      @holders_of(group) == before.holders_of(group) and @bytes_of(group) == before.bytes_of(group)
+      @holders_of(group) == before.holders_of(group)
+        and @bytes_of(group) == before.bytes_of(group)
+        and @budget_of(group) == before.budget_of(group)
     }
   }
 }
@@ -268,6 +328,7 @@ pub spec fn Groups.has_joined(self, before: Groups, a: Int, b: Int) -> Bool {
   (joined == first or joined == second)
     and @holders_of(joined) == before.holders_of(first) + before.holders_of(second)
     and @bytes_of(joined) == before.bytes_of(first) + before.bytes_of(second)
+    and budgets.is_joined(@budget_of(joined), before.budget_of(first), before.budget_of(second))
     and @has_totals_of(before, but: joined)
     and @id_count() == before.id_count()
     and every id: Int {
@@ -282,6 +343,15 @@ pub spec fn Groups.has_holders_changed(self, before: Groups, member: Int, change
   @members == before.members
     and @holders_of(group) == before.holders_of(group) + change
     and @bytes_of(group) == before.bytes_of(group)
+    and @budget_of(group) == before.budget_of(group)
+    and @has_totals_of(before, but: group)
+}
+
+pub spec fn Groups.has_set_budget(self, before: Groups, group: Int, budget: Budget?) -> Bool {
+  @members == before.members
+    and @holders_of(group) == before.holders_of(group)
+    and @bytes_of(group) == before.bytes_of(group)
+    and @budget_of(group) == budget
     and @has_totals_of(before, but: group)
 }
 

@@ -142,7 +142,9 @@ pub fn Session.adopt(edit self, holder: Size, part: Size, limit: Size) -> Seen<A
 
   claim @parts == old @parts + [result.adoption.part] and @pool.has_part(result.adoption.part)
   claim @pool.group_of_part(result.adoption.part) == @pool.group_of(@holders[holder])
-  claim (result.adoption.choice == :copied) == (result.weighed.if_fused > limit)
+  claim (result.adoption.choice == :fused)
+    == (old @pool).should_fuse(@holders[holder], old @parts[part], limit)
+  claim if result.weighed.if_fused > limit { result.adoption.choice == :copied }
   claim result.adoption.costs == result.weighed
   claim result.growth
     == if result.adoption.choice == :copied {
@@ -181,7 +183,9 @@ pub fn Session.adopt_unweighed(
 
   claim @parts == old @parts + [result.adoption.part] and @pool.has_part(result.adoption.part)
   claim @pool.group_of_part(result.adoption.part) == @pool.group_of(@holders[holder])
-  claim (result.adoption.choice == :copied) == (result.weighed.if_fused > limit)
+  claim (result.adoption.choice == :fused)
+    == (old @pool).should_fuse(@holders[holder], old @parts[part], limit)
+  claim if result.weighed.if_fused > limit { result.adoption.choice == :copied }
   claim result.adoption.growth == result.growth
   claim result.growth
     == if result.adoption.choice == :copied {

@@ -138,6 +138,7 @@ spec fn Books.has_grown(self, before: Books, arena: Int) -> Bool {
     and @has_kept(before)
     and @groups.holders_of(group) == before.groups.holders_of(group)
     and @groups.bytes_of(group) == before.groups.bytes_of(group) + added
+    and @groups.budget_of(group) == before.groups.budget_of(group)
     and @groups.has_totals_of(before.groups, but: group)
     and every id: Int {
       @groups.group_of(id) == before.groups.group_of(id)

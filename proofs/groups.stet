@@ -27,6 +27,7 @@ pub spec fn Groups.is_valid(self) -> Bool {
     and has_rings(@nodes, @members)
     and has_positions(@members)
     and has_totals(@totals, @members)
+    and has_budgets(@totals, @budgets, @members)
 }
 
 spec fn has_leaders(members: [Membership]) -> Bool {
@@ -77,9 +78,24 @@ spec fn has_positions(members: [Membership]) -> Bool {
 spec fn has_totals(totals: [Totals], members: [Membership]) -> Bool {
   every id, total in totals {
     if member_at(members, id).group == id {
-      total.holders > 0 and total.bytes == bytes_in(members, id)
+      total.holders > 0 and 0 <= total.bytes == bytes_in(members, id)
     }
   }
+}
+
+// No group is over its ceiling.
+spec fn has_budgets(totals: [Totals], given: [Budget], members: [Membership]) -> Bool {
+  every id, total in totals {
+    if member_at(members, id).group == id and total.has_budget {
+      id < given.size and total.bytes <= given[id].ceiling
+    }
+  }
+}
+
+pub proof fn is_within_budget(groups: Groups, id: Int) {
+  require groups.is_valid(), groups.has(id)
+
+  claim groups.can_grow(groups.group_of(id), 0)
 }
 
 spec fn bytes_in(members: [Membership], group: Int) -> Int {
@@ -144,6 +160,9 @@ proof fn join_is_valid(before: Groups, after: Groups, leader: ChunkId, follower:
   require every id, totals in before.totals { id == leader or after.totals[id] == totals }
   require after.holders_of(leader) == before.holders_of(leader) + before.holders_of(follower)
   require after.bytes_of(leader) == before.bytes_of(leader) + before.bytes_of(follower)
+  require after.budgets == before.budgets,
+    after.totals[leader].has_budget == before.totals[leader].has_budget
+  require before.can_grow(leader, before.bytes_of(follower))
 
   claim after.is_valid()
 
