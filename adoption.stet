@@ -530,7 +530,7 @@ spec fn Arenas.can_afford_copy(self, holder: Holder, part: Part) -> Bool {
   @groups.can_grow(@group_of(holder), @cost_to_copy(holder, part))
 }
 
-spec fn Arenas.should_refuse(self, holder: Holder, part: Part, limit: Int) -> Bool {
+internal spec fn Arenas.should_refuse(self, holder: Holder, part: Part, limit: Int) -> Bool {
   not @should_fuse(holder, part, limit) and not @can_afford_copy(holder, part)
 }
 

@@ -4,7 +4,10 @@
 // Session shows that this is no gap. It keeps all that one pool has returned, and it has a method
 // for each call that changes a pool or returns a part. Nothing else gets past a call's `require`,
 // as `pools_disown_each_other` shows.
-import ./arenas { Adoption, Arenas, Costs, Holder, Part, PartSize, UnweighedAdoption }
+import ./arenas { Adoption, Arenas, Costs, Holder, Part, UnweighedAdoption }
+
+// Whether a call is made by its plain form, or by the one that reports a refusal.
+pub type Form = plain | trying
 
 pub unique type Session {
   pool: Arenas,
@@ -30,6 +33,20 @@ pub unique type Session {
   // No other call ends a part, or changes its bytes or its links.
   claim every method except [release, overwrite, link, unlink] {
     every part in old @parts { @pool.has_spared(old @pool, part) }
+  }
+  // No other call changes a budget, or takes one away.
+  claim every method except [set_budget, remove_budget, fuse] {
+    every holder in @holders {
+      if (old @pool).has_holder(holder) and (old @pool).budget_of(holder) is not none {
+        @pool.budget_of(holder) == (old @pool).budget_of(holder)
+      }
+    }
+  }
+  // A call that's refused might as well not have been made.
+  claim every method {
+    if fails {
+      @pool.is_as_good_as(old @pool) and identical(@holders, old @holders) and @parts == old @parts
+    }
   }
 
 pub fn Session.new(spare_limit: Size) -> Session { Session { pool: Arenas(spare_limit) } }
@@ -59,12 +76,31 @@ pub fn Session.release(edit self, holder: Size) {
   proof arenas.last_holder_ends_parts(old @pool, @pool, old @holders[holder])
 }
 
-pub fn Session.fuse(edit self, a: Size, b: Size) {
+pub fn Session.set_budget(edit self, holder: Size, ceiling: Size, mark: Size?) {
+  @pool.set_budget(@holders[holder], ceiling, mark)
+}
+
+pub fn Session.remove_budget(edit self, holder: Size) { @pool.remove_budget(@holders[holder]) }
+
+pub fn Session.fuse(edit self, a: Size, b: Size, form: Form) {
   require a < @holders.size, b < @holders.size
 
-  claim @pool.group_of(@holders[a]) == @pool.group_of(@holders[b])
+  claim succeeds == (@pool.group_of(@holders[a]) == @pool.group_of(@holders[b]))
 
-  @pool.fuse(@holders[a], @holders[b])
+  // Nobody's budget is lost or raised.
+  claim every holder in @holders {
+    if (old @pool).budget_of(holder) is some(before) {
+      @pool.budget_of(holder) is some(now)
+        and now.ceiling <= before.ceiling
+        and now.mark <= before.mark
+    }
+  }
+
+  match form {
+    :plain => @pool.fuse(@holders[a], @holders[b])
+    :trying => @pool.try_fuse(@holders[a], @holders[b])
+  }
+
   proof arenas.joining_keeps_count(
     old @pool,
     @pool,
@@ -75,20 +111,42 @@ pub fn Session.fuse(edit self, a: Size, b: Size) {
 }
 
 // Returns what's read from the new part.
-pub fn Session.allocate(edit self, holder: Size, size: PartSize, link_count: u32) -> List<u8> {
-  claim result.size == size and every byte in result { byte == 0 }
+pub fn Session.allocate(
+  edit self,
+  holder: Size,
+  size: Int,
+  link_count: u32,
+  form: Form,
+) -> List<u8> {
+  claim if succeeds {
+    result.size == size and every byte in result { byte == 0 }
+  }
 
-  part = @pool.allocate(@holders[holder], size, link_count)
+  part = match form {
+    :plain => @pool.allocate(@holders[holder], size, link_count)
+    :trying => @pool.try_allocate(@holders[holder], size, link_count)
+  }
+
   @parts.push(part)
   proof arenas.bytes_are_contents(@pool, part)
   copy @pool.bytes(part)
 }
 
 // Returns what's read from the new part.
-pub fn Session.store(edit self, holder: Size, bytes: [u8], link_count: u32) -> List<u8> {
-  claim result == bytes and @parts.size == old @parts.size + 1
+pub fn Session.store(
+  edit self,
+  holder: Size,
+  bytes: [u8],
+  link_count: u32,
+  form: Form,
+) -> List<u8> {
+  claim if succeeds { result == bytes and @parts.size == old @parts.size + 1 }
 
-  part = @pool.store(@holders[holder], bytes, link_count)
+  part = match form {
+    :plain => @pool.store(@holders[holder], bytes, link_count)
+    :trying => @pool.try_store(@holders[holder], bytes, link_count)
+  }
+
   @parts.push(part)
   proof arenas.bytes_are_contents(@pool, part)
   copy @pool.bytes(part)
@@ -137,28 +195,45 @@ pub fn Session.child(edit self, parent: Size, index: Int) {
 // What a caller sees by asking before and after an adoption.
 pub data Seen<Report> { weighed: Costs, adoption: Report, growth: Int }
 
-pub fn Session.adopt(edit self, holder: Size, part: Size, limit: Size) -> Seen<Adoption> {
+pub fn Session.adopt(
+  edit self,
+  holder: Size,
+  part: Size,
+  limit: Size,
+  form: Form,
+) -> Seen<Adoption> {
   require holder < @holders.size
 
-  claim @parts == old @parts + [result.adoption.part] and @pool.has_part(result.adoption.part)
-  claim @pool.group_of_part(result.adoption.part) == @pool.group_of(@holders[holder])
-  claim (result.adoption.choice == :fused)
-    == (old @pool).should_fuse(@holders[holder], old @parts[part], limit)
-  claim if result.weighed.if_fused > limit { result.adoption.choice == :copied }
-  claim result.adoption.costs == result.weighed
-  claim result.growth
-    == if result.adoption.choice == :copied {
-      result.weighed.if_copied
-    } else {
-      result.weighed.if_fused
-    }
+  claim fails == (old @pool).should_refuse(@holders[holder], old @parts[part], limit)
+  claim if succeeds {
+    @parts == old @parts + [result.adoption.part]
+      and @pool.has_part(result.adoption.part)
+      and @pool.group_of_part(result.adoption.part) == @pool.group_of(@holders[holder])
+      and (result.adoption.choice == :fused)
+        == (old @pool).should_fuse(@holders[holder], old @parts[part], limit)
+      and result.adoption.costs == result.weighed
+      and result.growth
+        == if result.adoption.choice == :copied {
+          result.weighed.if_copied
+        } else {
+          result.weighed.if_fused
+        }
+  }
 
   // Fusing never leaves the caller retaining more than it allowed.
-  claim if result.adoption.choice == :fused { result.growth <= limit }
+  claim if succeeds and result.weighed.if_fused > limit { result.adoption.choice == :copied }
+  claim if succeeds and result.adoption.choice == :fused { result.growth <= limit }
+
+  // It changes nobody's budget, and never grows a source that has one.
+  claim @pool.has_spared_budgets(old @pool, @holders, @holders[holder])
 
   before = @pool.retained_bytes(@holders[holder])
   weighed = @pool.weigh(@holders[holder], @parts[part])
-  adoption = @pool.adopt(@holders[holder], @parts[part], limit)
+  adoption = match form {
+    :plain => @pool.adopt(@holders[holder], @parts[part], limit)
+    :trying => @pool.try_adopt(@holders[holder], @parts[part], limit)
+  }
+
   proof if adoption.choice == :fused {
     arenas.joining_keeps_count(
       old @pool,
@@ -169,6 +244,15 @@ pub fn Session.adopt(edit self, holder: Size, part: Size, limit: Size) -> Seen<A
     )
   }
 
+  prove @pool.counts(@holders)
+  proof arenas.adoption_spares_budgets(
+    old @pool,
+    @pool,
+    @holders,
+    @holders[holder],
+    @parts[part],
+    adoption.choice,
+  )
   @parts.push(adoption.part)
   Seen { weighed, adoption, growth: @pool.retained_bytes(@holders[holder]) - before }
 }
@@ -178,28 +262,40 @@ pub fn Session.adopt_unweighed(
   holder: Size,
   part: Size,
   limit: Size,
+  form: Form,
 ) -> Seen<UnweighedAdoption> {
   require holder < @holders.size
 
-  claim @parts == old @parts + [result.adoption.part] and @pool.has_part(result.adoption.part)
-  claim @pool.group_of_part(result.adoption.part) == @pool.group_of(@holders[holder])
-  claim (result.adoption.choice == :fused)
-    == (old @pool).should_fuse(@holders[holder], old @parts[part], limit)
-  claim if result.weighed.if_fused > limit { result.adoption.choice == :copied }
-  claim result.adoption.growth == result.growth
-  claim result.growth
-    == if result.adoption.choice == :copied {
-      result.weighed.if_copied
-    } else {
-      result.weighed.if_fused
-    }
+  claim fails == (old @pool).should_refuse(@holders[holder], old @parts[part], limit)
+  claim if succeeds {
+    @parts == old @parts + [result.adoption.part]
+      and @pool.has_part(result.adoption.part)
+      and @pool.group_of_part(result.adoption.part) == @pool.group_of(@holders[holder])
+      and (result.adoption.choice == :fused)
+        == (old @pool).should_fuse(@holders[holder], old @parts[part], limit)
+      and result.adoption.growth == result.growth
+      and result.growth
+        == if result.adoption.choice == :copied {
+          result.weighed.if_copied
+        } else {
+          result.weighed.if_fused
+        }
+  }
 
   // Fusing never leaves the caller retaining more than it allowed.
-  claim if result.adoption.choice == :fused { result.growth <= limit }
+  claim if succeeds and result.weighed.if_fused > limit { result.adoption.choice == :copied }
+  claim if succeeds and result.adoption.choice == :fused { result.growth <= limit }
+
+  // It changes nobody's budget, and never grows a source that has one.
+  claim @pool.has_spared_budgets(old @pool, @holders, @holders[holder])
 
   before = @pool.retained_bytes(@holders[holder])
   weighed = @pool.weigh(@holders[holder], @parts[part])
-  adoption = @pool.adopt_unweighed(@holders[holder], @parts[part], limit)
+  adoption = match form {
+    :plain => @pool.adopt_unweighed(@holders[holder], @parts[part], limit)
+    :trying => @pool.try_adopt_unweighed(@holders[holder], @parts[part], limit)
+  }
+
   proof if adoption.choice == :fused {
     arenas.joining_keeps_count(
       old @pool,
@@ -210,6 +306,15 @@ pub fn Session.adopt_unweighed(
     )
   }
 
+  prove @pool.counts(@holders)
+  proof arenas.adoption_spares_budgets(
+    old @pool,
+    @pool,
+    @holders,
+    @holders[holder],
+    @parts[part],
+    adoption.choice,
+  )
   @parts.push(adoption.part)
   Seen { weighed, adoption, growth: @pool.retained_bytes(@holders[holder]) - before }
 }
@@ -232,6 +337,19 @@ pub fn both_ways_agree(
   proof_only(
     weighed.choice == unweighed.choice and weighed.part == unweighed.part and pool.is_same_as(twin)
   )
+}
+
+// Whatever calls have been made, through whichever holders, no group is over its ceiling.
+pub proof fn ceilings_hold(session: Session, at: Size) {
+  require at < session.holders.size
+
+  spec holder = session.holders[at]
+
+  claim if session.pool.budget(holder) is some(budget) {
+    session.pool.retained_bytes(holder) <= budget.ceiling
+  }
+
+  arenas.holder_is_within_budget(session.pool, holder)
 }
 
 // `is_live` tells the two kinds of part apart.

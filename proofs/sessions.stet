@@ -9,6 +9,25 @@ internal spec fn Arenas.is_same_as(self, other: Arenas) -> Bool {
   identical(self, Arenas { ..other, walk: @walk })
 }
 
+// Only the walk's tables and the lengths of the union-find's paths may differ. No answer depends on
+// either.
+internal spec fn Arenas.is_as_good_as(self, other: Arenas) -> Bool {
+  identical(self, Arenas { ..other, walk: @walk, groups: @groups })
+    and @groups.is_same_as(other.groups)
+}
+
+internal spec fn Arenas.bytes_of(self, holder: Holder) -> Int {
+  @groups.bytes_of(@group_of(holder))
+}
+
+internal proof fn holder_is_within_budget(pool: Arenas, holder: Holder) {
+  require pool.accepts(holder)
+
+  claim if pool.budget_of(holder) is some(budget) { pool.bytes_of(holder) <= budget.ceiling }
+
+  groups.is_within_budget(pool.groups, holder.arena)
+}
+
 // Whether a part's chunk has returned. Its stamp is then never given out again.
 internal spec fn Arenas.has_expired(self, part: Part) -> Bool { @books().has_retired(part.stamp) }
 
@@ -105,6 +124,44 @@ internal proof fn joining_keeps_count(
         == holders.count(holder => before.group_of(holder) == group)
     }
   }
+}
+
+// Each of these holders that had a budget still has it, and only the adopter's group has grown.
+internal spec fn Arenas.has_spared_budgets(
+  self,
+  before: Arenas,
+  holders: [Holder],
+  adopter: Holder,
+) -> Bool {
+  every holder in holders {
+    if before.budget_of(holder) is not none {
+      @budget_of(holder) == before.budget_of(holder)
+        and (before.group_of(holder) == before.group_of(adopter)
+          or @bytes_of(holder) == before.bytes_of(holder))
+    }
+  }
+}
+
+internal proof fn adoption_spares_budgets(
+  before: Arenas,
+  now: Arenas,
+  holders: [Holder],
+  adopter: Holder,
+  part: Part,
+  choice: Choice,
+) {
+  require before.can_adopt(adopter, part), every holder in holders { before.has_holder(holder) }
+  require match choice {
+    :fused => now.groups.has_joined(before.groups, adopter.arena, part.extent.chunk())
+      and (before.group_of_part(part) == before.group_of(adopter)
+        or before.groups.budget_of(before.group_of_part(part)) is none)
+    :copied => now.books().has_grown(before.books(), adopter.arena)
+  }
+
+  claim now.has_spared_budgets(before, holders, adopter)
+
+  valid_books(before.books())
+  valid_parts(before)
 }
 
 internal spec fn arena_of(holder: Holder) -> Int { holder.arena }
