@@ -149,6 +149,54 @@ fn time_log(edit pool: Arenas, count: Size) {
   pool.release(holder)
 }
 
+fn set_ceiling(edit pool: Arenas, holder: Holder, ceiling: Size) {
+  pool.set_budget(holder, ceiling) catch e { panic("{e}") }
+}
+
+// Has arenas with budgets refuse, copy and fuse with one message of `count` parts.
+fn time_budgets(edit pool: Arenas, count: Size) {
+  source = pool.open()
+  root = tree(edit pool, source, count)
+  bounded = pool.open()
+  _ = pool.allocate(bounded, 256)
+  set_ceiling(edit pool, bounded, 256)
+
+  var refusals = 0
+  timed("refuse a hostile size", count, () => {
+    for n in 0..count {
+      _ = pool.try_allocate(bounded, (1 << 40) + n) catch _ { refusals += 1 }
+    }
+  })
+
+  timed("refuse to copy a tree of {count}, per part", count, () => {
+    _ = pool.try_adopt_unweighed(bounded, root, limit: 0) catch _ { refusals += 1 }
+  })
+
+  check(refusals == count + 1)
+  ceiling = 256 + pool.weigh(bounded, root).if_copied
+  set_ceiling(edit pool, bounded, ceiling)
+  timed("copy a tree of {count} under a budget, per part", count, () => {
+    check(pool.adopt_unweighed(bounded, root, limit: 0).choice == :copied)
+  })
+
+  check(pool.retained_bytes(bounded) == ceiling)
+  pool.release(bounded)
+
+  before = pool.retained_bytes(source)
+  timed("open, budget, fuse with a tree of {count}, release", count, () => {
+    for _ in 0..count {
+      adopter = pool.open()
+      set_ceiling(edit pool, adopter, 1 << 50)
+      check(pool.adopt_unweighed(adopter, root, 1 << 50).choice == :fused)
+      pool.remove_budget(adopter)
+      pool.release(adopter)
+    }
+  })
+
+  check(pool.retained_bytes(source) == before + 256 * count)
+  pool.release(source)
+}
+
 fn main() -> u8 {
   if Env.args() is [arg] and arg.to_int() is some(count) and 1 <= count < 1 << 32 {
     run(count)
@@ -169,6 +217,7 @@ fn run(count: Size) {
 
   for size in [1, count] { time_unweighed_fusing(edit pool, count, size) }
   time_log(edit pool, count)
+  time_budgets(edit pool, count)
 
   usage = pool.usage()
   check(usage.live_bytes == 0 and usage.chunks_returned == usage.chunks_taken)
