@@ -1,6 +1,6 @@
 # arenas
 
-Bump arenas whose lifetimes can be joined, so that messages can adopt each other's parts without copying. Fused arenas form a group, whose chunks all return when its last holder lets go. Adoption fuses if that's cheap enough, copies if it isn't, and can report what each would retain.
+Bump arenas whose lifetimes can be joined, so that messages can adopt each other's parts without copying. Fused arenas form a group, whose chunks all return when its last holder lets go. Adoption fuses if that's cheap enough, copies if it isn't, and can report what each would retain. A budget bounds what a group keeps alive.
 
 Add it to a program with `stet add PATH_TO_THIS_FOLDER local/arenas`, and put `may use Random` below its entry in package.stet. That's only for drawing each pool's id.
 
@@ -47,9 +47,11 @@ An `Arenas` is the pool that owns all the memory. A `Holder` keeps an arena aliv
 | `bytes(part)` | Returns a part's bytes, to read or to change in place. |
 | `link(parent, index, child)`, `unlink(parent, index)`, `child(parent, index)` | Set, empty and follow a link. Both ends have to be in one group. |
 | `fuse(a, b)` | Joins two holders' groups for good. |
-| `adopt(holder, part, limit)` | Brings a part and all that it links to into the holder's group. It fuses if that retains at most `limit` extra bytes, and otherwise copies. Returns the `part`, the `choice` and both `costs`. |
+| `adopt(holder, part, limit)` | Brings a part and all that it links to into the holder's group. It fuses if that retains at most `limit` extra bytes and the [budgets](#budgets) allow it, and otherwise copies. Returns the `part`, the `choice` and both `costs`. |
 | `adopt_unweighed(holder, part, limit)` | Does the same, but returns the `part`, the `choice` and just that choice's cost, as `growth`. |
 | `weigh(holder, part)` | Returns the costs that `adopt` would report, and changes nothing. |
+| `set_budget(holder, ceiling, mark)`, `remove_budget(holder)`, `budget(holder)` | Set or replace, remove and read a group's budget. The mark is the ceiling by default. Setting one fails with `BadBudget` if the ceiling is below what the group retains, or the mark is above the ceiling. |
+| `try_allocate`, `try_store`, `try_fuse`, `try_adopt`, `try_adopt_unweighed` | Do what the plain calls do, but fail with `OverBudget` where a budget refuses. The plain calls panic there. |
 | `is_live(part)`, `can_link(a, b)`, `are_fused(a, b)`, `holder_count(holder)`, `owns(holder)` | Answer questions about lifetimes. |
 | `retained_bytes(holder)`, `usage()` | Count the chunks of one group, and of the whole pool. |
 
@@ -58,8 +60,8 @@ A cost is how much the adopter's `retained_bytes` grows. For fusing, that's ever
 **Use `adopt_unweighed` unless you need the cost of the choice that wasn't made.** It fuses about as quickly as `fuse`, however much the part links to, and copies as quickly as `adopt`. Use `adopt` when you want both costs, say to tune a limit. To work out the cost of a copy, it visits all that the part links to, even when it fuses.
 
 - **Use `adoption.part` afterward.** If it's a copy, the original still ends with its own group, and a change to one doesn't show in the other.
-- **The limit is for one call, at that moment.** Adoptions add up, and a fused arena can go on growing.
-- **Adopt from a long-lived arena with a limit of 0,** which always copies from another group. The limit counts only what the adopter newly keeps alive, but fusing also lets the source's holders keep the adopter alive. Say that a template arena has only the 6 bytes "header". An arena with one part of 100,000,000 bytes adopts the header, and is then released:
+- **The limit is for one call, at that moment.** Adoptions add up, and a fused arena can go on growing. To bound the total, set a budget.
+- **Give a long-lived arena a budget, or adopt from it with a limit of 0.** Either makes another group's adoption copy. The limit counts only what the adopter newly keeps alive, but fusing also lets the source's holders keep the adopter alive. Say that a template arena has only the 6 bytes "header", and no budget. An arena with one part of 100,000,000 bytes adopts the header, and is then released:
 
   | Limit | Choice | The adopter grows by | The template's holder then retains |
   |-:|-|-:|-:|
@@ -68,6 +70,63 @@ A cost is how much the adopter's `retained_bytes` grows. For fusing, that's ever
 
 - **Use holders and parts only with the pool that made them.** Another pool panics, except that its `is_live`, `can_link` and `owns` return false.
 - **A holder has to be released on every path.** So catch a decoder's failure, release its arena, and then fail.
+
+## Budgets
+
+A budget belongs to a whole group, and lasts until it's removed or the last holder lets go. A new arena has none. Its two numbers count retained bytes: the **ceiling** is the most that the group may retain, and the **mark** is the size up to which adoption may go on fusing, so that the rest is kept for copies.
+
+- **Allocating and storing** are refused if the chunk that they'd take would put the group over its ceiling. Arenas grow as they would without a budget, so a small part can be refused with some of it left.
+- **Fusing** gives the joined group the lower ceiling and the lower mark, or the one budget that there is. It's refused if together they'd be over that ceiling.
+- **Adopting** from another group fuses only if that's within the call's limit, the source has no budget, and the two together are within any mark that the adopter has. Otherwise it copies, and a copy that would put the adopter over its ceiling is refused. The reported costs ignore budgets.
+- **After an adoption fuses, the source's holders are under the adopter's budget.** So their own calls can be refused, and they can change that budget.
+- **A refused call changes nothing,** so you can carry on. Misuse, such as another pool's holder, panics in every form.
+
+This decoder survives a hostile size, since `try_allocate` refuses it without asking the system for the memory. **A decoded message's budget must be removed before adoption can fuse with it.**
+
+```stet
+fn open_with_budget(edit pool: Arenas, ceiling: Size, mark: Size? = none) -> Holder {
+  arena = pool.open()
+  pool.set_budget(arena, ceiling, mark) catch e { panic("{e}") }
+  arena
+}
+
+// A message has its field's size in four bytes, and then the field without its trailing zeros.
+fn decode(edit pool: Arenas, wire: [u8]) -> Message fails BadMessage {
+  size = wire.be32(0) else fail :malformed
+  if wire.size - 4 > size { fail :malformed }
+
+  arena = open_with_budget(edit pool, ceiling: 65_536)
+  field = pool.try_allocate(arena, size) catch _ {
+    pool.release(arena)
+    fail :too_large
+  }
+
+  pool.bytes(field)[..wire.size - 4].copy_from(wire[4..])
+  pool.remove_budget(arena)  // Otherwise adoption would always copy from it.
+  Message { arena, field }
+}
+```
+
+This batch fuses until it retains half a MiB, copies after that, and is sent when it's full.
+
+```stet
+fn Batch.new(edit pool: Arenas) -> Batch {
+  Batch { arena: open_with_budget(edit pool, ceiling: 1_048_576, mark: 524_288) }
+}
+
+// Sends the batch first if it's full. This only fails if the field is too large for an empty one.
+fn Batch.add(edit self, edit pool: Arenas, field: Part) {
+  adoption = pool.try_adopt_unweighed(@arena, field, limit: 4096) catch refusal {
+    if @fields.is_empty() { fail refusal }
+    send(edit pool, replace(edit self, Batch(edit pool)))
+    pool.try_adopt_unweighed(@arena, field, limit: 4096)
+  }
+
+  @fields.push(adoption.part)
+}
+```
+
+demo/budgets.stet is the whole program.
 
 ## What's proved, checked and tested
 
@@ -81,25 +140,29 @@ A cost is how much the adopter's `retained_bytes` grows. For fusing, that's ever
 - **Nobody else's.** A new part has just the bytes that you gave, or zeros, and empty links. Once `is_live` is false for a part, it stays false.
 - **Other pools.** `owns` is false for another pool's holder, and `is_live` for another pool's part.
 - **Costs.** `adopt` reports the same costs as `weigh`. The cost of fusing is the capacity of the part's group, or 0 if the adopter is in it. The cost of a copy is the chunks that it takes to place each part that's reached, breadth first. The adopter's `retained_bytes` grows by the cost of the choice that was made, and that's the `growth` that `adopt_unweighed` returns.
-- **The limit.** Either way of adopting copies exactly when the cost of fusing is over the limit.
+- **The choice.** Either way of adopting from another group copies exactly when the cost of fusing is over the limit, the source has a budget, or the two together would be over the adopter's mark.
+- **Budgets.** No group retains more than its ceiling. A new arena has no budget, and `budget` reads what was set. Only `set_budget`, `remove_budget` and fusing change one that a holder has, and fusing gives the lower ceiling and the lower mark. Adopting never changes the adopter's budget, or grows another group that has one.
+- **Refusals.** `set_budget` and each `try_` call fail exactly when the rules above say. They then leave the pool as it was, apart from the scratch tables of a search and the lengths of the union-find's paths. A `try_` call that succeeds has the same guarantees as its plain form.
 - **The two ways agree.** From the same pool, `adopt` and `adopt_unweighed` make the same choice, give the same part, and leave the same pool, apart from the scratch tables of a search. When `adopt_unweighed` fuses, it never calls `links.load`, which is how the package follows a link.
 - **Copies.** Each part that's reached gets one copy, in the adopter's group, with the same bytes. It shares no memory with any other part. The copies link to each other as their originals do, including shared children and cycles.
 
 proved.stet states the rules for a sequence of calls, and each call has its own claims. proofs/ has the reasons, starting with the plain search in search.stet that the forecast and both ways of copying are proved to follow.
 
 **Where the proofs stop:**
-- They're about calls that return. That a valid call ends, and doesn't panic, is only tested.
+- They're about calls that return. That a valid call ends, and doesn't panic, is only tested. That includes a `try_` call under a budget.
 - Two pools with the same id can mistake each other's holders and parts for their own. For a pair from `Arenas()`, the chance of that is 1 in 2^63.
 - They say nothing about time. That `adopt_unweighed` fuses a large message as quickly as a small one is measured, and the tests would run out of time if it visited the parts.
 - They count chunks' capacities, and not the memory that the process really has. Leftover bytes aren't erased, and are only kept out of every part.
 
-**Checked on every call,** with a panic: a holder or a part is the pool's own, a part isn't used after its chunk has returned, a link's index is in range, and a link doesn't join two groups. So is that no chunk returns twice, though that's also proved.
+**Checked on every call,** with a panic: a holder or a part is the pool's own, a part isn't used after its chunk has returned, a link's index is in range, and a link doesn't join two groups. So is that no chunk returns twice, though that's also proved. A plain call keeps to the ceiling by checking it, and panics where its `try_` form would fail.
 
-**Only tested,** mostly against a plain model in tests/ that predicts every cost and chunk: that valid calls succeed, the sizes that an arena grows by, which returned chunks are kept for reuse, that the union-find's paths stay short, and that the quick copy and the shortcut for a small group are taken when they can be.
+**Only tested,** mostly against a plain model in tests/ that predicts every cost, chunk and refusal: that valid calls succeed, the sizes that an arena grows by, which returned chunks are kept for reuse, that the union-find's paths stay short, and that the quick copy and the shortcut for a small group are taken when they can be.
 
 ## Speed
 
 Fusing takes nearly constant time, amortized, and allocating is a bump. The last release visits each of the group's chunks. `adopt` and `weigh` report the cost of a copy, so they visit each part that's reached, even to fuse, unless the part's whole group would fit in the adopter's current chunk. So a chain of messages that each adopt the one before takes quadratic time. With `adopt_unweighed`, it takes linear time: under half a second for a million messages.
+
+Fusing under a budget is still nearly constant in time. An adopter that has one weighs a copy before it makes any of it, so it visits the parts twice to copy them, and once to refuse.
 
 bench/gateway.stet is a message gateway's traffic. It decodes 2 million messages of 10 to 200 parts, and batches adopt, read and release them. That takes about 9 s on one core, and 37 MB, of which 34 MB are chunks. Run it with `stet build bench/gateway.stet -o tmp/gateway && tmp/gateway 2000000 late`.
 
@@ -116,3 +179,5 @@ These are rough times on one core, each the best of nine runs of `stet build ben
 | `adopt_unweighed` a message of 1 / a million parts by fusing, for the whole message | 120 / 90 ns |
 | The same, if it's in the adopter's own group | 17 / 21 ns |
 | `adopt_unweighed` a message of 15 / a million parts by copying, for each part | 50 / 205 ns |
+
+On a slower day, that last copy of a million parts took 300 ns for each. Under a budget it took 515 ns, and refusing it took 280 ns. Refusing a hostile size took 3 ns.
