@@ -348,7 +348,6 @@ inline fn Arenas.check_room(self, holder: Holder, size: Int, link_count: u32) fa
 
   claim if @accepts(holder) { succeeds == @can_place(holder, size, link_count) }
 
-  proof if @accepts(holder) { groups.is_within_budget(@groups, holder.arena) }
   chunk = @chunks.at(@filling[holder.arena])
   footprint = i128(size) + i128(link_count) * link_size
   if footprint <= chunk.room() { return }
@@ -560,10 +559,7 @@ pub fn Arenas.remove_budget(edit self, holder: Holder) {
   }
 
   @groups.set_budget(holder.arena, none)
-  proof if (old self).accepts(holder) {
-    nothing_is_appended((old self).books())
-    parts_stay(old self, self)
-  }
+  proof if (old self).accepts(holder) { parts_stay(old self, self) }
 }
 
 // The claims above are written in these terms.

@@ -348,8 +348,6 @@ pub proof fn ceilings_hold(session: Session, at: Size) {
   claim if session.pool.budget(holder) is some(budget) {
     session.pool.retained_bytes(holder) <= budget.ceiling
   }
-
-  arenas.holder_is_within_budget(session.pool, holder)
 }
 
 // `is_live` tells the two kinds of part apart.

@@ -92,12 +92,6 @@ spec fn has_budgets(totals: [Totals], given: [Budget], members: [Membership]) ->
   }
 }
 
-pub proof fn is_within_budget(groups: Groups, id: Int) {
-  require groups.is_valid(), groups.has(id)
-
-  claim groups.can_grow(groups.group_of(id), 0)
-}
-
 spec fn bytes_in(members: [Membership], group: Int) -> Int {
   members.sum(member => if member.group == group { member.bytes } else { 0 })
 }

@@ -107,7 +107,6 @@ proof fn others_stay(before: Arenas, now: Arenas, group: Int) {
   prove every part in now.parts { is_linked(now.chunks, now.groups, now.parts, part) } by {
     prove before.parts.has(part) and before.groups.group_of(part.chunk()) != group
     prove is_linked(before.chunks, before.groups, before.parts, part)
-    prove layout.contents(now.chunks, part) == layout.contents(before.chunks, part)
   }
 }
 
@@ -157,7 +156,6 @@ proof fn part_is_added(before: Arenas, now: Arenas, arena: Int, part: Extent, by
   claim are_sound(now.chunks, now.groups, now.parts) and now.has_parts_of(before)
 
   valid_parts(before)
-  parts_are_apart(before)
   appending_spares_parts(before.chunks, now.chunks)
   prove never_overlap(now.parts)
   prove is_linked(now.chunks, now.groups, now.parts, part)
@@ -257,6 +255,5 @@ proof fn link_is_set(before: Arenas, now: Arenas, parent: Extent, index: Int, ch
     == layout.contents(before.chunks, parent).with_link(index, child)
 
   layout.link_is_written(before.chunks.chunk(parent.chunk()).bytes, bytes, parent, index)
-  prove is_linked(before.chunks, before.groups, before.parts, parent)
   part_is_changed(before, now, parent, slot, slot + link_size)
 }

@@ -20,14 +20,6 @@ internal spec fn Arenas.bytes_of(self, holder: Holder) -> Int {
   @groups.bytes_of(@group_of(holder))
 }
 
-internal proof fn holder_is_within_budget(pool: Arenas, holder: Holder) {
-  require pool.accepts(holder)
-
-  claim if pool.budget_of(holder) is some(budget) { pool.bytes_of(holder) <= budget.ceiling }
-
-  groups.is_within_budget(pool.groups, holder.arena)
-}
-
 // Whether a part's chunk has returned. Its stamp is then never given out again.
 internal spec fn Arenas.has_expired(self, part: Part) -> Bool { @books().has_retired(part.stamp) }
 
@@ -76,13 +68,6 @@ internal proof fn others_still_hold(pool: Arenas, holders: [Holder], at: Int) {
 
   valid_books(pool.books())
   valid_parts(pool)
-  prove rest.count(holder => pool.group_of(holder) == group) == pool.groups.holders_of(group) - 1
-  prove every other: Int {
-    if other != group {
-      rest.count(holder => pool.group_of(holder) == other)
-        == holders.count(holder => pool.group_of(holder) == other)
-    }
-  }
 }
 
 internal proof fn last_holder_ends_parts(before: Arenas, now: Arenas, holder: Holder) {
@@ -161,7 +146,6 @@ internal proof fn adoption_spares_budgets(
   claim now.has_spared_budgets(before, holders, adopter)
 
   valid_books(before.books())
-  valid_parts(before)
 }
 
 internal spec fn arena_of(holder: Holder) -> Int { holder.arena }
