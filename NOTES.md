@@ -25,7 +25,7 @@ None.
 - An arena starts with a chunk of 256 bytes, so a limit below that always copies from another group. Its later chunks at least double, up to 64 KiB.
 - A part of over 16 KiB that doesn't fit in the current chunk gets one of exactly its size. Each link takes 16 bytes, and parts aren't padded.
 - Only a chunk whose size is a power of two from 256 bytes to 64 KiB is kept for reuse. Any other is freed when it returns.
-- Byte counts are of chunks' capacities. They leave out the pool's own tables, which take about 80 bytes a chunk and stay as large as their peak, and up to about 110 KB that adoption keeps for its searches.
+- Byte counts are of chunks' capacities. They leave out the pool's own tables, which take about 80 bytes a chunk, or up to 16 more once budgets are used, and stay as large as their peak, and up to about 110 KB that adoption keeps for its searches.
 - Adopting a part of the adopter's own group changes nothing, and is reported as fused at a cost of 0.
 - A limit, a ceiling or a mark is from 0 to 2^56. Any other, such as `Int.max_value()`, is a panic.
 - Two parts with no bytes and no links may be equal, though they were made separately.

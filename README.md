@@ -142,7 +142,7 @@ demo/budgets.stet is the whole program.
 - **Costs.** `adopt` reports the same costs as `weigh`. The cost of fusing is the capacity of the part's group, or 0 if the adopter is in it. The cost of a copy is the chunks that it takes to place each part that's reached, breadth first. The adopter's `retained_bytes` grows by the cost of the choice that was made, and that's the `growth` that `adopt_unweighed` returns.
 - **The choice.** Either way of adopting from another group copies exactly when the cost of fusing is over the limit, the source has a budget, or the two together would be over the adopter's mark.
 - **Budgets.** No group retains more than its ceiling. A new arena has no budget, and `budget` reads what was set. Only `set_budget`, `remove_budget` and fusing change one that a holder has, and fusing gives the lower ceiling and the lower mark. Adopting never changes the adopter's budget, or grows another group that has one.
-- **Refusals.** `set_budget` and each `try_` call fail exactly when the rules above say. They then leave the pool as it was, apart from the scratch tables of a search and the lengths of the union-find's paths. A `try_` call that succeeds has the same guarantees as its plain form.
+- **Refusals.** `set_budget` and each `try_` call fail exactly when the rules above say. They then leave the pool as it was, apart from the scratch tables of a search and the lengths of the union-find's paths. What's said above of bytes, costs, copies and the choice holds for a `try_` call that succeeds, too.
 - **The two ways agree.** From the same pool, `adopt` and `adopt_unweighed` make the same choice, give the same part, and leave the same pool, apart from the scratch tables of a search. When `adopt_unweighed` fuses, it never calls `links.load`, which is how the package follows a link.
 - **Copies.** Each part that's reached gets one copy, in the adopter's group, with the same bytes. It shares no memory with any other part. The copies link to each other as their originals do, including shared children and cycles.
 
@@ -180,4 +180,4 @@ These are rough times on one core, each the best of nine runs of `stet build ben
 | The same, if it's in the adopter's own group | 17 / 21 ns |
 | `adopt_unweighed` a message of 15 / a million parts by copying, for each part | 50 / 205 ns |
 
-On a slower day, that last copy of a million parts took 300 ns for each. Under a budget it took 515 ns, and refusing it took 280 ns. Refusing a hostile size took 3 ns.
+Under a budget, copying a million parts takes about 1.7 times as long, and refusing that copy takes about as long as making it without one. Refusing a hostile size takes about 3 ns.
