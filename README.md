@@ -180,4 +180,4 @@ These are rough times on one core, each the best of nine runs of `stet build ben
 | The same, if it's in the adopter's own group | 17 / 21 ns |
 | `adopt_unweighed` a message of 15 / a million parts by copying, for each part | 50 / 205 ns |
 
-Under a budget, copying a million parts takes about 1.7 times as long, and refusing that copy takes about as long as making it without one. Refusing a hostile size takes about 3 ns.
+Under a budget, copying a million parts takes about twice as long, and refusing that copy takes about as long as making it without one. Refusing a hostile size takes about 3 ns.

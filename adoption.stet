@@ -3,8 +3,6 @@
 
 part of arenas
 
-import hint
-
 // How much the adopter's `retained_bytes` grows under each choice.
 pub data Costs {
   // The new chunks that a copy needs. This is 0 if it fits in the chunk that the arena is filling.
@@ -26,7 +24,7 @@ pub data UnweighedAdoption { part: Part, choice: Choice, growth: Int }
 // groups if that retains at most `limit` extra bytes, the part's group has no budget, and the two
 // together are within any mark of the holder's. Otherwise it copies, and panics if the copy would
 // put the holder's group over its ceiling.
-pub inline fn Arenas.adopt(edit self, holder: Holder, part: Part, limit: Size) -> Adoption {
+pub fn Arenas.adopt(edit self, holder: Holder, part: Part, limit: Size) -> Adoption {
   require @owns(holder), @is_live(part)
 
   spec is_valid_call = (old self).can_adopt(holder, part)
@@ -224,7 +222,6 @@ fn Arenas.check_copy(edit self, holder: Holder, part: Part) fails OverBudget {
     succeeds == (old self).can_afford_copy(holder, part)
   }
 
-  hint.no_inline()  // Each adoption is inlined, and one without a budget shouldn't carry this.
   if_copied = @forecast_copy(holder, part)
   @groups.check_growth(holder.arena, if_copied)
 }

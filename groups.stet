@@ -4,7 +4,6 @@
 
 part proofs/groups
 
-import hint
 import ./budgets { Budget, OverBudget }
 import ./chunks { ChunkId }
 
@@ -177,11 +176,19 @@ pub fn Groups.join(edit self, a: ChunkId, b: ChunkId) fails OverBudget {
   var leader = @find(a), follower = @find(b)
   if leader == follower { return }
   if @totals[leader].rank < @totals[follower].rank { swap(edit leader, edit follower) }
+
+  // Budgets have a path of their own, so that other joins needn't save registers for it.
   if @totals[leader].has_budget | @totals[follower].has_budget {
-    hint.cold_path()
     @join_budgets(leader, follower)
+    return @absorb(leader, follower)
   }
 
+  @absorb(leader, follower)
+}
+
+inline fn Groups.absorb(edit self, leader: ChunkId, follower: ChunkId) {
+  spec is_valid_call =
+    @is_valid() and @are_two_leaders(leader, follower) and @can_grow(leader, @bytes_of(follower))
   spec before = self
   @nodes[follower].parent = leader
   (@nodes[leader].next, @nodes[follower].next) = (@nodes[follower].next, @nodes[leader].next)
@@ -195,10 +202,7 @@ pub fn Groups.join(edit self, a: ChunkId, b: ChunkId) fails OverBudget {
 }
 
 fn Groups.join_budgets(edit self, leader: ChunkId, follower: ChunkId) fails OverBudget {
-  spec is_valid_call = (old self).is_valid()
-    and (old self).group_of(leader) == leader
-    and (old self).group_of(follower) == follower
-    and leader != follower
+  spec is_valid_call = (old self).is_valid() and (old self).are_two_leaders(leader, follower)
 
   claim if fails { identical(self, old self) }
   claim if is_valid_call { succeeds == (old self).can_join(leader, follower) }
@@ -276,6 +280,10 @@ pub spec fn Groups.bytes_of(self, group: Int) -> Int {
 
 pub spec fn Groups.budget_of(self, group: Int) -> Budget? {
   if 0 <= group < @totals.size and @totals[group].has_budget { @budgets.get(group) } else { none }
+}
+
+spec fn Groups.are_two_leaders(self, a: Int, b: Int) -> Bool {
+  a != b and @group_of(a) == a and @group_of(b) == b
 }
 
 pub spec fn Groups.can_grow(self, group: Int, added: Int) -> Bool {
