@@ -1,19 +1,21 @@
 # Notes
 
 ## Open questions about the spec
-None.
+- **What should a reset do while the group has other holders?** That happens after `hold`, or while an arena that was fused with it is still held. The reset ticket says that the chunks return and the old parts end, which would take the other holders' bytes, against rules 1, 2 and 5. It also says that a reset is never refused. So there the holder moves to a new arena with the same budget, and leaves the group to the others. See Resetting, below.
 
 ## Rules that must always hold
-1. My bytes stay as I wrote them for as long as anyone holds their arena, or one that's fused with it.
-2. A group's chunks return exactly once, when its last holder releases it.
+1. My bytes stay as I wrote them for as long as anyone holds their arena, or one that's fused with it. Only a reset by the group's sole holder ends them sooner.
+2. A group's chunks return exactly once, when its last holder releases it. If that holder resets it, they all return but its own arena's first.
 3. Fusing arenas that are already joined changes nothing.
 4. Whichever way I adopt from another group, it fuses exactly when that retains no more extra bytes than my limit, the source has no budget, and the two together are within any mark that I have. Otherwise it copies. The bytes that it reports for its choice are the bytes that I then newly retain.
 5. Whichever way I adopt, what I get is whole, and outlives the arena that it came from.
-6. I never see another message's bytes, whether through a part whose chunk has returned or in a new part.
+6. I never see another message's bytes, whether through a part that has ended or in a new part.
 7. A pool never acts on another pool's holder or part.
 8. When `adopt_unweighed` fuses, it takes no longer for a large message than for a small one.
 9. A group with a budget never retains more than its ceiling, whichever holder makes whichever call.
 10. A call is refused only as the rules below say, and then all goes on as if I hadn't made it. It takes no chunk, uses no room in one, leaves no half-made copy, and joins nothing.
+11. After a reset, my holder has an empty arena that retains 256 bytes, with the budget that it read just before.
+12. The bytes that a reset reports are those of the chunks that really returned.
 
 ## Other rules
 "Adoption" means both `adopt` and `adopt_unweighed`. A rule about a call is about its `try_` form too.
@@ -41,3 +43,8 @@ None.
 - A copy that would put the adopter over its ceiling is refused, even if fusing would have fitted. Adopting within one's own group is never refused.
 - The costs that adoption and `weigh` report ignore budgets.
 - `set_budget` and the `try_` calls report a refusal as a failure that can be caught. The plain calls panic there, with a message that names the budget. Misuse panics in every form.
+
+### Resetting
+- A reset is never refused. Apart from its budget, the holder then acts like that of a new arena: it's alone in its group, has 256 bytes free, and its chunks grow from the start again.
+- A group's sole holder keeps its own arena's first chunk, which counts as neither returned nor taken. The group's other chunks return as they would on a release, and all of its parts end.
+- A holder that isn't the only one takes a new first chunk, and its reset reports 0. The other holders keep the group with all of its chunks, its parts and its budget, and have one holder fewer. From then on the two budgets are separate.
