@@ -91,6 +91,8 @@ pub type Chunks {
   // The slots that aren't in use and have no memory.
   vacant: List<ChunkId> = [],
   spare_limit: Size,
+  // How often a chunk has begun a new use without returning first.
+  renewals: Int = 0,
   pub readonly usage: Usage = Usage {},
 }
   claim @usage.spare_bytes <= @spare_limit
@@ -118,8 +120,8 @@ pub inline fn Chunks.edit_two<R>(
   @slots.edit_two(a, b, f)
 }
 
-// Returns a stamp that no chunk has had, for the next chunk that's taken.
-pub fn Chunks.fresh_stamp(self) -> Stamp { @usage.chunks_taken + 1 }
+// Returns a stamp that no chunk has had, for the next chunk that's taken or renewed.
+pub fn Chunks.fresh_stamp(self) -> Stamp { @usage.chunks_taken + @renewals + 1 }
 
 // Returns an empty chunk. If its id hasn't been used before, it's the lowest such id.
 pub fn Chunks.take_chunk(edit self, capacity: Size, stamp: Stamp) -> ChunkId {
@@ -201,6 +203,16 @@ pub fn Chunks.give_back(edit self, id: ChunkId) {
     chunk.bytes = []
     @vacant.push(id)
   }
+}
+
+// Ends a chunk's use and begins another, empty and under a fresh stamp. The chunk doesn't return,
+// so the pool's usage stays as it is.
+pub fn Chunks.renew(edit self, id: ChunkId) {
+  require @is_in_use(id)
+
+  @slots[id].stamp = @fresh_stamp()
+  @slots[id].used = 0
+  @renewals += 1
 }
 
 pub fn Chunks.is_in_use(self, id: ChunkId) -> Bool {

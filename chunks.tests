@@ -23,6 +23,21 @@ test "a chunk that has returned is reused empty, under a new stamp" {
   expect chunks.usage == Usage { live_bytes: 512, chunks_taken: 2, chunks_returned: 1 }
 }
 
+test "a renewed chunk is empty, under a stamp that's never given out again" {
+  var chunks = Chunks.new(1024)
+  id = chunks.take_chunk(256, chunks.fresh_stamp())
+  var stamps = [chunks.at(id).stamp].list()
+  for _ in 0..3 {
+    expect chunks.at(id).append(zeros: 0, "secret") == 0
+    chunks.renew(id)
+    expect chunks.at(id).room() == 256 and not stamps.has(chunks.at(id).stamp)
+    stamps.push(chunks.at(id).stamp)
+    expect not stamps.has(chunks.fresh_stamp())
+  }
+
+  expect chunks.usage == Usage { live_bytes: 256, chunks_taken: 1 }
+}
+
 test "a chunk is freed if it's an odd size or over the spare limit, and its slot is reused" {
   var chunks = Chunks.new(512)
   ids = [300, 256, 256, 256].map(capacity => chunks.take_chunk(capacity, chunks.fresh_stamp()))
