@@ -150,6 +150,44 @@ pub fn Arenas.release(edit self, take holder: Holder) {
   }
 
   Holder { arena, .. } = take holder
+  @let_go(arena, kept: none)
+}
+
+// Gives a holder an empty arena with the budget that it has now, and returns the bytes of the
+// chunks that returned. The arena keeps its first chunk, the group's others return, and its parts
+// end. But if the group has other holders, it's left to them whole, and this one gets a new arena.
+pub fn Arenas.reset(edit self, edit holder: Holder) -> Int {
+  require @owns(holder)
+
+  budget = @budget(holder)
+  returned = if @holder_count(holder) > 1 {
+    @release(replace(edit holder, @open()))
+    0
+  } else {
+    @restart(holder.arena)
+  }
+
+  @groups.set_budget(holder.arena, budget)
+  returned
+}
+
+// Ends a group that has one holder, and starts that holder's arena again in its first chunk.
+// Returns the bytes of the other chunks.
+inline fn Arenas.restart(edit self, arena: ChunkId) -> Int {
+  before = @usage().live_bytes
+  @let_go(arena, kept: arena)
+  @chunks.renew(arena)
+  @groups.start(arena, growth.first_capacity, holders: 1)
+  @filling[arena] = arena
+  before - @usage().live_bytes
+}
+
+// Takes one holder from an arena's group. If that was the last, the group ends, and all of its
+// chunks return but any that's `kept`.
+inline fn Arenas.let_go(edit self, arena: ChunkId, kept: ChunkId?) {
+  spec is_valid_call = (old self).is_valid() and (old self).books().has_arena(arena)
+  spec group = (old @groups).group_of(arena)
+
   proof if is_valid_call {
     valid_books(@books())
     groups.ring_starts(@groups, arena)
@@ -169,7 +207,7 @@ pub fn Arenas.release(edit self, take holder: Holder) {
     invariant if is_valid_call { is_returning(old @chunks, old @groups, @chunks, group, at) }
 
     proof if is_valid_call { groups.ring_goes_on(old @groups, at) }
-    @chunks.give_back(at)
+    if at != kept { @chunks.give_back(at) }
     at = @groups.next(at)
     if at == leader { break }
   }
@@ -387,7 +425,8 @@ fn Arenas.add_chunk(edit self, holder: Holder, size: Size) -> ChunkId {
   id
 }
 
-// Whether a part is this pool's, and its group still has a holder. Once false, this stays false.
+// Whether a part is this pool's, and hasn't been ended by a release or a reset. Once false, this
+// stays false.
 pub fn Arenas.is_live(self, part: Part) -> Bool {
   part.pool_id == @id and @chunks.has_stamp(part.extent.chunk(), part.stamp)
 }

@@ -59,6 +59,11 @@ expect_stopped read_from_another_pool "$unmet" \
   'var other = Arenas(); c = other.open(); _ = pool.bytes(other.store(c, "x"))[0]; other.release(c); pool.release(b)'
 expect_stopped release_to_another_pool "$unmet" \
   'var other = Arenas(); c = other.open(); pool.release(other.hold(c)); other.release(c); pool.release(b)'
+expect_stopped never_released_after_reset 'not-finished' 'var c = take b; _ = pool.reset(edit c)'
+expect_stopped reset_in_another_pool "$unmet" \
+  'var other = Arenas(); var c = other.open(); _ = pool.reset(edit c); other.release(c); pool.release(b)'
+expect_stopped read_after_reset "$unmet" \
+  'var c = take b; _ = pool.reset(edit c); _ = pool.store(c, "other"); _ = pool.bytes(child)[0]; pool.release(c)'
 
 # A plain call panics where its `try_` form would fail. This leaves `a` no room for another chunk.
 full='pool.set_budget(a, 256) catch _ { panic("not set") }'

@@ -44,6 +44,7 @@ test "pools with ids of the caller's choosing know their own holders and parts" 
 type Argument =
   | hold
   | release
+  | reset
   | fuse_first
   | fuse_second
   | try_fuse_first
@@ -100,6 +101,11 @@ fn call(edit pool: Arenas, argument: Argument, own: Message, take tried: Message
     :release => {
       pool.release(arena)
       return none
+    }
+    :reset => {
+      var holder = take arena
+      _ = pool.reset(edit holder)
+      return holder
     }
     :fuse_first => pool.fuse(arena, own.arena)
     :fuse_second => pool.fuse(own.arena, arena)
