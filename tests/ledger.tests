@@ -20,18 +20,18 @@ pub fn Filling.place(edit self, size: Int, link_count: Int) -> Int? {
   @capacity
 }
 
-// A group's chunks are listed in the order that they return, which decides those that are kept.
-pub data Group { capacities: List<Int>, rank: Int = 0 }
+// Chunks are numbered in the order that they're taken.
+pub data Chunk { number: Int, capacity: Int }
 
-pub fn Group.bytes(self) -> Int { @capacities.sum() }
+// A group's chunks are listed in the order that they return, which decides those that are kept.
+pub data Group { chunks: List<Chunk>, rank: Int = 0 }
+
+pub fn Group.bytes(self) -> Int { @chunks.sum(chunk => chunk.capacity) }
 
 pub fn joined(a: Group, b: Group) -> Group {
   if a.rank < b.rank { return joined(b, a) }
-  (ours, theirs) = (a.capacities, b.capacities)
-  Group {
-    capacities: ours[..1] + theirs[1..] + theirs[..1] + ours[1..],
-    rank: max(a.rank, b.rank + 1),
-  }
+  (ours, theirs) = (a.chunks, b.chunks)
+  Group { chunks: ours[..1] + theirs[1..] + theirs[..1] + ours[1..], rank: max(a.rank, b.rank + 1) }
 }
 
 pub data Ledger { spare_limit: Int, spare: List<Int> = [], usage: Usage = Usage {} }
@@ -42,11 +42,12 @@ pub fn Ledger.take_chunk(edit self, capacity: Int) -> Group {
   @usage.spare_bytes = @spare.sum()
   @usage.live_bytes += capacity
   @usage.chunks_taken += 1
-  Group { capacities: [capacity] }
+  Group { chunks: [Chunk { number: @usage.chunks_taken, capacity }] }
 }
 
-pub fn Ledger.give_back(edit self, group: Group) {
-  for capacity in group.capacities {
+pub fn Ledger.give_back(edit self, chunks: [Chunk]) {
+  for chunk in chunks {
+    capacity = chunk.capacity
     is_standard = 256 <= capacity <= 65_536 and capacity.is_power_of_two()
     if is_standard and @usage.spare_bytes + capacity <= @spare_limit { @spare.push(capacity) }
     @usage.spare_bytes = @spare.sum()

@@ -2,7 +2,7 @@
 // relabels everything. It sees only what a user does, and predicts every answer.
 import arenas { Arenas, Holder, Part, UnweighedAdoption }
 import random
-import ./ledger { Filling, Group, Ledger }
+import ./ledger { Chunk, Filling, Group, Ledger }
 
 data ModelPart { group: Int, bytes: List<u8>, children: List<Int?> }
 data ModelBudget { ceiling: Int, mark: Int }
@@ -12,6 +12,7 @@ data ModelBudget { ceiling: Int, mark: Int }
 type Model {
   ledger: Ledger,
   arenas: List<Filling> = [],
+  first_chunks: List<Chunk> = [],
   groups: List<Group> = [],
   budgets: Map<Int, ModelBudget> = Map(),
   holder_arenas: List<Int> = [],
@@ -28,6 +29,14 @@ fn Model.held_total(self, amount: fn(Group) -> Int) -> Int {
   }
 
   total
+}
+
+// Starts an arena in a group of its own, and returns the number of both.
+fn Model.start(edit self, first_chunk: Chunk) -> Int {
+  @arenas.push(Filling {})
+  @first_chunks.push(first_chunk)
+  @groups.push(Group { chunks: [first_chunk] })
+  @arenas.size - 1
 }
 
 fn Model.may_retain(self, group: Int, bytes: Int) -> Bool {
@@ -124,6 +133,7 @@ type Step =
   | open
   | hold(Pick)
   | release(Pick)
+  | reset(Pick)
   | fuse(Pick, Pick)
   | allocate(Pick, Length, LinkCount)
   | store(Pick, Length, LinkCount)
@@ -154,17 +164,34 @@ fn World.pick_part(self, pick: Pick) -> Int? {
 
 fn World.open(edit self) {
   @holders.push(@pool.open())
-  @model.holder_groups.push(@model.groups.size)
-  @model.holder_arenas.push(@model.arenas.size)
-  @model.arenas.push(Filling {})
-  @model.groups.push(@model.ledger.take_chunk(256))
+  arena = @model.start(@model.ledger.take_chunk(256).chunks[0])
+  @model.holder_groups.push(arena)
+  @model.holder_arenas.push(arena)
 }
 
 fn World.release(edit self, holder: Int) {
   @pool.release(@holders.remove(holder))
   @model.holder_arenas.remove(holder)
   group = @model.holder_groups.remove(holder)
-  if not @model.is_held(group) { @model.ledger.give_back(@model.groups[group]) }
+  if not @model.is_held(group) { @model.ledger.give_back(@model.groups[group].chunks) }
+}
+
+// The holder leaves its group for a new arena, which has the old first chunk if the group ends.
+fn World.reset(edit self, holder: Int) {
+  group = @model.holder_groups[holder]
+  var first_chunk = @model.first_chunks[@model.holder_arenas[holder]], returned = List<Chunk>()
+  if @model.holder_groups.count(other => other == group) == 1 {
+    returned = @model.groups[group].chunks.filter(chunk => chunk != first_chunk)
+  } else {
+    first_chunk = @model.ledger.take_chunk(256).chunks[0]
+  }
+
+  expect @pool.reset(edit @holders[holder]) == returned.sum(chunk => chunk.capacity)
+  @model.ledger.give_back(returned)
+  arena = @model.start(first_chunk)
+  @model.holder_groups[holder] = arena
+  @model.holder_arenas[holder] = arena
+  if @model.budgets.get(group) is some(budget) { @model.budgets[arena] = budget }
 }
 
 fn World.record(edit self, holder: Int, part: Part, bytes: [u8], link_count: Size) {
@@ -369,6 +396,7 @@ fn World.apply(edit self, step: Step) {
       @model.holder_groups.push(@model.holder_groups[holder])
     }
     :release(pick) => @release(@pick_holder(pick))
+    :reset(pick) => @reset(@pick_holder(pick))
     :fuse(first, second) => @fuse(@pick_holder(first), @pick_holder(second))
     :allocate(pick, size, link_count) => @allocate(@pick_holder(pick), size, link_count)
     :store(pick, size, link_count) => @store(@pick_holder(pick), size, link_count)
@@ -398,7 +426,7 @@ fn World.apply(edit self, step: Step) {
 fn World.expect_agreement(self) {
   usage = @pool.usage()
   expect usage == @model.ledger.usage
-  chunks_held = @model.held_total(group => group.capacities.size)
+  chunks_held = @model.held_total(group => group.chunks.size)
   expect usage.chunks_returned == usage.chunks_taken - chunks_held
   expect usage.live_bytes == @model.held_total(group => group.bytes())
 
@@ -495,6 +523,19 @@ test "long runs with budgets agree with the model" (seed: Int) {
   }
 
   run(steps, spare_limit: 4096)
+}
+
+test "long runs with resets agree with the model" (seed: Int, spare_blocks: u8) {
+  var rng = random.new(seed), steps = List<Step>()
+  for _ in 0..250 {
+    steps.push(match rng.below(8) {
+      0 => :reset(u8(rng.below(256)))
+      1 => random_budget_step(edit rng)
+      else => random_step(edit rng)
+    })
+  }
+
+  run(steps, spare_limit: 256 * Int(spare_blocks))
 }
 
 // A batch takes from messages as the gateway's do. The first part of each message is its root.
