@@ -42,6 +42,7 @@ An `Arenas` is the pool that owns all the memory. A `Holder` keeps an arena aliv
 | `open()` | Starts an arena, and returns its holder. |
 | `hold(holder)` | Returns another holder of the same arena. |
 | `release(holder)` | Lets go. A group's chunks return with its last holder. |
+| `reset(edit holder)` | [Empties](#resetting) the holder's arena, and keeps its budget. Returns the bytes of the chunks that returned. |
 | `allocate(holder, size, link_count)` | Returns a part of zeros. It has no links by default. |
 | `store(holder, bytes, link_count)` | Returns a part with a copy of the bytes. |
 | `bytes(part)` | Returns a part's bytes, to read or to change in place. |
@@ -70,6 +71,19 @@ A cost is how much the adopter's `retained_bytes` grows. For fusing, that's ever
 
 - **Use holders and parts only with the pool that made them.** Another pool panics, except that its `is_live`, `can_link` and `owns` return false.
 - **A holder has to be released on every path.** So catch a decoder's failure, release its arena, and then fail.
+
+## Resetting
+
+To use one holder for message after message, keep it in a `var` or a field, and call `pool.reset(edit holder)` when you're done with each. The holder then acts like that of a new arena, which retains 256 bytes and has all of them free, except that it has the budget that it had just before. A reset is never refused, and you still release the holder once at the end.
+
+| | If it's the group's only holder | If the group has others |
+|-|-|-|
+| Its 256 bytes | are its arena's first chunk | are a new chunk |
+| The group's other chunks | return, including those that came by fusing | stay with the other holders, under the same budget |
+| The old parts | end, so using one panics | last as long as that group does |
+| The reset reports | the bytes that returned | 0 |
+
+A group has other holders after `hold`, and while an arena that was fused with yours, perhaps by an adoption, is still held. So a reset never takes a part from someone who adopted it.
 
 ## Budgets
 
@@ -107,7 +121,7 @@ fn decode(edit pool: Arenas, wire: [u8]) -> Message fails BadMessage {
 }
 ```
 
-This batch fuses until it retains half a MiB, copies after that, and is sent when it's full.
+This batch fuses until it retains half a MiB, copies after that, and is sent when it's full. It [resets](#resetting) its arena after each sending.
 
 ```stet
 fn Batch.new(edit pool: Arenas) -> Batch {
@@ -118,11 +132,18 @@ fn Batch.new(edit pool: Arenas) -> Batch {
 fn Batch.add(edit self, edit pool: Arenas, field: Part) {
   adoption = pool.try_adopt_unweighed(@arena, field, limit: 4096) catch refusal {
     if @fields.is_empty() { fail refusal }
-    send(edit pool, replace(edit self, Batch(edit pool)))
+    @send(edit pool)
     pool.try_adopt_unweighed(@arena, field, limit: 4096)
   }
 
   @fields.push(adoption.part)
+}
+
+// Leaves the batch empty, with the same budget.
+fn Batch.send(edit self, edit pool: Arenas) {
+  Console.print("sent {@fields.size} fields, which retained {pool.retained_bytes(@arena)} bytes")
+  @fields.clear()
+  _ = pool.reset(edit @arena)
 }
 ```
 

@@ -1,5 +1,5 @@
 // Decodes messages that may be hostile, and gathers their fields in batches of a bounded size.
-// README.md quotes from `open_with_budget` to `Batch.add`.
+// README.md quotes from `open_with_budget` to `Batch.send`.
 import arenas { Arenas, Holder, Part }
 
 type Message { arena: Holder, field: Part }
@@ -36,17 +36,18 @@ fn Batch.new(edit pool: Arenas) -> Batch {
 fn Batch.add(edit self, edit pool: Arenas, field: Part) {
   adoption = pool.try_adopt_unweighed(@arena, field, limit: 4096) catch refusal {
     if @fields.is_empty() { fail refusal }
-    send(edit pool, replace(edit self, Batch(edit pool)))
+    @send(edit pool)
     pool.try_adopt_unweighed(@arena, field, limit: 4096)
   }
 
   @fields.push(adoption.part)
 }
 
-fn send(edit pool: Arenas, take batch: Batch) {
-  Batch { arena, fields } = take batch
-  Console.print("sent {fields.size} fields, which retained {pool.retained_bytes(arena)} bytes")
-  pool.release(arena)
+// Leaves the batch empty, with the same budget.
+fn Batch.send(edit self, edit pool: Arenas) {
+  Console.print("sent {@fields.size} fields, which retained {pool.retained_bytes(@arena)} bytes")
+  @fields.clear()
+  _ = pool.reset(edit @arena)
 }
 
 fn main() {
@@ -63,6 +64,8 @@ fn main() {
     pool.release(arena)
   }
 
-  send(edit pool, batch)
+  batch.send(edit pool)
+  Batch { arena, .. } = take batch
+  pool.release(arena)
   Console.print("{pool.usage().live_bytes} bytes are still live")
 }

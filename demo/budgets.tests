@@ -42,3 +42,21 @@ test "a field that's too large for any batch is refused, and no empty batch is s
   pool.release(arena)
   pool.release(source)
 }
+
+test "sending a batch spares a message that it fused with, and that's still held" {
+  var pool = Arenas()
+  var batch = Batch(edit pool)
+  source = pool.open()
+  field = pool.store(source, "hello")
+  with Console = FakeStdout.new() {
+    expect batch.add(edit pool, field) succeeds
+    expect pool.are_fused(batch.arena, source)
+    batch.send(edit pool)
+  }
+
+  expect pool.bytes(field) == "hello".bytes
+  expect pool.retained_bytes(batch.arena) == 256 and pool.budget(batch.arena)?.mark == 524_288
+  Batch { arena, .. } = take batch
+  pool.release(arena)
+  pool.release(source)
+}
