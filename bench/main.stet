@@ -197,6 +197,40 @@ fn time_budgets(edit pool: Arenas, count: Size) {
   pool.release(source)
 }
 
+// Starts over after each message of `size` bytes, by a reset and then by hand.
+fn time_resets(edit pool: Arenas, count: Size, size: Size) {
+  var holder = pool.open()
+  timed("allocate {size} bytes and reset", count, () => {
+    for _ in 0..count {
+      _ = pool.allocate(holder, size)
+      check(pool.reset(edit holder) == if size > 256 { size } else { 0 })
+    }
+  })
+
+  pool.release(holder)
+  timed("the same, by releasing and opening", count, () => {
+    for _ in 0..count {
+      arena = pool.open()
+      _ = pool.allocate(arena, size)
+      pool.release(arena)
+    }
+  })
+}
+
+// Resets each holder of a group of `count` arenas. The last of them returns the group's chunks.
+fn time_group_reset(edit pool: Arenas, count: Size) {
+  var holders = List<Holder>(), returned = 0
+  for _ in 0..count { holders.push(pool.open()) }
+  for n in 1..count { pool.fuse(holders[n], holders[n - 1]) }
+
+  timed("reset each of {count} fused arenas", count, () => {
+    for edit holder in holders { returned += pool.reset(edit holder) }
+  })
+
+  check(returned == 256 * (count - 1))
+  for holder in take holders { pool.release(holder) }
+}
+
 fn main() -> u8 {
   if Env.args() is [arg] and arg.to_int() is some(count) and 1 <= count < 1 << 32 {
     run(count)
@@ -218,6 +252,8 @@ fn run(count: Size) {
   for size in [1, count] { time_unweighed_fusing(edit pool, count, size) }
   time_log(edit pool, count)
   time_budgets(edit pool, count)
+  for size in [24, 512] { time_resets(edit pool, count, size) }
+  time_group_reset(edit pool, count)
 
   usage = pool.usage()
   check(usage.live_bytes == 0 and usage.chunks_returned == usage.chunks_taken)
