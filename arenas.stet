@@ -9,7 +9,13 @@
 
 pub module
 
-part adoption, proofs/books, proofs/copies, proofs/costs, proofs/parts, proofs/sessions
+part adoption
+part proofs/books
+part proofs/copies
+part proofs/costs
+part proofs/parts
+part proofs/resets
+part proofs/sessions
 
 import clock
 import ./budgets
@@ -93,7 +99,7 @@ pub fn Arenas.open(edit self) -> Holder {
       and @has_kept(old self)
       and @groups.has_gained(old @groups, result.arena, growth.first_capacity, group: result.arena)
       and not (old @groups).has(result.arena)
-      and @groups.holders_of(result.arena) == 1
+      and @has_empty_arena(result.arena)
       and @budget_of(result) is none
       and @groups.has_totals_of(old @groups, but: result.arena)
   }
@@ -103,7 +109,11 @@ pub fn Arenas.open(edit self) -> Holder {
   @groups.start(arena, growth.first_capacity, holders: 1)
   @filling.grow_to(Int(arena) + 1, arena)
   @filling[arena] = arena
-  proof if (old self).is_valid() { parts_stay(old self, self) }
+  proof if (old self).is_valid() {
+    valid_parts(old self)
+    parts_stay(old self, self)
+  }
+
   Holder { arena, pool_id: @id }
 }
 
@@ -134,6 +144,8 @@ pub fn Arenas.release(edit self, take holder: Holder) {
   claim if is_valid_call { @is_valid() }
   claim if is_valid_call and (old @groups).holders_of(group) > 1 {
     identical(@chunks, old @chunks)
+      and @filling == old @filling
+      and @parts == old @parts
       and @has_kept(old self)
       and @groups.has_holders_changed(old @groups, holder.arena, change: -1)
   }
@@ -159,33 +171,110 @@ pub fn Arenas.release(edit self, take holder: Holder) {
 pub fn Arenas.reset(edit self, edit holder: Holder) -> Int {
   require @owns(holder)
 
+  spec is_valid_call = (old self).accepts(old holder)
+  spec group = (old self).group_of(old holder)
+
+  claim @owns(holder)
+  claim if is_valid_call {
+    @has_empty_arena(holder.arena) and @budget_of(holder) == (old self).budget_of(old holder)
+  }
+
+  claim if is_valid_call { result == @bytes_returned_since(old self) }
+  claim if is_valid_call and (old @groups).holders_of(group) > 1 {
+    result == 0 and @has_moved_out(old self, group, holder.arena)
+  }
+
+  claim if is_valid_call and (old @groups).holders_of(group) <= 1 {
+    result == (old @groups).bytes_of(group) - 256
+      and holder.arena == (old holder).arena
+      and @has_restarted(old self, holder.arena)
+  }
+
+  proof if is_valid_call { budget_fits_first_chunk(@books(), holder.arena) }
   budget = @budget(holder)
   returned = if @holder_count(holder) > 1 {
-    @release(replace(edit holder, @open()))
+    @move_out(edit holder)
     0
   } else {
     @restart(holder.arena)
   }
 
+  spec emptied = self
   @groups.set_budget(holder.arena, budget)
+  proof if is_valid_call {
+    nothing_is_appended(emptied.books())
+    parts_stay(emptied, self)
+  }
+
   returned
+}
+
+// Gives a holder a new arena, and leaves its group to the other holders.
+inline fn Arenas.move_out(edit self, edit holder: Holder) {
+  spec group = (old self).group_of(old holder)
+  spec is_valid_call = (old self).accepts(old holder) and (old @groups).holders_of(group) > 1
+
+  claim @owns(holder) and @id == old @id
+  claim if is_valid_call {
+    @has_empty_arena(holder.arena)
+      and @has_moved_out(old self, group, holder.arena)
+      and @bytes_returned_since(old self) == 0
+  }
+
+  fresh = @open()
+  spec opened = self
+  proof if is_valid_call {
+    valid_books((old self).books())
+    valid_parts(old self)
+    prove opened.accepts(holder) and opened.group_of(holder) == group
+    prove opened.groups.holders_of(group) > 1
+  }
+
+  @release(replace(edit holder, fresh))
 }
 
 // Ends a group that has one holder, and starts that holder's arena again in its first chunk.
 // Returns the bytes of the other chunks.
 inline fn Arenas.restart(edit self, arena: ChunkId) -> Int {
+  spec group = (old @groups).group_of(arena)
+  spec is_valid_call = (old self).is_valid()
+    and (old self).books().has_arena(arena)
+    and (old @groups).holders_of(group) <= 1
+
+  claim if is_valid_call {
+    @has_empty_arena(arena)
+      and @has_restarted(old self, arena)
+      and result == (old @groups).bytes_of(group) - growth.first_capacity
+      and result == @bytes_returned_since(old self)
+  }
+
+  // No chunk returns twice, and neither the first nor another group's returns at all.
+  claim before Chunks.give_back(memory, id) {
+    if is_valid_call {
+      memory.has(id) and id != arena and (old @groups).group_of(id) == group
+    }
+  }
+
   before = @usage().live_bytes
   @let_go(arena, kept: arena)
   @chunks.renew(arena)
   @groups.start(arena, growth.first_capacity, holders: 1)
   @filling[arena] = arena
+  proof if is_valid_call {
+    restart_keeps_books((old self).books(), @books(), arena)
+    others_stay(old self, self, group)
+    all_but_one_return(old self, self, arena)
+  }
+
   before - @usage().live_bytes
 }
 
 // Takes one holder from an arena's group. If that was the last, the group ends, and all of its
 // chunks return but any that's `kept`.
 inline fn Arenas.let_go(edit self, arena: ChunkId, kept: ChunkId?) {
-  spec is_valid_call = (old self).is_valid() and (old self).books().has_arena(arena)
+  spec is_valid_call = (old self).is_valid()
+    and (old self).books().has_arena(arena)
+    and (kept is none or kept == arena)
   spec group = (old @groups).group_of(arena)
 
   proof if is_valid_call {
@@ -204,7 +293,9 @@ inline fn Arenas.let_go(edit self, arena: ChunkId, kept: ChunkId?) {
 
   var at = leader
   loop {
-    invariant if is_valid_call { is_returning(old @chunks, old @groups, @chunks, group, at) }
+    invariant if is_valid_call {
+      is_returning(old @chunks, old @groups, @chunks, group, at, kept)
+    }
 
     proof if is_valid_call { groups.ring_goes_on(old @groups, at) }
     if at != kept { @chunks.give_back(at) }
@@ -630,6 +721,44 @@ spec fn Arenas.has_set_budget(self, before: Arenas, holder: Holder) -> Bool {
     and @has_kept(before)
     and identical(self, Arenas { ..before, groups: @groups })
     and @groups.has_set_budget(before.groups, before.group_of(holder), @budget_of(holder))
+}
+
+// The arena is all of its group, and has one holder, no parts, and 256 bytes that are all free.
+internal spec fn Arenas.has_empty_arena(self, arena: Int) -> Bool {
+  @is_valid()
+    and @books().has_arena(arena)
+    and @groups.holders_of(arena) == 1
+    and @groups.bytes_of(arena) == 256
+    and @books().outlook(arena).capacity == 256
+    and @books().outlook(arena).room == 256
+    and (every id: Int { (@groups.group_of(id) == arena) == (id == arena) })
+    and every part in @parts { part.chunk() != arena }
+}
+
+// The capacity of the chunks that were in use, and aren't now.
+internal spec fn Arenas.bytes_returned_since(self, before: Arenas) -> Int {
+  bytes_returned(before.chunks, @chunks, before.groups.id_count())
+}
+
+// The group has lost a holder, and there's a new arena. All else is as it was.
+spec fn Arenas.has_moved_out(self, before: Arenas, group: Int, arena: Int) -> Bool {
+  @has_kept(before)
+    and not before.groups.has(arena)
+    and @groups.has_gained(before.groups, arena, growth.first_capacity, group: arena)
+    and every other: Int {
+      if before.groups.has(other) and before.groups.group_of(other) == other {
+        @groups.holders_of(other) == before.groups.holders_of(other) - Int(other == group)
+          and @groups.bytes_of(other) == before.groups.bytes_of(other)
+          and @groups.budget_of(other) == before.groups.budget_of(other)
+      }
+    }
+}
+
+// The arena's group has ended, and only its first chunk is still in use. The others are as they
+// were.
+spec fn Arenas.has_restarted(self, before: Arenas, arena: Int) -> Bool {
+  @books().has_restarted(before.books(), arena)
+    and @has_parts_outside(before, before.groups.group_of(arena))
 }
 
 // The size of a group, worked out from its chunks and not from its running total.

@@ -127,7 +127,8 @@ pub fn Chunks.fresh_stamp(self) -> Stamp { @usage.chunks_taken + @renewals + 1 }
 pub fn Chunks.take_chunk(edit self, capacity: Size, stamp: Stamp) -> ChunkId {
   claim @slots[result].stamp == stamp
   claim @usage.chunks_taken == old @usage.chunks_taken + 1
-  claim if (old self).is_valid() and 0 < stamp <= (old self).fresh_stamp() {
+  claim @renewals == old @renewals
+  claim if (old self).is_valid() and 0 < stamp <= (old self).last_stamp() + 1 {
     @is_valid() and @has_taken(old self, result, capacity)
   }
 
@@ -210,6 +211,11 @@ pub fn Chunks.give_back(edit self, id: ChunkId) {
 pub fn Chunks.renew(edit self, id: ChunkId) {
   require @is_in_use(id)
 
+  claim @usage == old @usage and @has_others_of(old self, id)
+  claim @chunk(id).used == 0 and @chunk(id).capacity == (old self).chunk(id).capacity
+  claim @chunk(id).stamp == @last_stamp() and @last_stamp() == (old self).last_stamp() + 1
+  claim if (old self).is_valid() { @is_valid() and @has(id) }
+
   @slots[id].stamp = @fresh_stamp()
   @slots[id].used = 0
   @renewals += 1
@@ -228,6 +234,8 @@ fn size_class(capacity: Size) -> Int? {
 // The claims above are written in these terms.
 
 pub spec fn Chunks.id_count(self) -> Int { @slots.size }
+
+pub spec fn Chunks.last_stamp(self) -> Int { @usage.chunks_taken + @renewals }
 
 pub spec fn Chunks.chunk(self, id: Int) -> Chunk {
   if 0 <= id < @slots.size {

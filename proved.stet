@@ -31,7 +31,7 @@ pub unique type Session {
     }
   }
   // No other call ends a part, or changes its bytes or its links.
-  claim every method except [release, overwrite, link, unlink] {
+  claim every method except [release, reset, overwrite, link, unlink] {
     every part in old @parts { @pool.has_spared(old @pool, part) }
   }
   // No other call changes a budget, or takes one away.
@@ -74,6 +74,38 @@ pub fn Session.release(edit self, holder: Size) {
   proof arenas.others_still_hold(@pool, @holders, holder)
   @pool.release(@holders.remove(holder))
   proof arenas.last_holder_ends_parts(old @pool, @pool, old @holders[holder])
+}
+
+pub fn Session.reset(edit self, holder: Size) -> Int {
+  require holder < @holders.size
+
+  spec others = (old @holders).without(holder)
+
+  claim @holders.size == old @holders.size and identical(@holders.without(holder), others)
+  claim @pool.has_empty_arena(arenas.arena_of(@holders[holder]))
+  claim result == @pool.bytes_returned_since(old @pool)
+
+  // Every holder reads the budget that it did before, or still has none.
+  claim every at in 0..@holders.size {
+    @pool.budget_of(@holders[at]) == (old @pool).budget_of((old @holders)[at])
+  }
+
+  // A part ends if its group has no other holder. Otherwise it's still live, and as it was.
+  claim every part in @parts {
+    if (old @pool).has_part(part) {
+      if (old @pool).is_held(others, (old @pool).group_of_part(part)) {
+        @pool.has_spared(old @pool, part)
+      } else {
+        @pool.has_expired(part)
+      }
+    }
+  }
+
+  proof arenas.others_still_hold(@pool, @holders, holder)
+  returned = @pool.reset(edit @holders[holder])
+  proof arenas.restart_ends_parts(old @pool, @pool, old @holders[holder])
+  proof arenas.reset_keeps_count(old @pool, @pool, old @holders, @holders, holder)
+  returned
 }
 
 pub fn Session.set_budget(edit self, holder: Size, ceiling: Size, mark: Size?) {

@@ -38,5 +38,10 @@ fn make_every_call(edit session: Session, form: Form) {
   session.release(1)
   expect session.pool.is_live(session.parts[0]) == (limit == 768)
   expect session.pool.bytes(session.parts[2]) == "ROOT".bytes and session.parts[3].size() == 300
+  session.hold(0)
+  expect session.reset(0) == 0 and session.pool.is_live(session.parts[2])
+  expect session.reset(1) == if limit == 767 { 1536 } else { 768 }
+  expect not session.pool.is_live(session.parts[2])
+  session.release(1)
   session.release(0)
 }

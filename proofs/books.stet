@@ -40,7 +40,7 @@ proof fn valid_books(books: Books) {
   claim books.chunks.usage.chunks_taken >= 0
   claim every id: Int {
     chunk = books.chunks.chunk(id)
-    chunk.is_valid() and 0 <= chunk.stamp <= books.chunks.usage.chunks_taken
+    chunk.is_valid() and 0 <= chunk.stamp <= books.chunks.last_stamp()
   }
 
   claim every id: Int {
@@ -75,7 +75,9 @@ spec fn Books.filling_of(self, arena: Int) -> Int {
 spec fn Books.filled(self, arena: Int) -> chunks.Chunk { @chunks.chunk(@filling_of(arena)) }
 
 spec fn Books.has_arena(self, arena: Int) -> Bool {
-  @groups.has(arena) and @groups.group_of(@filling_of(arena)) == @groups.group_of(arena)
+  @groups.has(arena)
+    and @groups.size_of(arena) == growth.first_capacity
+    and @groups.group_of(@filling_of(arena)) == @groups.group_of(arena)
 }
 
 spec fn Books.accepts(self, arena: Int) -> Bool { @is_valid() and @has_arena(arena) }
@@ -86,6 +88,7 @@ spec fn Books.has_kept(self, before: Books) -> Bool {
     if before.has_arena(arena) { @has_arena(arena) }
   })
     and @chunks.usage.chunks_taken >= before.chunks.usage.chunks_taken
+    and @chunks.last_stamp() >= before.chunks.last_stamp()
     and @chunks.usage.chunks_returned == before.chunks.usage.chunks_returned
     and (every id: Int {
       if before.chunks.has(id) { @chunks.chunk(id).stamp == before.chunks.chunk(id).stamp }
@@ -97,7 +100,17 @@ spec fn Books.has_kept(self, before: Books) -> Bool {
 
 // Whether a stamp has been given out, and no chunk has it now.
 spec fn Books.has_retired(self, stamp: Int) -> Bool {
-  0 < stamp <= @chunks.usage.chunks_taken and every id: Int { @chunks.chunk(id).stamp != stamp }
+  0 < stamp <= @chunks.last_stamp() and every id: Int { @chunks.chunk(id).stamp != stamp }
+}
+
+spec fn Books.has_others_of(self, before: Books, group: Int) -> Bool {
+  every id: Int {
+    if before.groups.group_of(id) != group {
+      identical(@chunks.chunk(id), before.chunks.chunk(id))
+        and @groups.group_of(id) == before.groups.group_of(id)
+        and @filling_of(id) == before.filling_of(id)
+    }
+  }
 }
 
 // All of one group's chunks have returned, and the others are as they were.
@@ -105,6 +118,7 @@ spec fn Books.has_returned(self, before: Books, group: Int) -> Bool {
   @groups.has_ended(before.groups, group)
     and @filling == before.filling
     and @chunks.usage.chunks_taken == before.chunks.usage.chunks_taken
+    and @chunks.last_stamp() == before.chunks.last_stamp()
     and every id: Int {
       if before.groups.group_of(id) == group {
         not @chunks.has(id)
@@ -114,21 +128,33 @@ spec fn Books.has_returned(self, before: Books, group: Int) -> Bool {
     }
 }
 
-// The chunks that come before `at` in the group's ring have returned.
-spec fn is_returning(before: Chunks, sets: Groups, now: Chunks, group: Int, at: Int) -> Bool {
+// The chunks that come before `at` in the group's ring have returned, but for any that's `kept`.
+spec fn is_returning(
+  before: Chunks,
+  sets: Groups,
+  now: Chunks,
+  group: Int,
+  at: Int,
+  kept: ChunkId?,
+) -> Bool {
   position = sets.position_of(at)
+  skipped = if kept is some(id) and sets.position_of(id) < position { sets.size_of(id) } else { 0 }
   now.is_valid()
     and sets.group_of(at) == group
     and now.usage.chunks_taken == before.usage.chunks_taken
-    and now.usage.live_bytes == before.usage.live_bytes - sets.bytes_before(group, position)
+    and now.last_stamp() == before.last_stamp()
+    and now.usage.live_bytes
+      == before.usage.live_bytes - sets.bytes_before(group, position) + skipped
     and every id: Int {
-      if sets.group_of(id) == group and sets.position_of(id) < position {
+      if sets.group_of(id) == group and sets.position_of(id) < position and not is_kept(kept, id) {
         not now.has(id)
       } else {
         identical(now.chunk(id), before.chunk(id))
       }
     }
 }
+
+spec fn is_kept(kept: ChunkId?, id: Int) -> Bool { kept is some(chunk) and chunk == id }
 
 // One arena may have gained chunks, and nothing else has changed in the groups.
 spec fn Books.has_grown(self, before: Books, arena: Int) -> Bool {

@@ -5,8 +5,9 @@ part of chunks
 pub spec fn Chunks.is_valid(self) -> Bool {
   opaque
 
-  (every chunk in @slots { chunk.is_valid() and 0 <= chunk.stamp <= @usage.chunks_taken })
+  (every chunk in @slots { chunk.is_valid() and 0 <= chunk.stamp <= @last_stamp() })
     and @usage.chunks_taken >= 0
+    and @renewals >= 0
     and @usage.live_bytes == bytes_in_use(@slots)
     and @usage.chunks_taken - @usage.chunks_returned == count_in_use(@slots)
     and has_free_lists(@slots, @spare, @vacant)
@@ -38,7 +39,7 @@ pub proof fn valid_chunks(memory: Chunks) {
 
   claim memory.usage.chunks_taken >= 0
   claim every id: Int {
-    memory.chunk(id).is_valid() and 0 <= memory.chunk(id).stamp <= memory.usage.chunks_taken
+    memory.chunk(id).is_valid() and 0 <= memory.chunk(id).stamp <= memory.last_stamp()
   }
 }
 

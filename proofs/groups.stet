@@ -201,6 +201,15 @@ pub proof fn bytes_are_sizes(groups: Groups, id: Int) {
   })
 }
 
+pub proof fn budget_fits_member(groups: Groups, id: Int) {
+  require groups.is_valid(), groups.has(id)
+  require every other: Int {
+    if groups.has(other) { groups.size_of(other) >= 0 }
+  }
+
+  claim budgets.allows(groups.budget_of(groups.group_of(id)), groups.size_of(id))
+}
+
 pub spec fn Groups.position_of(self, id: Int) -> Int { member_at(@members, id).position }
 
 // The bytes of the chunks that a group's ring has before this position.

@@ -99,7 +99,7 @@ spec fn outside(parts: [Extent], sets: Groups, group: Int) -> List<Extent> {
 }
 
 proof fn others_stay(before: Arenas, now: Arenas, group: Int) {
-  require before.is_valid(), now.books().has_returned(before.books(), group)
+  require before.is_valid(), now.books().has_others_of(before.books(), group)
   require now.parts == outside(before.parts, before.groups, group)
 
   claim are_sound(now.chunks, now.groups, now.parts) and now.has_parts_outside(before, group)

@@ -20,7 +20,7 @@ internal spec fn Arenas.bytes_of(self, holder: Holder) -> Int {
   @groups.bytes_of(@group_of(holder))
 }
 
-// Whether a part's chunk has returned. Its stamp is then never given out again.
+// Whether a part has ended. Its stamp is then never given out again.
 internal spec fn Arenas.has_expired(self, part: Part) -> Bool { @books().has_retired(part.stamp) }
 
 // If the part was live, it still is, with the same bytes and links.
