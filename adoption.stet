@@ -476,7 +476,6 @@ inline fn Arenas.copy_part(edit self, holder: Holder, original: Extent) -> Exten
   (from, footprint) = (original.start(), original.footprint())
   id = @chunk_with_room(holder, footprint)
   spec ready = @books()
-  proof if is_valid_call { chunks.valid_chunks(@chunks) }
   start = @chunks.edit_two(id, original.chunk(), (edit target, edit source) => {
     target.append(zeros: 0, source.bytes[from..from + footprint])
   })

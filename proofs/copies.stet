@@ -238,7 +238,6 @@ proof fn row_is_drafted(before: Books, now: Books, arena: Int, draft: Draft) {
       and layout.have_one_shape(root, first)
   }
 
-  chunks.valid_chunks(before.chunks)
   unfold tree_copier.has_row(
     chunk.bytes, draft.originals, draft.copies, draft.contents, id, was.used, chunk.used,
   )

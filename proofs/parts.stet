@@ -105,7 +105,6 @@ proof fn others_stay(before: Arenas, now: Arenas, group: Int) {
   claim are_sound(now.chunks, now.groups, now.parts) and now.has_parts_outside(before, group)
 
   prove every part in now.parts { is_linked(now.chunks, now.groups, now.parts, part) } by {
-    prove before.parts.has(part) and before.groups.group_of(part.chunk()) != group
     prove is_linked(before.chunks, before.groups, before.parts, part)
   }
 }
@@ -158,7 +157,6 @@ proof fn part_is_added(before: Arenas, now: Arenas, arena: Int, part: Extent, by
   valid_parts(before)
   appending_spares_parts(before.chunks, now.chunks)
   prove never_overlap(now.parts)
-  prove is_linked(now.chunks, now.groups, now.parts, part)
   prove every other in before.parts { is_linked(now.chunks, now.groups, now.parts, other) } by {
     prove is_linked(before.chunks, before.groups, before.parts, other)
   }

@@ -77,9 +77,6 @@ internal proof fn restart_ends_parts(before: Arenas, now: Arenas, holder: Holder
       now.has_expired(part)
     }
   }
-
-  valid_books(before.books())
-  valid_parts(before)
 }
 
 internal proof fn reset_keeps_count(
@@ -108,14 +105,12 @@ internal proof fn reset_keeps_count(
   valid_books(before.books())
   others = were.without(at)
   others_still_hold(before, were, at)
-  prove identical(holders.without(at), others)
   prove every holder in others {
     now.has_holder(holder)
       and now.group_of(holder) == before.group_of(holder)
       and now.group_of(holder) != arena
   } by {
     prove before.has_holder(holder)
-    cases before.groups.holders_of(group) > 1
   }
 
   prove every other: Int {
@@ -131,5 +126,4 @@ internal proof fn reset_keeps_count(
 
   prove others.count(holder => now.group_of(holder) == arena) == 0
   prove holders.count(holder => now.group_of(holder) == arena) == 1
-  prove now.counts(holders) by { cases before.groups.holders_of(group) > 1 }
 }
