@@ -79,6 +79,8 @@ pub fn TreeCopier.try_copy(
 
     // The copies so far lie in a row from `start`, and what's past them doesn't matter.
     invariant layout.only_differ_in(old target, target, start, target.size)
+
+    // The row stops at `end`, and the queue has the links that are still to be followed.
     invariant is_row(target, draft, id, start, end)
       and is_queue(queue, followed, queued, draft.pending)
     invariant draft.originals.size <= followed and queued <= most_links
