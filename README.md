@@ -154,7 +154,7 @@ demo/budgets.stet is the whole program.
 **The compiler** refuses a program that drops a holder, or releases one twice.
 
 **Proved,** for any sequence of calls, as long as no two pools share an id:
-- **Groups.** A chunk is in use just while its group has a holder. The last release returns each of the group's chunks once, and a sole holder's reset returns each but its first. No other call returns any. With no holder left, `live_bytes` is 0, and as many chunks have returned as were taken.
+- **Groups.** A chunk is in use just while its group has a holder. The last release returns each of the group's chunks once, and a sole holder's reset returns each but its arena's first. No other call returns any. With no holder left, `live_bytes` is 0, and as many chunks have returned as were taken.
 - **Fusing** joins those two groups and no others, and takes no chunk. Fusing a joined pair changes nothing, except that it may shorten the union-find's paths.
 - **Counts.** `holder_count` is the number of holders that a group really has, and `retained_bytes` is the capacity of its chunks. The pool's count of spare bytes never exceeds its limit.
 - **Your bytes.** A part is live until its group's last holder releases or resets it, and only `bytes`, `link` and `unlink` on that same part change it. That covers what `store` and the quick copy write past the bump pointer, even when the copy gives up. A link never leads out of its group.
