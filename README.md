@@ -87,7 +87,7 @@ A group has other holders after `hold`, and while an arena that was fused with y
 
 ## Budgets
 
-A budget belongs to a whole group, and lasts until it's removed or the last holder lets go. A new arena has none, and one that's reset keeps its own. Its two numbers count retained bytes: the **ceiling** is the most that the group may retain, and the **mark** is the size up to which adoption may go on fusing, so that the rest is kept for copies.
+A budget belongs to a whole group, and lasts until it's removed or the last holder lets go. A new arena has none, and one that's reset keeps the budget that its group had, whoever set it. Its two numbers count retained bytes: the **ceiling** is the most that the group may retain, and the **mark** is the size up to which adoption may go on fusing, so that the rest is kept for copies.
 
 - **Allocating and storing** are refused if the chunk that they'd take would put the group over its ceiling. Arenas grow as they would without a budget, so a small part can be refused with some of it left.
 - **Fusing** gives the joined group the lower ceiling and the lower mark, or the one budget that there is. It's refused if together they'd be over that ceiling.
@@ -151,34 +151,39 @@ demo/budgets.stet is the whole program.
 
 ## What's proved, checked and tested
 
-**The compiler** refuses a program that drops a holder, or releases one twice.
+**The compiler** refuses a program that drops a holder, or releases one twice. But a task that panics loses its holders, so their groups' chunks stay in use for as long as the pool does.
 
-**Proved,** for any sequence of calls, as long as no two pools share an id:
-- **Groups.** A chunk is in use just while its group has a holder. The last release returns each of the group's chunks once, and a sole holder's reset returns each but its arena's first. No other call returns any. With no holder left, `live_bytes` is 0, and as many chunks have returned as were taken.
-- **Fusing** joins those two groups and no others, and takes no chunk. Fusing a joined pair changes nothing, except that it may shorten the union-find's paths.
-- **Counts.** `holder_count` is the number of holders that a group really has, and `retained_bytes` is the capacity of its chunks. The pool's count of spare bytes never exceeds its limit.
-- **Your bytes.** A part is live until its group's last holder releases or resets it, and only `bytes`, `link` and `unlink` on that same part change it. That covers what `store` and the quick copy write past the bump pointer, even when the copy gives up. A link never leads out of its group.
-- **Nobody else's.** A new part has just the bytes that you gave, or zeros, and empty links. Once `is_live` is false for a part, it stays false.
-- **Resets.** Afterward the holder is alone in a group with no parts, which retains 256 bytes and has all of them free. Every holder has the budget that it had before, or still has none. The bytes that are reported are the capacity of the chunks that were in use and no longer are. The group's parts end exactly when it had no other holder, and no other part changes.
+**Proved,** for any sequence of calls that return, as long as no two pools share an id:
+- **Groups.** A chunk is in use just while its group has a holder. The last release returns each of the group's chunks once. A reset by the group's only holder does too, but keeps its arena's first. No other call returns any. With no holder left, `live_bytes` is 0, and as many chunks have returned as were taken.
+- **Fusing** joins those two groups and no others, and takes no chunk. Fusing a joined pair changes nothing.
+- **Counts.** `holder_count` is the number of holders that a group really has, and `retained_bytes` is the capacity of its chunks.
+- **Your bytes.** A part is live until its group's last holder releases or resets it. Only `bytes`, `link` and `unlink` on that same part change it. A link never leads out of its group.
+- **Nobody else's bytes.** A new part has just the bytes that you gave, or zeros, and empty links. Once `is_live` is false for a part, it stays false.
+- **Resets.** Afterward the holder is alone in a group with no parts, which retains 256 bytes and has all of them free. Every holder reads the budget that it did just before, even one that it got from an adopter. The reset reports the capacity of the chunks that returned. The old parts end exactly when the group had no other holder, and no other part changes.
 - **Other pools.** `owns` is false for another pool's holder, and `is_live` for another pool's part.
-- **Costs.** `adopt` reports the same costs as `weigh`. The cost of fusing is the capacity of the part's group, or 0 if the adopter is in it. The cost of a copy is the chunks that it takes to place each part that's reached, breadth first. The adopter's `retained_bytes` grows by the cost of the choice that was made, and that's the `growth` that `adopt_unweighed` returns.
+- **Costs.** `adopt` reports the same costs as `weigh`. Fusing costs the capacity of the part's group, or 0 if the adopter is in it. Copying costs the new chunks that the copy takes. The adopter's `retained_bytes` grows by the cost of the choice that was made, and that's the `growth` that `adopt_unweighed` returns.
 - **The choice.** Either way of adopting from another group copies exactly when the cost of fusing is over the limit, the source has a budget, or the two together would be over the adopter's mark.
-- **Budgets.** No group retains more than its ceiling. A new arena has no budget, and `budget` reads what was set. Only `set_budget`, `remove_budget` and fusing change one that a holder has, and fusing gives the lower ceiling and the lower mark. Adopting never changes the adopter's budget, or grows another group that has one.
-- **Refusals.** `set_budget` and each `try_` call fail exactly when the rules above say. They then leave the pool as it was, apart from the scratch tables of a search and the lengths of the union-find's paths. What's said above of bytes, costs, copies and the choice holds for a `try_` call that succeeds, too.
-- **The two ways agree.** From the same pool, `adopt` and `adopt_unweighed` make the same choice, give the same part, and leave the same pool, apart from the scratch tables of a search. When `adopt_unweighed` fuses, it never calls `links.load`, which is how the package follows a link.
-- **Copies.** Each part that's reached gets one copy, in the adopter's group, with the same bytes. It shares no memory with any other part. The copies link to each other as their originals do, including shared children and cycles.
+- **Copies.** The part and all that it links to each get one copy, in the adopter's group, with the same bytes. A copy shares no memory with any other part. The copies link to each other as their originals do, including shared children and cycles.
+- **The two ways agree.** From the same pool, `adopt` and `adopt_unweighed` make the same choice, give the same part, and leave the same pool. When `adopt_unweighed` fuses, it never calls the package's function for following a link.
+- **Budgets.** No group retains more than its ceiling. A new arena has no budget, and `budget` reads what was set. Only `set_budget`, `remove_budget` and `fuse` change an existing budget, but any holder in the group can call them. `fuse` gives the lower ceiling and the lower mark. Adopting never changes the adopter's budget, or grows another group that has one. An adoption that fuses does put the source under the adopter's budget.
+- **Refusals.** `set_budget` and each `try_` call fail exactly when [the rules above](#budgets) say, and then change nothing. The rules on bytes, costs, the choice and copies also hold for a `try_` call that succeeds.
 
-proved.stet states the rules for a sequence of calls, and each call has its own claims. proofs/ has the reasons, starting with the plain search in search.stet that the forecast and both ways of copying are proved to follow.
+proved.stet states the rules for a sequence of calls, and each call has its own claims. proofs/ has the reasons.
 
 **Where the proofs stop:**
-- They're about calls that return. That a valid call ends, and doesn't panic, is only tested. That includes a reset, and a `try_` call under a budget.
+- They don't show that a valid call ends, or that it doesn't panic. That's only tested, even for a reset, and for a `try_` call under a budget.
 - Two pools with the same id can mistake each other's holders and parts for their own. For a pair from `Arenas()`, the chance of that is 1 in 2^63.
 - They say nothing about time. That `adopt_unweighed` fuses a large message as quickly as a small one is measured, and the tests would run out of time if it visited the parts.
+- "Changes nothing" and "the same pool" leave out the pool's search tables and shortcuts, which only affect its speed and its own memory.
 - They count chunks' capacities, and not the memory that the process really has. Leftover bytes aren't erased, and are only kept out of every part.
 
-**Checked on every call,** with a panic: a holder or a part is the pool's own, a part isn't used after it has ended, a link's index is in range, and a link doesn't join two groups. So is that no chunk returns twice, though that's also proved. A plain call keeps to the ceiling by checking it, and panics where its `try_` form would fail.
+**Checked on every call,** with a panic: a holder or a part is the pool's own, a part isn't used after it has ended, a link's index is in range, and a link doesn't join two groups. A plain call keeps to the ceiling by checking it, and panics where its `try_` form would fail.
 
-**Only tested,** mostly against a plain model in tests/ that predicts every cost, chunk and refusal: that valid calls succeed, the sizes that an arena grows by, which returned chunks are kept for reuse, that the union-find's paths stay short, and that the quick copy and the shortcut for a small group are taken when they can be.
+**Only tested,** mostly against a plain model in tests/ that predicts every cost, chunk and refusal:
+- The sizes that an arena grows by.
+- Which returned chunks are kept for reuse, and that they stay within your `spare_limit`. The proof only keeps the pool's own count within the limit that it has stored.
+- Which reason a `BadBudget` gives, and which ceiling an `OverBudget` names.
+- That finding a group stays quick, and that the quicker ways to copy and weigh are taken when they can be.
 
 ## Speed
 
