@@ -1,0 +1,46 @@
+// Adopting from a group that has several holders.
+import arenas { Arenas, Holder, Part, UnweighedAdoption }
+
+type Call = adopt | try_adopt | adopt_unweighed | try_adopt_unweighed
+
+// Adopts by any of the four calls, and reports the cost of the choice.
+fn adopt(
+  edit pool: Arenas,
+  call: Call,
+  holder: Holder,
+  part: Part,
+  limit: Size,
+) -> UnweighedAdoption {
+  costs = pool.weigh(holder, part)
+  adoption = match call {
+    :adopt => pool.adopt(holder, part, limit)
+    :try_adopt => pool.try_adopt(holder, part, limit) catch e { panic("{e}") }
+    :adopt_unweighed => return pool.adopt_unweighed(holder, part, limit)
+    :try_adopt_unweighed => {
+      return pool.try_adopt_unweighed(holder, part, limit) catch e { panic("{e}") }
+    }
+  }
+
+  expect adoption.costs == costs
+  growth = if adoption.choice == :copied { costs.if_copied } else { costs.if_fused }
+  UnweighedAdoption { part: adoption.part, choice: adoption.choice, growth }
+}
+
+test "two queues that adopt the same messages, and reset in turn, stay level" {
+  var pool = Arenas(), peak = 0
+  var queues: List<Holder> = [pool.open(), pool.open()]
+  call = each(Call.all)
+  for n in 0..each(1000, 1_000_000) {
+    message = pool.open()
+    field = pool.allocate(message, 24)
+    _ = pool.allocate(message, 2000)
+    for queue in [n % 2, 1 - n % 2] { _ = adopt(edit pool, call, queues[queue], field, 4096) }
+    peak = max(peak, pool.usage().live_bytes)
+    pool.release(message)
+    if n % 100 == 49 { _ = pool.reset(edit queues[0]) }
+    if n % 100 == 99 { _ = pool.reset(edit queues[1]) }
+  }
+
+  expect (peak, pool.usage().live_bytes) == (232_192, 58_624)
+  for queue in take queues { pool.release(queue) }
+}
