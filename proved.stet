@@ -256,6 +256,9 @@ pub fn Session.adopt(
   claim if succeeds and result.weighed.if_fused > limit { result.adoption.choice == :copied }
   claim if succeeds and result.adoption.choice == :fused { result.growth <= limit }
 
+  // The limit also bounds what it adds to any other group that has several holders.
+  claim @pool.has_spared_sharers(old @pool, @holders, @holders[holder], limit)
+
   // It changes nobody's budget, and never grows a source that has one.
   claim @pool.has_spared_budgets(old @pool, @holders, @holders[holder])
 
@@ -317,6 +320,9 @@ pub fn Session.adopt_unweighed(
   // Fusing never leaves the caller retaining more than it allowed.
   claim if succeeds and result.weighed.if_fused > limit { result.adoption.choice == :copied }
   claim if succeeds and result.adoption.choice == :fused { result.growth <= limit }
+
+  // The limit also bounds what it adds to any other group that has several holders.
+  claim @pool.has_spared_sharers(old @pool, @holders, @holders[holder], limit)
 
   // It changes nobody's budget, and never grows a source that has one.
   claim @pool.has_spared_budgets(old @pool, @holders, @holders[holder])

@@ -20,6 +20,10 @@ internal spec fn Arenas.bytes_of(self, holder: Holder) -> Int {
   @groups.bytes_of(@group_of(holder))
 }
 
+internal spec fn Arenas.has_company(self, holder: Holder) -> Bool {
+  @groups.holders_of(@group_of(holder)) > 1
+}
+
 // Whether a part has ended. Its stamp is then never given out again.
 internal spec fn Arenas.has_expired(self, part: Part) -> Bool { @books().has_retired(part.stamp) }
 
@@ -123,6 +127,22 @@ internal spec fn Arenas.has_spared_budgets(
       @budget_of(holder) == before.budget_of(holder)
         and (before.group_of(holder) == before.group_of(adopter)
           or @bytes_of(holder) == before.bytes_of(holder))
+    }
+  }
+}
+
+// Outside the adopter's group, none of these holders that had company has gained over `limit`
+// bytes.
+internal spec fn Arenas.has_spared_sharers(
+  self,
+  before: Arenas,
+  holders: [Holder],
+  adopter: Holder,
+  limit: Int,
+) -> Bool {
+  every holder in holders {
+    if before.has_company(holder) and before.group_of(holder) != before.group_of(adopter) {
+      @bytes_of(holder) - before.bytes_of(holder) <= limit
     }
   }
 }
