@@ -7,7 +7,7 @@
 1. My bytes stay as I wrote them for as long as anyone holds their arena, or one that's fused with it. Only a reset by the group's sole holder ends them sooner.
 2. A group's chunks return exactly once, when its last holder releases it. If that holder resets it, they all return but its own arena's first.
 3. Fusing arenas that are already joined changes nothing.
-4. Whichever way I adopt from another group, it fuses exactly when that retains no more extra bytes than my limit, the source has no budget, and the two together are within any mark that I have. Otherwise it copies. The bytes that it reports for its choice are the bytes that I then newly retain.
+4. Whichever way I adopt from another group, it fuses exactly when that retains no more extra bytes than my limit, the source has no budget, the two together are within any mark that I have, and rule 13 allows it. Otherwise it copies. The bytes that it reports for its choice are the bytes that I then newly retain.
 5. Whichever way I adopt, what I get is whole, and outlives the arena that it came from.
 6. I never see another message's bytes, whether through a part that has ended or in a new part.
 7. A pool never acts on another pool's holder or part.
@@ -16,6 +16,7 @@
 10. A call is refused only as the rules below say, and then all goes on as if I hadn't made it. It takes no chunk, uses no room in one, leaves no half-made copy, and joins nothing.
 11. After a reset, my holder has an empty arena that retains 256 bytes, with the budget that it read just before.
 12. The bytes that a reset reports are those of the chunks that really returned.
+13. An adoption from a group with several holders never makes them retain more extra bytes than its limit.
 
 ## Other rules
 "Adoption" means both `adopt` and `adopt_unweighed`. A rule about a call is about its `try_` form too.
@@ -23,7 +24,7 @@
 - `adopt_unweighed` refuses what `adopt` refuses, makes the same choice, gives the same part, and leaves the pool as `adopt` would. When it copies, it's no slower.
 - The extra bytes are all the chunks of the part's group. The cost of a copy isn't subtracted.
 - Where rule 4 allows it, adoption fuses, even if a copy would retain less. Elsewhere it copies, even if the copy retains more.
-- The limit counts only what the adopter newly keeps alive, and not what the source's holders do. The pool can't know which group will last longer, and a large batch has to be able to fuse with a small message.
+- If the source has one holder, the limit counts only what the adopter newly keeps alive, and not what that holder does. The pool can't know which group will last longer, and a large batch has to be able to fuse with a small message.
 - An arena starts with a chunk of 256 bytes, so a limit below that always copies from another group. Its later chunks at least double, up to 64 KiB.
 - A part of over 16 KiB that doesn't fit in the current chunk gets one of exactly its size. Each link takes 16 bytes, and parts aren't padded.
 - Only a chunk whose size is a power of two from 256 bytes to 64 KiB is kept for reuse. Any other is freed when it returns.

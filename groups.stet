@@ -127,8 +127,10 @@ pub fn Groups.budget(self, member: ChunkId) -> Budget? {
   @budget_at(@leader(member))
 }
 
-// These two save a search, for a caller that has found the leader.
+// These three save a search, for a caller that has found the leader.
 pub inline fn Groups.bytes_at(self, leader: ChunkId) -> Int { @totals[leader].bytes }
+
+pub inline fn Groups.holders_at(self, leader: ChunkId) -> Int { @totals[leader].holders }
 
 pub inline fn Groups.budget_at(self, leader: ChunkId) -> Budget? {
   if @totals[leader].has_budget { @budgets[leader] } else { none }

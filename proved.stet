@@ -288,6 +288,14 @@ pub fn Session.adopt(
     @parts[part],
     adoption.choice,
   )
+  proof arenas.adoption_spares_sharers(
+    old @pool,
+    @pool,
+    @holders,
+    @holders[holder],
+    @parts[part],
+    limit,
+  )
   @parts.push(adoption.part)
   Seen { weighed, adoption, growth: @pool.retained_bytes(@holders[holder]) - before }
 }
@@ -352,6 +360,14 @@ pub fn Session.adopt_unweighed(
     @holders[holder],
     @parts[part],
     adoption.choice,
+  )
+  proof arenas.adoption_spares_sharers(
+    old @pool,
+    @pool,
+    @holders,
+    @holders[holder],
+    @parts[part],
+    limit,
   )
   @parts.push(adoption.part)
   Seen { weighed, adoption, growth: @pool.retained_bytes(@holders[holder]) - before }

@@ -168,6 +168,26 @@ internal proof fn adoption_spares_budgets(
   valid_books(before.books())
 }
 
+internal proof fn adoption_spares_sharers(
+  before: Arenas,
+  now: Arenas,
+  holders: [Holder],
+  adopter: Holder,
+  part: Part,
+  limit: Size,
+) {
+  require before.can_adopt(adopter, part), every holder in holders { before.has_holder(holder) }
+  require if before.should_fuse(adopter, part, limit) {
+    now.groups.has_joined(before.groups, adopter.arena, part.extent.chunk())
+  } else {
+    now.books().has_grown(before.books(), adopter.arena)
+  }
+
+  claim now.has_spared_sharers(before, holders, adopter, limit)
+
+  valid_books(before.books())
+}
+
 internal spec fn arena_of(holder: Holder) -> Int { holder.arena }
 
 internal spec fn extent_of(part: Part) -> Extent { part.extent }

@@ -22,6 +22,8 @@ type Model {
 
 fn Model.is_held(self, group: Int) -> Bool { @holder_groups.has(group) }
 
+fn Model.is_shared(self, group: Int) -> Bool { @holder_groups.count(other => other == group) > 1 }
+
 fn Model.held_total(self, amount: fn(Group) -> Int) -> Int {
   var total = 0
   for label, group in @groups {
@@ -59,6 +61,7 @@ fn Model.may_fuse(self, a: Int, b: Int) -> Bool {
 fn Model.adoption_fuses(self, adopter: Int, source: Int, limit: Int) -> Bool {
   if adopter == source { return true }
   if @groups[source].bytes() > limit or @budgets.has(source) { return false }
+  if @is_shared(source) and @groups[adopter].bytes() > limit { return false }
   budget = @budgets.get(adopter) else return true
   @groups[adopter].bytes() + @groups[source].bytes() <= budget.mark
 }
@@ -117,8 +120,9 @@ type Pick = u8
 type Length = Int where 0 <= it <= 20_000
 type LinkCount = u32 where it <= 10
 
-// A limit is set against what fusing would cost, so that many adoptions are at the boundary.
-type Limit = zero | just_under | exact | huge
+// A limit is set against what fusing would cost, or what the adopter retains, so that many
+// adoptions are at a boundary.
+type Limit = zero | just_under | exact | just_under_adopter | exactly_adopter | huge
 
 // The model is the same for both ways of adopting.
 type Way = weighed | unweighed
@@ -303,6 +307,8 @@ fn World.adopt(edit self, holder: Int, original: Int, limit: Limit, way: Way) {
     :zero => 0
     :just_under => max(extra - 1, 0)
     :exact => extra
+    :just_under_adopter => @model.groups[group].bytes() - 1
+    :exactly_adopter => @model.groups[group].bytes()
     :huge => 1 << 56
   }
 

@@ -1,5 +1,5 @@
 // Adopting from a group that has several holders.
-import arenas { Arenas, Holder, Part, UnweighedAdoption }
+import arenas { Arenas, Choice, Holder, Part, UnweighedAdoption }
 
 type Call = adopt | try_adopt | adopt_unweighed | try_adopt_unweighed
 
@@ -43,4 +43,30 @@ test "two queues that adopt the same messages, and reset in turn, stay level" {
 
   expect (peak, pool.usage().live_bytes) == (232_192, 58_624)
   for queue in take queues { pool.release(queue) }
+}
+
+test "an adopter that's over the limit copies from several holders, but fuses with one" {
+  (limit, is_released, choice, growth, retained) = each(
+    (1279, false, Choice.copied, 0, 512),
+    (1280, false, Choice.fused, 512, 1792),
+    (1279, true, Choice.fused, 512, 1792),
+  )
+
+  var pool = Arenas()
+  var message: List<Holder> = [pool.open()]
+  hello = pool.store(message[0], "hello")
+  reply = pool.open()
+  expect pool.adopt(reply, hello, limit: 4096).choice == :fused
+  if is_released { pool.release(message.remove(0)) }
+
+  third = pool.open()
+  _ = pool.allocate(third, 1000)
+  expect pool.retained_bytes(third) == 1280 and pool.weigh(third, hello).if_fused == 512
+  adoption = adopt(edit pool, each(Call.all), third, hello, limit)
+  expect adoption.choice == choice and adoption.growth == growth
+  expect pool.retained_bytes(reply) == retained and pool.bytes(adoption.part) == "hello".bytes
+
+  for holder in take message { pool.release(holder) }
+  pool.release(reply)
+  pool.release(third)
 }
