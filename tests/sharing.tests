@@ -1,5 +1,6 @@
 // Adopting from a group that has several holders.
 import arenas { Arenas, Choice, Holder, Part, UnweighedAdoption }
+import ./batches { open_batch }
 
 type Call = adopt | try_adopt | adopt_unweighed | try_adopt_unweighed
 
@@ -69,4 +70,25 @@ test "an adopter that's over the limit copies from several holders, but fuses wi
   for holder in take message { pool.release(holder) }
   pool.release(reply)
   pool.release(third)
+}
+
+test "a batch leaves a log alone that adopted from the same message" {
+  var pool = Arenas()
+  call = each(Call.all)
+  message = pool.open()
+  hello = pool.store(message, "hello")
+  log = pool.open()
+  logged = adopt(edit pool, call, log, hello, 4096)
+  expect logged.choice == :fused and logged.growth == 256
+
+  batch = open_batch(edit pool)
+  batched = adopt(edit pool, call, batch, hello, 4096)
+  expect pool.budget(log) is none
+  expect batched.choice == :copied and batched.growth == 0
+  expect pool.try_allocate(log, 2_000_000) succeeds
+  expect pool.retained_bytes(log) == 2_000_512
+
+  pool.release(message)
+  pool.release(log)
+  pool.release(batch)
 }
