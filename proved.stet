@@ -42,6 +42,10 @@ pub unique type Session {
       }
     }
   }
+  // No other call puts a group that has several holders under a budget.
+  claim every method except [set_budget, fuse] {
+    every holder in @holders { @pool.has_left_unbudgeted(old @pool, holder) }
+  }
   // A call that's refused might as well not have been made.
   claim every method {
     if fails {

@@ -24,6 +24,15 @@ internal spec fn Arenas.has_company(self, holder: Holder) -> Bool {
   @groups.holders_of(@group_of(holder)) > 1
 }
 
+// If the holder had company and no budget, it still has no budget.
+internal spec fn Arenas.has_left_unbudgeted(self, before: Arenas, holder: Holder) -> Bool {
+  if before.has_holder(holder) and before.has_company(holder) and before.budget_of(holder) is none {
+    @budget_of(holder) is none
+  } else {
+    true
+  }
+}
+
 // Whether a part has ended. Its stamp is then never given out again.
 internal spec fn Arenas.has_expired(self, part: Part) -> Bool { @books().has_retired(part.stamp) }
 
