@@ -16,7 +16,7 @@
 10. A call is refused only as the rules below say, and then all goes on as if I hadn't made it. It takes no chunk, uses no room in one, leaves no half-made copy, and joins nothing.
 11. After a reset, my holder has an empty arena that retains 256 bytes, with the budget that it read just before.
 12. The bytes that a reset reports are those of the chunks that really returned.
-13. An adoption from a group with several holders never makes them retain more extra bytes than its limit.
+13. An adoption from a group with several holders never makes them retain more extra bytes than its limit, and never puts them under a budget.
 
 ## Other rules
 "Adoption" means both `adopt` and `adopt_unweighed`. A rule about a call is about its `try_` form too.

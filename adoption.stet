@@ -23,8 +23,8 @@ pub data UnweighedAdoption { part: Part, choice: Choice, growth: Int }
 // Makes a part, and all that it links to, last as long as the holder's group. It fuses the two
 // groups if that retains at most `limit` extra bytes, the part's group has no budget, and the two
 // together are within any mark of the holder's. If the part's group has several holders, the
-// holder's must also retain at most `limit` bytes. Otherwise it copies, and panics if the copy
-// would put the holder's group over its ceiling.
+// holder's must also have no budget, and retain at most `limit` bytes. Otherwise it copies, and
+// panics if the copy would put the holder's group over its ceiling.
 pub fn Arenas.adopt(edit self, holder: Holder, part: Part, limit: Size) -> Adoption {
   require @owns(holder), @is_live(part)
 
@@ -205,13 +205,14 @@ inline fn Arenas.choose(self, holder: Holder, part: Part, limit: Size) -> (Choic
   if_fused = @groups.bytes_at(theirs)
   if if_fused > limit or @groups.budget_at(theirs) is not none { return (:copied, if_fused) }
 
-  // Fusing would also have each of the source's holders keep the adopter's group alive.
-  if @groups.holders_at(theirs) > 1 and @groups.bytes_at(ours) > limit {
+  // Fusing would also give each of the source's holders the adopter's bytes and its budget.
+  (retained, budget) = (@groups.bytes_at(ours), @groups.budget_at(ours))
+  if @groups.holders_at(theirs) > 1 and (retained > limit or budget is not none) {
     return (:copied, if_fused)
   }
 
-  budget = @groups.budget_at(ours) else return (:fused, if_fused)
-  (if @groups.bytes_at(ours) + if_fused <= budget.mark { :fused } else { :copied }, if_fused)
+  if budget is some(given) and retained + if_fused > given.mark { return (:copied, if_fused) }
+  (:fused, if_fused)
 }
 
 inline fn Arenas.adopt_by_copying(edit self, holder: Holder, part: Part) -> UnweighedAdoption
@@ -526,7 +527,8 @@ internal spec fn Arenas.should_fuse(self, holder: Holder, part: Part, limit: Int
   ours == theirs
     or (@cost_to_fuse(holder, part) <= limit
       and @groups.budget_of(theirs) is none
-      and (@groups.holders_of(theirs) <= 1 or @groups.bytes_of(ours) <= limit)
+      and (@groups.holders_of(theirs) <= 1
+        or (@groups.bytes_of(ours) <= limit and @groups.budget_of(ours) is none))
       and if @groups.budget_of(ours) is some(budget) { together <= budget.mark } else { true })
 }
 

@@ -193,6 +193,7 @@ internal proof fn adoption_spares_sharers(
   }
 
   claim now.has_spared_sharers(before, holders, adopter, limit)
+  claim every holder in holders { now.has_left_unbudgeted(before, holder) }
 
   valid_books(before.books())
 }

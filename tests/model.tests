@@ -61,7 +61,10 @@ fn Model.may_fuse(self, a: Int, b: Int) -> Bool {
 fn Model.adoption_fuses(self, adopter: Int, source: Int, limit: Int) -> Bool {
   if adopter == source { return true }
   if @groups[source].bytes() > limit or @budgets.has(source) { return false }
-  if @is_shared(source) and @groups[adopter].bytes() > limit { return false }
+  if @is_shared(source) and (@budgets.has(adopter) or @groups[adopter].bytes() > limit) {
+    return false
+  }
+
   budget = @budgets.get(adopter) else return true
   @groups[adopter].bytes() + @groups[source].bytes() <= budget.mark
 }
