@@ -44,6 +44,9 @@ pub unique type Arenas {
   groups: Groups,
   // An arena is known by its first chunk. At that chunk's id, this has the one that it's filling.
   filling: List<ChunkId> = [],
+  // At the same id, whether the arena's holders are setters. This only reaches as far as it's been
+  // needed, so that a pool without budgets has no more memory to go through.
+  setters: List<Bool> = [],
   // These are kept so that an adoption needn't allocate.
   tree_copier: TreeCopier = TreeCopier(),
   walk: Walk = Walk(),
@@ -51,6 +54,9 @@ pub unique type Arenas {
   parts: ProofOnly<List<Extent>> = proof_only([]),
 }
   claim every pub method except [bytes] { @id == old @id }
+  claim every pub method except [bytes, open, reset, set_budget, remove_budget] {
+    @setters == old @setters
+  }
 
 // Keeps an arena alive, along with all that are fused with it. It can't be copied or dropped, so
 // each one is released exactly once.
@@ -92,7 +98,7 @@ pub fn Arenas.owns(self, holder: Holder) -> Bool { holder.pool_id == @id }
 
 // Starts an empty arena, in a group of its own, and returns its first holder.
 pub fn Arenas.open(edit self) -> Holder {
-  claim @owns(result)
+  claim @owns(result) and @has_set_role(old self, result.arena, is_setter: false)
   claim if (old self).is_valid() {
     @is_valid()
       and @has_holder(result)
@@ -109,6 +115,7 @@ pub fn Arenas.open(edit self) -> Holder {
   @groups.start(arena, growth.first_capacity, holders: 1)
   @filling.grow_to(Int(arena) + 1, arena)
   @filling[arena] = arena
+  @make_guest(arena)
   proof if (old self).is_valid() {
     valid_parts(old self)
     parts_stay(old self, self)
@@ -174,7 +181,7 @@ pub fn Arenas.reset(edit self, edit holder: Holder) -> Int {
   spec is_valid_call = (old self).accepts(old holder)
   spec group = (old self).group_of(old holder)
 
-  claim @owns(holder)
+  claim @owns(holder) and @has_set_role(old self, holder.arena, (old self).is_setter(old holder))
   claim if is_valid_call {
     @has_empty_arena(holder.arena) and @budget_of(holder) == (old self).budget_of(old holder)
   }
@@ -215,13 +222,16 @@ inline fn Arenas.move_out(edit self, edit holder: Holder) {
   spec is_valid_call = (old self).accepts(old holder) and (old @groups).holders_of(group) > 1
 
   claim @owns(holder) and @id == old @id
+  claim @has_set_role(old self, holder.arena, (old self).is_setter(old holder))
   claim if is_valid_call {
     @has_empty_arena(holder.arena)
       and @has_moved_out(old self, group, holder.arena)
       and @bytes_returned_since(old self) == 0
   }
 
+  is_setter = @is_setter(holder)
   fresh = @open()
+  if is_setter { @make_setter(fresh.arena) }
   spec opened = self
   proof if is_valid_call {
     valid_books((old self).books())
@@ -665,6 +675,7 @@ pub fn Arenas.set_budget(edit self, holder: Holder, ceiling: Size, mark: Size? =
   claim if fails { identical(self, old self) }
   claim if is_valid_call and succeeds {
     @has_set_budget(old self, holder)
+      and @has_set_role(old self, holder.arena, is_setter: true)
       and @budget_of(holder) is some(given)
       and given.ceiling == ceiling
       and given.mark == (mark else ceiling)
@@ -674,6 +685,7 @@ pub fn Arenas.set_budget(edit self, holder: Holder, ceiling: Size, mark: Size? =
   if chosen_mark > ceiling { fail :mark_above_ceiling }
   if ceiling < @groups.bytes(holder.arena) { fail :ceiling_below_retained }
   @groups.set_budget(holder.arena, Budget { ceiling, mark: chosen_mark })
+  @make_setter(holder.arena)
   proof if is_valid_call {
     nothing_is_appended((old self).books())
     parts_stay(old self, self)
@@ -685,11 +697,31 @@ pub fn Arenas.remove_budget(edit self, holder: Holder) {
   require @owns(holder)
 
   claim if (old self).accepts(holder) {
-    @has_set_budget(old self, holder) and @budget_of(holder) is none
+    @has_set_budget(old self, holder)
+      and @has_set_role(old self, holder.arena, is_setter: false)
+      and @budget_of(holder) is none
   }
 
   @groups.set_budget(holder.arena, none)
+  @make_guest(holder.arena)
   proof if (old self).accepts(holder) { parts_stay(old self, self) }
+}
+
+// A holder is a setter from when a budget is set through any holder of its own arena, until one of
+// those removes it. Any other holder is a guest.
+internal fn Arenas.is_setter(self, holder: Holder) -> Bool {
+  claim result == @has_setters(holder.arena)
+
+  holder.arena < @setters.size and @setters[holder.arena]
+}
+
+fn Arenas.make_setter(edit self, arena: ChunkId) {
+  @setters.grow_to(Int(arena) + 1, false)
+  @setters[arena] = true
+}
+
+inline fn Arenas.make_guest(edit self, arena: ChunkId) {
+  if arena < @setters.size { @setters[arena] = false }
 }
 
 // The claims above are written in these terms.
@@ -715,11 +747,21 @@ spec fn Arenas.can_place(self, holder: Holder, size: Int, link_count: Int) -> Bo
   @groups.can_grow(@group_of(holder), placed.live_bytes - @usage().live_bytes)
 }
 
-// Nothing has changed but the budget of the holder's group.
+// Whether an arena's holders are setters.
+spec fn Arenas.has_setters(self, arena: Int) -> Bool { @setters.get(arena) == true }
+
+// One arena's holders have this role, and every other's have the one that they had.
+spec fn Arenas.has_set_role(self, before: Arenas, arena: Int, is_setter: Bool) -> Bool {
+  every id: Int {
+    @has_setters(id) == if id == arena { is_setter } else { before.has_setters(id) }
+  }
+}
+
+// Nothing has changed but the budget of the holder's group, and who is a setter.
 spec fn Arenas.has_set_budget(self, before: Arenas, holder: Holder) -> Bool {
   @is_valid()
     and @has_kept(before)
-    and identical(self, Arenas { ..before, groups: @groups })
+    and identical(self, Arenas { ..before, groups: @groups, setters: @setters })
     and @groups.has_set_budget(before.groups, before.group_of(holder), @budget_of(holder))
 }
 

@@ -46,6 +46,10 @@ pub unique type Session {
   claim every method except [set_budget, fuse] {
     every holder in @holders { @pool.has_left_unbudgeted(old @pool, holder) }
   }
+  // No other call makes a setter of a guest, or a guest of a setter.
+  claim every method except [set_budget, remove_budget] {
+    every holder in old @holders { @pool.is_setter(holder) == (old @pool).is_setter(holder) }
+  }
   // A call that's refused might as well not have been made.
   claim every method {
     if fails {
