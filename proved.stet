@@ -116,11 +116,24 @@ pub fn Session.reset(edit self, holder: Size) -> Int {
   returned
 }
 
+// In these two, a guest never sets or removes a budget that another holder is already under.
 pub fn Session.set_budget(edit self, holder: Size, ceiling: Size, mark: Size?) {
+  require holder < @holders.size
+
+  claim (old @pool).is_setter(@holders[holder])
+    or @pool.has_budgets_of(old @pool, @holders, but: holder)
+
   @pool.set_budget(@holders[holder], ceiling, mark)
 }
 
-pub fn Session.remove_budget(edit self, holder: Size) { @pool.remove_budget(@holders[holder]) }
+pub fn Session.remove_budget(edit self, holder: Size) {
+  require holder < @holders.size
+
+  claim (old @pool).is_setter(@holders[holder])
+    or @pool.has_budgets_of(old @pool, @holders, but: holder)
+
+  @pool.remove_budget(@holders[holder])
+}
 
 pub fn Session.fuse(edit self, a: Size, b: Size, form: Form) {
   require a < @holders.size, b < @holders.size

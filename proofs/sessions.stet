@@ -124,6 +124,13 @@ internal proof fn joining_keeps_count(
   }
 }
 
+// Apart from the one at `but`, each of these holders that had a budget still has it.
+internal spec fn Arenas.has_budgets_of(self, before: Arenas, holders: [Holder], but: Int) -> Bool {
+  every at, holder in holders {
+    at == but or before.budget_of(holder) is none or @budget_of(holder) == before.budget_of(holder)
+  }
+}
+
 // Each of these holders that had a budget still has it, and only the adopter's group has grown.
 internal spec fn Arenas.has_spared_budgets(
   self,
