@@ -17,6 +17,7 @@
 11. After a reset, my holder has an empty arena that retains 256 bytes, with the budget that it read just before.
 12. The bytes that a reset reports are those of the chunks that really returned.
 13. An adoption from a group with several holders never makes them retain more extra bytes than its limit, and never puts them under a budget.
+14. A guest never sets or removes a budget that another holder is already under.
 
 ## Other rules
 "Adoption" means both `adopt` and `adopt_unweighed`. A rule about a call is about its `try_` form too.
@@ -28,16 +29,18 @@
 - An arena starts with a chunk of 256 bytes, so a limit below that always copies from another group. Its later chunks at least double, up to 64 KiB.
 - A part of over 16 KiB that doesn't fit in the current chunk gets one of exactly its size. Each link takes 16 bytes, and parts aren't padded.
 - Only a chunk whose size is a power of two from 256 bytes to 64 KiB is kept for reuse. Any other is freed when it returns.
-- Byte counts are of chunks' capacities. They leave out the pool's own tables, which take about 80 bytes a chunk, or up to 16 more once budgets are used, and stay as large as their peak, and up to about 110 KB that adoption keeps for its searches.
+- Byte counts are of chunks' capacities. They leave out the pool's own tables, which take about 80 bytes a chunk, or up to 17 more once budgets are used, and stay as large as their peak, and up to about 110 KB that adoption keeps for its searches.
 - Adopting a part of the adopter's own group changes nothing, and is reported as fused at a cost of 0.
 - A limit, a ceiling or a mark is from 0 to 2^56. Any other, such as `Int.max_value()`, is a panic.
 - Two parts with no bytes and no links may be equal, though they were made separately.
 - Running out of memory is a panic, even within a budget. So give a group a ceiling that the machine can meet before allocating a size from outside input.
 
 ### Budgets
-- A new arena has no budget. A budget belongs to the whole group, and lasts until it's replaced or removed, or the last holder lets go. Removing one that isn't there does nothing.
+- A new arena has no budget. A budget belongs to the whole group, and lasts until it's replaced or removed, or the last holder lets go. Removing one that isn't there only makes the caller a guest.
+- A holder is a setter from when a budget is set through any holder of its own arena, until one of those removes it. Any other is a guest. Fusing, adopting, resetting and a refused setting don't change which it is, and nor does a removal through another arena.
+- While its group has a budget and another holder, even one of its own arena, a guest's removal does nothing, and its setting is refused. That's so even if no setter is left in the group.
 - The mark is the ceiling unless it's given, even if the budget that's replaced had a lower one.
-- Setting a budget is refused if the ceiling is below what the group retains, or the mark is above the ceiling. If both are so, the refusal names the mark.
+- Setting a budget is refused for the first of these reasons that holds: the caller is such a guest, the mark is above the ceiling, or the ceiling is below what the group retains.
 - Allocating and storing are refused if the chunk that they'd take would put the group over its ceiling. Reaching it exactly is fine. A budget never makes a chunk smaller.
 - `try_allocate` can refuse any size up to `Int.max_value()`. A negative size is a panic, and so is one of 2^47 or more that no budget refuses.
 - Fusing gives the joined group the lower ceiling and the lower mark, or the one budget that there is. It's refused if together they'd be over that ceiling. The mark doesn't stop it, and a joined pair is never refused.

@@ -660,7 +660,8 @@ pub fn Arenas.budget(self, holder: Holder) -> Budget? {
 }
 
 // Gives a holder's whole group a budget, in place of any that it had. The group may then retain up
-// to `ceiling` bytes, and adoption only fuses up to `mark`, which is the ceiling by default.
+// to `ceiling` bytes, and adoption only fuses up to `mark`, which is the ceiling by default. A
+// guest is refused while its group has a budget and another holder.
 pub fn Arenas.set_budget(edit self, holder: Holder, ceiling: Size, mark: Size? = none)
     fails BadBudget {
   require @owns(holder)
@@ -669,9 +670,11 @@ pub fn Arenas.set_budget(edit self, holder: Holder, ceiling: Size, mark: Size? =
   spec retained = (old @groups).bytes_of((old self).group_of(holder))
 
   claim if is_valid_call {
-    fails == (ceiling < retained or (mark else ceiling) > ceiling)
+    fails
+      == ((old self).is_locked_out(holder) or ceiling < retained or (mark else ceiling) > ceiling)
   }
 
+  claim if is_valid_call { (fails :not_a_setter) == (old self).is_locked_out(holder) }
   claim if fails { identical(self, old self) }
   claim if is_valid_call and succeeds {
     @has_set_budget(old self, holder)
@@ -681,6 +684,7 @@ pub fn Arenas.set_budget(edit self, holder: Holder, ceiling: Size, mark: Size? =
       and given.mark == (mark else ceiling)
   }
 
+  if not @may_change_budget(holder) { fail :not_a_setter }
   chosen_mark = mark else ceiling
   if chosen_mark > ceiling { fail :mark_above_ceiling }
   if ceiling < @groups.bytes(holder.arena) { fail :ceiling_below_retained }
@@ -692,19 +696,30 @@ pub fn Arenas.set_budget(edit self, holder: Holder, ceiling: Size, mark: Size? =
   }
 }
 
-// Leaves a holder's group with no budget, whether or not it had one.
+// Leaves a holder's group with no budget, whether or not it had one. But a guest's call does
+// nothing while its group has a budget and another holder.
 pub fn Arenas.remove_budget(edit self, holder: Holder) {
   require @owns(holder)
 
-  claim if (old self).accepts(holder) {
+  spec is_valid_call = (old self).accepts(holder)
+
+  claim if is_valid_call and (old self).is_locked_out(holder) { identical(self, old self) }
+  claim if is_valid_call and not (old self).is_locked_out(holder) {
     @has_set_budget(old self, holder)
       and @has_set_role(old self, holder.arena, is_setter: false)
       and @budget_of(holder) is none
   }
 
+  if not @may_change_budget(holder) { return }
   @groups.set_budget(holder.arena, none)
   @make_guest(holder.arena)
-  proof if (old self).accepts(holder) { parts_stay(old self, self) }
+  proof if is_valid_call { parts_stay(old self, self) }
+}
+
+inline fn Arenas.may_change_budget(self, holder: Holder) -> Bool {
+  claim if @accepts(holder) { result == not @is_locked_out(holder) }
+
+  @is_setter(holder) or @groups.holders(holder.arena) <= 1 or @groups.budget(holder.arena) is none
 }
 
 // A holder is a setter from when a budget is set through any holder of its own arena, until one of
@@ -749,6 +764,13 @@ spec fn Arenas.can_place(self, holder: Holder, size: Int, link_count: Int) -> Bo
 
 // Whether an arena's holders are setters.
 spec fn Arenas.has_setters(self, arena: Int) -> Bool { @setters.get(arena) == true }
+
+// The holder is a guest, and its group has a budget and another holder.
+spec fn Arenas.is_locked_out(self, holder: Holder) -> Bool {
+  not @has_setters(holder.arena)
+    and @budget_of(holder) is not none
+    and @groups.holders_of(@group_of(holder)) > 1
+}
 
 // One arena's holders have this role, and every other's have the one that they had.
 spec fn Arenas.has_set_role(self, before: Arenas, arena: Int, is_setter: Bool) -> Bool {

@@ -38,13 +38,14 @@ pub fn stop(refusal: OverBudget) -> never {
 }
 
 // Why a budget can't be set.
-pub type BadBudget = mark_above_ceiling | ceiling_below_retained
+pub type BadBudget = mark_above_ceiling | ceiling_below_retained | not_a_setter
 
 pub BadBudget is Shown {
   fn text(self) -> LogLine {
     match self {
       :mark_above_ceiling => "the budget's mark is above its ceiling"
       :ceiling_below_retained => "the budget's ceiling is below what the group retains"
+      :not_a_setter => "a guest can't replace a budget that another holder is under"
     }
   }
 }

@@ -30,11 +30,12 @@ fn adopt(
   UnweighedAdoption { part: adoption.part, choice: adoption.choice, growth }
 }
 
-test "any holder can set, replace, remove and read its group's budget" {
+test "any holder of one arena can set, replace, remove and read its group's budget" {
   var pool = Arenas()
   first = pool.open()
-  second = pool.open()
-  pool.fuse(first, second)
+  second = pool.hold(first)
+  other = pool.open()
+  pool.fuse(other, first)
   expect pool.budget(first) is none
 
   expect pool.set_budget(second, 1 << 56, mark: 0) succeeds
@@ -50,9 +51,10 @@ test "any holder can set, replace, remove and read its group's budget" {
 
   for _ in 0..2 {
     pool.remove_budget(second)
-    expect pool.budget(second) is none
+    expect pool.budget(second) is none and pool.budget(other) is none
   }
 
+  pool.release(other)
   pool.release(second)
 }
 

@@ -15,6 +15,8 @@ type Model {
   first_chunks: List<Chunk> = [],
   groups: List<Group> = [],
   budgets: Map<Int, ModelBudget> = Map(),
+  // The arenas whose holders are setters.
+  setters: Set<Int> = Set(),
   holder_arenas: List<Int> = [],
   holder_groups: List<Int> = [],
   parts: List<ModelPart> = [],
@@ -39,6 +41,13 @@ fn Model.start(edit self, first_chunk: Chunk) -> Int {
   @first_chunks.push(first_chunk)
   @groups.push(Group { chunks: [first_chunk] })
   @arenas.size - 1
+}
+
+fn Model.is_guest(self, holder: Int) -> Bool { not @setters.has(@holder_arenas[holder]) }
+
+fn Model.is_locked_out(self, holder: Int) -> Bool {
+  group = @holder_groups[holder]
+  @is_guest(holder) and @budgets.has(group) and @is_shared(group)
 }
 
 fn Model.may_retain(self, group: Int, bytes: Int) -> Bool {
@@ -196,6 +205,7 @@ fn World.reset(edit self, holder: Int) {
   expect @pool.reset(edit @holders[holder]) == returned.sum(chunk => chunk.capacity)
   @model.ledger.give_back(returned)
   arena = @model.start(first_chunk)
+  if not @model.is_guest(holder) { @model.setters.add(arena) }
   @model.holder_groups[holder] = arena
   @model.holder_arenas[holder] = arena
   if @model.budgets.get(group) is some(budget) { @model.budgets[arena] = budget }
@@ -212,12 +222,24 @@ fn World.set_budget(edit self, holder: Int, to_ceiling: Headroom, to_mark: Headr
   retained = @model.groups[group].bytes()
   ceiling = retained + to_ceiling.bytes()
   mark: Size? = if to_mark is some(headroom) { retained + headroom.bytes() } else { none }
-  if ceiling < retained or (mark else ceiling) > ceiling {
-    expect @pool.set_budget(@holders[holder], ceiling, mark) fails _
+  if @model.is_locked_out(holder) {
+    expect @pool.set_budget(@holders[holder], ceiling, mark) fails :not_a_setter
+  } else if (mark else ceiling) > ceiling {
+    expect @pool.set_budget(@holders[holder], ceiling, mark) fails :mark_above_ceiling
+  } else if ceiling < retained {
+    expect @pool.set_budget(@holders[holder], ceiling, mark) fails :ceiling_below_retained
   } else {
     expect @pool.set_budget(@holders[holder], ceiling, mark) succeeds
     @model.budgets[group] = ModelBudget { ceiling, mark: mark else ceiling }
+    @model.setters.add(@model.holder_arenas[holder])
   }
+}
+
+fn World.remove_budget(edit self, holder: Int) {
+  @pool.remove_budget(@holders[holder])
+  if @model.is_locked_out(holder) { return }
+  _ = @model.budgets.swap_remove(@model.holder_groups[holder])
+  _ = @model.setters.swap_remove(@model.holder_arenas[holder])
 }
 
 fn World.fuse(edit self, a: Int, b: Int) {
@@ -423,11 +445,7 @@ fn World.apply(edit self, step: Step) {
       @model.parts[part].children[0] = none
     }
     :set_budget(pick, to_ceiling, to_mark) => @set_budget(@pick_holder(pick), to_ceiling, to_mark)
-    :remove_budget(pick) => {
-      holder = @pick_holder(pick)
-      @pool.remove_budget(@holders[holder])
-      _ = @model.budgets.swap_remove(@model.holder_groups[holder])
-    }
+    :remove_budget(pick) => @remove_budget(@pick_holder(pick))
     :switch_forms => @is_trying = not @is_trying
   }
 }

@@ -16,11 +16,64 @@ test "a source is bound by the batch's budget, and can't change it" {
   pool.remove_budget(connection)
   expect pool.budget(batch) == batch_budget and pool.budget(connection) == batch_budget
 
-  expect pool.set_budget(connection, 65_536) fails _
-  expect pool.set_budget(connection, 100, mark: 200) fails _
+  expect pool.set_budget(connection, 65_536) fails :not_a_setter
+  expect pool.set_budget(connection, 100, mark: 200) fails :not_a_setter
   expect pool.try_allocate(connection, 2_000_000) fails OverBudget { ceiling: 1_048_576 }
 
   pool.release(connection)
   expect pool.reset(edit batch) == 256 and pool.budget(batch) == batch_budget
   pool.release(batch)
+}
+
+test "a guest that's left alone can remove the budget, and so can a setter's second holder" {
+  var pool = Arenas()
+  var batch = open_batch(edit pool)
+  connection = connect(edit pool, batch)
+  expect pool.reset(edit batch) == 0
+  expect pool.holder_count(connection) == 1 and pool.budget(connection) == batch_budget
+
+  pool.remove_budget(connection)
+  expect pool.budget(connection) is none and pool.budget(batch) == batch_budget
+  expect pool.try_allocate(connection, 2_000_000) succeeds
+
+  second = pool.hold(batch)
+  pool.remove_budget(second)
+  expect pool.budget(batch) is none
+  pool.release(second)
+  pool.release(batch)
+  pool.release(connection)
+}
+
+test "a source that has removed its own budget is a guest again" {
+  var pool = Arenas()
+  batch = open_batch(edit pool)
+  connection = pool.open()
+  expect pool.set_budget(connection, 65_536) succeeds
+  pool.remove_budget(connection)
+  expect pool.adopt(batch, pool.store(connection, "hello"), limit: 4096).choice == :fused
+
+  pool.remove_budget(connection)
+  expect pool.budget(batch) == batch_budget
+  pool.release(connection)
+  pool.release(batch)
+}
+
+test "a setter stays one when another removes their budget, until it removes it too" {
+  var pool = Arenas()
+  first = open_batch(edit pool)
+  second = open_batch(edit pool)
+  pool.fuse(first, second)
+  pool.remove_budget(first)
+  has_removed = each(false, true)
+  if has_removed { pool.remove_budget(second) }
+
+  expect pool.set_budget(first, 1024) succeeds
+  if has_removed {
+    expect pool.set_budget(second, 2048) fails :not_a_setter
+  } else {
+    expect pool.set_budget(second, 2048) succeeds
+  }
+
+  pool.release(first)
+  pool.release(second)
 }
