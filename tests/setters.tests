@@ -77,3 +77,32 @@ test "a setter stays one when another removes their budget, until it removes it 
   pool.release(first)
   pool.release(second)
 }
+
+test "a connection's reset leaves the batch's budget behind, so every adoption from it fuses" {
+  var pool = Arenas()
+  var batch = open_batch(edit pool), connection = pool.open()
+  for round in 1..=10_000 {
+    field = pool.allocate(connection, 2000)
+    expect pool.adopt(batch, field, limit: 4096).choice == :fused
+    expect pool.reset(edit connection) == 0
+    expect pool.budget(connection) is none
+    if round % 100 == 0 {
+      expect pool.reset(edit batch) == 230_400 and pool.budget(batch) == batch_budget
+    }
+  }
+
+  expect pool.try_allocate(connection, 2_000_000) succeeds
+  pool.release(connection)
+  pool.release(batch)
+}
+
+test "an arena that was fused with the batch has no budget after its reset" {
+  var pool = Arenas()
+  batch = open_batch(edit pool)
+  var guest = pool.open()
+  if each(true, false) { pool.fuse(batch, guest) } else { pool.fuse(guest, batch) }
+  expect pool.reset(edit guest) == 0 and pool.budget(guest) is none
+  expect pool.budget(batch) == batch_budget and pool.retained_bytes(batch) == 512
+  pool.release(guest)
+  pool.release(batch)
+}
