@@ -183,7 +183,8 @@ pub fn Arenas.reset(edit self, edit holder: Holder) -> Int {
 
   claim @owns(holder) and @has_set_role(old self, holder.arena, (old self).is_setter(old holder))
   claim if is_valid_call {
-    @has_empty_arena(holder.arena) and @budget_of(holder) == (old self).budget_of(old holder)
+    kept = if (old self).is_setter(old holder) { (old self).budget_of(old holder) } else { none }
+    @has_empty_arena(holder.arena) and @budget_of(holder) == kept
   }
 
   claim if is_valid_call { result == @bytes_returned_since(old self) }

@@ -35,7 +35,7 @@ pub unique type Session {
     every part in old @parts { @pool.has_spared(old @pool, part) }
   }
   // No other call changes a budget, or takes one away.
-  claim every method except [set_budget, remove_budget, fuse] {
+  claim every method except [set_budget, remove_budget, fuse, reset] {
     every holder in @holders {
       if (old @pool).has_holder(holder) and (old @pool).budget_of(holder) is not none {
         @pool.budget_of(holder) == (old @pool).budget_of(holder)
@@ -88,14 +88,19 @@ pub fn Session.reset(edit self, holder: Size) -> Int {
   require holder < @holders.size
 
   spec others = (old @holders).without(holder)
+  spec is_guest = not (old @pool).is_setter(old @holders[holder])
 
   claim @holders.size == old @holders.size and identical(@holders.without(holder), others)
   claim @pool.has_empty_arena(arenas.arena_of(@holders[holder]))
   claim result == @pool.bytes_returned_since(old @pool)
 
-  // Every holder reads the budget that it did before, or still has none.
+  // A guest is still one, and has no budget. Every other holder reads the budget that it did
+  // before.
+  claim @pool.is_setter(@holders[holder]) == not is_guest
+  claim if is_guest { @pool.budget_of(@holders[holder]) is none }
   claim every at in 0..@holders.size {
-    @pool.budget_of(@holders[at]) == (old @pool).budget_of((old @holders)[at])
+    (at == holder and is_guest)
+      or @pool.budget_of(@holders[at]) == (old @pool).budget_of((old @holders)[at])
   }
 
   // A part ends if its group has no other holder. Otherwise it's still live, and as it was.
