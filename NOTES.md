@@ -14,10 +14,10 @@
 8. When `adopt_unweighed` fuses, it takes no longer for a large message than for a small one.
 9. A group with a budget never retains more than its ceiling, whichever holder makes whichever call.
 10. A call is refused only as the rules below say, and then all goes on as if I hadn't made it. It takes no chunk, uses no room in one, leaves no half-made copy, and joins nothing.
-11. After a reset, my holder has an empty arena that retains 256 bytes, with the budget that it read just before.
+11. After a reset, my holder has an empty arena that retains 256 bytes. If it's a setter, it has the budget that it read just before.
 12. The bytes that a reset reports are those of the chunks that really returned.
 13. An adoption from a group with several holders never makes them retain more extra bytes than its limit, and never puts them under a budget.
-14. A guest never sets or removes a budget that another holder is already under.
+14. A guest never sets or removes a budget that another holder is already under, and never has one after its own reset.
 
 ## Other rules
 "Adoption" means both `adopt` and `adopt_unweighed`. A rule about a call is about its `try_` form too.
@@ -51,4 +51,4 @@
 ### Resetting
 - A reset is never refused. Apart from its budget, the holder then acts like that of a new arena: it's alone in its group, has 256 bytes free, and its chunks grow from the start again.
 - A group's sole holder keeps its own arena's first chunk, which counts as neither returned nor taken. The group's other chunks return as they would on a release, and all of its parts end.
-- A holder that isn't the only one takes a new first chunk, and its reset reports 0. The other holders keep the group with all of its chunks, its parts and its budget, and have one holder fewer. From then on the two budgets are separate.
+- A holder that isn't the only one takes a new first chunk, and its reset reports 0. The other holders keep the group with all of its chunks, its parts and its budget, and have one holder fewer. From then on, a budget or a role that changes on one side doesn't change on the other.

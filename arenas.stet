@@ -172,9 +172,10 @@ pub fn Arenas.release(edit self, take holder: Holder) {
   @let_go(arena, kept: none)
 }
 
-// Gives a holder an empty arena with the budget that it has now, and returns the bytes of the
-// chunks that returned. The arena keeps its first chunk, the group's others return, and its parts
-// end. But if the group has other holders, it's left to them whole, and this one gets a new arena.
+// Gives a holder an empty arena, and returns the bytes of the chunks that returned. The arena keeps
+// its first chunk, the group's others return, and its parts end. But if the group has other
+// holders, it's left to them whole, and this one gets a new arena. A setter keeps the budget that
+// it has now, and a guest is left with none.
 pub fn Arenas.reset(edit self, edit holder: Holder) -> Int {
   require @owns(holder)
 
@@ -199,7 +200,7 @@ pub fn Arenas.reset(edit self, edit holder: Holder) -> Int {
   }
 
   proof if is_valid_call { budget_fits_first_chunk(@books(), holder.arena) }
-  budget = @budget(holder)
+  budget = if @is_setter(holder) { @budget(holder) } else { none }
   returned = if @holder_count(holder) > 1 {
     @move_out(edit holder)
     0

@@ -205,10 +205,13 @@ fn World.reset(edit self, holder: Int) {
   expect @pool.reset(edit @holders[holder]) == returned.sum(chunk => chunk.capacity)
   @model.ledger.give_back(returned)
   arena = @model.start(first_chunk)
-  if not @model.is_guest(holder) { @model.setters.add(arena) }
+  if not @model.is_guest(holder) {
+    @model.setters.add(arena)
+    if @model.budgets.get(group) is some(budget) { @model.budgets[arena] = budget }
+  }
+
   @model.holder_groups[holder] = arena
   @model.holder_arenas[holder] = arena
-  if @model.budgets.get(group) is some(budget) { @model.budgets[arena] = budget }
 }
 
 fn World.record(edit self, holder: Int, part: Part, bytes: [u8], link_count: Size) {

@@ -135,6 +135,7 @@ test "a part that a reset ended doesn't come back, whichever arena has its chunk
 }
 
 type Sharing = held | fused | adopted_from | adopted_into
+type SetBy = nobody | itself | other
 
 // Returns another holder in the arena's group, and a part that it keeps alive.
 fn share(edit pool: Arenas, arena: Holder, sharing: Sharing) -> (Holder, Part) {
@@ -154,15 +155,19 @@ test "a reset leaves a group's other holders its chunks, its parts and its budge
   var pool = Arenas()
   var arena = pool.open()
   _ = pool.allocate(arena, 1000)
-  (other, note) = share(edit pool, arena, each(Sharing.all))
+  sharing = each(Sharing.all)
+  (other, note) = share(edit pool, arena, sharing)
   retained = pool.retained_bytes(arena)
 
   // A group that's at its ceiling has no room for another chunk, but the reset still succeeds.
-  if each(true, false) { expect pool.set_budget(other, retained, mark: 300) succeeds }
+  set_by = each(SetBy.all)
+  if set_by == :itself { expect pool.set_budget(arena, retained, mark: 300) succeeds }
+  if set_by == :other { expect pool.set_budget(other, retained, mark: 300) succeeds }
   budget = pool.budget(arena)
+  kept = if set_by == :itself or sharing == :held { budget } else { none }
   expect pool.reset(edit arena) == 0
   expect pool.usage().live_bytes == retained + 256 and pool.usage().chunks_returned == 0
-  expect pool.budget(arena) == budget and pool.budget(other) == budget
+  expect pool.budget(arena) == kept and pool.budget(other) == budget
   expect pool.holder_count(arena) == 1 and pool.holder_count(other) == 1
 
   next = pool.store(arena, [7; 256])
@@ -172,21 +177,29 @@ test "a reset leaves a group's other holders its chunks, its parts and its budge
   pool.remove_budget(other)
   pool.release(other)
   expect not pool.is_live(note) and pool.bytes(next) == [7; 256]
-  expect pool.usage().live_bytes == 256 and pool.budget(arena) == budget
+  expect pool.usage().live_bytes == 256 and pool.budget(arena) == kept
   pool.release(arena)
 }
 
 test "once the others have let go, a reset keeps its own first chunk, whichever arena led" {
   var pool = Arenas(spare_limit: 0)
   var arena = pool.open()
-  (other, note) = share(edit pool, arena, each(Sharing.all))
+  sharing = each(Sharing.all)
+  (other, note) = share(edit pool, arena, sharing)
   _ = pool.allocate(other, 1000)
-  expect pool.set_budget(other, 2000, mark: 0) succeeds
+  set_by = each(SetBy.itself, SetBy.other)
+  expect pool.set_budget(if set_by == :itself { arena } else { other }, 2000, mark: 0) succeeds
+  kept: Budget? = if set_by == :itself or sharing == :held {
+    Budget { ceiling: 2000, mark: 0 }
+  } else {
+    none
+  }
+
   pool.release(other)
 
   before = pool.usage()
   expect pool.reset(edit arena) == before.live_bytes - 256
   expect pool.usage().live_bytes == 256 and pool.usage().chunks_taken == before.chunks_taken
-  expect not pool.is_live(note) and pool.budget(arena) == Budget { ceiling: 2000, mark: 0 }
+  expect not pool.is_live(note) and pool.budget(arena) == kept
   pool.release(arena)
 }
