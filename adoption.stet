@@ -66,6 +66,11 @@ pub inline fn Arenas.try_adopt(edit self, holder: Holder, part: Part, limit: Siz
   claim if is_valid_call { fails == (old self).should_refuse(holder, part, limit) }
   claim if is_valid_call and fails { @is_same_as(old self) }
 
+  // However large the message is, a refusal reads no more links than would fit under the ceiling.
+  claim if is_valid_call and fails {
+    budgets.allows((old self).budget_of(holder), link_size * links.load.calls.size)
+  }
+
   // Otherwise it guarantees all that `adopt` does.
   claim if succeeds and (old self).weigh(holder, part) returns costs {
     result.costs.if_fused == costs.if_fused
@@ -158,6 +163,11 @@ pub inline fn Arenas.try_adopt_unweighed(
 
   claim if is_valid_call { fails == (old self).should_refuse(holder, part, limit) }
   claim if is_valid_call and fails { @is_same_as(old self) }
+
+  // However large the message is, a refusal reads no more links than would fit under the ceiling.
+  claim if is_valid_call and fails {
+    budgets.allows((old self).budget_of(holder), link_size * links.load.calls.size)
+  }
 
   // Otherwise it guarantees all that `adopt_unweighed` does.
   claim if is_valid_call and succeeds {
