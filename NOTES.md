@@ -18,6 +18,7 @@
 12. The bytes that a reset reports are those of the chunks that really returned.
 13. An adoption from a group with several holders never makes them retain more extra bytes than its limit, and never puts them under a budget.
 14. A guest never sets or removes a budget that another holder is already under, and never has one after its own reset.
+15. A copy is refused exactly when it would put me over my ceiling, and the refusal changes nothing. Its time and memory go with the ceiling, and not with the size of the message.
 
 ## Other rules
 "Adoption" means both `adopt` and `adopt_unweighed`. A rule about a call is about its `try_` form too.
@@ -45,7 +46,7 @@
 - `try_allocate` can refuse any size up to `Int.max_value()`. A negative size is a panic, and so is one of 2^47 or more that no budget refuses.
 - Fusing gives the joined group the lower ceiling and the lower mark, or the one budget that there is. It's refused if together they'd be over that ceiling. The mark doesn't stop it, and a joined pair is never refused.
 - A copy that would put the adopter over its ceiling is refused, even if fusing would have fitted. Adopting within one's own group is never refused.
-- The costs that adoption and `weigh` report ignore budgets.
+- The costs that adoption and `weigh` report ignore budgets, and are always those of the whole message.
 - `set_budget` and the `try_` calls report a refusal as a failure that can be caught. The plain calls panic there, with a message that names the budget. Misuse panics in every form.
 
 ### Resetting

@@ -102,7 +102,7 @@ pub inline fn Arenas.try_adopt(edit self, holder: Holder, part: Part, limit: Siz
     return Adoption { part: copied.part, choice: :copied, costs }
   }
 
-  if_copied = @forecast_copy(holder, part)
+  if_copied = @forecast_copy(holder, part, most: any_cost)
   @groups.join(holder.arena, part.extent.chunk())
   proof if is_valid_call {
     bytes_are_capacities((old self).books(), part.extent.chunk())
@@ -227,27 +227,30 @@ inline fn Arenas.choose(self, holder: Holder, part: Part, limit: Size) -> (Choic
 
 inline fn Arenas.adopt_by_copying(edit self, holder: Holder, part: Part) -> UnweighedAdoption
     fails OverBudget {
-  if @groups.budget(holder.arena) is not none { @check_copy(holder, part) }
+  if @groups.budget(holder.arena) is some(budget) { @check_copy(holder, part, budget) }
   before = @usage().live_bytes
   copied = @part_at(@copy_message(holder, part.extent))
   UnweighedAdoption { part: copied, choice: :copied, growth: @usage().live_bytes - before }
 }
 
-// A copy can't be undone, so under a budget all of it is weighed before any of it is made.
-fn Arenas.check_copy(edit self, holder: Holder, part: Part) fails OverBudget {
-  claim @is_same_as(old self)
-  claim if (old self).can_adopt(holder, part) {
-    succeeds == (old self).can_afford_copy(holder, part)
-  }
+// A copy can't be undone, so under a budget it's weighed before any of it is made. The weighing
+// stops once it has passed the ceiling.
+fn Arenas.check_copy(edit self, holder: Holder, part: Part, budget: Budget) fails OverBudget {
+  spec is_valid_call = (old self).can_adopt(holder, part) and (old self).budget_of(holder) == budget
 
-  if_copied = @forecast_copy(holder, part)
-  @groups.check_growth(holder.arena, if_copied)
+  claim @is_same_as(old self)
+  claim if is_valid_call { succeeds == (old self).can_afford_copy(holder, part) }
+  claim if is_valid_call and fails { link_size * links.load.calls.size <= budget.ceiling }
+
+  proof if is_valid_call { group_has_chunk(@books(), @filling[holder.arena]) }
+  added = @forecast_copy(holder, part, most: budget.ceiling - @groups.bytes(holder.arena))
+  @groups.check_growth(holder.arena, added)
 }
 
-// What a copy would cost. This only changes the walk's tables.
-inline fn Arenas.forecast_copy(edit self, holder: Holder, part: Part) -> Int {
+// What a copy would cost, as `copying_cost` reports it. This only changes the walk's tables.
+inline fn Arenas.forecast_copy(edit self, holder: Holder, part: Part, most: Int) -> Int {
   if @surely_fits(holder, part) { return 0 }
-  copying_cost(@chunks, @filling[holder.arena], part.extent, edit @walk)
+  copying_cost(@chunks, @filling[holder.arena], part.extent, most, edit @walk)
 }
 
 // Reports what adopting a part would retain, whatever the budgets, and changes nothing.
@@ -263,7 +266,7 @@ pub fn Arenas.weigh(self, holder: Holder, part: Part) -> Costs {
   if @surely_fits(holder, part) { return Costs { if_copied: 0, if_fused } }
   var walk = Walk()
   Costs {
-    if_copied: copying_cost(@chunks, @filling[holder.arena], part.extent, edit walk),
+    if_copied: copying_cost(@chunks, @filling[holder.arena], part.extent, any_cost, edit walk),
     if_fused,
   }
 }
@@ -308,11 +311,17 @@ inline fn Forecast.place(edit self, footprint: Size) {
   }
 }
 
-// The bytes of the chunks that `copy_all` would add to the arena that's filling this chunk.
-fn copying_cost(memory: Chunks, filling: ChunkId, root: Extent, edit walk: Walk) -> Int {
-  claim result == cost_of_copy(memory, filling, root)
+const any_cost = Int.max_value()
 
+// The bytes of the chunks that `copy_all` would add to the arena that's filling this chunk. Once
+// they're over `most`, it stops, and returns those that it has counted.
+fn copying_cost(memory: Chunks, filling: ChunkId, root: Extent, most: Int, edit walk: Walk) -> Int {
   spec start = outlook_of(memory, filling)
+  spec whole = cost_of_copy(memory, filling, root)
+
+  claim result == whole or most < result <= whole
+  claim link_size * links.load.calls.size <= max(max(start.room, 0) + most, 0)
+
   spec var plain = search.begin(root)
   proof if root.link_count() == 0 { search.search_ends(plain, memory, root) }
 
@@ -321,10 +330,15 @@ fn copying_cost(memory: Chunks, filling: ChunkId, root: Extent, edit walk: Walk)
   if root.link_count() == 0 { return forecast.added }
 
   var progress = walk.begin(root, root)
-  while walk.next_link(edit progress) is some((parent, index)) {
+  while forecast.added <= most and walk.next_link(edit progress) is some((parent, index)) {
     invariant plain.is_from(memory, root) and keeps_up(walk, progress, plain)
     invariant walk.placements == plain.parts
       and forecast.outlook(memory) == start.after_all(plain.parts)
+
+    // Each link that's read has already been counted, in the footprint of its part.
+    invariant links.load.calls.size == plain.followed
+      and link_size * plain.queue.size + max(forecast.room, 0)
+        <= max(start.room, 0) + forecast.added
 
     child = links.load(link_slot(memory, parent, index))
     proof {
@@ -343,6 +357,8 @@ fn copying_cost(memory: Chunks, filling: ChunkId, root: Extent, edit walk: Walk)
   }
 
   proof search.pending_ends(plain, memory, root, plain.parts)
+  proof search.search_leads_on(plain, memory, root)
+  proof more_costs_no_less(start, search.reached(memory, root), plain.parts.size)
   walk.end()
   forecast.added
 }

@@ -199,7 +199,7 @@ pub fn Arenas.reset(edit self, edit holder: Holder) -> Int {
       and @has_restarted(old self, holder.arena)
   }
 
-  proof if is_valid_call { budget_fits_first_chunk(@books(), holder.arena) }
+  proof if is_valid_call { group_has_chunk(@books(), holder.arena) }
   budget = if @is_setter(holder) { @budget(holder) } else { none }
   returned = if @holder_count(holder) > 1 {
     @move_out(edit holder)

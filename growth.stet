@@ -39,5 +39,7 @@ pub spec fn planned_capacity(current_capacity: Int, size: Int) -> Int {
 spec fn doubled_to(capacity: Int, size: Int) -> Int {
   decreases size - capacity
 
+  claim result >= capacity
+
   if 0 < capacity < size { doubled_to(2 * capacity, size) } else { capacity }
 }

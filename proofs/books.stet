@@ -67,6 +67,18 @@ proof fn bytes_are_capacities(books: Books, id: Int) {
   groups.bytes_are_sizes(books.groups, id)
 }
 
+// A chunk is no larger than its group, which is within its ceiling.
+proof fn group_has_chunk(books: Books, id: Int) {
+  require books.is_valid(), books.groups.has(id)
+
+  spec group = books.groups.group_of(id)
+
+  claim books.chunks.chunk(id).capacity <= books.groups.bytes_of(group)
+  claim books.groups.can_grow(group, 0)
+
+  groups.group_has_member(books.groups, id)
+}
+
 spec fn Books.filling_of(self, arena: Int) -> Int {
   if 0 <= arena < @filling.size { @filling[arena] } else { -1 }
 }

@@ -17,6 +17,18 @@ proof fn one_more_is_placed(outlook: Outlook, parts: [Extent], part: Extent) {
   claim outlook.after_all(parts + [part]) == outlook.after_all(parts).after(part.footprint())
 }
 
+proof fn more_costs_no_less(outlook: Outlook, parts: [Extent], count: Int) {
+  require outlook.capacity >= 0, 0 <= count <= parts.size
+  decreases parts.size
+
+  claim outlook.after_all(parts).capacity >= 0
+  claim outlook.after_all(parts[..count]).live_bytes <= outlook.after_all(parts).live_bytes
+
+  if parts.size == 0 { return }
+  rest = parts[..parts.size - 1]
+  more_costs_no_less(outlook, rest, min(count, rest.size))
+}
+
 spec fn Forecast.outlook(self, memory: Chunks) -> Outlook {
   Outlook { capacity: @capacity, room: @room, live_bytes: memory.usage.live_bytes + @added }
 }

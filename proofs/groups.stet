@@ -201,13 +201,14 @@ pub proof fn bytes_are_sizes(groups: Groups, id: Int) {
   })
 }
 
-pub proof fn budget_fits_member(groups: Groups, id: Int) {
+pub proof fn group_has_member(groups: Groups, id: Int) {
   require groups.is_valid(), groups.has(id)
   require every other: Int {
     if groups.has(other) { groups.size_of(other) >= 0 }
   }
 
-  claim budgets.allows(groups.budget_of(groups.group_of(id)), groups.size_of(id))
+  claim groups.size_of(id) <= groups.bytes_of(groups.group_of(id))
+  claim groups.can_grow(groups.group_of(id), 0)
 }
 
 pub spec fn Groups.position_of(self, id: Int) -> Int { member_at(@members, id).position }

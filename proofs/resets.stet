@@ -28,15 +28,6 @@ spec fn bytes_returned(before: Chunks, now: Chunks, id_count: Int) -> Int {
     .sum(id => if before.has(id) and not now.has(id) { before.chunk(id).capacity } else { 0 })
 }
 
-// So a reset never has to be refused.
-proof fn budget_fits_first_chunk(books: Books, arena: Int) {
-  require books.accepts(arena)
-
-  claim budgets.allows(books.groups.budget_of(books.groups.group_of(arena)), growth.first_capacity)
-
-  groups.budget_fits_member(books.groups, arena)
-}
-
 proof fn restart_keeps_books(before: Books, now: Books, arena: Int) {
   require before.accepts(arena), now.has_restarted(before, arena)
   require now.chunks.is_valid(), now.groups.is_valid()

@@ -138,6 +138,8 @@ pub proof fn search_steps(search: Search, memory: Chunks, root: Extent) {
   claim 0 <= link.number < search.parts.size
     and 0 <= link.index < search.parts[link.number].link_count()
   claim next.parts == if search.is_new(child) { search.parts + [child] } else { search.parts }
+  claim next.queue.size
+    == search.queue.size + if search.is_new(child) { child.link_count() } else { 0 }
 }
 
 proof fn search_stays(memory: Chunks, root: Extent, steps: Int, more: Int) {
@@ -155,6 +157,29 @@ pub proof fn search_ends(search: Search, memory: Chunks, root: Extent) {
   claim search.parts == reached(memory, root)
 
   search_stays(memory, root, search.followed, most_steps())
+}
+
+proof fn search_only_adds(memory: Chunks, root: Extent, steps: Int, more: Int) {
+  require 0 <= steps <= more
+  decreases more
+
+  spec earlier = after_steps(memory, root, steps).parts
+  spec later = after_steps(memory, root, more).parts
+
+  claim earlier.size <= later.size and later[..earlier.size] == earlier
+
+  if more > steps { search_only_adds(memory, root, steps, more - 1) }
+}
+
+// A search that's cut short has met the first of the parts that a whole one would.
+pub proof fn search_leads_on(search: Search, memory: Chunks, root: Extent) {
+  require search.is_from(memory, root), search.parts.size <= 1 << 56
+
+  spec all = reached(memory, root)
+
+  claim search.parts.size <= all.size and all[..search.parts.size] == search.parts
+
+  search_only_adds(memory, root, search.followed, most_steps())
 }
 
 // The links that are left to follow, where a walk has put their parts.

@@ -1,4 +1,4 @@
-// The batch that the tests of sharing, setters and refusals adopt into.
+// The batch that the tests of sharing and of setters adopt into.
 import arenas { Arenas, Budget, Holder }
 
 pub const batch_budget = Budget { ceiling: 1_048_576, mark: 524_288 }
