@@ -216,13 +216,11 @@ inline fn Arenas.choose(self, holder: Holder, part: Part, limit: Size) -> (Choic
   if if_fused > limit or @groups.budget_at(theirs) is not none { return (:copied, if_fused) }
 
   // Fusing would also give each of the source's holders the adopter's bytes and its budget.
-  (retained, budget) = (@groups.bytes_at(ours), @groups.budget_at(ours))
-  if @groups.holders_at(theirs) > 1 and (retained > limit or budget is not none) {
-    return (:copied, if_fused)
-  }
-
-  if budget is some(given) and retained + if_fused > given.mark { return (:copied, if_fused) }
-  (:fused, if_fused)
+  is_shared = @groups.holders_at(theirs) > 1
+  if is_shared and @groups.bytes_at(ours) > limit { return (:copied, if_fused) }
+  budget = @groups.budget_at(ours) else return (:fused, if_fused)
+  if is_shared { return (:copied, if_fused) }
+  (if @groups.bytes_at(ours) + if_fused <= budget.mark { :fused } else { :copied }, if_fused)
 }
 
 inline fn Arenas.adopt_by_copying(edit self, holder: Holder, part: Part) -> UnweighedAdoption
