@@ -1,7 +1,7 @@
 # Notes
 
 ## Open questions about the spec
-- **What should a reset do while the group has other holders?** That happens after `hold`, or while an arena that was fused with it is still held. The reset ticket says that the chunks return and the old parts end, which would take the other holders' bytes, against rules 1, 2 and 5. It also says that a reset is never refused. So there the holder moves to a new arena with the same budget, and leaves the group to the others. See Resetting, below.
+- **Is a setter still one after it removes a budget that isn't there?** That happens when a setter of another arena in its group removed the budget first. Here it becomes a guest, so that a holder which has given up its budget can't remove an adopter's later.
 
 ## Rules that must always hold
 1. My bytes stay as I wrote them for as long as anyone holds their arena, or one that's fused with it. Only a reset by the group's sole holder ends them sooner.

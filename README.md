@@ -42,16 +42,16 @@ An `Arenas` is the pool that owns all the memory. A `Holder` keeps an arena aliv
 | `open()` | Starts an arena, and returns its holder. |
 | `hold(holder)` | Returns another holder of the same arena. |
 | `release(holder)` | Lets go. A group's chunks return with its last holder. |
-| `reset(edit holder)` | [Empties](#resetting) the holder's arena, and keeps its budget. Returns the bytes of the chunks that returned. |
+| `reset(edit holder)` | [Empties](#resetting) the holder's arena, and keeps its budget if it's a [setter](#setters-and-guests). Returns the bytes of the chunks that returned. |
 | `allocate(holder, size, link_count)` | Returns a part of zeros. It has no links by default. |
 | `store(holder, bytes, link_count)` | Returns a part with a copy of the bytes. |
 | `bytes(part)` | Returns a part's bytes, to read or to change in place. |
 | `link(parent, index, child)`, `unlink(parent, index)`, `child(parent, index)` | Set, empty and follow a link. Both ends have to be in one group. |
 | `fuse(a, b)` | Joins two holders' groups for good. |
-| `adopt(holder, part, limit)` | Brings a part and all that it links to into the holder's group. It fuses if that retains at most `limit` extra bytes and the [budgets](#budgets) allow it, and otherwise copies. Returns the `part`, the `choice` and both `costs`. |
+| `adopt(holder, part, limit)` | Brings a part and all that it links to into the holder's group. It fuses if that retains at most `limit` extra bytes, and the [source's holders](#sharing-a-source) and the [budgets](#budgets) allow it, and otherwise copies. Returns the `part`, the `choice` and both `costs`. |
 | `adopt_unweighed(holder, part, limit)` | Does the same, but returns the `part`, the `choice` and just that choice's cost, as `growth`. |
 | `weigh(holder, part)` | Returns the costs that `adopt` would report, and changes nothing. |
-| `set_budget(holder, ceiling, mark)`, `remove_budget(holder)`, `budget(holder)` | Set or replace, remove and read a group's budget. The mark is the ceiling by default. Setting one fails with `BadBudget` if the ceiling is below what the group retains, or the mark is above the ceiling. |
+| `set_budget(holder, ceiling, mark)`, `remove_budget(holder)`, `budget(holder)` | Set or replace, remove and read a group's budget. The mark is the ceiling by default. Setting one fails with `BadBudget` if the holder is a [guest that may not](#setters-and-guests), the mark is above the ceiling, or the ceiling is below what the group retains. |
 | `try_allocate`, `try_store`, `try_fuse`, `try_adopt`, `try_adopt_unweighed` | Do what the plain calls do, but fail with `OverBudget` where a budget refuses. The plain calls panic there. |
 | `is_live(part)`, `can_link(a, b)`, `are_fused(a, b)`, `holder_count(holder)`, `owns(holder)` | Answer questions about lifetimes. |
 | `retained_bytes(holder)`, `usage()` | Count the chunks of one group, and of the whole pool. |
@@ -62,7 +62,7 @@ A cost is how much the adopter's `retained_bytes` grows. For fusing, that's ever
 
 - **Use `adoption.part` afterward.** If it's a copy, the original still ends with its own group, and a change to one doesn't show in the other.
 - **The limit is for one call, at that moment.** Adoptions add up, and a fused arena can go on growing. To bound the total, set a budget.
-- **Give a long-lived arena a budget, or adopt from it with a limit of 0.** Either makes another group's adoption copy. The limit counts only what the adopter newly keeps alive, but fusing also lets the source's holders keep the adopter alive. Say that a template arena has only the 6 bytes "header", and no budget. An arena with one part of 100,000,000 bytes adopts the header, and is then released:
+- **Give a long-lived arena a budget, or adopt from it with a limit of 0.** Either makes another group's adoption copy. If the source has one holder, the limit counts only what the adopter newly keeps alive, but fusing also lets that holder keep the adopter alive. Say that a template arena has only the 6 bytes "header", and no budget. An arena with one part of 100,000,000 bytes adopts the header, and is then released:
 
   | Limit | Choice | The adopter grows by | The template's holder then retains |
   |-:|-|-:|-:|
@@ -72,9 +72,15 @@ A cost is how much the adopter's `retained_bytes` grows. For fusing, that's ever
 - **Use holders and parts only with the pool that made them.** Another pool panics, except that its `is_live`, `can_link` and `owns` return false.
 - **A holder has to be released on every path.** So catch a decoder's failure, release its arena, and then fail.
 
+## Sharing a source
+
+Adoption from another group that has more than one holder also copies if the adopter has a budget, or itself retains more than the call's limit. So it never adds more than the limit to what those holders retain, and never puts them under a budget. Two queues can adopt from the same messages and stay level, if each message is held until both have adopted from it. If it's released sooner, the first queue is its only holder, and the second is adopting from that queue.
+
+**Long-lived arenas that adopt from each other can still keep each other alive,** even if both reset. A source with one holder fuses with an adopter of any size, and the adopter's reset then leaves it the whole group. If two arenas take turns to adopt a field from the other and reset, no chunk ever returns, and 1,000 turns leave 256,512 bytes live. **The cure is to give each a budget, or to adopt between them with a limit of 0.** Either makes those adoptions copy, which leaves 512.
+
 ## Resetting
 
-To use one holder for message after message, keep it in a `var` or a field, and call `pool.reset(edit holder)` when you're done with each. The holder then acts like that of a new arena, which retains 256 bytes and has all of them free, except that it has the budget that it had just before. A reset is never refused, and you still release the holder once at the end.
+To use one holder for message after message, keep it in a `var` or a field, and call `pool.reset(edit holder)` when you're done with each. The holder then acts like that of a new arena, which retains 256 bytes and has all of them free, except that a [setter](#setters-and-guests) has the budget that it had just before. A reset is never refused, and you still release the holder once at the end.
 
 | | If it's the group's only holder | If the group has others |
 |-|-|-|
@@ -87,12 +93,12 @@ A group has other holders after `hold`, and while an arena that was fused with y
 
 ## Budgets
 
-A budget belongs to a whole group, and lasts until it's removed or the last holder lets go. A new arena has none, and one that's reset keeps the budget that its group had, whoever set it. Its two numbers count retained bytes: the **ceiling** is the most that the group may retain, and the **mark** is the size up to which adoption may go on fusing, so that the rest is kept for copies.
+A budget belongs to a whole group, and lasts until it's removed or the last holder lets go. A new arena has none. Its two numbers count retained bytes: the **ceiling** is the most that the group may retain, and the **mark** is the size up to which adoption may go on fusing, so that the rest is kept for copies.
 
 - **Allocating and storing** are refused if the chunk that they'd take would put the group over its ceiling. Arenas grow as they would without a budget, so a small part can be refused with some of it left.
 - **Fusing** gives the joined group the lower ceiling and the lower mark, or the one budget that there is. It's refused if together they'd be over that ceiling.
-- **Adopting** from another group fuses only if that's within the call's limit, the source has no budget, and the two together are within any mark that the adopter has. Otherwise it copies, and a copy that would put the adopter over its ceiling is refused. The reported costs ignore budgets.
-- **After an adoption fuses, the source's holders are under the adopter's budget.** So their own calls can be refused, and they can change that budget.
+- **Adopting** from another group fuses only if that's within the call's limit, the source has no budget, and the two together are within any mark that the adopter has. An adopter with a budget also needs the source to have just one holder. Otherwise it copies, and a copy that would put the adopter over its ceiling is refused. The reported costs ignore budgets.
+- **After an adoption fuses, the source's holder is under the adopter's budget.** So its own calls can be refused.
 - **A refused call changes nothing,** so you can carry on. Misuse, such as another pool's holder, panics in every form.
 
 This decoder survives a hostile size, since `try_allocate` refuses it without asking the system for the memory. **A decoded message's budget must be removed before adoption can fuse with it.**
@@ -149,6 +155,18 @@ fn Batch.send(edit self, edit pool: Arenas) {
 
 demo/budgets.stet is the whole program.
 
+### Setters and guests
+
+A holder is a **setter** from when a budget is set through any holder of its own arena, until one of those removes it. Any other holder is a **guest**. Fusing, adopting and resetting don't change which it is. Both read their group's budget, and are bound by it.
+
+| | A setter | A guest |
+|-|-|-|
+| `set_budget` | replaces the group's budget | fails with `not_a_setter`, before any other reason, while the group has a budget and another holder |
+| `remove_budget` | removes it, and becomes a guest | does nothing while the group has another holder |
+| `reset` | keeps the budget that it read just before | has no budget afterward |
+
+Otherwise a guest can set a budget, which makes it a setter. It can also remove one that it's been left alone with.
+
 ## What's proved, checked and tested
 
 **The compiler** refuses a program that drops a holder, or releases one twice. But a task that panics loses its holders, so their groups' chunks stay in use for as long as the pool does.
@@ -159,21 +177,23 @@ demo/budgets.stet is the whole program.
 - **Counts.** `holder_count` is the number of holders that a group really has, and `retained_bytes` is the capacity of its chunks.
 - **Your bytes.** A part is live until its group's last holder releases or resets it. Only `bytes`, `link` and `unlink` on that same part change it. A link never leads out of its group.
 - **Nobody else's bytes.** A new part has just the bytes that you gave, or zeros, and empty links. Once `is_live` is false for a part, it stays false.
-- **Resets.** Afterward the holder is alone in a group with no parts, which retains 256 bytes and has all of them free. Every holder reads the budget that it did just before, even one that it got from an adopter. The reset reports the capacity of the chunks that returned. The old parts end exactly when the group had no other holder, and no other part changes.
+- **Resets.** Afterward the holder is alone in a group with no parts, which retains 256 bytes and has all of them free. If it's a guest, it has no budget. Otherwise it reads the budget that it did just before, as every other holder does. The reset reports the capacity of the chunks that returned. The old parts end exactly when the group had no other holder, and no other part changes.
 - **Other pools.** `owns` is false for another pool's holder, and `is_live` for another pool's part.
 - **Costs.** `adopt` reports the same costs as `weigh`. Fusing costs the capacity of the part's group, or 0 if the adopter is in it. Copying costs the new chunks that the copy takes. The adopter's `retained_bytes` grows by the cost of the choice that was made, and that's the `growth` that `adopt_unweighed` returns.
-- **The choice.** Either way of adopting from another group copies exactly when the cost of fusing is over the limit, the source has a budget, or the two together would be over the adopter's mark.
+- **The choice.** Either way of adopting from another group copies exactly when the cost of fusing is over the limit, the source has a budget, the two together would be over the adopter's mark, or the source has several holders and the adopter has a budget or retains more than the limit.
+- **Shared sources.** An adoption from another group with several holders never adds more than its limit to what they retain, and never puts them under a budget.
 - **Copies.** The part and all that it links to each get one copy, in the adopter's group, with the same bytes. A copy shares no memory with any other part. The copies link to each other as their originals do, including shared children and cycles.
 - **The two ways agree.** From the same pool, `adopt` and `adopt_unweighed` make the same choice, give the same part, and leave the same pool. When `adopt_unweighed` fuses, it never calls the package's function for following a link.
-- **Budgets.** No group retains more than its ceiling. A new arena has no budget, and `budget` reads what was set. Only `set_budget`, `remove_budget` and `fuse` change an existing budget, but any holder in the group can call them. `fuse` gives the lower ceiling and the lower mark. Adopting never changes the adopter's budget, or grows another group that has one. An adoption that fuses does put the source under the adopter's budget.
-- **Refusals.** `set_budget` and each `try_` call fail exactly when [the rules above](#budgets) say, and then change nothing. The rules on bytes, costs, the choice and copies also hold for a `try_` call that succeeds.
+- **Budgets.** No group retains more than its ceiling. A new arena has no budget, and `budget` reads what was set. Only `set_budget`, `remove_budget`, `fuse` and a guest's own reset change a budget that a holder has. `fuse` gives the lower ceiling and the lower mark. Adopting never changes the adopter's budget, or grows another group that has one. An adoption that fuses does put a source with one holder under the adopter's budget.
+- **Guests.** A new arena's holder is a guest. Only setting and removing a budget change who is a setter, and only in the caller's own arena. A guest's `set_budget` and `remove_budget` never change a budget that another holder is under. Its `fuse` can still lower one.
+- **Refusals.** `set_budget` and each `try_` call fail exactly when [the rules above](#budgets) say, and then change nothing. The rules on bytes, costs, the choice and copies also hold for a `try_` call that succeeds. A refused copy reads at most one link for each 16 bytes of the ceiling, however large the message is.
 
 proved.stet states the rules for a sequence of calls, and each call has its own claims. proofs/ has the reasons.
 
 **Where the proofs stop:**
 - They don't show that a valid call ends, or that it doesn't panic. That's only tested, even for a reset, and for a `try_` call under a budget.
 - Two pools with the same id can mistake each other's holders and parts for their own. For a pair from `Arenas()`, the chance of that is 1 in 2^63.
-- They say nothing about time. That `adopt_unweighed` fuses a large message as quickly as a small one is measured, and the tests would run out of time if it visited the parts.
+- They say nothing about time. That `adopt_unweighed` fuses a large message as quickly as a small one is measured, and the tests would run out of time if it visited the parts. A refusal's real time and memory are measured too.
 - "Changes nothing" and "the same pool" leave out the pool's search tables and shortcuts, which only affect its speed and its own memory.
 - They count chunks' capacities, and not the memory that the process really has. Leftover bytes aren't erased, and are only kept out of every part.
 
@@ -182,14 +202,14 @@ proved.stet states the rules for a sequence of calls, and each call has its own 
 **Only tested,** mostly against a plain model in tests/ that predicts every cost, chunk and refusal:
 - The sizes that an arena grows by.
 - Which returned chunks are kept for reuse, and that they stay within your `spare_limit`. The proof only keeps the pool's own count within the limit that it has stored.
-- Which reason a `BadBudget` gives, and which ceiling an `OverBudget` names.
+- Whether a `BadBudget` blames the mark or the ceiling, and which ceiling an `OverBudget` names.
 - That finding a group stays quick, and that the quicker ways to copy and weigh are taken when they can be.
 
 ## Speed
 
 Fusing takes nearly constant time, amortized, and allocating is a bump. The last release visits each of the group's chunks, and a reset takes about as long as releasing the arena and opening another. `adopt` and `weigh` report the cost of a copy, so they visit each part that's reached, even to fuse, unless the part's whole group would fit in the adopter's current chunk. So a chain of messages that each adopt the one before takes quadratic time. With `adopt_unweighed`, it takes linear time: under half a second for a million messages.
 
-Fusing under a budget is still nearly constant in time. An adopter that has one weighs a copy before it makes any of it, so it visits the parts twice to copy them, and once to refuse.
+Fusing under a budget is still nearly constant in time. An adopter that has one weighs a copy before it makes any of it, so it visits the parts twice to copy them. It stops weighing once it has passed the ceiling, so a refusal's time and memory go with the ceiling, and not with the message.
 
 bench/gateway.stet is a message gateway's traffic. It decodes 2 million messages of 10 to 200 parts, and batches adopt, read and release them. That takes about 9 s on one core, and 37 MB, of which 34 MB are chunks. Run it with `stet build bench/gateway.stet -o tmp/gateway && tmp/gateway 2000000 late`.
 
@@ -207,4 +227,4 @@ These are rough times on one core, each the best of nine runs of `stet build ben
 | The same, if it's in the adopter's own group | 17 / 21 ns |
 | `adopt_unweighed` a message of 15 / a million parts by copying, for each part | 50 / 205 ns |
 
-Under a budget, copying a million parts takes about twice as long, and refusing that copy takes about as long as making it without one. Refusing a hostile size takes about 3 ns.
+Under a budget, copying a million parts takes about twice as long. Refusing a hostile size takes about 3 ns. With a ceiling of 1 MiB, refusing a chain of 4,200,000 parts takes about 2 ms, and about 5 MB that's then freed. bench/refusals.stet times that.

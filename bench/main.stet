@@ -168,7 +168,7 @@ fn time_budgets(edit pool: Arenas, count: Size) {
     }
   })
 
-  timed("refuse to copy a tree of {count}, per part", count, () => {
+  timed("refuse to copy a tree of {count}", 1, () => {
     _ = pool.try_adopt_unweighed(bounded, root, limit: 0) catch _ { refusals += 1 }
   })
 

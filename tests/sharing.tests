@@ -92,3 +92,23 @@ test "a batch leaves a log alone that adopted from the same message" {
   pool.release(log)
   pool.release(batch)
 }
+
+type Cure = nothing | budgets | zero_limit
+
+test "two long-lived arenas that adopt from each other keep each other alive, unless they copy" {
+  var pool = Arenas(), pair = List<Holder>()
+  cure = each(Cure.all)
+  for _ in 0..2 {
+    pair.push(if cure == :budgets { open_batch(edit pool) } else { pool.open() })
+  }
+
+  for round in 0..1000 {
+    (source, adopter) = (round % 2, 1 - round % 2)
+    field = pool.store(pair[source], "hello")
+    _ = pool.adopt(pair[adopter], field, limit: if cure == :zero_limit { 0 } else { 4096 })
+    _ = pool.reset(edit pair[adopter])
+  }
+
+  expect pool.usage().live_bytes == if cure == :nothing { 256_512 } else { 512 }
+  for holder in take pair { pool.release(holder) }
+}
