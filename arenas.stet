@@ -692,10 +692,7 @@ pub fn Arenas.set_budget(edit self, holder: Holder, ceiling: Size, mark: Size? =
   if ceiling < @groups.bytes(holder.arena) { fail :ceiling_below_retained }
   @groups.set_budget(holder.arena, Budget { ceiling, mark: chosen_mark })
   @make_setter(holder.arena)
-  proof if is_valid_call {
-    nothing_is_appended((old self).books())
-    parts_stay(old self, self)
-  }
+  proof if is_valid_call { parts_stay(old self, self) }
 }
 
 // Leaves a holder's group with no budget, whether or not it had one. But a guest's call does

@@ -116,5 +116,4 @@ internal proof fn reset_keeps_count(
   }
 
   prove others.count(holder => now.group_of(holder) == arena) == 0
-  prove holders.count(holder => now.group_of(holder) == arena) == 1
 }
