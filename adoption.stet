@@ -455,6 +455,9 @@ fn Arenas.copy_all(edit self, holder: Holder, root: Extent) -> Extent {
 
       spec plain = plain.step(memory)
       spec draft = draft.skip()
+
+      // Passing a link changes no copy. Without this step, the proof takes a long search.
+      prove if is_valid_call { @books().has_drafted(before, holder.arena, draft) }
       if child.is_missing() { continue }
       child_copy = @walk.find(child) else {
         spec ready = @books()
