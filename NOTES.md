@@ -1,28 +1,23 @@
 # Notes
 
-## Open questions about the spec
-- **Is a setter still one after it removes a budget that isn't there?** That happens when a setter of another arena in its group removed the budget first. Here it becomes a guest, so that a holder which has given up its budget can't remove an adopter's later.
+README.md explains the terms. "Adoption" means both `adopt` and `adopt_unweighed`, and a rule about a call is about its `try_` form too.
 
 ## Rules that must always hold
 1. My bytes stay as I wrote them for as long as anyone holds their arena, or one that's fused with it. Only a reset by the group's sole holder ends them sooner.
-2. A group's chunks return exactly once, when its last holder releases it. If that holder resets it, they all return but its own arena's first.
+2. A group's chunks return exactly once, when its last holder releases it. If that holder resets it, they all return but its own arena's first. A reset reports the bytes of the chunks that really returned.
 3. Fusing arenas that are already joined changes nothing.
-4. Whichever way I adopt from another group, it fuses exactly when that retains no more extra bytes than my limit, the source has no budget, the two together are within any mark that I have, and rule 13 allows it. Otherwise it copies. The bytes that it reports for its choice are the bytes that I then newly retain.
-5. Whichever way I adopt, what I get is whole, and outlives the arena that it came from.
-6. I never see another message's bytes, whether through a part that has ended or in a new part.
-7. A pool never acts on another pool's holder or part.
-8. When `adopt_unweighed` fuses, it takes no longer for a large message than for a small one.
-9. A group with a budget never retains more than its ceiling, whichever holder makes whichever call.
-10. A call is refused only as the rules below say, and then all goes on as if I hadn't made it. It takes no chunk, uses no room in one, leaves no half-made copy, and joins nothing.
-11. After a reset, my holder has an empty arena that retains 256 bytes. If it's a setter, it has the budget that it read just before.
-12. The bytes that a reset reports are those of the chunks that really returned.
-13. An adoption from a group with several holders never makes them retain more extra bytes than its limit, and never puts them under a budget.
-14. A guest never sets or removes a budget that another holder is already under, and never has one after its own reset.
-15. A copy is refused exactly when it would put me over my ceiling, and the refusal changes nothing. Its time and memory go with the ceiling, and not with the size of the message.
+4. Adoption from another group fuses exactly when that retains no more extra bytes than my limit, the source has no budget, the two together are within any mark that I have, and rule 5 allows it. Otherwise it copies. The bytes that it reports for its choice are the bytes that I then newly retain.
+5. An adoption from a group with several holders never makes them retain more extra bytes than its limit, and never puts them under a budget.
+6. What I adopt is whole, and outlives the arena that it came from.
+7. I never see another message's bytes, whether through a part that has ended or in a new part.
+8. A pool never acts on another pool's holder or part.
+9. When `adopt_unweighed` fuses, it takes no longer for a large message than for a small one.
+10. A group with a budget never retains more than its ceiling, whichever holder makes whichever call.
+11. A call is refused only as README.md says, and a copy exactly when it would put me over my ceiling. All then goes on as if I hadn't made the call: it takes no chunk, uses no room in one, leaves no half-made copy, and joins nothing. A refused copy's time and memory go with the ceiling, and not with the size of the message.
+12. After a reset, my holder has an empty arena that retains 256 bytes. A setter has the budget that it read just before, and a guest has none.
+13. A guest never sets or removes a budget that another holder is already under.
 
 ## Other rules
-"Adoption" means both `adopt` and `adopt_unweighed`. A rule about a call is about its `try_` form too.
-
 - `adopt_unweighed` refuses what `adopt` refuses, makes the same choice, gives the same part, and leaves the pool as `adopt` would. When it copies, it's no slower.
 - The extra bytes are all the chunks of the part's group. The cost of a copy isn't subtracted.
 - Where rule 4 allows it, adoption fuses, even if a copy would retain less. Elsewhere it copies, even if the copy retains more.
@@ -37,7 +32,7 @@
 - Running out of memory is a panic, even within a budget. So give a group a ceiling that the machine can meet before allocating a size from outside input.
 
 ### Budgets
-- A new arena has no budget. A budget belongs to the whole group, and lasts until it's replaced or removed, or the last holder lets go. Removing one that isn't there only makes the caller a guest.
+- A new arena has no budget. A budget belongs to the whole group, and lasts until it's replaced or removed, or the last holder lets go. Removing one that isn't there only makes the caller a guest, even if another setter removed it first.
 - A holder is a setter from when a budget is set through any holder of its own arena, until one of those removes it. Any other is a guest. Fusing, adopting, resetting and a refused setting don't change which it is, and nor does a removal through another arena.
 - While its group has a budget and another holder, even one of its own arena, a guest's removal does nothing, and its setting is refused. That's so even if no setter is left in the group.
 - The mark is the ceiling unless it's given, even if the budget that's replaced had a lower one.
