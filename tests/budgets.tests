@@ -1,34 +1,5 @@
-import arenas { Arenas, Budget, Choice, Holder, OverBudget, Part, UnweighedAdoption }
-import runtime
-import sim
-import tasks
-
-fn open_with_budget(edit pool: Arenas, ceiling: Size, mark: Size? = none) -> Holder {
-  arena = pool.open()
-  expect pool.set_budget(arena, ceiling, mark) succeeds
-  arena
-}
-
-type Way = weighed | unweighed
-
-// Adopts either way, and reports the cost of the choice. Returns none if it's refused.
-fn adopt(
-  edit pool: Arenas,
-  way: Way,
-  holder: Holder,
-  part: Part,
-  limit: Size,
-) -> UnweighedAdoption? {
-  if way == :unweighed {
-    return pool.try_adopt_unweighed(holder, part, limit) catch _ { return none }
-  }
-
-  costs = pool.weigh(holder, part)
-  adoption = pool.try_adopt(holder, part, limit) catch _ { return none }
-  expect adoption.costs == costs
-  growth = if adoption.choice == :copied { costs.if_copied } else { costs.if_fused }
-  UnweighedAdoption { part: adoption.part, choice: adoption.choice, growth }
-}
+import arenas { Arenas, Budget, Holder, OverBudget, Part, UnweighedAdoption }
+import ./helpers { Way, adopt, batch_budget, is_refused, open_request, open_with_budget, panic_of }
 
 test "any holder of one arena can set, replace, remove and read its group's budget" {
   var pool = Arenas()
@@ -91,7 +62,7 @@ test "fusing keeps the lower ceiling and the lower mark, and is refused over tha
     expect pool.retained_bytes(a) == 1536 and pool.holder_count(a) == 2
   }
 
-  adoption = adopt(edit pool, each(Way.all), a, part, limit: 0)
+  adoption = adopt(edit pool, each(Way.all), :trying, a, part, limit: 0)
   expect adoption == UnweighedAdoption { part, choice: :fused, growth: 0 }
 
   c = pool.open()
@@ -151,8 +122,7 @@ type PlainCall = allocate | store | fuse | adopt | adopt_unweighed
 
 test "a plain call panics where it would be refused, and names the budget" {
   call = each(PlainCall.all)
-  sim.allow_panics(1)
-  tasks.isolated(() => {
+  stop = panic_of(() => {
     var pool = Arenas()
     full = open_with_budget(edit pool, 768)
     for size in [200, 200, 312] { _ = pool.allocate(full, size) }
@@ -167,10 +137,9 @@ test "a plain call panics where it would be refused, and names the budget" {
     }
 
     panic("accepted")
-  }) catch _ {}
+  })
 
-  stop = runtime.last_stop() else panic("the task always stops")
-  expect "{stop.message}".contains("over its budget")
+  expect stop.message.contains("over its budget")
 }
 
 test "a size that no part could have is refused like any other" {
@@ -193,7 +162,7 @@ test "a batch fuses up to its mark, then copies up to its ceiling, and then refu
   way = each(Way.all)
   (budget, fused, copied, retained) = each(
     (none, 10_000, 0, 23_040_256),
-    (some(Budget { ceiling: 1_048_576, mark: 524_288 }), 227, 9773, 784_896),
+    (some(batch_budget), 227, 9773, 784_896),
     (some(Budget { ceiling: 1_048_576, mark: 1_048_576 }), 455, 10, 1_048_576),
   )
 
@@ -205,15 +174,15 @@ test "a batch fuses up to its mark, then copies up to its ceiling, and then refu
   }
 
   for n in 0..10_000 {
-    request = pool.open()
-    field = pool.store(request, n.zero_pad(24))
-    _ = pool.allocate(request, 2000)
-    expect pool.retained_bytes(request) == 2304
+    (request, field) = open_request(edit pool, n)
+    if n < fused + copied {
+      adoption = adopt(edit pool, way, :trying, batch, field, limit: 4096)
+      expect adoption.choice == if n < fused { :fused } else { :copied }
+      fields.push(adoption.part)
+    } else {
+      expect is_refused(edit pool, way, batch, field, limit: 4096)
+    }
 
-    adoption = adopt(edit pool, way, batch, field, limit: 4096)
-    expected: Choice? = if n < fused { :fused } else if n < fused + copied { :copied } else { none }
-    expect adoption?.choice == expected
-    if adoption is some(made) { fields.push(made.part) }
     pool.release(request)
   }
 
@@ -229,7 +198,7 @@ test "a source with a budget is copied from, until its budget is removed" {
   header = pool.store(template, "header")
 
   first = pool.open()
-  copied = adopt(edit pool, way, first, header, limit: 4096) else panic("refused")
+  copied = adopt(edit pool, way, :trying, first, header, limit: 4096)
   expect copied.choice == :copied and copied.growth == 0
   expect pool.bytes(copied.part) == "header".bytes and pool.weigh(first, header).if_fused == 256
   expect pool.budget(first) is none
@@ -238,7 +207,7 @@ test "a source with a budget is copied from, until its budget is removed" {
 
   pool.remove_budget(template)
   second = pool.open()
-  expect adopt(edit pool, way, second, header, limit: 4096)?.choice == :fused
+  expect adopt(edit pool, way, :trying, second, header, limit: 4096).choice == :fused
   pool.release(first)
   pool.release(second)
   pool.release(template)
@@ -248,28 +217,20 @@ test "a copy is refused whole, though its root would fit" {
   var pool = Arenas()
   way = each(Way.all)
   source = pool.open()
-  (x_bytes, y_bytes) = ("x".repeat(200), "y".repeat(200))
-  x = pool.store(source, x_bytes, link_count: 2)
-  y = pool.store(source, y_bytes, link_count: 1)
-  pool.link(x, 0, y)
-  pool.link(x, 1, y)
-  pool.link(y, 0, x)
+  x = helpers.store_cycle(edit pool, source)
 
   small = open_with_budget(edit pool, 767)
   before = pool.usage()
-  expect adopt(edit pool, way, small, x, limit: 0) is none and pool.usage() == before
+  expect is_refused(edit pool, way, small, x, limit: 0)
+  expect pool.usage() == before
   expect pool.try_store(small, [7; 256]) succeeds
   expect pool.retained_bytes(small) == 256
 
   enough = open_with_budget(edit pool, 768)
-  adoption = adopt(edit pool, way, enough, x, limit: 0) else panic("refused")
+  adoption = adopt(edit pool, way, :trying, enough, x, limit: 0)
   expect adoption.choice == :copied and adoption.growth == 512
   pool.release(source)
-
-  x_copy = adoption.part
-  y_copy = pool.child(x_copy, 0) else panic("a link was lost")
-  expect pool.child(x_copy, 1) == y_copy and pool.child(y_copy, 0) == x_copy
-  expect pool.bytes(x_copy) == x_bytes.bytes and pool.bytes(y_copy) == y_bytes.bytes
+  helpers.expect_cycle(pool, adoption.part)
   pool.release(small)
   pool.release(enough)
 }
@@ -283,9 +244,9 @@ test "a copy is refused though fusing would fit, and fusing puts the source unde
   source = pool.open()
   field = pool.allocate(source, 24)
 
-  expect adopt(edit pool, way, adopter, field, limit: 255) is none
+  expect is_refused(edit pool, way, adopter, field, limit: 255)
   expect pool.weigh(adopter, field).if_copied == 32_768 and pool.budget(source) is none
-  expect adopt(edit pool, way, adopter, field, limit: 256)?.choice == :fused
+  expect adopt(edit pool, way, :trying, adopter, field, limit: 256).choice == :fused
   expect pool.retained_bytes(adopter) == 16_896 and pool.budget(source)?.ceiling == 20_000
 
   expect pool.try_allocate(source, 3000) fails OverBudget { ceiling: 20_000 }
@@ -299,13 +260,12 @@ test "a copy is refused though fusing would fit, and fusing puts the source unde
 test "the quick way fuses a large message under a budget, without weighing it" {
   var pool = Arenas()
   source = pool.open()
-  root = pool.allocate(source, 0, link_count: 100_000)
-  for index in 0..100_000 { pool.link(root, index, pool.allocate(source, 24)) }
+  root = helpers.allocate_wide_message(edit pool, source)
 
   before = pool.retained_bytes(source)
   for _ in 0..100_000 {
     adopter = open_with_budget(edit pool, 1 << 40)
-    expect adopt(edit pool, :unweighed, adopter, root, limit: 1 << 40)?.choice == :fused
+    expect adopt(edit pool, :unweighed, :trying, adopter, root, limit: 1 << 40).choice == :fused
     pool.remove_budget(adopter)
     pool.release(adopter)
   }

@@ -1,7 +1,8 @@
 // Runs the same steps on the package and on a plain model, in which a group is a label and fusing
 // relabels everything. It sees only what a user does, and predicts every answer.
-import arenas { Arenas, Holder, Part, UnweighedAdoption }
+import arenas { Arenas, Holder, Part }
 import random
+import ./helpers { Form, Way }
 import ./ledger { Chunk, Filling, Group, Ledger }
 
 data ModelPart { group: Int, bytes: List<u8>, children: List<Int?> }
@@ -136,9 +137,6 @@ type LinkCount = u32 where it <= 10
 // adoptions are at a boundary.
 type Limit = zero | just_under | exact | just_under_adopter | exactly_adopter | huge
 
-// The model is the same for both ways of adopting.
-type Way = weighed | unweighed
-
 // A ceiling or a mark is set against what the group retains. Most chunks are multiples of 256
 // bytes, so many calls then reach it exactly, or pass it by one byte.
 data Headroom { blocks: u8, is_short: Bool }
@@ -167,8 +165,9 @@ type World {
   holders: List<Holder> = [],
   parts: List<Part> = [],
   model: Model,
-  // Whether a call that should succeed is made by its `try_` form. One that shouldn't always is.
-  is_trying: Bool = false,
+  // The form of the calls that should succeed. One that shouldn't is always made by its `try_`
+  // form.
+  form: Form = :plain,
 }
 
 fn World.pick_holder(self, pick: Pick) -> Int { Int(pick) % @holders.size }
@@ -252,7 +251,7 @@ fn World.fuse(edit self, a: Int, b: Int) {
     return
   }
 
-  if @is_trying {
+  if @form == :trying {
     expect @pool.try_fuse(@holders[a], @holders[b]) succeeds
   } else {
     @pool.fuse(@holders[a], @holders[b])
@@ -267,7 +266,7 @@ fn World.allocate(edit self, holder: Int, size: Length, link_count: u32) {
     return
   }
 
-  part = if @is_trying {
+  part = if @form == :trying {
     @pool.try_allocate(@holders[holder], size, link_count) catch e { panic("{e}") }
   } else {
     @pool.allocate(@holders[holder], size, link_count)
@@ -284,7 +283,7 @@ fn World.store(edit self, holder: Int, size: Size, link_count: u32) {
     return
   }
 
-  part = if @is_trying {
+  part = if @form == :trying {
     @pool.try_store(@holders[holder], bytes, link_count) catch e { panic("{e}") }
   } else {
     @pool.store(@holders[holder], bytes, link_count)
@@ -347,36 +346,11 @@ fn World.adopt(edit self, holder: Int, original: Int, limit: Limit, way: Way) {
 
   is_copied = not @model.adoption_fuses(group, source, limit_bytes)
   if is_copied and not @model.may_retain(group, before + costs.if_copied) {
-    match way {
-      :weighed => expect @pool.try_adopt(@holders[holder], part, limit_bytes) fails _
-      :unweighed => expect @pool.try_adopt_unweighed(@holders[holder], part, limit_bytes) fails _
-    }
-
+    expect helpers.is_refused(edit @pool, way, @holders[holder], part, limit_bytes)
     return
   }
 
-  adoption = match way {
-    :unweighed if @is_trying => @pool.try_adopt_unweighed(
-      @holders[holder],
-      part,
-      limit_bytes,
-    ) catch e {
-      panic("{e}")
-    }
-    :unweighed => @pool.adopt_unweighed(@holders[holder], part, limit_bytes)
-    :weighed => {
-      weighed = if @is_trying {
-        @pool.try_adopt(@holders[holder], part, limit_bytes) catch e { panic("{e}") }
-      } else {
-        @pool.adopt(@holders[holder], part, limit_bytes)
-      }
-
-      expect weighed.costs == costs
-      cost = if weighed.choice == :copied { costs.if_copied } else { costs.if_fused }
-      UnweighedAdoption { part: weighed.part, choice: weighed.choice, growth: cost }
-    }
-  }
-
+  adoption = helpers.adopt(edit @pool, way, @form, @holders[holder], part, limit_bytes)
   growth = @pool.retained_bytes(@holders[holder]) - before
   expect adoption.growth == growth
 
@@ -449,7 +423,7 @@ fn World.apply(edit self, step: Step) {
     }
     :set_budget(pick, to_ceiling, to_mark) => @set_budget(@pick_holder(pick), to_ceiling, to_mark)
     :remove_budget(pick) => @remove_budget(@pick_holder(pick))
-    :switch_forms => @is_trying = not @is_trying
+    :switch_forms => @form = if @form == :plain { :trying } else { :plain }
   }
 }
 

@@ -1,8 +1,6 @@
 // Pools number their chunks alike, so one pool's holders and parts look like another's.
 import arenas { Arenas, Holder, Part }
-import runtime
-import sim
-import tasks
+import ./helpers { panic_of }
 
 test "another pool's part isn't live, even where this pool has one just like it" {
   var ours = Arenas(), theirs = Arenas()
@@ -149,8 +147,7 @@ fn call(edit pool: Arenas, argument: Argument, own: Message, take tried: Message
 
 // Returns "refused" if the call's `require` stops it, and "accepted" if it returns.
 fn outcome(argument: Argument, is_foreign: Bool, our_sizes: [u16], their_sizes: [u16]) -> Text {
-  sim.allow_panics(1)
-  tasks.isolated(() => {
+  stop = panic_of(() => {
     var ours = Arenas(), theirs = Arenas()
     own = new_message(edit ours, our_sizes)
     tried = if is_foreign {
@@ -163,10 +160,9 @@ fn outcome(argument: Argument, is_foreign: Bool, our_sizes: [u16], their_sizes: 
 
     // Releasing the holders could be refused too, and be mistaken for the call.
     panic("accepted")
-  }) catch _ {}
+  })
 
-  stop = runtime.last_stop() else panic("the task always stops")
-  if stop.kind == "Requires" { "refused" } else { "{stop.message}" }
+  if stop.kind == "Requires" { "refused" } else { stop.message }
 }
 
 test "every call accepts the pool's own holders and parts, and refuses any other's" (

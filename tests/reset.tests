@@ -1,7 +1,5 @@
 import arenas { Arenas, Budget, Holder, OverBudget, Part, Usage }
-import runtime
-import sim
-import tasks
+import ./helpers { open_batch, open_request, open_with_budget, panic_of }
 
 fn five_parts(edit pool: Arenas, arena: Holder) -> List<Part> {
   var parts = List<Part>()
@@ -33,8 +31,7 @@ test "a reset keeps the first chunk, ends the parts, and lets the arena grow fro
 
 test "reading a part after its reset panics" {
   number = each(0..5)
-  sim.allow_panics(1)
-  tasks.isolated(() => {
+  stop = panic_of(() => {
     var pool = Arenas()
     var arena = pool.open()
     parts = five_parts(edit pool, arena)
@@ -42,9 +39,9 @@ test "reading a part after its reset panics" {
     _ = five_parts(edit pool, arena)
     _ = pool.bytes(parts[number])[0]
     pool.release(arena)
-  }) catch _ {}
+  })
 
-  expect runtime.last_stop() is some(stop) and stop.kind == "Requires"
+  expect stop.kind == "Requires"
 }
 
 test "resetting a new arena leaves the pool's usage as it was" {
@@ -58,8 +55,7 @@ test "resetting a new arena leaves the pool's usage as it was" {
 
 test "a reset keeps the budget, which then allows and refuses the same calls" {
   var pool = Arenas()
-  var arena = pool.open()
-  expect pool.set_budget(arena, 768, mark: 300) succeeds
+  var arena = open_with_budget(edit pool, 768, mark: 300)
   for _ in 0..2 {
     for _ in 0..2 { expect pool.try_store(arena, [7; 200]) succeeds }
     expect pool.try_allocate(arena, 313) fails OverBudget { ceiling: 768 }
@@ -72,13 +68,10 @@ test "a reset keeps the budget, which then allows and refuses the same calls" {
 
 test "a batch's reset returns what it fused with, and the next round is the same" {
   var pool = Arenas()
-  var batch = pool.open()
-  expect pool.set_budget(batch, 1_048_576, mark: 524_288) succeeds
+  var batch = open_batch(edit pool)
   for _ in 0..2 {
     for n in 0..10_000 {
-      request = pool.open()
-      field = pool.store(request, n.zero_pad(24))
-      _ = pool.allocate(request, 2000)
+      (request, field) = open_request(edit pool, n)
       expect pool.adopt(batch, field, limit: 4096).choice == if n < 227 { :fused } else { :copied }
       pool.release(request)
     }

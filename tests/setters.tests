@@ -1,6 +1,6 @@
 // Which holders may change a budget, and which keep it through a reset.
 import arenas { Arenas, Holder, OverBudget }
-import ./batches { batch_budget, open_batch }
+import ./helpers { batch_budget, open_batch }
 
 // Opens a connection, and has the batch fuse with it by adopting its field.
 fn connect(edit pool: Arenas, batch: Holder) -> Holder {

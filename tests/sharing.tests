@@ -1,41 +1,14 @@
 // Adopting from a group that has several holders.
-import arenas { Arenas, Choice, Holder, Part, UnweighedAdoption }
-import ./batches { open_batch }
-
-type Call = adopt | try_adopt | adopt_unweighed | try_adopt_unweighed
-
-// Adopts by any of the four calls, and reports the cost of the choice.
-fn adopt(
-  edit pool: Arenas,
-  call: Call,
-  holder: Holder,
-  part: Part,
-  limit: Size,
-) -> UnweighedAdoption {
-  costs = pool.weigh(holder, part)
-  adoption = match call {
-    :adopt => pool.adopt(holder, part, limit)
-    :try_adopt => pool.try_adopt(holder, part, limit) catch e { panic("{e}") }
-    :adopt_unweighed => return pool.adopt_unweighed(holder, part, limit)
-    :try_adopt_unweighed => {
-      return pool.try_adopt_unweighed(holder, part, limit) catch e { panic("{e}") }
-    }
-  }
-
-  expect adoption.costs == costs
-  growth = if adoption.choice == :copied { costs.if_copied } else { costs.if_fused }
-  UnweighedAdoption { part: adoption.part, choice: adoption.choice, growth }
-}
+import arenas { Arenas, Choice, Holder }
+import ./helpers { Form, Way, adopt, open_batch, open_request }
 
 test "two queues that adopt the same messages, and reset in turn, stay level" {
   var pool = Arenas(), peak = 0
   var queues: List<Holder> = [pool.open(), pool.open()]
-  call = each(Call.all)
+  (way, form) = (each(Way.all), each(Form.all))
   for n in 0..each(1000, 1_000_000) {
-    message = pool.open()
-    field = pool.allocate(message, 24)
-    _ = pool.allocate(message, 2000)
-    for queue in [n % 2, 1 - n % 2] { _ = adopt(edit pool, call, queues[queue], field, 4096) }
+    (message, field) = open_request(edit pool, n)
+    for queue in [n % 2, 1 - n % 2] { _ = adopt(edit pool, way, form, queues[queue], field, 4096) }
     peak = max(peak, pool.usage().live_bytes)
     pool.release(message)
     if n % 100 == 49 { _ = pool.reset(edit queues[0]) }
@@ -63,7 +36,7 @@ test "an adopter that's over the limit copies from several holders, but fuses wi
   third = pool.open()
   _ = pool.allocate(third, 1000)
   expect pool.retained_bytes(third) == 1280 and pool.weigh(third, hello).if_fused == 512
-  adoption = adopt(edit pool, each(Call.all), third, hello, limit)
+  adoption = adopt(edit pool, each(Way.all), each(Form.all), third, hello, limit)
   expect adoption.choice == choice and adoption.growth == growth
   expect pool.retained_bytes(reply) == retained and pool.bytes(adoption.part) == "hello".bytes
 
@@ -74,15 +47,15 @@ test "an adopter that's over the limit copies from several holders, but fuses wi
 
 test "a batch leaves a log alone that adopted from the same message" {
   var pool = Arenas()
-  call = each(Call.all)
+  (way, form) = (each(Way.all), each(Form.all))
   message = pool.open()
   hello = pool.store(message, "hello")
   log = pool.open()
-  logged = adopt(edit pool, call, log, hello, 4096)
+  logged = adopt(edit pool, way, form, log, hello, 4096)
   expect logged.choice == :fused and logged.growth == 256
 
   batch = open_batch(edit pool)
-  batched = adopt(edit pool, call, batch, hello, 4096)
+  batched = adopt(edit pool, way, form, batch, hello, 4096)
   expect pool.budget(log) is none
   expect batched.choice == :copied and batched.growth == 0
   expect pool.try_allocate(log, 2_000_000) succeeds

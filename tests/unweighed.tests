@@ -1,4 +1,5 @@
-import arenas { Arenas, Choice, Costs, Part, UnweighedAdoption }
+import arenas { Arenas, Choice, Costs, UnweighedAdoption }
+import ./helpers
 
 // This test and the next would run out of time if fusing visited what a part links to.
 test "a log in which each message adopts the one before fuses every time" {
@@ -23,8 +24,7 @@ test "a log in which each message adopts the one before fuses every time" {
 test "a large part of the adopter's own group is fused for nothing" {
   var pool = Arenas()
   arena = pool.open()
-  root = pool.allocate(arena, 0, link_count: 100_000)
-  for index in 0..100_000 { pool.link(root, index, pool.allocate(arena, 24)) }
+  root = helpers.allocate_wide_message(edit pool, arena)
 
   before = pool.usage()
   for _ in 0..100_000 {
@@ -59,22 +59,13 @@ test "it copies one byte past the limit and fuses at it, and `adopt` still repor
 test "its copy keeps a shared child and a cycle, and outlives the source" {
   var pool = Arenas()
   source = pool.open()
-  (x_bytes, y_bytes) = ("x".repeat(200), "y".repeat(200))
-  x = pool.store(source, x_bytes, link_count: 2)
-  y = pool.store(source, y_bytes, link_count: 1)
-  pool.link(x, 0, y)
-  pool.link(x, 1, y)
-  pool.link(y, 0, x)
+  x = helpers.store_cycle(edit pool, source)
 
   adopter = pool.open()
   adoption = pool.adopt_unweighed(adopter, x, limit: 0)
   expect adoption.choice == :copied and adoption.growth == 512
   pool.release(source)
-
-  x_copy = adoption.part
-  y_copy = pool.child(x_copy, 0) else panic("a link was lost")
-  expect pool.child(x_copy, 1) == y_copy and pool.child(y_copy, 0) == x_copy
-  expect pool.bytes(x_copy) == x_bytes.bytes and pool.bytes(y_copy) == y_bytes.bytes
+  helpers.expect_cycle(pool, adoption.part)
   pool.release(adopter)
 }
 
