@@ -1,5 +1,6 @@
-import arenas { Arenas, Budget, Holder, OverBudget, Part, UnweighedAdoption }
-import ./helpers { Way, adopt, batch_budget, is_refused, open_request, open_with_budget, panic_of }
+// Setting a budget, and what it refuses. adoption/ has the tests of adopting under one.
+import arenas { Arenas, Budget, Holder, OverBudget, UnweighedAdoption }
+import ./helpers { Way, adopt, open_with_budget, panic_of }
 
 test "any holder of one arena can set, replace, remove and read its group's budget" {
   var pool = Arenas()
@@ -156,120 +157,4 @@ test "a size that no part could have is refused like any other" {
   expect pool.try_allocate(arena, size, each(0, u32.max_value())) fails OverBudget { .. }
   expect pool.retained_bytes(arena) == 256
   pool.release(arena)
-}
-
-test "a batch fuses up to its mark, then copies up to its ceiling, and then refuses" {
-  way = each(Way.all)
-  (budget, fused, copied, retained) = each(
-    (none, 10_000, 0, 23_040_256),
-    (some(batch_budget), 227, 9773, 784_896),
-    (some(Budget { ceiling: 1_048_576, mark: 1_048_576 }), 455, 10, 1_048_576),
-  )
-
-  var pool = Arenas(), fields = List<Part>()
-  batch = if budget is some(given) {
-    open_with_budget(edit pool, given.ceiling, given.mark)
-  } else {
-    pool.open()
-  }
-
-  for n in 0..10_000 {
-    (request, field) = open_request(edit pool, n)
-    if n < fused + copied {
-      adoption = adopt(edit pool, way, :trying, batch, field, limit: 4096)
-      expect adoption.choice == if n < fused { :fused } else { :copied }
-      fields.push(adoption.part)
-    } else {
-      expect is_refused(edit pool, way, batch, field, limit: 4096)
-    }
-
-    pool.release(request)
-  }
-
-  expect pool.retained_bytes(batch) == retained and pool.usage().live_bytes == retained
-  for n, field in fields { expect pool.bytes(field) == n.zero_pad(24).bytes }
-  pool.release(batch)
-}
-
-test "a source with a budget is copied from, until its budget is removed" {
-  var pool = Arenas()
-  way = each(Way.all)
-  template = open_with_budget(edit pool, 4096)
-  header = pool.store(template, "header")
-
-  first = pool.open()
-  copied = adopt(edit pool, way, :trying, first, header, limit: 4096)
-  expect copied.choice == :copied and copied.growth == 0
-  expect pool.bytes(copied.part) == "header".bytes and pool.weigh(first, header).if_fused == 256
-  expect pool.budget(first) is none
-  expect pool.try_allocate(first, 100_000_000) succeeds
-  expect pool.retained_bytes(template) == 256
-
-  pool.remove_budget(template)
-  second = pool.open()
-  expect adopt(edit pool, way, :trying, second, header, limit: 4096).choice == :fused
-  pool.release(first)
-  pool.release(second)
-  pool.release(template)
-}
-
-test "a copy is refused whole, though its root would fit" {
-  var pool = Arenas()
-  way = each(Way.all)
-  source = pool.open()
-  x = helpers.store_cycle(edit pool, source)
-
-  small = open_with_budget(edit pool, 767)
-  before = pool.usage()
-  expect is_refused(edit pool, way, small, x, limit: 0)
-  expect pool.usage() == before
-  expect pool.try_store(small, [7; 256]) succeeds
-  expect pool.retained_bytes(small) == 256
-
-  enough = open_with_budget(edit pool, 768)
-  adoption = adopt(edit pool, way, :trying, enough, x, limit: 0)
-  expect adoption.choice == :copied and adoption.growth == 512
-  pool.release(source)
-  helpers.expect_cycle(pool, adoption.part)
-  pool.release(small)
-  pool.release(enough)
-}
-
-test "a copy is refused though fusing would fit, and fusing puts the source under the budget" {
-  var pool = Arenas()
-  way = each(Way.all)
-  adopter = open_with_budget(edit pool, 20_000)
-  expect pool.try_allocate(adopter, 16_384) succeeds
-  expect pool.retained_bytes(adopter) == 16_640
-  source = pool.open()
-  field = pool.allocate(source, 24)
-
-  expect is_refused(edit pool, way, adopter, field, limit: 255)
-  expect pool.weigh(adopter, field).if_copied == 32_768 and pool.budget(source) is none
-  expect adopt(edit pool, way, :trying, adopter, field, limit: 256).choice == :fused
-  expect pool.retained_bytes(adopter) == 16_896 and pool.budget(source)?.ceiling == 20_000
-
-  expect pool.try_allocate(source, 3000) fails OverBudget { ceiling: 20_000 }
-  expect pool.try_allocate(source, 2000) succeeds
-  expect pool.retained_bytes(adopter) == 18_944
-  pool.release(adopter)
-  pool.release(source)
-}
-
-// This would run out of time if fusing under a budget visited what a part links to.
-test "the quick way fuses a large message under a budget, without weighing it" {
-  var pool = Arenas()
-  source = pool.open()
-  root = helpers.allocate_wide_message(edit pool, source)
-
-  before = pool.retained_bytes(source)
-  for _ in 0..100_000 {
-    adopter = open_with_budget(edit pool, 1 << 40)
-    expect adopt(edit pool, :unweighed, :trying, adopter, root, limit: 1 << 40).choice == :fused
-    pool.remove_budget(adopter)
-    pool.release(adopter)
-  }
-
-  expect pool.retained_bytes(source) == before + 25_600_000
-  pool.release(source)
 }

@@ -1,78 +1,7 @@
-import arenas { Arenas, Costs, Part }
+// A copy is whole, or else it's refused and none of it is made.
+import arenas { Arenas, OverBudget, Part }
 import random
-
-test "fusing costs the whole source group, and copying only the chunks that it adds" {
-  var pool = Arenas()
-  adopter = pool.open()
-  source = pool.open()
-  other = pool.open()
-  small = pool.allocate(source, 256)
-  medium = pool.allocate(source, 257)
-  large = pool.allocate(source, 100_000)
-  pool.fuse(source, other)
-
-  if_fused = 256 + 512 + 100_000 + 256
-  expect pool.weigh(adopter, small) == Costs { if_copied: 0, if_fused }
-  expect pool.weigh(adopter, medium) == Costs { if_copied: 512, if_fused }
-  expect pool.weigh(adopter, large) == Costs { if_copied: 100_000, if_fused }
-  expect pool.weigh(other, large) == Costs { if_copied: 100_000, if_fused: 0 }
-  pool.release(adopter)
-  pool.release(source)
-  pool.release(other)
-}
-
-test "a copy's cost counts each part that's reached once, even around a cycle" {
-  var pool = Arenas()
-  adopter = pool.open()
-  source = pool.open()
-  root = pool.allocate(source, 30_000, link_count: 4)
-  leaf = pool.allocate(source, 50_000)
-  _ = pool.allocate(source, 70_000)
-  pool.link(root, 0, leaf)
-  pool.link(root, 1, leaf)
-  pool.link(root, 3, root)
-  expect pool.weigh(adopter, root).if_copied == 30_000 + 4 * 16 + 50_000
-  pool.release(adopter)
-  pool.release(source)
-}
-
-test "adoption fuses at the limit, and the source's chunks then outlive its holder" {
-  var pool = Arenas()
-  adopter = pool.open()
-  source = pool.open()
-  _ = pool.allocate(source, 100_000)
-  name = pool.store(source, "name")
-
-  adoption = pool.adopt(adopter, name, limit: 100_256)
-  expect adoption.choice == :fused and adoption.part == name
-  pool.release(source)
-  expect pool.bytes(name) == "name".bytes and pool.usage().live_bytes == 256 + 100_256
-  pool.release(adopter)
-}
-
-test "adoption copies one byte past the limit, and the source's chunks return with its holder" {
-  var pool = Arenas()
-  adopter = pool.open()
-  source = pool.open()
-  _ = pool.allocate(source, 100_000)
-  name = pool.store(source, "name")
-
-  adoption = pool.adopt(adopter, name, limit: 100_255)
-  expect adoption.choice == :copied and not pool.are_fused(adopter, source)
-  expect adoption.costs == Costs { if_copied: 0, if_fused: 100_256 }
-  pool.release(source)
-  expect pool.bytes(adoption.part) == "name".bytes and pool.usage().live_bytes == 256
-  pool.release(adopter)
-}
-
-test "a part of the adopter's own group is never copied" {
-  var pool = Arenas()
-  arena = pool.open()
-  name = pool.store(arena, "name")
-  adoption = pool.adopt(arena, name, limit: 0)
-  expect adoption.choice == :fused and adoption.part == name and pool.holder_count(arena) == 1
-  pool.release(arena)
-}
+import ../helpers { Way, adopt, is_refused, open_with_budget }
 
 test "a copy keeps shared children and cycles, and is separate from the original" {
   var pool = Arenas()
@@ -89,6 +18,19 @@ test "a copy keeps shared children and cycles, and is separate from the original
   expect pool.child(copied, 0) is some(child) and pool.bytes(child) == "leaf".bytes
   expect pool.child(copied, 1) == pool.child(copied, 0) and pool.child(copied, 2) == copied
   expect pool.child(copied, 3)?.size() == 0 and pool.child(copied, 4) is none
+  pool.release(adopter)
+}
+
+test "an unweighed copy keeps a shared child and a cycle, and outlives the source" {
+  var pool = Arenas()
+  source = pool.open()
+  x = helpers.store_cycle(edit pool, source)
+
+  adopter = pool.open()
+  adoption = pool.adopt_unweighed(adopter, x, limit: 0)
+  expect adoption.choice == :copied and adoption.growth == 512
+  pool.release(source)
+  helpers.expect_cycle(pool, adoption.part)
   pool.release(adopter)
 }
 
@@ -166,20 +108,6 @@ test "a tree is copied whole wherever it falls near the end of a full-size chunk
   pool.release(adopter)
 }
 
-test "a copy costs nothing if it just fits, whether or not its whole group would" {
-  var pool = Arenas()
-  adopter = pool.open()
-  source = pool.open()
-  part = pool.allocate(source, 256)
-  expect pool.weigh(adopter, part).if_copied == 0
-  _ = pool.allocate(source, 1)
-  expect pool.weigh(adopter, part).if_copied == 0
-  _ = pool.allocate(adopter, 1)
-  expect pool.adopt(adopter, part, limit: 768).costs == Costs { if_copied: 512, if_fused: 768 }
-  pool.release(adopter)
-  pool.release(source)
-}
-
 type PartCount = Int where 1 <= it <= 150
 
 // The root links to every part, and their own links go anywhere. Many of them are empty, and so
@@ -212,4 +140,78 @@ test "a copy of a tangled message has the original's shape" (count: PartCount, s
 
   pool.release(adopter)
   pool.release(source)
+}
+
+test "a copy is refused whole, though its root would fit" {
+  var pool = Arenas()
+  way = each(Way.all)
+  source = pool.open()
+  x = helpers.store_cycle(edit pool, source)
+
+  small = open_with_budget(edit pool, 767)
+  before = pool.usage()
+  expect is_refused(edit pool, way, small, x, limit: 0)
+  expect pool.usage() == before
+  expect pool.try_store(small, [7; 256]) succeeds
+  expect pool.retained_bytes(small) == 256
+
+  enough = open_with_budget(edit pool, 768)
+  adoption = adopt(edit pool, way, :trying, enough, x, limit: 0)
+  expect adoption.choice == :copied and adoption.growth == 512
+  pool.release(source)
+  helpers.expect_cycle(pool, adoption.part)
+  pool.release(small)
+  pool.release(enough)
+}
+
+test "a copy is refused though fusing would fit, and fusing puts the source under the budget" {
+  var pool = Arenas()
+  way = each(Way.all)
+  adopter = open_with_budget(edit pool, 20_000)
+  expect pool.try_allocate(adopter, 16_384) succeeds
+  expect pool.retained_bytes(adopter) == 16_640
+  source = pool.open()
+  field = pool.allocate(source, 24)
+
+  expect is_refused(edit pool, way, adopter, field, limit: 255)
+  expect pool.weigh(adopter, field).if_copied == 32_768 and pool.budget(source) is none
+  expect adopt(edit pool, way, :trying, adopter, field, limit: 256).choice == :fused
+  expect pool.retained_bytes(adopter) == 16_896 and pool.budget(source)?.ceiling == 20_000
+
+  expect pool.try_allocate(source, 3000) fails OverBudget { ceiling: 20_000 }
+  expect pool.try_allocate(source, 2000) succeeds
+  expect pool.retained_bytes(adopter) == 18_944
+  pool.release(adopter)
+  pool.release(source)
+}
+
+// A refusal stops weighing partway through a message. Nothing else may notice that.
+test "a large copy is refused until all of it fits, and weighing still reports the whole cost" {
+  var pool = Arenas(), parts = List<Part>()
+  message = pool.open()
+  link_count = each(1, 2, 50)
+  for n in 0..3000 {
+    parts.push(pool.allocate(message, 1, u32(link_count)))
+    if n > 0 {
+      pool.link(parts[(n - 1) / link_count], (n - 1) % link_count, parts[n])
+    }
+  }
+
+  adopter = pool.open()
+  costs = pool.weigh(adopter, parts[0])
+  (before, enough) = (pool.usage(), 256 + costs.if_copied)
+
+  // The copy reaches the first three exactly, with more of it still to come.
+  for ceiling in [256, 768, 32_512, enough - 1] {
+    expect pool.set_budget(adopter, ceiling) succeeds
+    expect pool.try_adopt(adopter, parts[0], limit: 4096) fails OverBudget { .. }
+    expect pool.try_adopt_unweighed(adopter, parts[0], limit: 4096) fails OverBudget { .. }
+    expect pool.usage() == before and pool.weigh(adopter, parts[0]) == costs
+  }
+
+  expect pool.set_budget(adopter, enough) succeeds
+  expect pool.adopt(adopter, parts[0], limit: 4096).costs == costs
+  expect pool.retained_bytes(adopter) == enough
+  pool.release(message)
+  pool.release(adopter)
 }

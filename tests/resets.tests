@@ -1,3 +1,4 @@
+// What a reset returns, ends and keeps, with and without other holders in its group.
 import arenas { Arenas, Budget, Holder, OverBudget, Part, Usage }
 import ./helpers { open_batch, open_request, open_with_budget, panic_of }
 

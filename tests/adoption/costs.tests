@@ -1,0 +1,122 @@
+// The costs that adoption reports, and what adoptions keep alive over time.
+import arenas { Arenas, Choice, Costs, Holder }
+import ../helpers { Form, Way, adopt, open_batch, open_request }
+
+test "fusing costs the whole source group, and copying only the chunks that it adds" {
+  var pool = Arenas()
+  adopter = pool.open()
+  source = pool.open()
+  other = pool.open()
+  small = pool.allocate(source, 256)
+  medium = pool.allocate(source, 257)
+  large = pool.allocate(source, 100_000)
+  pool.fuse(source, other)
+
+  if_fused = 256 + 512 + 100_000 + 256
+  expect pool.weigh(adopter, small) == Costs { if_copied: 0, if_fused }
+  expect pool.weigh(adopter, medium) == Costs { if_copied: 512, if_fused }
+  expect pool.weigh(adopter, large) == Costs { if_copied: 100_000, if_fused }
+  expect pool.weigh(other, large) == Costs { if_copied: 100_000, if_fused: 0 }
+  pool.release(adopter)
+  pool.release(source)
+  pool.release(other)
+}
+
+test "a copy's cost counts each part that's reached once, even around a cycle" {
+  var pool = Arenas()
+  adopter = pool.open()
+  source = pool.open()
+  root = pool.allocate(source, 30_000, link_count: 4)
+  leaf = pool.allocate(source, 50_000)
+  _ = pool.allocate(source, 70_000)
+  pool.link(root, 0, leaf)
+  pool.link(root, 1, leaf)
+  pool.link(root, 3, root)
+  expect pool.weigh(adopter, root).if_copied == 30_000 + 4 * 16 + 50_000
+  pool.release(adopter)
+  pool.release(source)
+}
+
+test "a copy costs nothing if it just fits, whether or not its whole group would" {
+  var pool = Arenas()
+  adopter = pool.open()
+  source = pool.open()
+  part = pool.allocate(source, 256)
+  expect pool.weigh(adopter, part).if_copied == 0
+  _ = pool.allocate(source, 1)
+  expect pool.weigh(adopter, part).if_copied == 0
+  _ = pool.allocate(adopter, 1)
+  expect pool.adopt(adopter, part, limit: 768).costs == Costs { if_copied: 512, if_fused: 768 }
+  pool.release(adopter)
+  pool.release(source)
+}
+
+test "an adoption that fuses reports the whole cost of a copy that the ceiling would refuse" {
+  var pool = Arenas()
+  message = pool.open()
+  root = pool.allocate(message, 1, link_count: 1)
+  pool.link(root, 0, pool.allocate(message, 70_000))
+
+  // The adopter's chunk is full, so copying just the root would take one of 64 KiB.
+  adopter = pool.open()
+  for _ in 0..3 { _ = pool.allocate(adopter, 16_384) }
+  expect pool.set_budget(adopter, pool.retained_bytes(adopter) + 70_256) succeeds
+
+  adoption = pool.adopt(adopter, root, limit: 70_256)
+  expect adoption.choice == :fused and adoption.costs.if_copied == 65_536 + 70_000
+  pool.release(message)
+  pool.release(adopter)
+}
+
+test "the limit doesn't count what the source's holder comes to keep alive" {
+  (limit, choice, growth, retained) =
+    each((4096, Choice.fused, 256, 100_000_512), (0, Choice.copied, 0, 256))
+  var pool = Arenas()
+  template = pool.open()
+  header = pool.store(template, "header")
+  large = pool.open()
+  _ = pool.allocate(large, 100_000_000)
+
+  adoption = pool.adopt_unweighed(large, header, limit)
+  expect adoption.choice == choice and adoption.growth == growth
+  pool.release(large)
+  expect pool.retained_bytes(template) == retained
+  pool.release(template)
+}
+
+test "two queues that adopt the same messages, and reset in turn, stay level" {
+  var pool = Arenas(), peak = 0
+  var queues: List<Holder> = [pool.open(), pool.open()]
+  (way, form) = (each(Way.all), each(Form.all))
+  for n in 0..each(1000, 1_000_000) {
+    (message, field) = open_request(edit pool, n)
+    for queue in [n % 2, 1 - n % 2] { _ = adopt(edit pool, way, form, queues[queue], field, 4096) }
+    peak = max(peak, pool.usage().live_bytes)
+    pool.release(message)
+    if n % 100 == 49 { _ = pool.reset(edit queues[0]) }
+    if n % 100 == 99 { _ = pool.reset(edit queues[1]) }
+  }
+
+  expect (peak, pool.usage().live_bytes) == (232_192, 58_624)
+  for queue in take queues { pool.release(queue) }
+}
+
+type Cure = nothing | budgets | zero_limit
+
+test "two long-lived arenas that adopt from each other keep each other alive, unless they copy" {
+  var pool = Arenas(), pair = List<Holder>()
+  cure = each(Cure.all)
+  for _ in 0..2 {
+    pair.push(if cure == :budgets { open_batch(edit pool) } else { pool.open() })
+  }
+
+  for round in 0..1000 {
+    (source, adopter) = (round % 2, 1 - round % 2)
+    field = pool.store(pair[source], "hello")
+    _ = pool.adopt(pair[adopter], field, limit: if cure == :zero_limit { 0 } else { 4096 })
+    _ = pool.reset(edit pair[adopter])
+  }
+
+  expect pool.usage().live_bytes == if cure == :nothing { 256_512 } else { 512 }
+  for holder in take pair { pool.release(holder) }
+}
