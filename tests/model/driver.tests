@@ -1,132 +1,10 @@
-// Runs the same steps on the package and on a plain model, in which a group is a label and fusing
-// relabels everything. It sees only what a user does, and predicts every answer.
+// Takes each step on both the package and the model, and compares them. It sees only what a user
+// does.
 import arenas { Arenas, Holder, Part }
 import random
-import ./helpers { Form, Way }
-import ./ledger { Chunk, Filling, Group, Ledger }
-
-data ModelPart { group: Int, bytes: List<u8>, children: List<Int?> }
-data ModelBudget { ceiling: Int, mark: Int }
-
-// The two lists for holders are in the same order as the real holders, and `parts` as the real
-// parts. A group's label is the number of one of its arenas.
-type Model {
-  ledger: Ledger,
-  arenas: List<Filling> = [],
-  first_chunks: List<Chunk> = [],
-  groups: List<Group> = [],
-  budgets: Map<Int, ModelBudget> = Map(),
-  // The arenas whose holders are setters.
-  setters: Set<Int> = Set(),
-  holder_arenas: List<Int> = [],
-  holder_groups: List<Int> = [],
-  parts: List<ModelPart> = [],
-}
-
-fn Model.is_held(self, group: Int) -> Bool { @holder_groups.has(group) }
-
-fn Model.is_shared(self, group: Int) -> Bool { @holder_groups.count(other => other == group) > 1 }
-
-fn Model.held_total(self, amount: fn(Group) -> Int) -> Int {
-  var total = 0
-  for label, group in @groups {
-    if @is_held(label) { total += amount(group) }
-  }
-
-  total
-}
-
-// Starts an arena in a group of its own, and returns the number of both.
-fn Model.start(edit self, first_chunk: Chunk) -> Int {
-  @arenas.push(Filling {})
-  @first_chunks.push(first_chunk)
-  @groups.push(Group { chunks: [first_chunk] })
-  @arenas.size - 1
-}
-
-fn Model.is_guest(self, holder: Int) -> Bool { not @setters.has(@holder_arenas[holder]) }
-
-fn Model.is_locked_out(self, holder: Int) -> Bool {
-  group = @holder_groups[holder]
-  @is_guest(holder) and @budgets.has(group) and @is_shared(group)
-}
-
-fn Model.may_retain(self, group: Int, bytes: Int) -> Bool {
-  budget = @budgets.get(group) else return true
-  bytes <= budget.ceiling
-}
-
-fn Model.may_place(self, holder: Int, size: Int, link_count: Int) -> Bool {
-  var filling = @arenas[@holder_arenas[holder]]
-  capacity = filling.place(size, link_count) else return true
-  group = @holder_groups[holder]
-  @may_retain(group, @groups[group].bytes() + capacity)
-}
-
-fn Model.may_fuse(self, a: Int, b: Int) -> Bool {
-  together = @groups[a].bytes() + @groups[b].bytes()
-  a == b or (@may_retain(a, together) and @may_retain(b, together))
-}
-
-fn Model.adoption_fuses(self, adopter: Int, source: Int, limit: Int) -> Bool {
-  if adopter == source { return true }
-  if @groups[source].bytes() > limit or @budgets.has(source) { return false }
-  if @is_shared(source) and (@budgets.has(adopter) or @groups[adopter].bytes() > limit) {
-    return false
-  }
-
-  budget = @budgets.get(adopter) else return true
-  @groups[adopter].bytes() + @groups[source].bytes() <= budget.mark
-}
-
-fn Model.place(edit self, holder: Int, size: Int, link_count: Int) {
-  capacity = @arenas[@holder_arenas[holder]].place(size, link_count) else return
-  group = @holder_groups[holder]
-  @groups[group] = ledger.joined(@groups[group], @ledger.take_chunk(capacity))
-}
-
-// The parts that a copy needs, in the order that it places them, which is breadth first.
-fn Model.reached(self, root: Int) -> List<Int> {
-  var found = [root].list(), visited = 0
-  while visited < found.size {
-    for child in @parts[found[visited]].children {
-      if child is some(number) { found.push_unique(number) }
-    }
-
-    visited += 1
-  }
-
-  found
-}
-
-fn Model.copy_cost(self, holder: Int, root: Int) -> Int {
-  var filling = @arenas[@holder_arenas[holder]], added = 0
-  for number in @reached(root) {
-    added += filling.place(@parts[number].bytes.size, @parts[number].children.size) else 0
-  }
-
-  added
-}
-
-fn Model.fuse(edit self, kept: Int, absorbed: Int) {
-  if kept == absorbed { return }
-  @groups[kept] = ledger.joined(@groups[kept], @groups[absorbed])
-  if @budgets.swap_remove(absorbed) is some(theirs) {
-    edit ours = @budgets.get_or_insert(kept, theirs)
-    ours = ModelBudget {
-      ceiling: min(ours.ceiling, theirs.ceiling),
-      mark: min(ours.mark, theirs.mark),
-    }
-  }
-
-  for edit group in @holder_groups {
-    if group == absorbed { group = kept }
-  }
-
-  for edit part in @parts {
-    if part.group == absorbed { part.group = kept }
-  }
-}
+import ../helpers { Form, Way }
+import ./ledger { Ledger }
+import ./model { Model, ModelBudget, ModelPart }
 
 // A pick chooses among the current holders or the live parts, counting round.
 type Pick = u8
@@ -135,15 +13,15 @@ type LinkCount = u32 where it <= 10
 
 // A limit is set against what fusing would cost, or what the adopter retains, so that many
 // adoptions are at a boundary.
-type Limit = zero | just_under | exact | just_under_adopter | exactly_adopter | huge
+pub type Limit = zero | just_under | exact | just_under_adopter | exactly_adopter | huge
 
 // A ceiling or a mark is set against what the group retains. Most chunks are multiples of 256
 // bytes, so many calls then reach it exactly, or pass it by one byte.
-data Headroom { blocks: u8, is_short: Bool }
+pub data Headroom { blocks: u8, is_short: Bool }
 
 fn Headroom.bytes(self) -> Int { 256 * Int(@blocks) - Int(@is_short) }
 
-type Step =
+pub type Step =
   | open
   | hold(Pick)
   | release(Pick)
@@ -160,14 +38,17 @@ type Step =
   | remove_budget(Pick)
   | switch_forms
 
-type World {
+pub type World {
   pool: Arenas,
   holders: List<Holder> = [],
-  parts: List<Part> = [],
+  pub readonly parts: List<Part> = [],
   model: Model,
-  // The form of the calls that should succeed. One that shouldn't is always made by its `try_`
-  // form.
+  // How a call that should succeed is made. One that shouldn't is always made by its `try_` form.
   form: Form = :plain,
+}
+
+pub fn World.new(spare_limit: Size) -> World {
+  World { pool: Arenas(spare_limit), model: Model { ledger: Ledger { spare_limit } } }
 }
 
 fn World.pick_holder(self, pick: Pick) -> Int { Int(pick) % @holders.size }
@@ -177,40 +58,23 @@ fn World.pick_part(self, pick: Pick) -> Int? {
   if live.is_empty() { none } else { live[Int(pick) % live.size] }
 }
 
-fn World.open(edit self) {
+pub fn World.open(edit self) {
   @holders.push(@pool.open())
-  arena = @model.start(@model.ledger.take_chunk(256).chunks[0])
-  @model.holder_groups.push(arena)
-  @model.holder_arenas.push(arena)
+  @model.open()
 }
 
-fn World.release(edit self, holder: Int) {
+fn World.hold(edit self, holder: Int) {
+  @holders.push(@pool.hold(@holders[holder]))
+  @model.hold(holder)
+}
+
+pub fn World.release(edit self, holder: Int) {
   @pool.release(@holders.remove(holder))
-  @model.holder_arenas.remove(holder)
-  group = @model.holder_groups.remove(holder)
-  if not @model.is_held(group) { @model.ledger.give_back(@model.groups[group].chunks) }
+  @model.release(holder)
 }
 
-// The holder leaves its group for a new arena, which has the old first chunk if the group ends.
 fn World.reset(edit self, holder: Int) {
-  group = @model.holder_groups[holder]
-  var first_chunk = @model.first_chunks[@model.holder_arenas[holder]], returned = List<Chunk>()
-  if @model.holder_groups.count(other => other == group) == 1 {
-    returned = @model.groups[group].chunks.filter(chunk => chunk != first_chunk)
-  } else {
-    first_chunk = @model.ledger.take_chunk(256).chunks[0]
-  }
-
-  expect @pool.reset(edit @holders[holder]) == returned.sum(chunk => chunk.capacity)
-  @model.ledger.give_back(returned)
-  arena = @model.start(first_chunk)
-  if not @model.is_guest(holder) {
-    @model.setters.add(arena)
-    if @model.budgets.get(group) is some(budget) { @model.budgets[arena] = budget }
-  }
-
-  @model.holder_groups[holder] = arena
-  @model.holder_arenas[holder] = arena
+  expect @pool.reset(edit @holders[holder]) == @model.reset(holder)
 }
 
 fn World.record(edit self, holder: Int, part: Part, bytes: [u8], link_count: Size) {
@@ -219,7 +83,7 @@ fn World.record(edit self, holder: Int, part: Part, bytes: [u8], link_count: Siz
   @model.parts.push(ModelPart { group, bytes, children: List<Int?>.filled(link_count, none) })
 }
 
-fn World.set_budget(edit self, holder: Int, to_ceiling: Headroom, to_mark: Headroom?) {
+pub fn World.set_budget(edit self, holder: Int, to_ceiling: Headroom, to_mark: Headroom?) {
   group = @model.holder_groups[holder]
   retained = @model.groups[group].bytes()
   ceiling = retained + to_ceiling.bytes()
@@ -232,16 +96,13 @@ fn World.set_budget(edit self, holder: Int, to_ceiling: Headroom, to_mark: Headr
     expect @pool.set_budget(@holders[holder], ceiling, mark) fails :ceiling_below_retained
   } else {
     expect @pool.set_budget(@holders[holder], ceiling, mark) succeeds
-    @model.budgets[group] = ModelBudget { ceiling, mark: mark else ceiling }
-    @model.setters.add(@model.holder_arenas[holder])
+    @model.set_budget(holder, ModelBudget { ceiling, mark: mark else ceiling })
   }
 }
 
 fn World.remove_budget(edit self, holder: Int) {
   @pool.remove_budget(@holders[holder])
-  if @model.is_locked_out(holder) { return }
-  _ = @model.budgets.swap_remove(@model.holder_groups[holder])
-  _ = @model.setters.swap_remove(@model.holder_arenas[holder])
+  @model.remove_budget(holder)
 }
 
 fn World.fuse(edit self, a: Int, b: Int) {
@@ -294,7 +155,7 @@ fn World.store(edit self, holder: Int, size: Size, link_count: u32) {
 }
 
 // Builds a message like the gateway's: a tree of 10 to 200 parts, each of 4 to 64 bytes.
-fn World.decode(edit self, holder: Int, seed: Int) {
+pub fn World.decode(edit self, holder: Int, seed: Int) {
   var rng = random.new(seed), empty_links = List<(Int, Int)>()
   for n in 0..rng.between(10, 200) {
     child = @parts.size
@@ -327,7 +188,7 @@ fn World.link(edit self, first: Pick, second: Pick) {
   }
 }
 
-fn World.adopt(edit self, holder: Int, original: Int, limit: Limit, way: Way) {
+pub fn World.adopt(edit self, holder: Int, original: Int, limit: Limit, way: Way) {
   (group, source) = (@model.holder_groups[holder], @model.parts[original].group)
   extra = if group == source { 0 } else { @model.groups[source].bytes() }
   limit_bytes = match limit {
@@ -397,12 +258,7 @@ fn World.apply(edit self, step: Step) {
 
   match step {
     :open => @open()
-    :hold(pick) => {
-      holder = @pick_holder(pick)
-      @holders.push(@pool.hold(@holders[holder]))
-      @model.holder_arenas.push(@model.holder_arenas[holder])
-      @model.holder_groups.push(@model.holder_groups[holder])
-    }
+    :hold(pick) => @hold(@pick_holder(pick))
     :release(pick) => @release(@pick_holder(pick))
     :reset(pick) => @reset(@pick_holder(pick))
     :fuse(first, second) => @fuse(@pick_holder(first), @pick_holder(second))
@@ -427,7 +283,7 @@ fn World.apply(edit self, step: Step) {
   }
 }
 
-fn World.expect_agreement(self) {
+pub fn World.expect_agreement(self) {
   usage = @pool.usage()
   expect usage == @model.ledger.usage
   chunks_held = @model.held_total(group => group.chunks.size)
@@ -457,8 +313,8 @@ fn World.expect_agreement(self) {
   }
 }
 
-fn run(steps: [Step], spare_limit: Size) {
-  var world = World { pool: Arenas(spare_limit), model: Model { ledger: Ledger { spare_limit } } }
+pub fn run(steps: [Step], spare_limit: Size) {
+  var world = World(spare_limit)
   for step in steps {
     world.apply(step)
     world.expect_agreement()
@@ -468,7 +324,7 @@ fn run(steps: [Step], spare_limit: Size) {
   world.finish()
 }
 
-fn World.finish(take self) {
+pub fn World.finish(take self) {
   var world = take self
   while not world.holders.is_empty() {
     world.release(0)
@@ -478,88 +334,4 @@ fn World.finish(take self) {
   World { pool, holders, .. } = take world
   holders.drop_empty()
   expect pool.usage().live_bytes == 0 and pool.usage().chunks_returned == pool.usage().chunks_taken
-}
-
-test "short runs agree with the model" (steps: List<Step>, spare_limit: u16) {
-  run(steps, spare_limit)
-}
-
-fn random_step(edit rng: random.Rng) -> Step {
-  (a, b) = (u8(rng.below(256)), u8(rng.below(256)))
-  size = rng.below(if rng.below(30) == 0 { 20_000 } else { 200 })
-  link_count = u32(rng.below(if rng.below(10) == 0 { 11 } else { 4 }))
-  match rng.below(18) {
-    0 | 1 => :open
-    2 => :hold(a)
-    3 | 4 | 5 => :release(a)
-    6 => :fuse(a, b)
-    7 => :allocate(a, size, link_count)
-    8 | 9 => :store(a, size, link_count)
-    10 => :overwrite(a)
-    11 => :unlink(a)
-    12 => :adopt(a, b, Limit.all[rng.below(Limit.all.size)], :weighed)
-    13 => :adopt(a, b, Limit.all[rng.below(Limit.all.size)], :unweighed)
-    else => :link(a, b)
-  }
-}
-
-test "long runs agree with the model" (seed: Int) {
-  var rng = random.new(seed)
-  run(List.filled_by(200, _ => random_step(edit rng)), spare_limit: 4096)
-}
-
-fn random_budget_step(edit rng: random.Rng) -> Step {
-  pick = u8(rng.below(256))
-  to_ceiling = Headroom { blocks: u8(rng.below(9)), is_short: rng.below(2) == 0 }
-  to_mark = Headroom { blocks: u8(rng.below(5)), is_short: rng.below(2) == 0 }
-  match rng.below(5) {
-    0 => :switch_forms
-    1 | 2 => :remove_budget(pick)
-    3 => :set_budget(pick, to_ceiling, none)
-    else => :set_budget(pick, to_ceiling, to_mark)
-  }
-}
-
-test "long runs with budgets agree with the model" (seed: Int) {
-  var rng = random.new(seed), steps = List<Step>()
-  for _ in 0..250 {
-    steps.push(if rng.below(5) == 0 { random_budget_step(edit rng) } else { random_step(edit rng) })
-  }
-
-  run(steps, spare_limit: 4096)
-}
-
-test "long runs with resets agree with the model" (seed: Int, spare_blocks: u8) {
-  var rng = random.new(seed), steps = List<Step>()
-  for _ in 0..250 {
-    steps.push(match rng.below(8) {
-      0 => :reset(u8(rng.below(256)))
-      1 => random_budget_step(edit rng)
-      else => random_step(edit rng)
-    })
-  }
-
-  run(steps, spare_limit: 256 * Int(spare_blocks))
-}
-
-// A batch takes from messages as the gateway's do. The first part of each message is its root.
-test "a batch of messages agrees with the model" (seed: Int, way: Way, to_ceiling: Headroom?) {
-  var rng = random.new(seed)
-  model = Model { ledger: Ledger { spare_limit: 10_000 } }
-  var world = World { pool: Arenas(10_000), model }
-  world.open()
-  if to_ceiling is some(headroom) { world.set_budget(0, headroom, to_mark: none) }
-  for _ in 0..6 {
-    root = world.parts.size
-    world.open()
-    world.decode(1, rng.below(1 << 32))
-    for subtree in [root + rng.below(10), root, root + 1] {
-      world.adopt(0, subtree, Limit.all[rng.below(Limit.all.size)], way)
-    }
-
-    world.release(1)
-    world.expect_agreement()
-  }
-
-  world.finish()
 }
