@@ -158,3 +158,26 @@ test "a size that no part could have is refused like any other" {
   expect pool.retained_bytes(arena) == 256
   pool.release(arena)
 }
+
+fn refusal_of_setting(edit pool: Arenas, holder: Holder, ceiling: Size, mark: Size?) -> Text {
+  pool.set_budget(holder, ceiling, mark) catch e { return "{e}" }
+  "accepted"
+}
+
+test "each refusal prints its reason" {
+  var pool = Arenas(), refusal = "accepted"
+  setter = open_with_budget(edit pool, 768, mark: 300)
+  guest = pool.open()
+  pool.fuse(setter, guest)
+
+  _ = pool.try_allocate(setter, 1000) catch e { refusal = "{e}" }
+  expect refusal == "the group would be over its budget of 768 bytes"
+  expect refusal_of_setting(edit pool, setter, 800, mark: 801)
+    == "the budget's mark is above its ceiling"
+  expect refusal_of_setting(edit pool, setter, 511, mark: none)
+    == "the budget's ceiling is below what the group retains"
+  expect refusal_of_setting(edit pool, guest, 4096, mark: none)
+    == "a guest can't replace a budget that another holder is under"
+  pool.release(setter)
+  pool.release(guest)
+}

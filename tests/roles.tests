@@ -1,18 +1,19 @@
 // Which holders may change a budget, and which keep it through a reset.
-import arenas { Arenas, Holder, OverBudget }
-import ./helpers { batch_budget, open_batch }
+import arenas { Arenas, Budget, Holder, OverBudget }
+import ./helpers { Way, adopt, batch_budget, open_batch, open_with_budget }
 
 // Opens a connection, and has the batch fuse with it by adopting its field.
-fn connect(edit pool: Arenas, batch: Holder) -> Holder {
+fn connect(edit pool: Arenas, batch: Holder, way: Way) -> Holder {
   connection = pool.open()
-  expect pool.adopt(batch, pool.store(connection, "hello"), limit: 4096).choice == :fused
+  hello = pool.store(connection, "hello")
+  expect adopt(edit pool, way, :plain, batch, hello, limit: 4096).choice == :fused
   connection
 }
 
 test "a source is bound by the batch's budget, and can't change it" {
   var pool = Arenas()
   var batch = open_batch(edit pool)
-  connection = connect(edit pool, batch)
+  connection = connect(edit pool, batch, each(Way.all))
   pool.remove_budget(connection)
   expect pool.budget(batch) == batch_budget and pool.budget(connection) == batch_budget
 
@@ -28,7 +29,7 @@ test "a source is bound by the batch's budget, and can't change it" {
 test "a guest that's left alone can remove the budget, and so can a setter's second holder" {
   var pool = Arenas()
   var batch = open_batch(edit pool)
-  connection = connect(edit pool, batch)
+  connection = connect(edit pool, batch, each(Way.all))
   expect pool.reset(edit batch) == 0
   expect pool.holder_count(connection) == 1 and pool.budget(connection) == batch_budget
 
@@ -105,4 +106,41 @@ test "an arena that was fused with the batch has no budget after its reset" {
   expect pool.budget(batch) == batch_budget and pool.retained_bytes(batch) == 512
   pool.release(guest)
   pool.release(batch)
+}
+
+test "a guest that's fused outright lowers the batch's budget, which the batch's reset keeps" {
+  var pool = Arenas()
+  var batch = open_batch(edit pool)
+  connection = connect(edit pool, batch, each(Way.all))
+  small = open_with_budget(edit pool, 4096)
+  pool.fuse(connection, small)
+
+  lowered = Budget { ceiling: 4096, mark: 4096 }
+  expect pool.retained_bytes(batch) == 768 and pool.budget(batch) == lowered
+  expect pool.reset(edit batch) == 0 and pool.budget(batch) == lowered
+
+  // The batch is still a setter, so it can put its own budget back.
+  expect pool.set_budget(batch, batch_budget.ceiling, batch_budget.mark) succeeds
+  pool.release(small)
+  pool.release(connection)
+  pool.release(batch)
+}
+
+test "guests can't change a departed setter's budget until only one of them is left" {
+  var pool = Arenas()
+  way = each(Way.all)
+  batch = open_batch(edit pool)
+  first = connect(edit pool, batch, way)
+  var second = connect(edit pool, batch, way)
+  pool.release(batch)
+
+  pool.remove_budget(first)
+  expect pool.budget(first) == batch_budget
+  expect pool.set_budget(first, 4096) fails :not_a_setter
+
+  expect pool.reset(edit second) == 0 and pool.budget(second) is none
+  pool.remove_budget(first)
+  expect pool.budget(first) is none and pool.retained_bytes(first) == 768
+  pool.release(first)
+  pool.release(second)
 }

@@ -1,5 +1,5 @@
 // When adoption fuses, and when it copies.
-import arenas { Arenas, Budget, Choice, Costs, Holder, Part, UnweighedAdoption }
+import arenas { Arenas, Budget, Choice, Costs, Holder, OverBudget, Part, UnweighedAdoption }
 import ../helpers { Form, Way, adopt, is_refused, open_batch, open_request, open_with_budget }
 
 test "adoption fuses at the limit, and the source's chunks then outlive its holder" {
@@ -159,6 +159,44 @@ test "a batch leaves a log alone that adopted from the same message" {
 
   pool.release(message)
   pool.release(log)
+  pool.release(batch)
+}
+
+test "a batch fuses with that log if the message is released first, until the log resets" {
+  var pool = Arenas()
+  (way, form) = (each(Way.all), each(Form.all))
+  message = pool.open()
+  hello = pool.store(message, "hello")
+  var log = pool.open()
+  _ = adopt(edit pool, way, form, log, hello, limit: 4096)
+  pool.release(message)
+
+  batch = open_batch(edit pool)
+  batched = adopt(edit pool, way, form, batch, hello, limit: 4096)
+  expect batched.choice == :fused and batched.growth == 512
+  expect pool.budget(log) == helpers.batch_budget
+  expect pool.try_allocate(log, 2_000_000) fails OverBudget { ceiling: 1_048_576 }
+
+  expect pool.reset(edit log) == 0 and pool.budget(log) is none
+  expect pool.budget(batch) == helpers.batch_budget and pool.retained_bytes(batch) == 768
+  pool.release(log)
+  pool.release(batch)
+}
+
+test "a batch copies from a message while it has a second holder, and then fuses with it" {
+  var pool = Arenas()
+  (way, form) = (each(Way.all), each(Form.all))
+  message = pool.open()
+  hello = pool.store(message, "hello")
+  second = pool.hold(message)
+  batch = open_batch(edit pool)
+  copied = adopt(edit pool, way, form, batch, hello, limit: 4096)
+  expect copied.choice == :copied and copied.growth == 0 and pool.budget(message) is none
+
+  pool.release(second)
+  fused = adopt(edit pool, way, form, batch, hello, limit: 4096)
+  expect fused.choice == :fused and fused.growth == 256
+  pool.release(message)
   pool.release(batch)
 }
 

@@ -120,3 +120,51 @@ test "two long-lived arenas that adopt from each other keep each other alive, un
   expect pool.usage().live_bytes == if cure == :nothing { 256_512 } else { 512 }
   for holder in take pair { pool.release(holder) }
 }
+
+test "the limit doesn't bound a copy, so fields that link to their parent each copy all of it" {
+  var pool = Arenas()
+  (way, form) = (each(Way.all), each(Form.all))
+  message = pool.open()
+  parent = pool.allocate(message, 0, link_count: 100)
+  fields = List.filled_by(100, _ => pool.allocate(message, 24, link_count: 1))
+  for index, field in fields {
+    pool.link(parent, index, field)
+    pool.link(field, 0, parent)
+  }
+
+  expect pool.retained_bytes(message) == 6400
+
+  one_by_one = pool.open()
+  for field in fields {
+    expect adopt(edit pool, way, form, one_by_one, field, limit: 4096).choice == :copied
+  }
+
+  expect pool.retained_bytes(one_by_one) == 588_032
+
+  at_once = pool.open()
+  adoption = adopt(edit pool, way, form, at_once, parent, limit: 4096)
+  expect adoption.choice == :copied and adoption.growth == 6144
+  expect pool.retained_bytes(at_once) == 6400
+  pool.release(message)
+  pool.release(one_by_one)
+  pool.release(at_once)
+}
+
+test "a batch's resets free nothing while its sources stay held, unless those reset first" {
+  (do_sources_reset, returned, live_bytes) = each((false, 0, 10_005_376), (true, 1_000_256, 2816))
+  (way, form) = (each(Way.all), each(Form.all))
+  var pool = Arenas(), connections = List<Holder>()
+  var batch = open_batch(edit pool)
+  for n in 0..10 {
+    connections.push(pool.open())
+    hello = pool.store(connections[n], "hello")
+    _ = adopt(edit pool, way, form, batch, hello, limit: 4096)
+    if do_sources_reset { _ = pool.reset(edit connections[n]) }
+    _ = pool.allocate(batch, 1_000_000)
+    expect pool.reset(edit batch) == returned
+  }
+
+  expect pool.usage().live_bytes == live_bytes
+  for connection in take connections { pool.release(connection) }
+  pool.release(batch)
+}
