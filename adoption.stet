@@ -64,7 +64,7 @@ pub inline fn Arenas.try_adopt(edit self, holder: Holder, part: Part, limit: Siz
   spec is_valid_call = (old self).can_adopt(holder, part)
 
   claim if is_valid_call { fails == (old self).should_refuse(holder, part, limit) }
-  claim if is_valid_call and fails { @is_same_as(old self) }
+  claim if is_valid_call and fails { @is_same_but_for_walk(old self) }
 
   // However large the message is, a refusal reads no more links than would fit under the ceiling.
   claim if is_valid_call and fails {
@@ -162,7 +162,7 @@ pub inline fn Arenas.try_adopt_unweighed(
   spec is_valid_call = (old self).can_adopt(holder, part)
 
   claim if is_valid_call { fails == (old self).should_refuse(holder, part, limit) }
-  claim if is_valid_call and fails { @is_same_as(old self) }
+  claim if is_valid_call and fails { @is_same_but_for_walk(old self) }
 
   // However large the message is, a refusal reads no more links than would fit under the ceiling.
   claim if is_valid_call and fails {
@@ -216,10 +216,10 @@ inline fn Arenas.choose(self, holder: Holder, part: Part, limit: Size) -> (Choic
   if if_fused > limit or @groups.budget_at(theirs) is not none { return (:copied, if_fused) }
 
   // Fusing would also give each of the source's holders the adopter's bytes and its budget.
-  is_shared = @groups.holders_at(theirs) > 1
-  if is_shared and @groups.bytes_at(ours) > limit { return (:copied, if_fused) }
+  has_several_holders = @groups.holders_at(theirs) > 1
+  if has_several_holders and @groups.bytes_at(ours) > limit { return (:copied, if_fused) }
   budget = @groups.budget_at(ours) else return (:fused, if_fused)
-  if is_shared { return (:copied, if_fused) }
+  if has_several_holders { return (:copied, if_fused) }
   (if @groups.bytes_at(ours) + if_fused <= budget.mark { :fused } else { :copied }, if_fused)
 }
 
@@ -236,11 +236,14 @@ inline fn Arenas.adopt_by_copying(edit self, holder: Holder, part: Part) -> Unwe
 fn Arenas.check_copy(edit self, holder: Holder, part: Part, budget: Budget) fails OverBudget {
   spec is_valid_call = (old self).can_adopt(holder, part) and (old self).budget_of(holder) == budget
 
-  claim @is_same_as(old self)
+  claim @is_same_but_for_walk(old self)
   claim if is_valid_call { succeeds == (old self).can_afford_copy(holder, part) }
   claim if is_valid_call and fails { link_size * links.load.calls.size <= budget.ceiling }
 
-  proof if is_valid_call { group_has_chunk(@books(), @filling[holder.arena]) }
+  proof if is_valid_call {
+    capacity_is_within_group_and_ceiling(@books(), @filling[holder.arena])
+  }
+
   added = @forecast_copy(holder, part, most: budget.ceiling - @groups.bytes(holder.arena))
   @groups.check_growth(holder.arena, added)
 }
@@ -361,7 +364,7 @@ fn copying_cost(memory: Chunks, filling: ChunkId, root: Extent, most: Int, edit 
   forecast.added
 }
 
-// Copies a part of another group, with all that it links to, by the quick way if that works.
+// Copies a part of another group, with all that it links to, by the tree copier if that works.
 inline fn Arenas.copy_message(edit self, holder: Holder, root: Extent) -> Extent {
   spec is_valid_call = (old self).can_copy(holder, root)
 

@@ -25,14 +25,14 @@ fn chunks_after_copy(seed: Int, tries_tree: Bool) -> List<List<u8>> {
   source = pool.open()
   root = random_message(edit pool, source, edit rng).extent
 
-  // The adopter's chunk has been written before, so that all of it is open to the quick copy.
+  // The adopter's chunk has been written before, so that all of it is open to the tree copier.
   earlier = pool.open()
   pool.bytes(pool.allocate(earlier, 16_384)).fill(0xee)
   pool.release(earlier)
   _ = pool.allocate(adopter, 8193 + rng.below(2000))
 
-  quick = if tries_tree { pool.try_copy_tree(adopter, root) } else { none }
-  copied = quick else pool.copy_all(adopter, root)
+  tree_copy = if tries_tree { pool.try_copy_tree(adopter, root) } else { none }
+  copied = tree_copy else pool.copy_all(adopter, root)
   expect copied.size() == root.size() and copied.link_count() == root.link_count()
   contents = List.filled_by(pool.usage().chunks_taken - 1, id => {
     chunk = pool.chunks.at(u32(id))
@@ -44,7 +44,7 @@ fn chunks_after_copy(seed: Int, tries_tree: Bool) -> List<List<u8>> {
   contents
 }
 
-test "the quick copy leaves the same bytes as the general one" (seed: Int) {
+test "the tree copier leaves the same bytes as the general copy" (seed: Int) {
   expect chunks_after_copy(seed, tries_tree: true) == chunks_after_copy(seed, tries_tree: false)
 }
 
@@ -100,8 +100,8 @@ test "both ways of adopting give the same parts, and leave the same pool" (seed:
   expect groups.have_same_tables(weighed.groups, unweighed.groups)
 }
 
-// The proofs would all hold if the quick copy always gave up, or the shortcut was never taken.
-test "a plain tree takes the quick copy, and a small group takes the shortcut" {
+// The proofs would all hold if the tree copier always gave up, or the shortcut was never taken.
+test "a plain tree takes the tree copier, and a small group takes the shortcut" {
   var pool = Arenas()
   adopter = pool.open()
   source = pool.open()
@@ -117,7 +117,7 @@ test "a plain tree takes the quick copy, and a small group takes the shortcut" {
   pool.release(source)
 }
 
-test "what the quick copy leaves in free space never shows, whether or not it gives up" {
+test "what the tree copier leaves in free space never shows, whether or not it gives up" {
   var pool = Arenas()
   adopter = pool.open()
   source = pool.open()

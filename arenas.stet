@@ -199,7 +199,7 @@ pub fn Arenas.reset(edit self, edit holder: Holder) -> Int {
       and @has_restarted(old self, holder.arena)
   }
 
-  proof if is_valid_call { group_has_chunk(@books(), holder.arena) }
+  proof if is_valid_call { capacity_is_within_group_and_ceiling(@books(), holder.arena) }
   budget = if @is_setter(holder) { @budget(holder) } else { none }
   returned = if @holder_count(holder) > 1 {
     @move_out(edit holder)
@@ -334,7 +334,7 @@ pub fn Arenas.fuse(edit self, a: Holder, b: Holder) {
 
   // Fusing a joined pair changes nothing.
   claim if is_valid_call and (old self).group_of(a) == (old self).group_of(b) {
-    @groups.is_same_as(old @groups)
+    @groups.is_same_but_for_paths(old @groups)
   }
 
   @try_fuse(a, b) catch e { budgets.stop(e) }
@@ -350,7 +350,7 @@ pub inline fn Arenas.try_fuse(edit self, a: Holder, b: Holder) fails OverBudget 
   claim if is_valid_call { @is_valid() and @has_kept(old self) }
   claim if is_valid_call { succeeds == (old @groups).can_join(a.arena, b.arena) }
   claim if is_valid_call and succeeds { @groups.has_joined(old @groups, a.arena, b.arena) }
-  claim if fails { @groups.is_same_as(old @groups) }
+  claim if fails { @groups.is_same_but_for_paths(old @groups) }
 
   @groups.join(a.arena, b.arena) catch e {
     proof if is_valid_call {

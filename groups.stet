@@ -100,7 +100,7 @@ pub fn Groups.leader(self, member: ChunkId) -> ChunkId {
 fn Groups.find(edit self, member: ChunkId) -> ChunkId {
   spec is_valid_call = (old self).is_valid() and (old self).has(member)
 
-  claim @is_same_as(old self)
+  claim @is_same_but_for_paths(old self)
   claim if is_valid_call { @is_valid() and result == @group_of(member) }
 
   var at = member
@@ -173,7 +173,7 @@ pub fn Groups.join(edit self, a: ChunkId, b: ChunkId) fails OverBudget {
 
   claim if is_valid_call { @is_valid() and succeeds == (old self).can_join(a, b) }
   claim if is_valid_call and succeeds { @has_joined(old self, a, b) }
-  claim if fails { @is_same_as(old self) }
+  claim if fails { @is_same_but_for_paths(old self) }
 
   var leader = @find(a), follower = @find(b)
   if leader == follower { return }
@@ -298,7 +298,7 @@ pub spec fn Groups.can_join(self, a: Int, b: Int) -> Bool {
 }
 
 // Only the lengths of paths may differ, which no answer depends on.
-pub spec fn Groups.is_same_as(self, before: Groups) -> Bool {
+pub spec fn Groups.is_same_but_for_paths(self, before: Groups) -> Bool {
   @members == before.members
     and @totals == before.totals
     and @budgets == before.budgets
@@ -333,7 +333,7 @@ pub spec fn Groups.has_gained(self, before: Groups, id: Int, bytes: Int, group: 
 
 pub spec fn Groups.has_joined(self, before: Groups, a: Int, b: Int) -> Bool {
   (first, second, joined) = (before.group_of(a), before.group_of(b), @group_of(a))
-  if first == second { return @is_same_as(before) }
+  if first == second { return @is_same_but_for_paths(before) }
 
   (joined == first or joined == second)
     and @holders_of(joined) == before.holders_of(first) + before.holders_of(second)

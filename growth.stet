@@ -8,7 +8,7 @@ const largest_shared = chunks.largest / 4
 
 pub data Growth {
   capacity: Size,
-  // If true, the arena fills the new chunk from now on. Otherwise it carries on with the old one.
+  // Whether later parts go in the new chunk too. Otherwise the arena carries on with the old one.
   is_shared: Bool,
 }
 

@@ -32,7 +32,7 @@ pub unique type Session {
   }
   // No other call ends a part, or changes its bytes or its links.
   claim every method except [release, reset, overwrite, link, unlink] {
-    every part in old @parts { @pool.has_spared(old @pool, part) }
+    every part in old @parts { @pool.has_kept_part(old @pool, part) }
   }
   // No other call changes a budget, or takes one away.
   claim every method except [set_budget, remove_budget, fuse, reset] {
@@ -53,7 +53,9 @@ pub unique type Session {
   // A call that's refused might as well not have been made.
   claim every method {
     if fails {
-      @pool.is_as_good_as(old @pool) and identical(@holders, old @holders) and @parts == old @parts
+      @pool.is_same_but_for_walk_and_paths(old @pool)
+        and identical(@holders, old @holders)
+        and @parts == old @parts
     }
   }
 
@@ -72,7 +74,7 @@ pub fn Session.release(edit self, holder: Size) {
   claim every part in @parts {
     if (old @pool).has_part(part) {
       if (old @pool).is_held(@holders, (old @pool).group_of_part(part)) {
-        @pool.has_spared(old @pool, part)
+        @pool.has_kept_part(old @pool, part)
       } else {
         @pool.has_expired(part)
       }
@@ -107,7 +109,7 @@ pub fn Session.reset(edit self, holder: Size) -> Int {
   claim every part in @parts {
     if (old @pool).has_part(part) {
       if (old @pool).is_held(others, (old @pool).group_of_part(part)) {
-        @pool.has_spared(old @pool, part)
+        @pool.has_kept_part(old @pool, part)
       } else {
         @pool.has_expired(part)
       }
@@ -126,7 +128,7 @@ pub fn Session.set_budget(edit self, holder: Size, ceiling: Size, mark: Size?) {
   require holder < @holders.size
 
   claim (old @pool).is_setter(@holders[holder])
-    or @pool.has_budgets_of(old @pool, @holders, but: holder)
+    or @pool.has_kept_other_budgets(old @pool, @holders, but: holder)
 
   @pool.set_budget(@holders[holder], ceiling, mark)
 }
@@ -135,7 +137,7 @@ pub fn Session.remove_budget(edit self, holder: Size) {
   require holder < @holders.size
 
   claim (old @pool).is_setter(@holders[holder])
-    or @pool.has_budgets_of(old @pool, @holders, but: holder)
+    or @pool.has_kept_other_budgets(old @pool, @holders, but: holder)
 
   @pool.remove_budget(@holders[holder])
 }
@@ -218,7 +220,7 @@ pub fn Session.overwrite(edit self, number: Size, bytes: [u8]) {
 
   claim @pool.contents(part).bytes == bytes
     and @pool.contents(part).links == (old @pool).contents(part).links
-  claim every other in @parts { other == part or @pool.has_spared(old @pool, other) }
+  claim every other in @parts { other == part or @pool.has_kept_part(old @pool, other) }
 
   @pool.bytes(@parts[number]).copy_from(bytes)
   proof arenas.bytes_are_overwritten(old @pool, @pool, part, bytes)
@@ -229,7 +231,7 @@ pub fn Session.link(edit self, parent: Size, index: Int, child: Size) {
 
   claim @pool.contents(@parts[parent]).link(index) == arenas.extent_of(@parts[child])
   claim every other in @parts {
-    other == @parts[parent] or @pool.has_spared(old @pool, other)
+    other == @parts[parent] or @pool.has_kept_part(old @pool, other)
   }
 
   @pool.link(@parts[parent], index, @parts[child])
@@ -240,7 +242,7 @@ pub fn Session.unlink(edit self, parent: Size, index: Int) {
 
   claim @pool.contents(@parts[parent]).link(index).is_missing()
   claim every other in @parts {
-    other == @parts[parent] or @pool.has_spared(old @pool, other)
+    other == @parts[parent] or @pool.has_kept_part(old @pool, other)
   }
 
   @pool.unlink(@parts[parent], index)
@@ -283,10 +285,11 @@ pub fn Session.adopt(
   claim if succeeds and result.adoption.choice == :fused { result.growth <= limit }
 
   // The limit also bounds what it adds to any other group that has several holders.
-  claim @pool.has_spared_sharers(old @pool, @holders, @holders[holder], limit)
+  claim @pool.has_grown_several_holders_by_at_most(old @pool, @holders, @holders[holder], limit)
 
   // It changes nobody's budget, and never grows a source that has one.
-  claim @pool.has_spared_budgets(old @pool, @holders, @holders[holder])
+  claim @pool.has_kept_budgets(old @pool, @holders)
+  claim @pool.has_grown_no_other_budgeted_group(old @pool, @holders, @holders[holder])
 
   before = @pool.retained_bytes(@holders[holder])
   weighed = @pool.weigh(@holders[holder], @parts[part])
@@ -306,7 +309,7 @@ pub fn Session.adopt(
   }
 
   prove @pool.counts(@holders)
-  proof arenas.adoption_spares_budgets(
+  proof arenas.adoption_keeps_budgets(
     old @pool,
     @pool,
     @holders,
@@ -314,7 +317,7 @@ pub fn Session.adopt(
     @parts[part],
     adoption.choice,
   )
-  proof arenas.adoption_spares_sharers(
+  proof arenas.adoption_protects_several_holders(
     old @pool,
     @pool,
     @holders,
@@ -356,10 +359,11 @@ pub fn Session.adopt_unweighed(
   claim if succeeds and result.adoption.choice == :fused { result.growth <= limit }
 
   // The limit also bounds what it adds to any other group that has several holders.
-  claim @pool.has_spared_sharers(old @pool, @holders, @holders[holder], limit)
+  claim @pool.has_grown_several_holders_by_at_most(old @pool, @holders, @holders[holder], limit)
 
   // It changes nobody's budget, and never grows a source that has one.
-  claim @pool.has_spared_budgets(old @pool, @holders, @holders[holder])
+  claim @pool.has_kept_budgets(old @pool, @holders)
+  claim @pool.has_grown_no_other_budgeted_group(old @pool, @holders, @holders[holder])
 
   before = @pool.retained_bytes(@holders[holder])
   weighed = @pool.weigh(@holders[holder], @parts[part])
@@ -379,7 +383,7 @@ pub fn Session.adopt_unweighed(
   }
 
   prove @pool.counts(@holders)
-  proof arenas.adoption_spares_budgets(
+  proof arenas.adoption_keeps_budgets(
     old @pool,
     @pool,
     @holders,
@@ -387,7 +391,7 @@ pub fn Session.adopt_unweighed(
     @parts[part],
     adoption.choice,
   )
-  proof arenas.adoption_spares_sharers(
+  proof arenas.adoption_protects_several_holders(
     old @pool,
     @pool,
     @holders,
@@ -415,7 +419,9 @@ pub fn both_ways_agree(
   weighed = pool.adopt(holder, part, limit)
   unweighed = twin.adopt_unweighed(holder, part, limit)
   proof_only(
-    weighed.choice == unweighed.choice and weighed.part == unweighed.part and pool.is_same_as(twin)
+    weighed.choice == unweighed.choice
+      and weighed.part == unweighed.part
+      and pool.is_same_but_for_walk(twin)
   )
 }
 

@@ -1,6 +1,6 @@
-// The quick way to copy a message, for the usual case: a tree of modest size that fits in the chunk
-// that's being filled. It gives up on anything else. That does no harm, since it has only written
-// in free space.
+// Copies a message quickly in the usual case: a tree of modest size that fits in the chunk that's
+// being filled. It gives up on anything else. That does no harm, since it has only written in free
+// space.
 
 part proofs/tree_copier
 

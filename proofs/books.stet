@@ -68,7 +68,7 @@ proof fn bytes_are_capacities(books: Books, id: Int) {
 }
 
 // A chunk is no larger than its group, which is within its ceiling.
-proof fn group_has_chunk(books: Books, id: Int) {
+proof fn capacity_is_within_group_and_ceiling(books: Books, id: Int) {
   require books.is_valid(), books.groups.has(id)
 
   spec group = books.groups.group_of(id)
@@ -76,7 +76,7 @@ proof fn group_has_chunk(books: Books, id: Int) {
   claim books.chunks.chunk(id).capacity <= books.groups.bytes_of(group)
   claim books.groups.can_grow(group, 0)
 
-  groups.group_has_member(books.groups, id)
+  groups.size_is_within_group_and_ceiling(books.groups, id)
 }
 
 spec fn Books.filling_of(self, arena: Int) -> Int {

@@ -258,7 +258,7 @@ proof fn other_chunks_suffice(pool: Arenas, memory: Chunks, id: Int, root: Exten
   search.reached_is_within(pool.chunks, memory, pool.parts_in(group), root)
 }
 
-// A copy that follows a quick attempt is just as it would have been without that.
+// A copy that follows the tree copier's attempt is just as it would have been without that.
 proof fn scribbles_dont_show(
   before: Arenas,
   scribbled: Arenas,

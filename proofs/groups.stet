@@ -201,7 +201,7 @@ pub proof fn bytes_are_sizes(groups: Groups, id: Int) {
   })
 }
 
-pub proof fn group_has_member(groups: Groups, id: Int) {
+pub proof fn size_is_within_group_and_ceiling(groups: Groups, id: Int) {
   require groups.is_valid(), groups.has(id)
   require every other: Int {
     if groups.has(other) { groups.size_of(other) >= 0 }

@@ -5,28 +5,30 @@ part of arenas
 internal spec fn id_of(pool: Arenas) -> Int { pool.id }
 
 // Only the walk's tables may differ, which hold nothing that a later walk reads.
-internal spec fn Arenas.is_same_as(self, other: Arenas) -> Bool {
+internal spec fn Arenas.is_same_but_for_walk(self, other: Arenas) -> Bool {
   identical(self, Arenas { ..other, walk: @walk })
 }
 
 // Only the walk's tables and the lengths of the union-find's paths may differ. No answer depends on
 // either.
-internal spec fn Arenas.is_as_good_as(self, other: Arenas) -> Bool {
+internal spec fn Arenas.is_same_but_for_walk_and_paths(self, other: Arenas) -> Bool {
   identical(self, Arenas { ..other, walk: @walk, groups: @groups })
-    and @groups.is_same_as(other.groups)
+    and @groups.is_same_but_for_paths(other.groups)
 }
 
 internal spec fn Arenas.bytes_of(self, holder: Holder) -> Int {
   @groups.bytes_of(@group_of(holder))
 }
 
-internal spec fn Arenas.has_company(self, holder: Holder) -> Bool {
+internal spec fn Arenas.has_several_holders(self, holder: Holder) -> Bool {
   @groups.holders_of(@group_of(holder)) > 1
 }
 
-// If the holder had company and no budget, it still has no budget.
+// If the holder's group had several holders and no budget, it still has no budget.
 internal spec fn Arenas.has_left_unbudgeted(self, before: Arenas, holder: Holder) -> Bool {
-  if before.has_holder(holder) and before.has_company(holder) and before.budget_of(holder) is none {
+  if before.has_holder(holder)
+      and before.has_several_holders(holder)
+      and before.budget_of(holder) is none {
     @budget_of(holder) is none
   } else {
     true
@@ -37,7 +39,7 @@ internal spec fn Arenas.has_left_unbudgeted(self, before: Arenas, holder: Holder
 internal spec fn Arenas.has_expired(self, part: Part) -> Bool { @books().has_retired(part.stamp) }
 
 // If the part was live, it still is, with the same bytes and links.
-internal spec fn Arenas.has_spared(self, before: Arenas, part: Part) -> Bool {
+internal spec fn Arenas.has_kept_part(self, before: Arenas, part: Part) -> Bool {
   if before.has_part(part) {
     @has_part(part) and @contents(part) == before.contents(part)
   } else {
@@ -125,31 +127,41 @@ internal proof fn joining_keeps_count(
 }
 
 // Apart from the one at `but`, each of these holders that had a budget still has it.
-internal spec fn Arenas.has_budgets_of(self, before: Arenas, holders: [Holder], but: Int) -> Bool {
+internal spec fn Arenas.has_kept_other_budgets(
+  self,
+  before: Arenas,
+  holders: [Holder],
+  but: Int,
+) -> Bool {
   every at, holder in holders {
     at == but or before.budget_of(holder) is none or @budget_of(holder) == before.budget_of(holder)
   }
 }
 
-// Each of these holders that had a budget still has it, and only the adopter's group has grown.
-internal spec fn Arenas.has_spared_budgets(
+// Each of these holders that had a budget still has it.
+internal spec fn Arenas.has_kept_budgets(self, before: Arenas, holders: [Holder]) -> Bool {
+  every holder in holders {
+    if before.budget_of(holder) is not none { @budget_of(holder) == before.budget_of(holder) }
+  }
+}
+
+// Apart from the adopter's, each group that had a budget retains what it did.
+internal spec fn Arenas.has_grown_no_other_budgeted_group(
   self,
   before: Arenas,
   holders: [Holder],
   adopter: Holder,
 ) -> Bool {
   every holder in holders {
-    if before.budget_of(holder) is not none {
-      @budget_of(holder) == before.budget_of(holder)
-        and (before.group_of(holder) == before.group_of(adopter)
-          or @bytes_of(holder) == before.bytes_of(holder))
+    if before.budget_of(holder) is not none
+        and before.group_of(holder) != before.group_of(adopter) {
+      @bytes_of(holder) == before.bytes_of(holder)
     }
   }
 }
 
-// Outside the adopter's group, none of these holders that had company has gained over `limit`
-// bytes.
-internal spec fn Arenas.has_spared_sharers(
+// Apart from the adopter's, no group that had several holders has gained over `limit` bytes.
+internal spec fn Arenas.has_grown_several_holders_by_at_most(
   self,
   before: Arenas,
   holders: [Holder],
@@ -157,13 +169,13 @@ internal spec fn Arenas.has_spared_sharers(
   limit: Int,
 ) -> Bool {
   every holder in holders {
-    if before.has_company(holder) and before.group_of(holder) != before.group_of(adopter) {
+    if before.has_several_holders(holder) and before.group_of(holder) != before.group_of(adopter) {
       @bytes_of(holder) - before.bytes_of(holder) <= limit
     }
   }
 }
 
-internal proof fn adoption_spares_budgets(
+internal proof fn adoption_keeps_budgets(
   before: Arenas,
   now: Arenas,
   holders: [Holder],
@@ -179,12 +191,13 @@ internal proof fn adoption_spares_budgets(
     :copied => now.books().has_grown(before.books(), adopter.arena)
   }
 
-  claim now.has_spared_budgets(before, holders, adopter)
+  claim now.has_kept_budgets(before, holders)
+  claim now.has_grown_no_other_budgeted_group(before, holders, adopter)
 
   valid_books(before.books())
 }
 
-internal proof fn adoption_spares_sharers(
+internal proof fn adoption_protects_several_holders(
   before: Arenas,
   now: Arenas,
   holders: [Holder],
@@ -199,7 +212,7 @@ internal proof fn adoption_spares_sharers(
     now.books().has_grown(before.books(), adopter.arena)
   }
 
-  claim now.has_spared_sharers(before, holders, adopter, limit)
+  claim now.has_grown_several_holders_by_at_most(before, holders, adopter, limit)
   claim every holder in holders { now.has_left_unbudgeted(before, holder) }
 
   valid_books(before.books())

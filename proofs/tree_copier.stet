@@ -1,4 +1,4 @@
-// Why the quick copy takes the plain search's steps, and why its excess bytes do no harm.
+// Why the tree copier takes the plain search's steps, and why its excess bytes do no harm.
 
 part of tree_copier
 

@@ -22,7 +22,9 @@ pub data Model {
 
 pub fn Model.is_held(self, group: Int) -> Bool { @holder_groups.has(group) }
 
-fn Model.is_shared(self, group: Int) -> Bool { @holder_groups.count(other => other == group) > 1 }
+fn Model.has_several_holders(self, group: Int) -> Bool {
+  @holder_groups.count(other => other == group) > 1
+}
 
 pub fn Model.held_total(self, amount: fn(Group) -> Int) -> Int {
   var total = 0
@@ -63,7 +65,7 @@ pub fn Model.release(edit self, holder: Int) {
 pub fn Model.reset(edit self, holder: Int) -> Int {
   group = @holder_groups[holder]
   var first_chunk = @first_chunks[@holder_arenas[holder]], returned = List<Chunk>()
-  if @is_shared(group) {
+  if @has_several_holders(group) {
     first_chunk = @ledger.take_chunk(256).chunks[0]
   } else {
     returned = @groups[group].chunks.filter(chunk => chunk != first_chunk)
@@ -85,7 +87,7 @@ fn Model.is_guest(self, holder: Int) -> Bool { not @setters.has(@holder_arenas[h
 
 pub fn Model.is_locked_out(self, holder: Int) -> Bool {
   group = @holder_groups[holder]
-  @is_guest(holder) and @budgets.has(group) and @is_shared(group)
+  @is_guest(holder) and @budgets.has(group) and @has_several_holders(group)
 }
 
 pub fn Model.set_budget(edit self, holder: Int, budget: ModelBudget) {
@@ -119,7 +121,7 @@ pub fn Model.may_fuse(self, a: Int, b: Int) -> Bool {
 pub fn Model.adoption_fuses(self, adopter: Int, source: Int, limit: Int) -> Bool {
   if adopter == source { return true }
   if @groups[source].bytes() > limit or @budgets.has(source) { return false }
-  if @is_shared(source) and (@budgets.has(adopter) or @groups[adopter].bytes() > limit) {
+  if @has_several_holders(source) and (@budgets.has(adopter) or @groups[adopter].bytes() > limit) {
     return false
   }
 
