@@ -12,6 +12,8 @@ pub module
 part pool/adoption
 part pool/allocation
 part pool/budgets
+part pool/copies
+part pool/costs
 part pool/lifetimes
 part pool/parts
 part pool/resets

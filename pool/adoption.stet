@@ -3,14 +3,6 @@
 
 part of arenas
 
-// How much the adopter's `retained_bytes` grows under each choice.
-pub data Costs {
-  // The new chunks that a copy needs. This is 0 if it fits in the chunk that the arena is filling.
-  if_copied: Int,
-  // All the chunks of the part's group. This is 0 if the adopter is already in that group.
-  if_fused: Int,
-}
-
 pub type Choice = copied | fused
 
 // `part` is in the adopter's group. It's the original after fusing, and otherwise the copy.
@@ -248,307 +240,10 @@ fn Arenas.check_copy(edit self, holder: Holder, part: Part, budget: Budget) fail
   @groups.check_growth(holder.arena, added)
 }
 
-// What a copy would cost, as `copying_cost` reports it. This only changes the walk's tables.
-inline fn Arenas.forecast_copy(edit self, holder: Holder, part: Part, most: Int) -> Int {
-  if @surely_fits(holder, part) { return 0 }
-  copying_cost(@chunks, @filling[holder.arena], part.extent, most, edit @walk)
-}
-
-// Reports what adopting a part would retain, whatever the budgets, and changes nothing.
-pub fn Arenas.weigh(self, holder: Holder, part: Part) -> Costs {
-  require @owns(holder), @is_live(part)
-
-  claim if @can_adopt(holder, part) {
-    result.if_fused == @cost_to_fuse(holder, part)
-      and result.if_copied == @cost_to_copy(holder, part)
-  }
-
-  if_fused = @fusing_cost(holder, part)
-  if @surely_fits(holder, part) { return Costs { if_copied: 0, if_fused } }
-  var walk = Walk()
-  Costs {
-    if_copied: copying_cost(@chunks, @filling[holder.arena], part.extent, any_cost, edit walk),
-    if_fused,
-  }
-}
-
-fn Arenas.fusing_cost(self, holder: Holder, part: Part) -> Int {
-  claim if @can_adopt(holder, part) { result == @cost_to_fuse(holder, part) }
-
-  source = part.extent.chunk()
-  proof if @can_adopt(holder, part) { bytes_are_capacities(@books(), source) }
-
-  if @groups.are_joined(holder.arena, source) { 0 } else { @groups.bytes(source) }
-}
-
-// A part only reaches others in its group. So if the whole group would fit in the chunk that the
-// holder is filling, a copy costs nothing, and there's no need to look at the part.
-fn Arenas.surely_fits(self, holder: Holder, part: Part) -> Bool {
-  claim if @can_adopt(holder, part) and result { @cost_to_copy(holder, part) == 0 }
-
-  spec (outlook, reached) = (@books().outlook(holder.arena), search.reached(@chunks, part.extent))
-  proof if @can_adopt(holder, part) {
-    valid_parts(self)
-    copy_is_no_larger_than_group(self, part.extent)
-    if layout.total_footprint(reached) <= outlook.room { all_fit(outlook, reached) }
-  }
-
-  @groups.bytes(part.extent.chunk()) <= @chunks.at(@filling[holder.arena]).room()
-}
-
-// Follows an arena's growth, without taking any chunks.
-type Forecast { capacity: Size, room: Int, added: Int = 0 }
-
-inline fn Forecast.place(edit self, footprint: Size) {
-  if footprint <= @room {
-    @room -= footprint
-    return
-  }
-
-  plan = growth.plan(@capacity, footprint)
-  @added += plan.capacity
-  if plan.is_shared {
-    (@capacity, @room) = (plan.capacity, plan.capacity - footprint)
-  }
-}
-
-const any_cost = Int.max_value()
-
-// The bytes of the chunks that `copy_all` would add to the arena that's filling this chunk. Once
-// they're over `most`, it stops, and returns those that it has counted.
-fn copying_cost(memory: Chunks, filling: ChunkId, root: Extent, most: Int, edit walk: Walk) -> Int {
-  spec start = outlook_of(memory, filling)
-  spec whole = cost_of_copy(memory, filling, root)
-
-  claim result == whole or most < result <= whole
-  claim link_size * links.load.calls.size <= max(max(start.room, 0) + most, 0)
-
-  spec var plain = search.begin(root)
-  proof if root.link_count() == 0 { search.search_ends(plain, memory, root) }
-
-  var forecast = Forecast { capacity: memory.at(filling).capacity, room: memory.at(filling).room() }
-  forecast.place(root.footprint())
-  if root.link_count() == 0 { return forecast.added }
-
-  var progress = walk.begin(root, root)
-  while forecast.added <= most and walk.next_link(edit progress) is some((parent, index)) {
-    invariant plain.is_from(memory, root) and keeps_up(walk, progress, plain)
-    invariant walk.placements == plain.parts
-      and forecast.outlook(memory) == start.after_all(plain.parts)
-
-    // Each link that's read has already been counted, in the footprint of its part.
-    invariant links.load.calls.size == plain.followed
-      and link_size * plain.queue.size + max(forecast.room, 0)
-        <= max(start.room, 0) + forecast.added
-
-    child = links.load(link_slot(memory, parent, index))
-    proof {
-      search.pending_ends(plain, memory, root, plain.parts)
-      search.search_steps(plain, memory, root)
-      layout.link_is_read(memory.chunk(parent.chunk()).bytes, parent, index)
-      prove child == plain.next_child(memory)
-      search.pending_steps(plain, memory, root, plain.parts, child)
-      one_more_is_placed(start, plain.parts, child)
-    }
-
-    spec plain = plain.step(memory)
-    if child.is_missing() or walk.find(child) is not none { continue }
-    forecast.place(child.footprint())
-    walk.add(edit progress, child, child)
-  }
-
-  proof search.pending_ends(plain, memory, root, plain.parts)
-  proof search.search_leads_on(plain, memory, root)
-  proof more_costs_no_less(start, search.reached(memory, root), plain.parts.size)
-  walk.end()
-  forecast.added
-}
-
-// Copies a part of another group, with all that it links to, by the tree copier if that works.
-inline fn Arenas.copy_message(edit self, holder: Holder, root: Extent) -> Extent {
-  spec is_valid_call = (old self).can_copy(holder, root)
-
-  claim if is_valid_call { @has_copied(old self, holder, root, result) }
-
-  if @try_copy_tree(holder, root) is some(root_copy) { return root_copy }
-  spec scribbled = self
-  root_copy = @copy_all(holder, root)
-  proof if is_valid_call {
-    scribbles_dont_show(old self, scribbled, self, holder, root, root_copy)
-  }
-
-  root_copy
-}
-
-// Does just what `copy_all` would, or else returns none, having only written in free space.
-inline fn Arenas.try_copy_tree(edit self, holder: Holder, root: Extent) -> Extent? {
-  spec is_valid_call = (old self).can_copy(holder, root)
-
-  claim if is_valid_call {
-    if result is some(root_copy) {
-      @has_copied(old self, holder, root, root_copy)
-    } else {
-      @has_scribbled(old self, holder)
-    }
-  }
-
-  id = @filling[holder.arena]
-  start = @chunks.at(id).used
-
-  // The bytes are taken out meanwhile, so that they can be written while the other chunks are read.
-  var target = @chunks.at(id).bytes.take()
-  spec memory = @chunks
-  outcome = @tree_copier.try_copy(@chunks, root, edit target, id, start)
-  @chunks.at(id).bytes = target
-  end = outcome else {
-    proof if is_valid_call { scribbling_is_harmless(old self, self, holder) }
-    return none
-  }
-
-  @chunks.at(id).used = end
-  root_copy = Extent(id, start, root.size(), root.link_count())
-  spec made = @tree_copier.made
-  @parts = proof_only(@parts + made.copies)
-  proof if is_valid_call {
-    other_chunks_suffice(old self, memory, id, root, made)
-    row_is_drafted((old self).books(), @books(), holder.arena, made)
-    copies_are_sound(old self, self, holder, root, made)
-    unfold made.is_whole(memory, root)
-  }
-
-  root_copy
-}
-
-// Copies a part of another group, with all that it links to, into the holder's arena. Each copy's
-// links start out leading to the originals, and are replaced as the walk comes to them.
-fn Arenas.copy_all(edit self, holder: Holder, root: Extent) -> Extent {
-  spec is_valid_call = (old self).accepts(holder) and (old @parts).has(root)
-
-  claim if is_valid_call { @has_copied(old self, holder, root, result) }
-
-  spec (before, memory) = (@books(), @chunks)
-  proof if is_valid_call { valid_parts(self) }
-
-  root_copy = @copy_part(holder, root)
-  spec var plain = search.begin(root),
-    draft = Draft {}.place(root, root_copy, layout.contents(memory, root))
-  proof if is_valid_call {
-    search.draft_begins(memory, root, root_copy)
-    copy_is_placed(before, before, @books(), holder.arena, Draft {}, root, root_copy)
-  }
-
-  if root.link_count() > 0 {
-    var progress = @walk.begin(root, root_copy)
-    while @walk.next_link(edit progress) is some((parent, index)) {
-      invariant if is_valid_call {
-        draft.follows(plain, memory, root)
-          and @books().has_drafted(before, holder.arena, draft)
-          and keeps_up_with(@walk, progress, draft)
-          and draft.copies.first() == root_copy
-          and every part in draft.originals { (old @parts).has(part) }
-      }
-
-      child = links.load(link_slot(@chunks, parent, index))
-      spec (was, step, link) = (draft, plain, plain.next_link())
-      proof if is_valid_call {
-        child_is_read(old self, @books(), holder.arena, was, step, root)
-        prove child == step.next_child(memory)
-        if not step.is_new(child) { search.draft_passes(was, step, memory, root) }
-      }
-
-      spec plain = plain.step(memory)
-      spec draft = draft.skip()
-
-      // Passing a link changes no copy. Without this step, the proof takes a long search.
-      prove if is_valid_call { @books().has_drafted(before, holder.arena, draft) }
-      if child.is_missing() { continue }
-      child_copy = @walk.find(child) else {
-        spec ready = @books()
-        placed = @copy_part(holder, child)
-        @walk.add(edit progress, child, placed)
-        proof if is_valid_call {
-          search.draft_grows(was, step, memory, root, placed)
-          copy_is_placed(before, ready, @books(), holder.arena, draft, child, placed)
-        }
-
-        spec draft = draft.place(child, placed, layout.contents(memory, child))
-        placed
-      }
-
-      prove if is_valid_call {
-        draft.redirect(link, child_copy).follows(plain, memory, root)
-      }
-
-      spec unlinked = @books()
-      proof if is_valid_call { chunks.valid_chunks(@chunks) }
-      links.store(edit link_slot(edit @chunks, parent, index), child_copy)
-      proof if is_valid_call {
-        copy_is_linked(before, unlinked, @books(), holder.arena, draft, link, child_copy)
-      }
-
-      spec draft = draft.redirect(link, child_copy)
-    }
-
-    @walk.end()
-  }
-
-  @parts = proof_only(@parts + draft.copies)
-  proof if is_valid_call {
-    search.draft_ends(draft, plain, memory, root)
-    copies_are_sound(old self, self, holder, root, draft)
-  }
-
-  root_copy
-}
-
-inline fn Arenas.copy_part(edit self, holder: Holder, original: Extent) -> Extent {
-  spec before = (old self).books()
-  spec is_valid_call = before.accepts(holder.arena) and is_allocated(before.chunks, original)
-
-  claim layout.have_one_shape(original, result)
-  claim if is_valid_call {
-    @books().has_placed(before, holder.arena, result)
-      and layout.contents(@chunks, result) == layout.contents(before.chunks, original)
-  }
-
-  (from, footprint) = (original.start(), original.footprint())
-  id = @chunk_with_room(holder, footprint)
-  spec ready = @books()
-  start = @chunks.edit_two(id, original.chunk(), (edit target, edit source) => {
-    target.append(zeros: 0, source.bytes[from..from + footprint])
-  })
-
-  placed = Extent(id, start, original.size(), original.link_count())
-  proof if is_valid_call {
-    appending_places(before, ready, @books(), holder.arena, placed)
-    layout.same_bytes_read_alike(
-      before.chunks.chunk(original.chunk()).bytes,
-      original,
-      @chunks.chunk(id).bytes,
-      placed,
-    )
-  }
-
-  placed
-}
-
 // The claims above are written in these terms.
 
 spec fn Arenas.can_adopt(self, holder: Holder, part: Part) -> Bool {
   @accepts(holder) and @has_part(part)
-}
-
-spec fn Arenas.can_copy(self, holder: Holder, root: Extent) -> Bool {
-  @accepts(holder) and @parts.has(root) and @groups.group_of(root.chunk()) != @group_of(holder)
-}
-
-// The capacity of all the chunks in the part's group, unless the holder keeps those alive already.
-spec fn Arenas.cost_to_fuse(self, holder: Holder, part: Part) -> Int {
-  if @group_of_part(part) == @group_of(holder) { 0 } else { @capacity_of(@group_of_part(part)) }
-}
-
-spec fn Arenas.cost_to_copy(self, holder: Holder, part: Part) -> Int {
-  cost_of_copy(@chunks, @books().filling_of(holder.arena), part.extent)
 }
 
 internal spec fn Arenas.should_fuse(self, holder: Holder, part: Part, limit: Int) -> Bool {
@@ -592,53 +287,4 @@ spec fn Arenas.has_adopted(
       :fused => @groups.has_joined(before.groups, holder.arena, part.extent.chunk())
       :copied => ours != theirs and @has_copied(before, holder, part.extent, adopted.extent)
     }
-}
-
-// The holder's group has gained a copy of `root` and all that it links to, for just the forecast
-// cost. No other group has changed.
-spec fn Arenas.has_copied(
-  self,
-  before: Arenas,
-  holder: Holder,
-  root: Extent,
-  root_copy: Extent,
-) -> Bool {
-  added = @usage().live_bytes - before.usage().live_bytes
-  @is_valid()
-    and @has_kept(before)
-    and @books().has_grown(before.books(), holder.arena)
-    and added == cost_of_copy(before.chunks, before.books().filling_of(holder.arena), root)
-    and @parts.has(root_copy)
-    and @groups.group_of(root_copy.chunk()) == before.group_of(holder)
-    and @has_whole_copy(before, root, root_copy)
-}
-
-// Each part that was reached has a new one of its own, with the same bytes. Where the original
-// links to a part, the new one links to that part's copy.
-spec fn Arenas.has_whole_copy(self, before: Arenas, root: Extent, root_copy: Extent) -> Bool {
-  originals = search.reached(before.chunks, root)
-  copies = @parts[min(before.parts.size, @parts.size)..]
-  originals.first() == root
-    and copies.first() == root_copy
-    and copies.size == originals.size
-    and search.is_closed(before.chunks, originals)
-    and layout.are_all_apart(copies)
-    and (every earlier in before.parts {
-      every part in copies { layout.are_apart(earlier, part) }
-    })
-    and every number, original in originals {
-      layout.have_one_shape(original, copies[number])
-        and layout.contents(@chunks, copies[number])
-          == search.relinked(layout.contents(before.chunks, original), originals, copies)
-    }
-}
-
-// Only free space has changed, so the same copy would still cost the same.
-spec fn Arenas.has_scribbled(self, before: Arenas, holder: Holder) -> Bool {
-  @is_valid()
-    and @has_kept(before)
-    and @parts == before.parts
-    and identical(@groups, before.groups)
-    and @usage() == before.usage()
-    and @books().outlook(holder.arena) == before.books().outlook(holder.arena)
 }

@@ -1,0 +1,138 @@
+// Works out what fusing or copying would add to an adopter's group, without doing either.
+
+part of arenas
+
+// How much the adopter's `retained_bytes` grows under each choice.
+pub data Costs {
+  // The new chunks that a copy needs. This is 0 if it fits in the chunk that the arena is filling.
+  if_copied: Int,
+  // All the chunks of the part's group. This is 0 if the adopter is already in that group.
+  if_fused: Int,
+}
+
+// Reports what adopting a part would retain, whatever the budgets, and changes nothing.
+pub fn Arenas.weigh(self, holder: Holder, part: Part) -> Costs {
+  require @owns(holder), @is_live(part)
+
+  claim if @can_adopt(holder, part) {
+    result.if_fused == @cost_to_fuse(holder, part)
+      and result.if_copied == @cost_to_copy(holder, part)
+  }
+
+  if_fused = @fusing_cost(holder, part)
+  if @surely_fits(holder, part) { return Costs { if_copied: 0, if_fused } }
+  var walk = Walk()
+  Costs {
+    if_copied: copying_cost(@chunks, @filling[holder.arena], part.extent, any_cost, edit walk),
+    if_fused,
+  }
+}
+
+fn Arenas.fusing_cost(self, holder: Holder, part: Part) -> Int {
+  claim if @can_adopt(holder, part) { result == @cost_to_fuse(holder, part) }
+
+  source = part.extent.chunk()
+  proof if @can_adopt(holder, part) { bytes_are_capacities(@books(), source) }
+
+  if @groups.are_joined(holder.arena, source) { 0 } else { @groups.bytes(source) }
+}
+
+// What a copy would cost, as `copying_cost` reports it. This only changes the walk's tables.
+inline fn Arenas.forecast_copy(edit self, holder: Holder, part: Part, most: Int) -> Int {
+  if @surely_fits(holder, part) { return 0 }
+  copying_cost(@chunks, @filling[holder.arena], part.extent, most, edit @walk)
+}
+
+// A part only reaches others in its group. So if the whole group would fit in the chunk that the
+// holder is filling, a copy costs nothing, and there's no need to look at the part.
+fn Arenas.surely_fits(self, holder: Holder, part: Part) -> Bool {
+  claim if @can_adopt(holder, part) and result { @cost_to_copy(holder, part) == 0 }
+
+  spec (outlook, reached) = (@books().outlook(holder.arena), search.reached(@chunks, part.extent))
+  proof if @can_adopt(holder, part) {
+    valid_parts(self)
+    copy_is_no_larger_than_group(self, part.extent)
+    if layout.total_footprint(reached) <= outlook.room { all_fit(outlook, reached) }
+  }
+
+  @groups.bytes(part.extent.chunk()) <= @chunks.at(@filling[holder.arena]).room()
+}
+
+// Follows an arena's growth, without taking any chunks.
+type Forecast { capacity: Size, room: Int, added: Int = 0 }
+
+inline fn Forecast.place(edit self, footprint: Size) {
+  if footprint <= @room {
+    @room -= footprint
+    return
+  }
+
+  plan = growth.plan(@capacity, footprint)
+  @added += plan.capacity
+  if plan.is_shared {
+    (@capacity, @room) = (plan.capacity, plan.capacity - footprint)
+  }
+}
+
+const any_cost = Int.max_value()
+
+// The bytes of the chunks that `copy_all` would add to the arena that's filling this chunk. Once
+// they're over `most`, it stops, and returns those that it has counted.
+fn copying_cost(memory: Chunks, filling: ChunkId, root: Extent, most: Int, edit walk: Walk) -> Int {
+  spec start = outlook_of(memory, filling)
+  spec whole = cost_of_copy(memory, filling, root)
+
+  claim result == whole or most < result <= whole
+  claim link_size * links.load.calls.size <= max(max(start.room, 0) + most, 0)
+
+  spec var plain = search.begin(root)
+  proof if root.link_count() == 0 { search.search_ends(plain, memory, root) }
+
+  var forecast = Forecast { capacity: memory.at(filling).capacity, room: memory.at(filling).room() }
+  forecast.place(root.footprint())
+  if root.link_count() == 0 { return forecast.added }
+
+  var progress = walk.begin(root, root)
+  while forecast.added <= most and walk.next_link(edit progress) is some((parent, index)) {
+    invariant plain.is_from(memory, root) and keeps_up(walk, progress, plain)
+    invariant walk.placements == plain.parts
+      and forecast.outlook(memory) == start.after_all(plain.parts)
+
+    // Each link that's read has already been counted, in the footprint of its part.
+    invariant links.load.calls.size == plain.followed
+      and link_size * plain.queue.size + max(forecast.room, 0)
+        <= max(start.room, 0) + forecast.added
+
+    child = links.load(link_slot(memory, parent, index))
+    proof {
+      search.pending_ends(plain, memory, root, plain.parts)
+      search.search_steps(plain, memory, root)
+      layout.link_is_read(memory.chunk(parent.chunk()).bytes, parent, index)
+      prove child == plain.next_child(memory)
+      search.pending_steps(plain, memory, root, plain.parts, child)
+      one_more_is_placed(start, plain.parts, child)
+    }
+
+    spec plain = plain.step(memory)
+    if child.is_missing() or walk.find(child) is not none { continue }
+    forecast.place(child.footprint())
+    walk.add(edit progress, child, child)
+  }
+
+  proof search.pending_ends(plain, memory, root, plain.parts)
+  proof search.search_leads_on(plain, memory, root)
+  proof more_costs_no_less(start, search.reached(memory, root), plain.parts.size)
+  walk.end()
+  forecast.added
+}
+
+// The claims above are written in these terms.
+
+// The capacity of all the chunks in the part's group, unless the holder keeps those alive already.
+spec fn Arenas.cost_to_fuse(self, holder: Holder, part: Part) -> Int {
+  if @group_of_part(part) == @group_of(holder) { 0 } else { @capacity_of(@group_of_part(part)) }
+}
+
+spec fn Arenas.cost_to_copy(self, holder: Holder, part: Part) -> Int {
+  cost_of_copy(@chunks, @books().filling_of(holder.arena), part.extent)
+}
