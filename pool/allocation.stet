@@ -11,18 +11,7 @@ pub fn Arenas.allocate(edit self, holder: Holder, size: PartSize, link_count: u3
     @has_added(old self, holder, result, repeated_byte(0, size), link_count)
   }
 
-  footprint = links.footprint(size, link_count)
-  id = @chunk_with_room(holder, footprint)
-  spec ready = @books()
-  start = @chunks.at(id).append(zeros: footprint, bytes: [])
-  part = @part_at(Extent(id, start, size, link_count))
-  @parts = proof_only(@parts + [part.extent])
-  proof if (old self).accepts(holder) {
-    valid_books(ready)
-    appending_adds(old self, ready, self, holder, part, repeated_byte(0, size))
-  }
-
-  part
+  @append_part(holder, zeros: size, bytes: [], link_count)
 }
 
 // Allocates as `allocate` does, but fails where the budget refuses, and then changes nothing. The
@@ -50,6 +39,9 @@ pub inline fn Arenas.store(edit self, holder: Holder, bytes: [u8], link_count: u
 
   claim if (old self).accepts(holder) { @has_added(old self, holder, result, bytes, link_count) }
 
+  // A decoder stores every field, so the usual case has a bump of its own. It's for memory that has
+  // been written before, where one test shows that the part fits, and the links and a short field
+  // each take a fixed number of moves. `append_part` would branch on their sizes.
   id = @filling[holder.arena]
   edit chunk = @chunks.at(id)
   start = chunk.used
@@ -94,17 +86,35 @@ pub inline fn Arenas.try_store(edit self, holder: Holder, bytes: [u8], link_coun
   @store(holder, bytes, link_count)
 }
 
+// This isn't inline, which keeps `store` small at each of its callers.
 fn Arenas.store_in_new_memory(edit self, holder: Holder, bytes: [u8], link_count: u32) -> Part {
   claim if (old self).accepts(holder) { @has_added(old self, holder, result, bytes, link_count) }
 
-  id = @chunk_with_room(holder, links.footprint(bytes.size, link_count))
+  @append_part(holder, zeros: 0, bytes, link_count)
+}
+
+// Returns a part that has some zeros and then `bytes`, and whose links are all empty. It takes a
+// chunk if it has to.
+inline fn Arenas.append_part(
+  edit self,
+  holder: Holder,
+  zeros: PartSize,
+  bytes: [u8],
+  link_count: u32,
+) -> Part {
+  spec contents = repeated_byte(0, zeros) + bytes
+
+  claim if (old self).accepts(holder) { @has_added(old self, holder, result, contents, link_count) }
+
+  size = zeros + bytes.size
+  id = @chunk_with_room(holder, links.footprint(size, link_count))
   spec ready = @books()
-  start = @chunks.at(id).append(zeros: Int(link_count) * link_size, bytes)
-  part = @part_at(Extent(id, start, bytes.size, link_count))
+  start = @chunks.at(id).append(zeros: links.footprint(zeros, link_count), bytes)
+  part = @part_at(Extent(id, start, size, link_count))
   @parts = proof_only(@parts + [part.extent])
   proof if (old self).accepts(holder) {
     valid_books(ready)
-    appending_adds(old self, ready, self, holder, part, bytes)
+    appending_adds(old self, ready, self, holder, part, contents)
   }
 
   part
