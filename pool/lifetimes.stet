@@ -92,11 +92,7 @@ inline fn Arenas.let_go(edit self, arena: ChunkId, kept: ChunkId?) {
   }
 
   leader = @groups.release(arena) else {
-    proof if is_valid_call {
-      nothing_is_appended((old self).books())
-      parts_stay(old self, self)
-    }
-
+    proof if is_valid_call { parts_stay(old self, self) }
     return
   }
 
@@ -150,18 +146,11 @@ pub inline fn Arenas.try_fuse(edit self, a: Holder, b: Holder) fails OverBudget 
   claim if fails { @groups.is_same_but_for_paths(old @groups) }
 
   @groups.join(a.arena, b.arena) catch e {
-    proof if is_valid_call {
-      nothing_is_appended((old self).books())
-      parts_stay(old self, self)
-    }
-
+    proof if is_valid_call { parts_stay(old self, self) }
     fail e
   }
 
-  proof if is_valid_call {
-    nothing_is_appended((old self).books())
-    parts_stay(old self, self)
-  }
+  proof if is_valid_call { parts_stay(old self, self) }
 }
 
 pub fn Arenas.are_fused(self, a: Holder, b: Holder) -> Bool {

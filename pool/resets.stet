@@ -40,10 +40,7 @@ pub fn Arenas.reset(edit self, edit holder: Holder) -> Int {
 
   spec emptied = self
   @groups.set_budget(holder.arena, budget)
-  proof if is_valid_call {
-    nothing_is_appended(emptied.books())
-    parts_stay(emptied, self)
-  }
+  proof if is_valid_call { parts_stay(emptied, self) }
 
   returned
 }

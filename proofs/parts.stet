@@ -81,10 +81,12 @@ spec fn has_only_joined(now: Groups, before: Groups) -> Bool {
 
 proof fn parts_stay(before: Arenas, now: Arenas) {
   require before.is_valid(), now.parts == before.parts
-  require has_only_appended(now.chunks, before.chunks), has_only_joined(now.groups, before.groups)
+  require identical(now.chunks, before.chunks) or has_only_appended(now.chunks, before.chunks)
+  require has_only_joined(now.groups, before.groups)
 
   claim are_sound(now.chunks, now.groups, now.parts) and now.has_parts_of(before)
 
+  nothing_is_appended(before.books())
   appending_spares_parts(before.chunks, now.chunks)
 }
 
