@@ -94,7 +94,7 @@ pub inline fn Arenas.try_adopt(edit self, holder: Holder, part: Part, limit: Siz
     return Adoption { part: copied.part, choice: :copied, costs }
   }
 
-  if_copied = @forecast_copy(holder, part, most: any_cost)
+  if_copied = @propose_copy(holder, part).cost(@chunks, most: any_cost, edit @walk)
   @groups.join(holder.arena, part.extent.chunk())
   proof if is_valid_call {
     bytes_are_capacities((old self).books(), part.extent.chunk())
@@ -193,26 +193,30 @@ pub inline fn Arenas.try_adopt_unweighed(
 
 // Returns the choice, and what fusing would cost.
 inline fn Arenas.choose(self, holder: Holder, part: Part, limit: Size) -> (Choice, Int) {
-  claim if @fusing_cost(holder, part) returns cost { result.1 == cost }
   claim if result.0 == :fused { result.1 <= limit }
   claim if @can_adopt(holder, part) {
     (result.0 == :fused) == @should_fuse(holder, part, limit)
       and result.1 == @cost_to_fuse(holder, part)
   }
 
-  proof if @can_adopt(holder, part) { bytes_are_capacities(@books(), part.extent.chunk()) }
   (ours, theirs) = (@groups.leader(holder.arena), @groups.leader(part.extent.chunk()))
-  if ours == theirs { return (:fused, 0) }
+  if_fused = @fusing_cost(ours, theirs)
+  (if ours == theirs or @may_fuse(ours, theirs, limit) { :fused } else { :copied }, if_fused)
+}
 
-  if_fused = @groups.bytes_at(theirs)
-  if if_fused > limit or @groups.budget_at(theirs) is not none { return (:copied, if_fused) }
+// Whether an adoption may fuse two different groups, given the adopter's leader and the source's.
+inline fn Arenas.may_fuse(self, ours: ChunkId, theirs: ChunkId, limit: Size) -> Bool {
+  added = @groups.bytes_at(theirs)
+  if added > limit or @groups.budget_at(theirs) is not none { return false }
 
-  // Fusing would also give each of the source's holders the adopter's bytes and its budget.
+  // Fusing also gives the source's holders the adopter's budget and its bytes. If there are several
+  // of them, they mustn't get a budget, or more bytes than the limit.
   has_several_holders = @groups.holders_at(theirs) > 1
-  if has_several_holders and @groups.bytes_at(ours) > limit { return (:copied, if_fused) }
-  budget = @groups.budget_at(ours) else return (:fused, if_fused)
-  if has_several_holders { return (:copied, if_fused) }
-  (if @groups.bytes_at(ours) + if_fused <= budget.mark { :fused } else { :copied }, if_fused)
+  if @groups.budget_at(ours) is some(budget) {
+    not has_several_holders and @groups.bytes_at(ours) + added <= budget.mark
+  } else {
+    not has_several_holders or @groups.bytes_at(ours) <= limit
+  }
 }
 
 inline fn Arenas.adopt_by_copying(edit self, holder: Holder, part: Part) -> UnweighedAdoption
@@ -236,7 +240,8 @@ fn Arenas.check_copy(edit self, holder: Holder, part: Part, budget: Budget) fail
     capacity_is_within_group_and_ceiling(@books(), @filling[holder.arena])
   }
 
-  added = @forecast_copy(holder, part, most: budget.ceiling - @groups.bytes(holder.arena))
+  most = budget.ceiling - @groups.bytes(holder.arena)
+  added = @propose_copy(holder, part).cost(@chunks, most, edit @walk)
   @groups.check_growth(holder.arena, added)
 }
 

@@ -19,28 +19,38 @@ pub fn Arenas.weigh(self, holder: Holder, part: Part) -> Costs {
       and result.if_copied == @cost_to_copy(holder, part)
   }
 
-  if_fused = @fusing_cost(holder, part)
-  if @surely_fits(holder, part) { return Costs { if_copied: 0, if_fused } }
+  if_fused = @fusing_cost(@groups.leader(holder.arena), @groups.leader(part.extent.chunk()))
+  proposed = @propose_copy(holder, part)
   var walk = Walk()
-  Costs {
-    if_copied: copying_cost(@chunks, @filling[holder.arena], part.extent, any_cost, edit walk),
-    if_fused,
+  Costs { if_copied: proposed.cost(@chunks, most: any_cost, edit walk), if_fused }
+}
+
+// This takes the leader of the adopter's group, and of the source's.
+inline fn Arenas.fusing_cost(self, ours: ChunkId, theirs: ChunkId) -> Int {
+  spec is_valid_call = @is_valid() and @groups.group_of(theirs) == theirs
+
+  claim if is_valid_call {
+    result == if ours == theirs { 0 } else { @capacity_of(theirs) }
   }
+
+  proof if is_valid_call { bytes_are_capacities(@books(), theirs) }
+  if ours == theirs { 0 } else { @groups.bytes_at(theirs) }
 }
 
-fn Arenas.fusing_cost(self, holder: Holder, part: Part) -> Int {
-  claim if @can_adopt(holder, part) { result == @cost_to_fuse(holder, part) }
+// A copy of `root` into the arena that's filling this chunk. It borrows nothing from the pool, so
+// an adoption can weigh it with the pool's own walk, and `weigh`, which only reads, with a new one.
+type ProposedCopy { root: Extent, filling: ChunkId, surely_fits: Bool }
 
-  source = part.extent.chunk()
-  proof if @can_adopt(holder, part) { bytes_are_capacities(@books(), source) }
-
-  if @groups.are_joined(holder.arena, source) { 0 } else { @groups.bytes(source) }
+inline fn Arenas.propose_copy(self, holder: Holder, part: Part) -> ProposedCopy {
+  surely_fits = @surely_fits(holder, part)
+  ProposedCopy { root: part.extent, filling: @filling[holder.arena], surely_fits }
 }
 
-// What a copy would cost, as `copying_cost` reports it. This only changes the walk's tables.
-inline fn Arenas.forecast_copy(edit self, holder: Holder, part: Part, most: Int) -> Int {
-  if @surely_fits(holder, part) { return 0 }
-  copying_cost(@chunks, @filling[holder.arena], part.extent, most, edit @walk)
+const any_cost = Int.max_value()
+
+// What the copy would cost, as `copying_cost` reports it.
+inline fn ProposedCopy.cost(self, memory: Chunks, most: Int, edit walk: Walk) -> Int {
+  if @surely_fits { 0 } else { copying_cost(memory, @filling, @root, most, edit walk) }
 }
 
 // A part only reaches others in its group. So if the whole group would fit in the chunk that the
@@ -73,8 +83,6 @@ inline fn Forecast.place(edit self, footprint: Size) {
     (@capacity, @room) = (plan.capacity, plan.capacity - footprint)
   }
 }
-
-const any_cost = Int.max_value()
 
 // The bytes of the chunks that `copy_all` would add to the arena that's filling this chunk. Once
 // they're over `most`, it stops, and returns those that it has counted.
