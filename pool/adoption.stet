@@ -1,5 +1,9 @@
 // Adoption brings a part, with all that it links to, into a holder's group, by copying or by
 // fusing.
+//
+// All four calls guarantee `has_adopted`. The weighed ones add `has_reported_costs`, and the
+// unweighed ones add that fusing reads no link, so it can't visit any other part. Where a plain
+// call panics, its `try_` form fails, and guarantees `has_refused`.
 
 part of arenas
 
@@ -20,30 +24,8 @@ pub data UnweighedAdoption { part: Part, choice: Choice, growth: Int }
 pub fn Arenas.adopt(edit self, holder: Holder, part: Part, limit: Size) -> Adoption {
   require @owns(holder), @is_live(part)
 
-  spec is_valid_call = (old self).can_adopt(holder, part)
-
-  // It reports what `weigh` does, whichever way it then goes.
-  claim if (old self).weigh(holder, part) returns costs { result.costs.if_fused == costs.if_fused }
-  claim if is_valid_call and (old self).weigh(holder, part) returns costs { result.costs == costs }
-  claim if is_valid_call {
-    result.costs.if_fused == (old self).cost_to_fuse(holder, part)
-      and result.costs.if_copied == (old self).cost_to_copy(holder, part)
-  }
-
-  claim if result.costs.if_fused > limit { result.choice == :copied }
-  claim if is_valid_call {
-    (result.choice == :fused) == (old self).should_fuse(holder, part, limit)
-  }
-
-  claim if result.choice == :fused { result.part == part and identical(@chunks, old @chunks) }
-  claim if result.choice == :copied {
-    result.costs.if_copied == @usage().live_bytes - (old self).usage().live_bytes
-  }
-
-  claim if is_valid_call {
-    growth = if result.choice == :copied { result.costs.if_copied } else { result.costs.if_fused }
-    @has_adopted(old self, holder, part, result.part, result.choice, growth)
-  }
+  claim @has_adopted(old self, holder, part, limit, result.unweighed())
+  claim @has_reported_costs(old self, holder, part, limit, result)
 
   @try_adopt(holder, part, limit) catch e { budgets.stop(e) }
 }
@@ -53,38 +35,13 @@ pub inline fn Arenas.try_adopt(edit self, holder: Holder, part: Part, limit: Siz
     fails OverBudget {
   require @owns(holder), @is_live(part)
 
-  spec is_valid_call = (old self).can_adopt(holder, part)
-
-  claim if is_valid_call { fails == (old self).should_refuse(holder, part, limit) }
-  claim if is_valid_call and fails { @is_same_but_for_walk(old self) }
-
-  // However large the message is, a refusal reads no more links than would fit under the ceiling.
-  claim if is_valid_call and fails {
-    budgets.allows((old self).budget_of(holder), link_size * links.load.calls.size)
+  claim if succeeds {
+    @has_adopted(old self, holder, part, limit, result.unweighed())
   }
 
-  // Otherwise it guarantees all that `adopt` does.
-  claim if succeeds and (old self).weigh(holder, part) returns costs {
-    result.costs.if_fused == costs.if_fused
-  }
-
-  claim if is_valid_call and succeeds {
-    result.costs.if_fused == (old self).cost_to_fuse(holder, part)
-      and result.costs.if_copied == (old self).cost_to_copy(holder, part)
-      and (result.choice == :fused) == (old self).should_fuse(holder, part, limit)
-  }
-
-  claim if succeeds and result.choice == :fused {
-    result.costs.if_fused <= limit and result.part == part and identical(@chunks, old @chunks)
-  }
-
-  claim if succeeds and result.choice == :copied {
-    result.costs.if_copied == @usage().live_bytes - (old self).usage().live_bytes
-  }
-
-  claim if is_valid_call and succeeds {
-    growth = if result.choice == :copied { result.costs.if_copied } else { result.costs.if_fused }
-    @has_adopted(old self, holder, part, result.part, result.choice, growth)
+  claim if succeeds { @has_reported_costs(old self, holder, part, limit, result) }
+  claim if fails {
+    @has_refused(old self, holder, part, limit, links.load.calls.size)
   }
 
   (choice, if_fused) = @choose(holder, part, limit)
@@ -95,12 +52,7 @@ pub inline fn Arenas.try_adopt(edit self, holder: Holder, part: Part, limit: Siz
   }
 
   if_copied = @propose_copy(holder, part).cost(@chunks, most: any_cost, edit @walk)
-  @groups.join(holder.arena, part.extent.chunk())
-  proof if is_valid_call {
-    bytes_are_capacities((old self).books(), part.extent.chunk())
-    parts_stay(old self, self)
-  }
-
+  @adopt_by_fusing(holder, part)
   Adoption { part, choice: :fused, costs: Costs { if_copied, if_fused } }
 }
 
@@ -114,29 +66,7 @@ pub inline fn Arenas.adopt_unweighed(
 ) -> UnweighedAdoption {
   require @owns(holder), @is_live(part)
 
-  spec is_valid_call = (old self).can_adopt(holder, part)
-
-  claim if is_valid_call {
-    (result.choice == :fused) == (old self).should_fuse(holder, part, limit)
-  }
-
-  // The growth is the cost that `adopt` would report for this choice.
-  claim if is_valid_call {
-    result.growth
-      == if result.choice == :copied {
-        (old self).cost_to_copy(holder, part)
-      } else {
-        (old self).cost_to_fuse(holder, part)
-      }
-  }
-
-  claim if is_valid_call {
-    @has_adopted(old self, holder, part, result.part, result.choice, result.growth)
-  }
-
-  claim if result.choice == :fused { result.part == part and identical(@chunks, old @chunks) }
-
-  // Fusing reads no link, so it can't visit any other part.
+  claim @has_adopted(old self, holder, part, limit, result)
   claim if result.choice == :fused { links.load never called }
 
   @try_adopt_unweighed(holder, part, limit) catch e { budgets.stop(e) }
@@ -151,43 +81,16 @@ pub inline fn Arenas.try_adopt_unweighed(
 ) -> UnweighedAdoption fails OverBudget {
   require @owns(holder), @is_live(part)
 
-  spec is_valid_call = (old self).can_adopt(holder, part)
-
-  claim if is_valid_call { fails == (old self).should_refuse(holder, part, limit) }
-  claim if is_valid_call and fails { @is_same_but_for_walk(old self) }
-
-  // However large the message is, a refusal reads no more links than would fit under the ceiling.
-  claim if is_valid_call and fails {
-    budgets.allows((old self).budget_of(holder), link_size * links.load.calls.size)
-  }
-
-  // Otherwise it guarantees all that `adopt_unweighed` does.
-  claim if is_valid_call and succeeds {
-    (result.choice == :fused) == (old self).should_fuse(holder, part, limit)
-      and result.growth
-        == if result.choice == :copied {
-          (old self).cost_to_copy(holder, part)
-        } else {
-          (old self).cost_to_fuse(holder, part)
-        }
-      and @has_adopted(old self, holder, part, result.part, result.choice, result.growth)
-  }
-
-  claim if succeeds and result.choice == :fused {
-    result.part == part and identical(@chunks, old @chunks)
-  }
-
+  claim if succeeds { @has_adopted(old self, holder, part, limit, result) }
   claim if succeeds and result.choice == :fused { links.load never called }
+  claim if fails {
+    @has_refused(old self, holder, part, limit, links.load.calls.size)
+  }
 
   (choice, if_fused) = @choose(holder, part, limit)
   if choice == :copied { return @adopt_by_copying(holder, part) }
 
-  @groups.join(holder.arena, part.extent.chunk())
-  proof if is_valid_call {
-    bytes_are_capacities((old self).books(), part.extent.chunk())
-    parts_stay(old self, self)
-  }
-
+  @adopt_by_fusing(holder, part)
   UnweighedAdoption { part, choice: :fused, growth: if_fused }
 }
 
@@ -216,6 +119,14 @@ inline fn Arenas.may_fuse(self, ours: ChunkId, theirs: ChunkId, limit: Size) -> 
     not has_several_holders and @groups.bytes_at(ours) + added <= budget.mark
   } else {
     not has_several_holders or @groups.bytes_at(ours) <= limit
+  }
+}
+
+inline fn Arenas.adopt_by_fusing(edit self, holder: Holder, part: Part) fails OverBudget {
+  @groups.join(holder.arena, part.extent.chunk())
+  proof if (old self).can_adopt(holder, part) {
+    bytes_are_capacities((old self).books(), part.extent.chunk())
+    parts_stay(old self, self)
   }
 }
 
@@ -270,26 +181,83 @@ internal spec fn Arenas.should_refuse(self, holder: Holder, part: Part, limit: I
   not @should_fuse(holder, part, limit) and not @can_afford_copy(holder, part)
 }
 
-// What both ways of adopting guarantee. The holder's group has grown by `growth` and has the
-// adopted part, and no other part has changed. Nor has the holder's budget.
+// An adoption made the right choice, and reported that choice's cost. The holder's group has grown
+// by that much, and has the adopted part. No other part has changed, and nor has the holder's
+// budget.
 spec fn Arenas.has_adopted(
   self,
   before: Arenas,
   holder: Holder,
   part: Part,
-  adopted: Part,
-  choice: Choice,
-  growth: Int,
+  limit: Int,
+  adoption: UnweighedAdoption,
 ) -> Bool {
   (ours, theirs) = (before.group_of(holder), before.group_of_part(part))
-  @is_valid()
-    and @has_kept(before)
-    and @has_part(adopted)
-    and @group_of_part(adopted) == @group_of(holder)
-    and @groups.bytes_of(@group_of(holder)) - before.groups.bytes_of(ours) == growth
-    and @budget_of(holder) == before.budget_of(holder)
-    and match choice {
-      :fused => @groups.has_joined(before.groups, holder.arena, part.extent.chunk())
-      :copied => ours != theirs and @has_copied(before, holder, part.extent, adopted.extent)
+  has_made_no_copy = adoption.part == part and identical(@chunks, before.chunks)
+  (adoption.choice == :copied or has_made_no_copy)
+    and if before.can_adopt(holder, part) {
+      @is_valid()
+        and @has_kept(before)
+        and @has_part(adoption.part)
+        and @group_of_part(adoption.part) == @group_of(holder)
+        and @groups.bytes_of(@group_of(holder)) - before.groups.bytes_of(ours) == adoption.growth
+        and @budget_of(holder) == before.budget_of(holder)
+        and not before.should_refuse(holder, part, limit)
+        and (adoption.choice == :fused) == before.should_fuse(holder, part, limit)
+        and match adoption.choice {
+          :fused => adoption.growth == before.cost_to_fuse(holder, part)
+            and @groups.has_joined(before.groups, holder.arena, part.extent.chunk())
+          :copied => adoption.growth == before.cost_to_copy(holder, part)
+            and ours != theirs
+            and @has_copied(before, holder, part.extent, adoption.part.extent)
+        }
     }
+}
+
+spec fn Adoption.unweighed(self) -> UnweighedAdoption {
+  growth = if @choice == :copied { @costs.if_copied } else { @costs.if_fused }
+  UnweighedAdoption { part: @part, choice: @choice, growth }
+}
+
+// An adoption reported both costs as `weigh` would have, whichever way it then went.
+spec fn Arenas.has_reported_costs(
+  self,
+  before: Arenas,
+  holder: Holder,
+  part: Part,
+  limit: Int,
+  adoption: Adoption,
+) -> Bool {
+  costs = adoption.costs
+  is_valid_call = before.can_adopt(holder, part)
+  fits_choice = match adoption.choice {
+    :fused => costs.if_fused <= limit
+    :copied => costs.if_copied == @usage().live_bytes - before.usage().live_bytes
+  }
+
+  fits_choice
+    and (if before.weigh(holder, part) returns weighed {
+      if is_valid_call { costs == weighed } else { costs.if_fused == weighed.if_fused }
+    })
+    and if is_valid_call {
+      costs.if_fused == before.cost_to_fuse(holder, part)
+        and costs.if_copied == before.cost_to_copy(holder, part)
+    }
+}
+
+// An adoption was rightly refused, and changed nothing. However large the message is, it read no
+// more links than would fit under the ceiling.
+spec fn Arenas.has_refused(
+  self,
+  before: Arenas,
+  holder: Holder,
+  part: Part,
+  limit: Int,
+  links_read: Int,
+) -> Bool {
+  if before.can_adopt(holder, part) {
+    before.should_refuse(holder, part, limit)
+      and @is_same_but_for_walk(before)
+      and budgets.allows(before.budget_of(holder), link_size * links_read)
+  }
 }
