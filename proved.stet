@@ -4,7 +4,7 @@
 // Session shows that this is no gap. It keeps all that one pool has returned, and it has a method
 // for each call that changes a pool or returns a part. Nothing else gets past a call's `require`,
 // as `pools_disown_each_other` shows.
-import ./arenas { Adoption, Arenas, Costs, Holder, Part, UnweighedAdoption }
+import ./arenas { Arenas, Costs, Holder, Part, UnweighedAdoption }
 
 // Whether a call is made by its plain form, or by the one that reports a refusal.
 pub type Form = plain | trying
@@ -252,16 +252,28 @@ pub fn Session.child(edit self, parent: Size, index: Int) {
   if @pool.child(@parts[parent], index) is some(child) { @parts.push(child) }
 }
 
-// What a caller sees by asking before and after an adoption.
-pub data Seen<Report> { weighed: Costs, adoption: Report, growth: Int }
+// Whether an adoption is made by `adopt` or by `adopt_unweighed`.
+pub type Way = weighed | unweighed
+
+// What a caller sees of an adoption.
+pub data Seen {
+  // What `weigh` said just before.
+  weighed: Costs,
+  // What the adoption reported. Only the weighed way has both costs.
+  adoption: UnweighedAdoption,
+  costs: Costs?,
+  // How much `retained_bytes` really grew.
+  growth: Int,
+}
 
 pub fn Session.adopt(
   edit self,
   holder: Size,
   part: Size,
   limit: Size,
+  way: Way,
   form: Form,
-) -> Seen<Adoption> {
+) -> Seen {
   require holder < @holders.size
 
   claim fails == (old @pool).should_refuse(@holders[holder], old @parts[part], limit)
@@ -271,80 +283,7 @@ pub fn Session.adopt(
       and @pool.group_of_part(result.adoption.part) == @pool.group_of(@holders[holder])
       and (result.adoption.choice == :fused)
         == (old @pool).should_fuse(@holders[holder], old @parts[part], limit)
-      and result.adoption.costs == result.weighed
-      and result.growth
-        == if result.adoption.choice == :copied {
-          result.weighed.if_copied
-        } else {
-          result.weighed.if_fused
-        }
-  }
-
-  // Fusing never leaves the caller retaining more than it allowed.
-  claim if succeeds and result.weighed.if_fused > limit { result.adoption.choice == :copied }
-  claim if succeeds and result.adoption.choice == :fused { result.growth <= limit }
-
-  // The limit also bounds what it adds to any other group that has several holders.
-  claim @pool.has_grown_several_holders_by_at_most(old @pool, @holders, @holders[holder], limit)
-
-  // It changes nobody's budget, and never grows a source that has one.
-  claim @pool.has_kept_budgets(old @pool, @holders)
-  claim @pool.has_grown_no_other_budgeted_group(old @pool, @holders, @holders[holder])
-
-  before = @pool.retained_bytes(@holders[holder])
-  weighed = @pool.weigh(@holders[holder], @parts[part])
-  adoption = match form {
-    :plain => @pool.adopt(@holders[holder], @parts[part], limit)
-    :trying => @pool.try_adopt(@holders[holder], @parts[part], limit)
-  }
-
-  proof if adoption.choice == :fused {
-    arenas.joining_keeps_count(
-      old @pool,
-      @pool,
-      @holders,
-      arenas.arena_of(@holders[holder]),
-      arenas.extent_of(@parts[part]).chunk(),
-    )
-  }
-
-  prove @pool.counts(@holders)
-  proof arenas.adoption_keeps_budgets(
-    old @pool,
-    @pool,
-    @holders,
-    @holders[holder],
-    @parts[part],
-    adoption.choice,
-  )
-  proof arenas.adoption_protects_several_holders(
-    old @pool,
-    @pool,
-    @holders,
-    @holders[holder],
-    @parts[part],
-    limit,
-  )
-  @parts.push(adoption.part)
-  Seen { weighed, adoption, growth: @pool.retained_bytes(@holders[holder]) - before }
-}
-
-pub fn Session.adopt_unweighed(
-  edit self,
-  holder: Size,
-  part: Size,
-  limit: Size,
-  form: Form,
-) -> Seen<UnweighedAdoption> {
-  require holder < @holders.size
-
-  claim fails == (old @pool).should_refuse(@holders[holder], old @parts[part], limit)
-  claim if succeeds {
-    @parts == old @parts + [result.adoption.part]
-      and @pool.has_part(result.adoption.part)
-      and @pool.group_of_part(result.adoption.part) == @pool.group_of(@holders[holder])
-      and (result.adoption.choice == :fused)
-        == (old @pool).should_fuse(@holders[holder], old @parts[part], limit)
+      and (way == :unweighed or result.costs == result.weighed)
       and result.adoption.growth == result.growth
       and result.growth
         == if result.adoption.choice == :copied {
@@ -367,40 +306,43 @@ pub fn Session.adopt_unweighed(
 
   before = @pool.retained_bytes(@holders[holder])
   weighed = @pool.weigh(@holders[holder], @parts[part])
-  adoption = match form {
-    :plain => @pool.adopt_unweighed(@holders[holder], @parts[part], limit)
-    :trying => @pool.try_adopt_unweighed(@holders[holder], @parts[part], limit)
-  }
-
-  proof if adoption.choice == :fused {
-    arenas.joining_keeps_count(
-      old @pool,
-      @pool,
-      @holders,
-      arenas.arena_of(@holders[holder]),
-      arenas.extent_of(@parts[part]).chunk(),
-    )
-  }
-
-  prove @pool.counts(@holders)
-  proof arenas.adoption_keeps_budgets(
-    old @pool,
-    @pool,
-    @holders,
-    @holders[holder],
-    @parts[part],
-    adoption.choice,
-  )
-  proof arenas.adoption_protects_several_holders(
-    old @pool,
-    @pool,
-    @holders,
-    @holders[holder],
-    @parts[part],
-    limit,
-  )
+  (adoption, costs) = adopt_by(edit @pool, way, form, @holders[holder], @parts[part], limit)
+  spec (adopter, original) = (@holders[holder], @parts[part])
+  proof arenas.holders_after_adoption(old @pool, @pool, @holders, adopter, original, limit)
   @parts.push(adoption.part)
-  Seen { weighed, adoption, growth: @pool.retained_bytes(@holders[holder]) - before }
+  Seen { weighed, adoption, costs, growth: @pool.retained_bytes(@holders[holder]) - before }
+}
+
+// Makes one of the four calls, and returns both costs if it reports them.
+fn adopt_by(
+  edit pool: Arenas,
+  way: Way,
+  form: Form,
+  holder: Holder,
+  part: Part,
+  limit: Size,
+) -> (UnweighedAdoption, Costs?) {
+  require pool.owns(holder), pool.is_live(part)
+
+  claim if succeeds { pool.has_adopted(old pool, holder, part, limit, result.0) }
+
+  if way == :unweighed {
+    adoption = match form {
+      :plain => pool.adopt_unweighed(holder, part, limit)
+      :trying => pool.try_adopt_unweighed(holder, part, limit)
+    }
+
+    return (adoption, none)
+  }
+
+  adoption = match form {
+    :plain => pool.adopt(holder, part, limit)
+    :trying => pool.try_adopt(holder, part, limit)
+  }
+
+  costs = adoption.costs
+  growth = if adoption.choice == :copied { costs.if_copied } else { costs.if_fused }
+  (UnweighedAdoption { part: adoption.part, choice: adoption.choice, growth }, costs)
 }
 
 // From the same pool, both ways of adopting make the same choice, give the same part, and leave the

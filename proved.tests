@@ -23,16 +23,15 @@ fn make_every_call(edit session: Session, form: Form) {
   expect session.allocate(0, 257, link_count: 0, :trying) fails _
   expect session.store(0, [0; 257], link_count: 0, :trying) fails _
   expect session.fuse(0, 1, :trying) fails _
-  expect session.adopt(0, 0, 768, :trying) fails _
-  expect session.adopt_unweighed(0, 0, 768, :trying) fails _
+  for way in Way.all { expect session.adopt(0, 0, 768, way, :trying) fails _ }
   session.remove_budget(0)
 
   limit = each(767, 768)
-  seen = session.adopt(0, 0, limit, form)
+  seen = session.adopt(0, 0, limit, :weighed, form)
   expect seen.weighed == Costs { if_copied: 512, if_fused: 768 }
   expect seen.growth == if limit == 767 { 512 } else { 768 }
   session.child(2, 0)
-  expect session.adopt_unweighed(0, 1, limit, form).growth == if limit == 767 { 1024 } else { 0 }
+  expect session.adopt(0, 1, limit, :unweighed, form).growth == if limit == 767 { 1024 } else { 0 }
   session.fuse(1, 2, form)
   session.release(1)
   session.release(1)

@@ -184,7 +184,7 @@ internal spec fn Arenas.should_refuse(self, holder: Holder, part: Part, limit: I
 // An adoption made the right choice, and reported that choice's cost. The holder's group has grown
 // by that much, and has the adopted part. No other part has changed, and nor has the holder's
 // budget.
-spec fn Arenas.has_adopted(
+internal spec fn Arenas.has_adopted(
   self,
   before: Arenas,
   holder: Holder,

@@ -175,29 +175,8 @@ internal spec fn Arenas.has_grown_several_holders_by_at_most(
   }
 }
 
-internal proof fn adoption_keeps_budgets(
-  before: Arenas,
-  now: Arenas,
-  holders: [Holder],
-  adopter: Holder,
-  part: Part,
-  choice: Choice,
-) {
-  require before.can_adopt(adopter, part), every holder in holders { before.has_holder(holder) }
-  require match choice {
-    :fused => now.groups.has_joined(before.groups, adopter.arena, part.extent.chunk())
-      and (before.group_of_part(part) == before.group_of(adopter)
-        or before.groups.budget_of(before.group_of_part(part)) is none)
-    :copied => now.books().has_grown(before.books(), adopter.arena)
-  }
-
-  claim now.has_kept_budgets(before, holders)
-  claim now.has_grown_no_other_budgeted_group(before, holders, adopter)
-
-  valid_books(before.books())
-}
-
-internal proof fn adoption_protects_several_holders(
+// What an adoption means for each of the holders.
+internal proof fn holders_after_adoption(
   before: Arenas,
   now: Arenas,
   holders: [Holder],
@@ -206,16 +185,23 @@ internal proof fn adoption_protects_several_holders(
   limit: Size,
 ) {
   require before.can_adopt(adopter, part), every holder in holders { before.has_holder(holder) }
+  require before.counts(holders)
   require if before.should_fuse(adopter, part, limit) {
     now.groups.has_joined(before.groups, adopter.arena, part.extent.chunk())
   } else {
     now.books().has_grown(before.books(), adopter.arena)
   }
 
+  claim now.counts(holders)
+  claim now.has_kept_budgets(before, holders)
+  claim now.has_grown_no_other_budgeted_group(before, holders, adopter)
   claim now.has_grown_several_holders_by_at_most(before, holders, adopter, limit)
   claim every holder in holders { now.has_left_unbudgeted(before, holder) }
 
   valid_books(before.books())
+  if before.should_fuse(adopter, part, limit) {
+    joining_keeps_count(before, now, holders, adopter.arena, part.extent.chunk())
+  }
 }
 
 internal spec fn arena_of(holder: Holder) -> Int { holder.arena }
