@@ -24,6 +24,7 @@ part proofs/costs
 part proofs/parts
 part proofs/resets
 part proofs/sessions
+part proved_terms
 
 import clock
 import ./budgets
@@ -128,6 +129,11 @@ internal spec fn Arenas.group_of_part(self, part: Part) -> Int {
 // A part's bytes, and where its links lead.
 internal spec fn Arenas.contents(self, part: Part) -> Contents {
   layout.contents(@chunks, part.extent)
+}
+
+// Only the walk's tables may differ, which hold nothing that a later walk reads.
+internal spec fn Arenas.is_same_but_for_walk(self, other: Arenas) -> Bool {
+  identical(self, Arenas { ..other, walk: @walk })
 }
 
 // Every holder is still good, and every part is live and as it was.

@@ -3,7 +3,7 @@
 // Most of the package's claims are only for a valid pool, and for its own holders and parts. A
 // Session shows that this is no gap. It keeps all that one pool has returned, and it has a method
 // for each call that changes a pool or returns a part. Nothing else gets past a call's `require`,
-// as `pools_disown_each_other` shows.
+// as `pools_disown_each_other` shows. proved_terms.stet defines the terms that only this file uses.
 import ./arenas { Arenas, Costs, Holder, Part, UnweighedAdoption }
 
 // Whether a call is made by its plain form, or by the one that reports a refusal.
@@ -71,15 +71,7 @@ pub fn Session.release(edit self, holder: Size) {
   claim identical(@holders, (old @holders).without(holder))
 
   // A part ends if its group has no holder left. Otherwise it's still live, and as it was.
-  claim every part in @parts {
-    if (old @pool).has_part(part) {
-      if (old @pool).is_held(@holders, (old @pool).group_of_part(part)) {
-        @pool.has_kept_part(old @pool, part)
-      } else {
-        @pool.has_expired(part)
-      }
-    }
-  }
+  claim @pool.has_kept_just_held_parts(old @pool, @parts, @holders)
 
   proof arenas.others_still_hold(@pool, @holders, holder)
   @pool.release(@holders.remove(holder))
@@ -106,15 +98,7 @@ pub fn Session.reset(edit self, holder: Size) -> Int {
   }
 
   // A part ends if its group has no other holder. Otherwise it's still live, and as it was.
-  claim every part in @parts {
-    if (old @pool).has_part(part) {
-      if (old @pool).is_held(others, (old @pool).group_of_part(part)) {
-        @pool.has_kept_part(old @pool, part)
-      } else {
-        @pool.has_expired(part)
-      }
-    }
-  }
+  claim @pool.has_kept_just_held_parts(old @pool, @parts, others)
 
   proof arenas.others_still_hold(@pool, @holders, holder)
   returned = @pool.reset(edit @holders[holder])

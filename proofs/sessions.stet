@@ -1,69 +1,6 @@
-// What proved.stet needs to know about a pool's private fields.
+// Why each call keeps the rules that proved.stet states for a Session.
 
 part of arenas
-
-internal spec fn id_of(pool: Arenas) -> Int { pool.id }
-
-// Only the walk's tables may differ, which hold nothing that a later walk reads.
-internal spec fn Arenas.is_same_but_for_walk(self, other: Arenas) -> Bool {
-  identical(self, Arenas { ..other, walk: @walk })
-}
-
-// Only the walk's tables and the lengths of the union-find's paths may differ. No answer depends on
-// either.
-internal spec fn Arenas.is_same_but_for_walk_and_paths(self, other: Arenas) -> Bool {
-  identical(self, Arenas { ..other, walk: @walk, groups: @groups })
-    and @groups.is_same_but_for_paths(other.groups)
-}
-
-internal spec fn Arenas.bytes_of(self, holder: Holder) -> Int {
-  @groups.bytes_of(@group_of(holder))
-}
-
-internal spec fn Arenas.has_several_holders(self, holder: Holder) -> Bool {
-  @groups.holders_of(@group_of(holder)) > 1
-}
-
-// If the holder's group had several holders and no budget, it still has no budget.
-internal spec fn Arenas.has_left_unbudgeted(self, before: Arenas, holder: Holder) -> Bool {
-  if before.has_holder(holder)
-      and before.has_several_holders(holder)
-      and before.budget_of(holder) is none {
-    @budget_of(holder) is none
-  } else {
-    true
-  }
-}
-
-// Whether a part has ended. Its stamp is then never given out again.
-internal spec fn Arenas.has_expired(self, part: Part) -> Bool { @books().has_retired(part.stamp) }
-
-// If the part was live, it still is, with the same bytes and links.
-internal spec fn Arenas.has_kept_part(self, before: Arenas, part: Part) -> Bool {
-  if before.has_part(part) {
-    @has_part(part) and @contents(part) == before.contents(part)
-  } else {
-    true
-  }
-}
-
-internal spec fn Arenas.has_chunk(self, id: Int) -> Bool { @chunks.has(id) }
-
-internal spec fn Arenas.group_of_chunk(self, id: Int) -> Int { @groups.group_of(id) }
-
-internal spec fn Arenas.is_held(self, holders: [Holder], group: Int) -> Bool {
-  opaque
-
-  any holder in holders { @group_of(holder) == group }
-}
-
-internal spec fn Arenas.counts(self, holders: [Holder]) -> Bool {
-  every group: Int {
-    if @groups.has(group) and @groups.group_of(group) == group {
-      @groups.holders_of(group) == holders.count(holder => @group_of(holder) == group)
-    }
-  }
-}
 
 internal proof fn others_still_hold(pool: Arenas, holders: [Holder], at: Int) {
   require pool.is_valid(),
@@ -126,55 +63,6 @@ internal proof fn joining_keeps_count(
   }
 }
 
-// Apart from the one at `but`, each of these holders that had a budget still has it.
-internal spec fn Arenas.has_kept_other_budgets(
-  self,
-  before: Arenas,
-  holders: [Holder],
-  but: Int,
-) -> Bool {
-  every at, holder in holders {
-    at == but or before.budget_of(holder) is none or @budget_of(holder) == before.budget_of(holder)
-  }
-}
-
-// Each of these holders that had a budget still has it.
-internal spec fn Arenas.has_kept_budgets(self, before: Arenas, holders: [Holder]) -> Bool {
-  every holder in holders {
-    if before.budget_of(holder) is not none { @budget_of(holder) == before.budget_of(holder) }
-  }
-}
-
-// Apart from the adopter's, each group that had a budget retains what it did.
-internal spec fn Arenas.has_grown_no_other_budgeted_group(
-  self,
-  before: Arenas,
-  holders: [Holder],
-  adopter: Holder,
-) -> Bool {
-  every holder in holders {
-    if before.budget_of(holder) is not none
-        and before.group_of(holder) != before.group_of(adopter) {
-      @bytes_of(holder) == before.bytes_of(holder)
-    }
-  }
-}
-
-// Apart from the adopter's, no group that had several holders has gained over `limit` bytes.
-internal spec fn Arenas.has_grown_several_holders_by_at_most(
-  self,
-  before: Arenas,
-  holders: [Holder],
-  adopter: Holder,
-  limit: Int,
-) -> Bool {
-  every holder in holders {
-    if before.has_several_holders(holder) and before.group_of(holder) != before.group_of(adopter) {
-      @bytes_of(holder) - before.bytes_of(holder) <= limit
-    }
-  }
-}
-
 // What an adoption means for each of the holders.
 internal proof fn holders_after_adoption(
   before: Arenas,
@@ -203,10 +91,6 @@ internal proof fn holders_after_adoption(
     joining_keeps_count(before, now, holders, adopter.arena, part.extent.chunk())
   }
 }
-
-internal spec fn arena_of(holder: Holder) -> Int { holder.arena }
-
-internal spec fn extent_of(part: Part) -> Extent { part.extent }
 
 internal proof fn no_chunks_no_bytes(pool: Arenas) {
   require pool.is_valid(), every id: Int { not pool.has_chunk(id) }
