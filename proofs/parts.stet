@@ -86,14 +86,7 @@ proof fn parts_stay(before: Arenas, now: Arenas) {
 
   claim are_sound(now.chunks, now.groups, now.parts) and now.has_parts_of(before)
 
-  nothing_is_appended(before.books())
   appending_spares_parts(before.chunks, now.chunks)
-}
-
-proof fn nothing_is_appended(books: Books) {
-  require books.is_valid()
-
-  claim has_only_appended(books.chunks, books.chunks)
 }
 
 spec fn outside(parts: [Extent], sets: Groups, group: Int) -> List<Extent> {
