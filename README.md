@@ -1,215 +1,231 @@
 # arenas
 
-Bump arenas whose lifetimes can be joined, so that messages can adopt each other's parts without copying. Fused arenas form a group, whose chunks all return when its last holder lets go. Adoption fuses if that's cheap enough, copies if it isn't, and can report what each would retain. A budget bounds what a group keeps alive.
+This package lets one message take over part of another without copying it, and without keeping much more memory alive than you meant to.
 
-Add it to a program with `stet add PATH_TO_THIS_FOLDER local/arenas`, and put `may use Random` below its entry in package.stet. That's only for drawing each pool's id.
+Message libraries often give each decoded message an **arena**, which is a set of blocks of memory that are all freed together. That's quick, but a reply that wants one field of a request then has a choice to make. It can copy the field, or it can keep the request's whole arena alive. This package weighs the two, makes the choice within a limit that you give, and tells you what it cost.
+
+## Terms
+
+- A **pool**, of the type `Arenas`, owns the memory of any number of arenas.
+- A **chunk** is one of an arena's blocks. An arena starts with a chunk of 256 bytes, and takes more as it fills. A chunk **returns** to the pool when it's no longer needed.
+- A **part** is a piece of a message. It has some bytes, and some **links** to other parts. A `Part` value only refers to one, so it can be copied freely, and keeps nothing alive. A part is **live** until its arena is freed or emptied, and then it has **ended**.
+- A **holder** keeps an arena alive until you **release** it. An arena can have several holders.
+- To **fuse** two arenas is to join their lifetimes. Arenas that are fused form a **group**, and a new arena is in a group of its own. A group's chunks all return when its last holder is released.
+- A group **retains** the bytes of all its chunks, however little of them is filled.
+- To **adopt** a part is to make it, and all that it links to, last as long as your own group. The pool does that either by fusing or by copying. Your group is the **adopter**, and the part's group is the **source**.
+- The **cost** of a choice is how many more bytes the adopter retains for it. Fusing costs all that the source retains. Copying costs the new chunks that the copy needs, so it's 0 if the copy fits in the current one.
+- A **budget** is an optional bound on what a group retains. Its **ceiling** is the most that the group may retain. Its **mark** is the size up to which adoption may go on fusing, so that the rest is kept for copies.
+
+## Adopting a part
+
+Add the package to your program with `stet add PATH_TO_THIS_FOLDER local/arenas`, and put `may use Random` below its entry in package.stet. It only uses Random to give each pool an id.
+
+This program keeps the subjects of two mails, and allows each adoption to cost 4,096 bytes by fusing. It fuses with the small mail. It copies from the large one, so that the attachment can be freed.
+
+```stet
+import local/arenas { Arenas, Part }
+
+fn main() {
+  var pool = Arenas(), subjects = List<Part>()
+  digest = pool.open()
+  for (text, attachment_size) in [("Lunch?", 0), ("Holiday photos", 5_000_000)] {
+    mail = pool.open()
+    subject = pool.store(mail, text)
+    _ = pool.allocate(mail, attachment_size)
+
+    adoption = pool.adopt(digest, subject, limit: 4096)
+    subjects.push(adoption.part)
+    pool.release(mail)
+    Console.print("{adoption.choice.name}: {adoption.costs}")
+  }
+
+  for subject in subjects { Console.print(pool.bytes(subject).utf8_lossy()) }
+  Console.print("{pool.retained_bytes(digest)} bytes are retained")
+  pool.release(digest)
+}
+```
+
+It prints this:
+
+```text
+fused: Costs { if_copied: 0, if_fused: 256 }
+copied: Costs { if_copied: 0, if_fused: 5000256 }
+Lunch?
+Holiday photos
+512 bytes are retained
+```
+
+`adopt` reports the costs of both choices, which helps you to tune a limit. To work out the cost of a copy, it may visit all that the part links to, even when it fuses. If you don't need both costs, use `adopt_unweighed`. It makes the same choice and gives the same part, but it fuses as quickly with a large message as with a small one.
+
+demo/main.stet is a longer example, whose parts have links. Run it with `stet build demo/main.stet -o tmp/demo && tmp/demo`.
+
+### When adoption fuses
+
+An adoption from another group fuses exactly when all four of these hold:
+
+1. The source retains no more than the call's `limit`.
+2. The source has no budget.
+3. If the adopter has a budget, the two groups together retain no more than its mark.
+4. If the source has several holders, the adopter has no budget, and itself retains no more than the limit. This protects those holders, since fusing gives them the adopter's budget and makes them keep its chunks alive.
+
+Otherwise it copies. A part that's already in the adopter's group needs neither, and is reported as fused at a cost of 0.
+
+## Reusing an arena
+
+To use one holder for message after message, keep it in a `var` or a field, and call `pool.reset(edit holder)` when you're done with each. After this **reset**, the holder acts like that of a new arena. It's alone in its group, has 256 bytes that are all free, and grows from the start again. A reset is never refused, and you still release the holder once at the end.
+
+If the holder was its group's only one, it keeps its own arena's first chunk. The group's other chunks return, including those that came by fusing, and all of its parts end. The reset reports the bytes that returned.
+
+A group has other holders after a call of `hold`, and while an arena that was fused with yours is still held. Then those holders keep the group, with its chunks, its parts and its budget. Your holder gets a new chunk, and the reset reports 0. So a reset never takes a part from someone who adopted it.
+
+## Bounding memory with a budget
+
+A new arena has no budget. Once you set one, it belongs to the whole group, and lasts until it's replaced or removed, or the last holder is released. Setting one fails with `BadBudget` if the mark is above the ceiling, or the ceiling is below what the group already retains.
+
+A call that would put a group over its ceiling is **refused**, though it may reach the ceiling exactly. Each call that can be refused has a `try_` form, which then fails with `OverBudget` and changes nothing, so that you can carry on. The plain form panics instead.
+
+- Allocating and storing are refused if the chunk that they'd take would put the group over its ceiling.
+- Fusing by `fuse` gives the joined group the lower ceiling and the lower mark, or the one budget that there is. It's refused if the two together would be over that ceiling.
+- An adoption is refused if it has to copy, and the copy would put the adopter over its ceiling.
+
+This program survives a message that declares a hostile size, since `try_allocate` refuses it without asking the system for the memory.
 
 ```stet
 import local/arenas { Arenas }
 
 fn main() {
   var pool = Arenas()
+  var message = pool.open()
+  pool.set_budget(message, ceiling: 65_536) catch e { panic("{e}") }
+  for declared_size in [2000, 4_000_000_000, 300] {
+    field = pool.try_allocate(message, declared_size) catch e {
+      Console.print("{e}")
+      continue
+    }
 
-  // A mail with a short subject and a large attachment.
-  mail_arena = pool.open()
-  subject = pool.store(mail_arena, "Holiday photos")
-  _ = pool.allocate(mail_arena, 5_000_000)
+    Console.print("made a field of {field.size()} bytes")
+    _ = pool.reset(edit message)
+  }
 
-  // The reply wants the subject, but won't keep more than 4096 extra bytes alive for it.
-  reply_arena = pool.open()
-  reply = pool.allocate(reply_arena, 0, link_count: 1)
-  adoption = pool.adopt(reply_arena, subject, limit: 4096)
-  pool.link(reply, 0, adoption.part)
-  pool.release(mail_arena)
-
-  Console.print(adoption.choice.name)  // copied
-  Console.print("{adoption.costs}")  // Costs { if_copied: 0, if_fused: 5000256 }
-  Console.print(pool.bytes(adoption.part).utf8_lossy())  // Holiday photos
-  pool.release(reply_arena)
+  pool.release(message)
 }
 ```
 
-demo/main.stet is a longer example. Run it with `stet build demo/main.stet -o tmp/demo && tmp/demo`.
+It prints this:
+
+```text
+made a field of 2000 bytes
+the group would be over its budget of 65536 bytes
+made a field of 300 bytes
+```
+
+demo/budgets.stet has a whole decoder. It also has a **batch**, which is an arena that adopts from many messages, and is sent and reset when it's full.
+
+### Who may change a budget
+
+A holder is a **setter** from when a budget is set through any holder of its own arena, until one of those removes it. Any other holder is a **guest**. Fusing, adopting and resetting don't change which it is. Both can read their group's budget, and both are bound by it.
+
+A setter can always replace or remove the budget. A guest can't while its group has a budget and another holder. Its `remove_budget` then does nothing, and its `set_budget` fails with `not_a_setter`. At any other time, a guest can set or remove one.
+
+After a reset, a setter has the budget that it read just before, and a guest has none.
 
 ## The calls
-
-An `Arenas` is the pool that owns all the memory. A `Holder` keeps an arena alive. A `Part` is a piece of a message, with `size()` bytes and `link_count()` links to other parts. It can be copied freely, and keeps nothing alive.
 
 | Call | What it does |
 |-|-|
 | `Arenas(spare_limit)` | Makes a pool that keeps up to that many bytes of returned chunks for reuse. The default is 4 MiB. |
-| `Arenas.with_id(id, spare_limit)` | The same, for code that can't use Random. Give each pool an id that no other has had. |
+| `Arenas.with_id(id, spare_limit)` | Makes a pool with an id of your own, for code that can't use Random. |
 | `open()` | Starts an arena, and returns its holder. |
 | `hold(holder)` | Returns another holder of the same arena. |
-| `release(holder)` | Lets go. A group's chunks return with its last holder. |
-| `reset(edit holder)` | [Empties](#resetting) the holder's arena, and keeps its budget if it's a [setter](#setters-and-guests). Returns the bytes of the chunks that returned. |
-| `allocate(holder, size, link_count)` | Returns a part of zeros. It has no links by default. |
+| `release(holder)` | Lets go of an arena. |
+| `reset(edit holder)` | Gives the holder an empty arena, and returns the bytes of the chunks that returned. |
+| `allocate(holder, size, link_count)` | Returns a part of zeros, with that `size()` and `link_count()`. It has no links by default. |
 | `store(holder, bytes, link_count)` | Returns a part with a copy of the bytes. |
 | `bytes(part)` | Returns a part's bytes, to read or to change in place. |
 | `link(parent, index, child)`, `unlink(parent, index)`, `child(parent, index)` | Set, empty and follow a link. Both ends have to be in one group. |
 | `fuse(a, b)` | Joins two holders' groups for good. |
-| `adopt(holder, part, limit)` | Brings a part and all that it links to into the holder's group. It fuses if that retains at most `limit` extra bytes, and the [source's holders](#sharing-a-source) and the [budgets](#budgets) allow it, and otherwise copies. Returns the `part`, the `choice` and both `costs`. |
-| `adopt_unweighed(holder, part, limit)` | Does the same, but returns the `part`, the `choice` and just that choice's cost, as `growth`. |
-| `weigh(holder, part)` | Returns the costs that `adopt` would report, and changes nothing. |
-| `set_budget(holder, ceiling, mark)`, `remove_budget(holder)`, `budget(holder)` | Set or replace, remove and read a group's budget. The mark is the ceiling by default. Setting one fails with `BadBudget` if the holder is a [guest that may not](#setters-and-guests), the mark is above the ceiling, or the ceiling is below what the group retains. |
-| `try_allocate`, `try_store`, `try_fuse`, `try_adopt`, `try_adopt_unweighed` | Do what the plain calls do, but fail with `OverBudget` where a budget refuses. The plain calls panic there. |
+| `adopt(holder, part, limit)` | Adopts a part, and returns the `part` to use, the `choice` and both `costs`. |
+| `adopt_unweighed(holder, part, limit)` | Does the same, but returns just the cost of its choice, as `growth`. |
+| `weigh(holder, part)` | Returns the costs that `adopt` would report, which ignore budgets. It changes nothing. |
+| `set_budget(holder, ceiling, mark)`, `remove_budget(holder)`, `budget(holder)` | Set or replace, remove and read a group's budget. The mark is the ceiling by default. |
+| `try_allocate`, `try_store`, `try_fuse`, `try_adopt`, `try_adopt_unweighed` | Do what the plain calls do, but fail where a budget refuses. |
 | `is_live(part)`, `can_link(a, b)`, `are_fused(a, b)`, `holder_count(holder)`, `owns(holder)` | Answer questions about lifetimes. |
 | `retained_bytes(holder)`, `usage()` | Count the chunks of one group, and of the whole pool. |
 
-A cost is how much the adopter's `retained_bytes` grows. For fusing, that's every chunk of the part's group. For copying, it's the new chunks that the copy needs, so it's 0 if the copy fits in the current one.
+## Warnings
 
-**Use `adopt_unweighed` unless you need the cost of the choice that wasn't made.** It fuses about as quickly as `fuse`, however much the part links to, and copies as quickly as `adopt`. Use `adopt` when you want both costs, say to tune a limit. To work out the cost of a copy, it visits all that the part links to, even when it fuses.
+### Holders and parts
 
-- **Use `adoption.part` afterward.** If it's a copy, the original still ends with its own group, and a change to one doesn't show in the other.
+- **The original part can end though you adopted it.** If the adoption copied, the original still ends with its own group, and a change to one doesn't show in the other. Use `adoption.part` from then on.
+- **A holder has to be released on every path,** or the program won't compile. So catch a decoder's failure, release its arena, and then fail.
+- **A task that panics loses its holders.** Their groups' chunks then stay in use for as long as the pool does, and no call can return them.
+- **Misuse panics, even in a `try_` call.** That includes using a part that has ended, or another pool's holder or part. If you aren't sure, ask `is_live`, `can_link` or `owns` first, which return false instead.
+- **Two pools with the same id can mistake each other's holders and parts for their own.** Give `Arenas.with_id` an id that no other pool has had. For two pools from `Arenas()`, the chance of a match is 1 in 2^63.
+
+### Memory and time
+
 - **The limit is for one call, at that moment.** Adoptions add up, and a fused arena can go on growing. To bound the total, set a budget.
-- **Give a long-lived arena a budget, or adopt from it with a limit of 0.** Either makes another group's adoption copy. If the source has one holder, the limit counts only what the adopter newly keeps alive, but fusing also lets that holder keep the adopter alive. Say that a template arena has only the 6 bytes "header", and no budget. An arena with one part of 100,000,000 bytes adopts the header, and is then released:
+- **The limit doesn't bound a copy.** Each copy has all that the part links to. Say that a message of 6,400 bytes has a parent and 100 fields, each of which links back to the parent. Adopting the fields one by one, with a limit of 4,096, copies the whole message each time, and retains 588,032 bytes. Adopt the parent once instead, which retains 6,400, and follow its links to the fields. A budget's ceiling does bound copies.
+- **A small source can keep a large adopter alive.** Fusing works both ways, and a source with one holder can fuse with an adopter of any size. If an arena with a part of 100,000,000 bytes adopts 6 bytes from a long-lived template and is released, the template goes on retaining 100,000,512. Give a long-lived source a budget, or adopt from it with a limit of 0. Either makes the adoption copy.
+- **A batch's resets free nothing while the sources that it fused with stay held.** Each reset leaves the whole group to them, and the batch's budget doesn't bound the groups that it has left. Say that a batch adopts from a new connection that stays held, allocates 1,000,000 bytes and resets. After ten rounds, 10,005,376 bytes are in use. Release or reset each source once you've adopted from it. With those resets, 2,816 bytes are in use.
+- **Long-lived arenas that adopt from each other can keep each other alive,** even if both reset. If two take turns to adopt a field from the other and reset, no chunk ever returns, and 1,000 turns leave 256,512 bytes in use. Give each a budget, or adopt between them with a limit of 0, which leaves 512.
+- **Releasing a message between two adoptions can fuse its adopters.** If the first one fused, it's then the source's only holder. So it can come to keep the second one alive, however large that is, and be put under its budget. Hold the message until both have adopted from it.
+- **A chain of messages that each `adopt` the one before takes quadratic time,** since each call visits the whole chain. With `adopt_unweighed`, a chain of a million takes under half a second.
+- **Running out of memory is a panic, even within a budget.** Give a group a ceiling that the machine can meet before you allocate a size from outside input.
 
-  | Limit | Choice | The adopter grows by | The template's holder then retains |
-  |-:|-|-:|-:|
-  | 4,096 | fused | 256 | 100,000,512 |
-  | 0 | copied | 0 | 256 |
+### Budgets
 
-- **Use holders and parts only with the pool that made them.** Another pool panics, except that its `is_live`, `can_link` and `owns` return false.
-- **A holder has to be released on every path.** So catch a decoder's failure, release its arena, and then fail.
+- **A decoded message that still has its budget is always copied from.** Remove the budget once it's decoded, if you want adoption to fuse with it.
+- **An adoption that fuses puts the source's holder under the adopter's budget,** so that holder's own calls can be refused. If it goes on working, reset it first, or use the `try_` calls.
+- **A small part can be refused while some of the budget is left,** since an arena takes the same chunks as it would without one. Leave room under the ceiling for a chunk of up to 64 KiB.
+- **Any holder's `fuse` can lower its group's budget, even a guest's.** A setter's reset then keeps the lowered one. The setter can put its own back with `set_budget`.
+- **Guests can be left with a departed setter's budget.** If a batch fuses with two connections and is released, both are still under its budget, and neither can remove or replace it. Reset or release all but one of them. Those that reset have no budget, and the last can then remove it.
 
-## Sharing a source
+## What's proved, and what's only tested
 
-Adoption from another group that has more than one holder also copies if the adopter has a budget, or itself retains more than the call's limit. So it never adds more than the limit to what those holders retain, and never puts them under a budget. Two queues can adopt from the same messages and stay level, if each message is held until both have adopted from it. If it's released sooner, the first queue is its only holder, and the second is adopting from that queue.
+The compiler refuses a program that drops a holder, or releases one twice.
 
-**Long-lived arenas that adopt from each other can still keep each other alive,** even if both reset. A source with one holder fuses with an adopter of any size, and the adopter's reset then leaves it the whole group. If two arenas take turns to adopt a field from the other and reset, no chunk ever returns, and 1,000 turns leave 256,512 bytes live. **The cure is to give each a budget, or to adopt between them with a limit of 0.** Either makes those adoptions copy, which leaves 512.
+### Proved
 
-## Resetting
+These hold for any sequence of calls that return, as long as no two pools share an id.
 
-To use one holder for message after message, keep it in a `var` or a field, and call `pool.reset(edit holder)` when you're done with each. The holder then acts like that of a new arena, which retains 256 bytes and has all of them free, except that a [setter](#setters-and-guests) has the budget that it had just before. A reset is never refused, and you still release the holder once at the end.
-
-| | If it's the group's only holder | If the group has others |
-|-|-|-|
-| Its 256 bytes | are its arena's first chunk | are a new chunk |
-| The group's other chunks | return, including those that came by fusing | stay with the other holders, under the same budget |
-| The old parts | end, so using one panics | last as long as that group does |
-| The reset reports | the bytes that returned | 0 |
-
-A group has other holders after `hold`, and while an arena that was fused with yours, perhaps by an adoption, is still held. So a reset never takes a part from someone who adopted it.
-
-## Budgets
-
-A budget belongs to a whole group, and lasts until it's removed or the last holder lets go. A new arena has none. Its two numbers count retained bytes: the **ceiling** is the most that the group may retain, and the **mark** is the size up to which adoption may go on fusing, so that the rest is kept for copies.
-
-- **Allocating and storing** are refused if the chunk that they'd take would put the group over its ceiling. Arenas grow as they would without a budget, so a small part can be refused with some of it left.
-- **Fusing** gives the joined group the lower ceiling and the lower mark, or the one budget that there is. It's refused if together they'd be over that ceiling.
-- **Adopting** from another group fuses only if that's within the call's limit, the source has no budget, and the two together are within any mark that the adopter has. An adopter with a budget also needs the source to have just one holder. Otherwise it copies, and a copy that would put the adopter over its ceiling is refused. The reported costs ignore budgets.
-- **After an adoption fuses, the source's holder is under the adopter's budget.** So its own calls can be refused.
-- **A refused call changes nothing,** so you can carry on. Misuse, such as another pool's holder, panics in every form.
-
-This decoder survives a hostile size, since `try_allocate` refuses it without asking the system for the memory. **A decoded message's budget must be removed before adoption can fuse with it.**
-
-```stet
-fn open_with_budget(edit pool: Arenas, ceiling: Size, mark: Size? = none) -> Holder {
-  arena = pool.open()
-  pool.set_budget(arena, ceiling, mark) catch e { panic("{e}") }
-  arena
-}
-
-// A message has its field's size in four bytes, and then the field without its trailing zeros.
-fn decode(edit pool: Arenas, wire: [u8]) -> Message fails BadMessage {
-  size = wire.be32(0) else fail :malformed
-  if wire.size - 4 > size { fail :malformed }
-
-  arena = open_with_budget(edit pool, ceiling: 65_536)
-  field = pool.try_allocate(arena, size) catch _ {
-    pool.release(arena)
-    fail :too_large
-  }
-
-  pool.bytes(field)[..wire.size - 4].copy_from(wire[4..])
-  pool.remove_budget(arena)  // Otherwise adoption would always copy from it.
-  Message { arena, field }
-}
-```
-
-This batch fuses until it retains half a MiB, copies after that, and is sent when it's full. It [resets](#resetting) its arena after each sending.
-
-```stet
-fn Batch.new(edit pool: Arenas) -> Batch {
-  Batch { arena: open_with_budget(edit pool, ceiling: 1_048_576, mark: 524_288) }
-}
-
-// Sends the batch first if it's full. This only fails if the field is too large for an empty one.
-fn Batch.add(edit self, edit pool: Arenas, field: Part) {
-  adoption = pool.try_adopt_unweighed(@arena, field, limit: 4096) catch refusal {
-    if @fields.is_empty() { fail refusal }
-    @send(edit pool)
-    pool.try_adopt_unweighed(@arena, field, limit: 4096)
-  }
-
-  @fields.push(adoption.part)
-}
-
-// Leaves the batch empty, with the same budget.
-fn Batch.send(edit self, edit pool: Arenas) {
-  Console.print("sent {@fields.size} fields, which retained {pool.retained_bytes(@arena)} bytes")
-  @fields.clear()
-  _ = pool.reset(edit @arena)
-}
-```
-
-demo/budgets.stet is the whole program.
-
-### Setters and guests
-
-A holder is a **setter** from when a budget is set through any holder of its own arena, until one of those removes it. Any other holder is a **guest**. Fusing, adopting and resetting don't change which it is. Both read their group's budget, and are bound by it.
-
-| | A setter | A guest |
-|-|-|-|
-| `set_budget` | replaces the group's budget | fails with `not_a_setter`, before any other reason, while the group has a budget and another holder |
-| `remove_budget` | removes it, and becomes a guest | does nothing while the group has another holder |
-| `reset` | keeps the budget that it read just before | has no budget afterward |
-
-Otherwise a guest can set a budget, which makes it a setter. It can also remove one that it's been left alone with.
-
-## What's proved, checked and tested
-
-**The compiler** refuses a program that drops a holder, or releases one twice. But a task that panics loses its holders, so their groups' chunks stay in use for as long as the pool does.
-
-**Proved,** for any sequence of calls that return, as long as no two pools share an id:
-- **Groups.** A chunk is in use just while its group has a holder. The last release returns each of the group's chunks once. A reset by the group's only holder does too, but keeps its arena's first. No other call returns any. With no holder left, `live_bytes` is 0, and as many chunks have returned as were taken.
+- **Groups.** A chunk is in use just while its group has a holder. The last release returns each of the group's chunks once. A reset by the group's only holder does too, but keeps its arena's first. No other call returns any. With no holder left, no bytes are in use, and as many chunks have returned as were taken.
 - **Fusing** joins those two groups and no others, and takes no chunk. Fusing a joined pair changes nothing.
-- **Counts.** `holder_count` is the number of holders that a group really has, and `retained_bytes` is the capacity of its chunks.
+- **Counts.** `holder_count` is the number of holders that a group really has, and `retained_bytes` is the size of its chunks.
 - **Your bytes.** A part is live until its group's last holder releases or resets it. Only `bytes`, `link` and `unlink` on that same part change it. A link never leads out of its group.
 - **Nobody else's bytes.** A new part has just the bytes that you gave, or zeros, and empty links. Once `is_live` is false for a part, it stays false.
-- **Resets.** Afterward the holder is alone in a group with no parts, which retains 256 bytes and has all of them free. If it's a guest, it has no budget. Otherwise it reads the budget that it did just before, as every other holder does. The reset reports the capacity of the chunks that returned. The old parts end exactly when the group had no other holder, and no other part changes.
+- **Resets.** Afterward the holder is alone in a group with no parts, which retains 256 bytes and has all of them free. If it's a guest, it has no budget. Otherwise it reads the budget that it did just before, as every other holder does. The reset reports the size of the chunks that returned. The old parts end exactly when the group had no other holder, and no other part changes.
 - **Other pools.** `owns` is false for another pool's holder, and `is_live` for another pool's part.
-- **Costs.** `adopt` reports the same costs as `weigh`. Fusing costs the capacity of the part's group, or 0 if the adopter is in it. Copying costs the new chunks that the copy takes. The adopter's `retained_bytes` grows by the cost of the choice that was made, and that's the `growth` that `adopt_unweighed` returns.
-- **The choice.** Either way of adopting from another group copies exactly when the cost of fusing is over the limit, the source has a budget, the two together would be over the adopter's mark, or the source has several holders and the adopter has a budget or retains more than the limit.
-- **Shared sources.** An adoption from another group with several holders never adds more than its limit to what they retain, and never puts them under a budget.
-- **Copies.** The part and all that it links to each get one copy, in the adopter's group, with the same bytes. A copy shares no memory with any other part. The copies link to each other as their originals do, including shared children and cycles.
+- **Costs.** `adopt` and `weigh` report the same costs, which are as [defined above](#terms). The adopter's `retained_bytes` grows by the cost of the choice that was made, and that's the `growth` that `adopt_unweighed` returns.
+- **The choice.** Both ways of adopting fuse exactly when [the rule above](#when-adoption-fuses) says. If another group has several holders, an adoption never adds more than its limit to what they retain, and never puts them under a budget.
+- **Copies.** The part and all that it links to each get one copy, in the adopter's group, with the same bytes. A copy shares no memory with any other part. The copies link to each other as their originals do, even where links meet or form a cycle.
 - **The two ways agree.** From the same pool, `adopt` and `adopt_unweighed` make the same choice, give the same part, and leave the same pool. When `adopt_unweighed` fuses, it never calls the package's function for following a link.
-- **Budgets.** No group retains more than its ceiling. A new arena has no budget, and `budget` reads what was set. Only `set_budget`, `remove_budget`, `fuse` and a guest's own reset change a budget that a holder has. `fuse` gives the lower ceiling and the lower mark. Adopting never changes the adopter's budget, or grows another group that has one. An adoption that fuses does put a source with one holder under the adopter's budget.
-- **Guests.** A new arena's holder is a guest. Only setting and removing a budget change who is a setter, and only in the caller's own arena. A guest's `set_budget` and `remove_budget` never change a budget that another holder is under. Its `fuse` can still lower one.
-- **Refusals.** `set_budget` and each `try_` call fail exactly when [the rules above](#budgets) say, and then change nothing. The rules on bytes, costs, the choice and copies also hold for a `try_` call that succeeds. A refused copy reads at most one link for each 16 bytes of the ceiling, however large the message is.
+- **Budgets.** No group retains more than its ceiling. A new arena has no budget, and `budget` reads what was set. Only `set_budget`, `remove_budget`, `fuse` and a guest's own reset change a budget that a holder has. `fuse` gives the lower ceiling and the lower mark. Adopting never changes the adopter's budget, or grows another group that has one.
+- **Guests.** A new arena's holder is a guest. Only setting and removing a budget change who is a setter, and only in the caller's own arena. A guest's `set_budget` and `remove_budget` never change a budget that another holder is under.
+- **Refusals.** `set_budget` and each `try_` call fail exactly when [the rules above](#bounding-memory-with-a-budget) say, and then change nothing. The rules on bytes, costs, the choice and copies also hold for a `try_` call that succeeds. A refused copy reads at most one link for each 16 bytes of the ceiling, however large the message is.
 
-proved.stet states the rules for a sequence of calls, and each call has its own claims. proofs/ has the reasons.
+"Changes nothing" and "the same pool" leave out the pool's search tables and shortcuts, which only affect its speed and its own memory. The proofs count the sizes of chunks, and not the memory that the process really has. Leftover bytes aren't erased, and are only kept out of every part.
 
-**Where the proofs stop:**
-- They don't show that a valid call ends, or that it doesn't panic. That's only tested, even for a reset, and for a `try_` call under a budget.
-- Two pools with the same id can mistake each other's holders and parts for their own. For a pair from `Arenas()`, the chance of that is 1 in 2^63.
-- They say nothing about time. That `adopt_unweighed` fuses a large message as quickly as a small one is measured, and the tests would run out of time if it visited the parts. A refusal's real time and memory are measured too.
-- "Changes nothing" and "the same pool" leave out the pool's search tables and shortcuts, which only affect its speed and its own memory.
-- They count chunks' capacities, and not the memory that the process really has. Leftover bytes aren't erased, and are only kept out of every part.
+### Checked on every call
 
-**Checked on every call,** with a panic: a holder or a part is the pool's own, a part isn't used after it has ended, a link's index is in range, and a link doesn't join two groups. A plain call keeps to the ceiling by checking it, and panics where its `try_` form would fail.
+A call panics if a holder or a part isn't the pool's own, a part has ended, a link's index is out of range, or a link would join two groups. A plain call keeps to the ceiling by checking it, and panics where its `try_` form would fail.
 
-**Only tested,** mostly against a plain model in tests/ that predicts every cost, chunk and refusal:
-- The sizes that an arena grows by.
-- Which returned chunks are kept for reuse, and that they stay within your `spare_limit`. The proof only keeps the pool's own count within the limit that it has stored.
-- Whether a `BadBudget` blames the mark or the ceiling, and which ceiling an `OverBudget` names.
-- That finding a group stays quick, and that the quicker ways to copy and weigh are taken when they can be.
+### Only tested
+
+Most of these are tested against a plain model that predicts every cost, chunk and refusal.
+
+- A valid call ends, and doesn't panic. That isn't proved even of a reset, or of a `try_` call under a budget.
+- An arena grows by the sizes that NOTES.md gives.
+- The right chunks are kept for reuse, and they stay within your `spare_limit`. The proof only keeps the pool's own count within the limit that it has stored.
+- A `BadBudget` rightly blames the mark or the ceiling, an `OverBudget` names the right ceiling, and each prints its message.
+- Finding a group stays quick, and the shortcuts for copying and weighing are taken when they can be.
+- `adopt_unweighed` fuses a large message as quickly as a small one, and a refusal's time goes with the ceiling and not with the message. The tests would run out of time otherwise. A refusal's memory was only measured by hand.
 
 ## Speed
 
-Fusing takes nearly constant time, amortized, and allocating is a bump. The last release visits each of the group's chunks, and a reset takes about as long as releasing the arena and opening another. `adopt` and `weigh` report the cost of a copy, so they visit each part that's reached, even to fuse, unless the part's whole group would fit in the adopter's current chunk. So a chain of messages that each adopt the one before takes quadratic time. With `adopt_unweighed`, it takes linear time: under half a second for a million messages.
+Fusing takes nearly constant time on average, with or without a budget, and allocating usually just moves a pointer. The last release visits each of the group's chunks, and a reset takes about as long as releasing the arena and opening another. `adopt` and `weigh` visit each part that a copy would need, unless the whole source would fit in the adopter's current chunk.
 
-Fusing under a budget is still nearly constant in time. An adopter that has one weighs a copy before it makes any of it, so it visits the parts twice to copy them. It stops weighing once it has passed the ceiling, so a refusal's time and memory go with the ceiling, and not with the message.
+An adopter that has a budget weighs a copy before it makes any of it, so it visits the parts twice. It stops weighing once it has passed the ceiling.
 
 bench/gateway.stet is a message gateway's traffic. It decodes 2 million messages of 10 to 200 parts, and batches adopt, read and release them. That takes about 9 s on one core, and 37 MB, of which 34 MB are chunks. Run it with `stet build bench/gateway.stet -o tmp/gateway && tmp/gateway 2000000 late`.
 
@@ -228,3 +244,11 @@ These are rough times on one core, each the best of nine runs of `stet build ben
 | `adopt_unweighed` a message of 15 / a million parts by copying, for each part | 50 / 205 ns |
 
 Under a budget, copying a million parts takes about twice as long. Refusing a hostile size takes about 3 ns. With a ceiling of 1 MiB, refusing a chain of 4,200,000 parts takes about 2 ms, and about 5 MB that's then freed. bench/refusals.stet times that.
+
+## Finding your way in the code
+
+- arenas.stet declares the pool, and pool/ has its calls and their claims, with a file for each job.
+- The other modules beside arenas.stet are what the pool is built from, such as chunks.stet for the memory and groups.stet for the groups.
+- proved.stet states the rules for a whole sequence of calls, in the terms that proved_terms.stet defines. proofs/ has the reasons.
+- tests/ tries the package as a user would, by topic, and tests/model/ has the model. test/ has scripts that run built programs, including the two on this page.
+- NOTES.md has the rules that must always hold, and the fine points that this page leaves out.

@@ -1,5 +1,4 @@
 // Decodes messages that may be hostile, and gathers their fields in batches of a bounded size.
-// README.md quotes from `open_with_budget` to `Batch.send`.
 import arenas { Arenas, Holder, Part }
 
 type Message { arena: Holder, field: Part }
