@@ -51,6 +51,36 @@ test "a copy costs nothing if it just fits, whether or not its whole group would
   pool.release(source)
 }
 
+test "a short field costs nothing to copy, whether its message is small or large" {
+  (has_body, if_fused) = each((false, 256), (true, 3328))
+  var pool = Arenas()
+  message = pool.open()
+  if has_body { _ = pool.allocate(message, 1000) }
+  fields = List.filled_by(8, _ => pool.store(message, "hello"))
+
+  adopter = pool.open()
+  for field in fields {
+    expect pool.weigh(adopter, field) == Costs { if_copied: 0, if_fused }
+  }
+
+  pool.release(message)
+  pool.release(adopter)
+}
+
+test "a message of one full chunk is free to copy only while the adopter's chunk is empty" {
+  var pool = Arenas()
+  message = pool.open()
+  part = pool.allocate(message, 256)
+  adopter = pool.open()
+  expect pool.weigh(adopter, part) == Costs { if_copied: 0, if_fused: 256 }
+
+  _ = pool.allocate(adopter, 1)
+  expect pool.weigh(adopter, part) == Costs { if_copied: 512, if_fused: 256 }
+  expect pool.retained_bytes(adopter) == 256
+  pool.release(message)
+  pool.release(adopter)
+}
+
 test "an adoption that fuses reports the whole cost of a copy that the ceiling would refuse" {
   var pool = Arenas()
   message = pool.open()
