@@ -16,6 +16,7 @@ README.md explains the terms. "Adoption" means both `adopt` and `adopt_unweighed
 11. A call is refused only as README.md says, and a copy exactly when it would put me over my ceiling. All then goes on as if I hadn't made the call: it takes no chunk, uses no room in one, leaves no half-made copy, and joins nothing. A refused copy's time and memory go with the ceiling, and not with the size of the message.
 12. After a reset, my holder has an empty arena that retains 256 bytes. A setter has the budget that it read just before, and a guest has none.
 13. A guest never sets or removes a budget that another holder is already under.
+14. If all that the source retains would fit in my current chunk, `weigh` neither visits its parts nor sets up a search of them.
 
 ## Other rules
 These are the ones that neither SPEC.md nor README.md gives.

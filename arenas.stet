@@ -66,6 +66,8 @@ pub unique type Arenas {
   claim every pub method except [bytes, open, reset, set_budget, remove_budget] {
     @setters == old @setters
   }
+  // A call that can change the pool uses its walk, and doesn't pay to set up another.
+  claim every pub method except [bytes, weigh] { Walk.new never called }
 
 // Keeps an arena alive, along with all that are fused with it. It can't be copied or dropped, so
 // each one is released exactly once.

@@ -19,6 +19,11 @@ pub fn Arenas.weigh(self, holder: Holder, part: Part) -> Costs {
       and result.if_copied == @cost_to_copy(holder, part)
   }
 
+  // Even setting up a walk that isn't used would slow a small message's weighing.
+  claim if @can_adopt(holder, part) and @has_room_for_source(holder, part) {
+    Walk.new never called and copying_cost never called
+  }
+
   if_fused = @fusing_cost(@groups.leader(holder.arena), @groups.leader(part.extent.chunk()))
   proposed = @propose_copy(holder, part)
   var walk = Walk()
@@ -56,6 +61,7 @@ inline fn ProposedCopy.cost(self, memory: Chunks, most: Int, edit walk: Walk) ->
 // A part only reaches others in its group. So if the whole group would fit in the chunk that the
 // holder is filling, a copy costs nothing, and there's no need to look at the part.
 fn Arenas.surely_fits(self, holder: Holder, part: Part) -> Bool {
+  claim if @can_adopt(holder, part) { result == @has_room_for_source(holder, part) }
   claim if @can_adopt(holder, part) and result { @cost_to_copy(holder, part) == 0 }
 
   spec (outlook, reached) = (@books().outlook(holder.arena), search.reached(@chunks, part.extent))
@@ -143,4 +149,9 @@ spec fn Arenas.cost_to_fuse(self, holder: Holder, part: Part) -> Int {
 
 spec fn Arenas.cost_to_copy(self, holder: Holder, part: Part) -> Int {
   cost_of_copy(@chunks, @books().filling_of(holder.arena), part.extent)
+}
+
+// Whether all that the part's group retains would fit in the chunk that the holder is filling.
+spec fn Arenas.has_room_for_source(self, holder: Holder, part: Part) -> Bool {
+  @groups.bytes_of(@group_of_part(part)) <= @books().outlook(holder.arena).room
 }
