@@ -26,6 +26,7 @@ pub fn Arenas.weigh(self, holder: Holder, part: Part) -> Costs {
 
   if_fused = @fusing_cost(@groups.leader(holder.arena), @groups.leader(part.extent.chunk()))
   proposed = @propose_copy(holder, part)
+  if proposed.surely_fits { return Costs { if_copied: 0, if_fused } }
   var walk = Walk()
   Costs { if_copied: proposed.cost(@chunks, most: any_cost, edit walk), if_fused }
 }
