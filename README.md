@@ -197,6 +197,7 @@ These hold for any sequence of calls that return, as long as no two pools share 
 - **Resets.** Afterward the holder is alone in a group with no parts, which retains 256 bytes and has all of them free. If it's a guest, it has no budget. Otherwise it reads the budget that it did just before, as every other holder does. The reset reports the size of the chunks that returned. The old parts end exactly when the group had no other holder, and no other part changes.
 - **Other pools.** `owns` is false for another pool's holder, and `is_live` for another pool's part.
 - **Costs.** `adopt` and `weigh` report the same costs, which are as [defined above](#terms). The adopter's `retained_bytes` grows by the cost of the choice that was made, and that's the `growth` that `adopt_unweighed` returns.
+- **Weighing a small message.** If all that the source retains would fit in the adopter's current chunk, `weigh` never calls the package's functions for setting up a search of the parts and for running it.
 - **The choice.** Both ways of adopting fuse exactly when [the rule above](#when-adoption-fuses) says. If another group has several holders, an adoption never adds more than its limit to what they retain, and never puts them under a budget.
 - **Copies.** The part and all that it links to each get one copy, in the adopter's group, with the same bytes. A copy shares no memory with any other part. The copies link to each other as their originals do, even where links meet or form a cycle.
 - **The two ways agree.** From the same pool, `adopt` and `adopt_unweighed` make the same choice, give the same part, and leave the same pool. When `adopt_unweighed` fuses, it never calls the package's function for following a link.
@@ -218,7 +219,7 @@ Most of these are tested against a plain model that predicts every cost, chunk a
 - An arena grows by the sizes that NOTES.md gives.
 - The right chunks are kept for reuse, and they stay within your `spare_limit`. The proof only keeps the pool's own count within the limit that it has stored.
 - A `BadBudget` rightly blames the mark or the ceiling, an `OverBudget` names the right ceiling, and each prints its message.
-- Finding a group stays quick, and the shortcuts for copying and weighing are taken when they can be.
+- Finding a group stays quick, and adoption's shortcuts for copying and weighing are taken when they can be.
 - `adopt_unweighed` fuses a large message as quickly as a small one, and a refusal's time goes with the ceiling and not with the message. The tests would run out of time otherwise. A refusal's memory was only measured by hand.
 
 ## Speed
@@ -244,6 +245,8 @@ These are rough times on one core, each the best of nine runs of `stet build ben
 | `adopt_unweighed` a message of 15 / a million parts by copying, for each part | 50 / 205 ns |
 
 Under a budget, copying a million parts takes about twice as long. Refusing a hostile size takes about 3 ns. With a ceiling of 1 MiB, refusing a chain of 4,200,000 parts takes about 2 ms, and about 5 MB that's then freed. bench/refusals.stet times that.
+
+Weighing a part takes about 3 ns if its whole source would fit in the adopter's current chunk. Otherwise a part with no links takes about twice that. bench/weighing.stet times both.
 
 ## Finding your way in the code
 
